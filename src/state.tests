@@ -1,0 +1,24 @@
+// These tests break each rule in `State.rules` on purpose. The routes never do, so nothing else
+// would notice if a rule were weakened.
+
+// Ann owns the pack "base".
+fn world() -> State {
+  var state = State {}
+  state.packs.put("base", Pack { owner: "ann" })
+  state
+}
+
+fn is_allowed(user_id: Str, make_edit: fn(edit State)) -> Bool {
+  before = world()
+  var after = copy before, tx = saved_state.fake_tx(user_id, Moment.epoch())
+  make_edit(edit after)
+  saved_state.run_rules(before, after, edit tx)
+  tx.broken_rule is none
+}
+
+test "only its owner changes a pack" {
+  expect is_allowed("ann", state => state.packs.remove("base"))
+  expect not is_allowed("bo", state => state.packs.remove("base"))
+  expect not is_allowed("bo", state => state.packs.put("base", Pack { owner: "bo" }))
+  expect not is_allowed("bo", state => state.packs.put("new", Pack { owner: "ann" }))
+}
