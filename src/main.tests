@@ -1,21 +1,28 @@
-// These tests run the real server on a simulated network, disk and clock.
-import server/scenarios { TestClient, anonymous, as_user, kill, start }
+// Helpers for the scenes that run the real server on a simulated network, disk and clock, and the
+// tests that cover every route.
+import json
+import server/scenarios { Reply, TestClient, anonymous, as_user }
 
-fn with_server(scene: fn()) { scenarios.run(main, scene) }
-
-fn artist(name: Str) -> TestClient {
-  as_user(name).with_login(anonymous().post("/join", "name={name}&password={name}+password", :form))
+pub fn with_server(scene: fn()) {
+  scenarios.run(main, settings: ["LEAD_NAME=lea", "LEAD_PASSWORD=lea password"], scene)
 }
 
-test "a pack's name is used once, even after a crash" with scenarios {
-  with_server(() => {
-    (ann, bo) = (artist("ann"), artist("bo"))
-    expect anonymous().post("/packs", `{"name":"base"}`).status() == 401
-    expect ann.post("/packs", `{"name":"Base!"}`).status() == 400
-    expect ann.post("/packs", `{"name":"base"}`).status() == 201
+pub fn try_login(name: Str, password: Str) -> Reply {
+  anonymous().post("/login", json.object().put("name", name).put("password", password).finish())
+}
 
-    kill()
-    start([])
-    expect bo.post("/packs", `{"name":"base"}`).text_at("error") == "taken"
-  })
+pub fn log_in(name: Str) -> TestClient {
+  as_user(name).with_login(try_login(name, "{name} password"))
+}
+
+pub fn first_lead() -> TestClient { log_in("lea") }
+
+pub fn add_member(by: TestClient, name: Str, role: Str) -> Reply {
+  body = json.object().put("name", name).put("password", "{name} password").put("role", role)
+  by.post("/members", body.finish())
+}
+
+pub fn member(name: Str, role: Str = "artist") -> TestClient {
+  expect add_member(first_lead(), name, role).status() == 201
+  log_in(name)
 }

@@ -1,0 +1,34 @@
+import server/scenarios { anonymous }
+import ./main { first_lead, member, try_login, with_server }
+
+with scenarios
+
+test "only a lead adds a member" {
+  with_server(() => {
+    expect main.add_member(anonymous(), "eve", "artist").status() == 401
+    expect main.add_member(member("ann"), "eve", "artist").status() == 403
+    expect main.add_member(member("lou", "lead"), "eve", "lead").status() == 201
+    expect main.add_member(first_lead(), "eve", "artist").status() == 409
+  })
+}
+
+test "a dismissed member is shut out, and only the first lead can dismiss a lead" {
+  with_server(() => {
+    (ann, lou) = (member("ann"), member("lou", "lead"))
+    expect ann.delete("/members/lou").status() == 403
+    expect lou.delete("/members/lea").status() == 403
+    expect lou.delete("/members/ann").status() == 204
+    expect ann.post("/packs", `{"name":"base"}`).status() == 401
+    expect try_login("ann", "ann password").status() == 403
+    expect first_lead().delete("/members/lou").status() == 204
+  })
+}
+
+test "a member replaces the password that the lead gave them" {
+  with_server(() => {
+    change = `{"password":"ann password","new_password":"only ann knows"}`
+    expect member("ann").put("/me/password", change).status() == 200
+    expect try_login("ann", "ann password").status() == 401
+    expect try_login("ann", "only ann knows").status() == 200
+  })
+}
