@@ -4,6 +4,7 @@
 import cores
 import settings
 import system
+import server/attachments
 import server/auth
 import server/config
 import server/http
@@ -12,10 +13,17 @@ import server/saved_state
 import ./accounts
 import ./packs
 import ./state { database }
+import ./pack_entries
+
+const upload_quota = attachments.Options {
+  max_bytes_per_owner: 200 << 30,
+  max_files_per_owner: 500_000,
+}
 
 fn add_routes(edit router: http.Router<Text>) {
   accounts.add_routes(edit router)
   packs.add_routes(edit router)
+  pack_entries.add_routes(edit router)
   router.health("/healthz", () => true)
 }
 
@@ -31,7 +39,7 @@ fn main() {
 
   // Check the settings first, since opening the data may upgrade it, and that can't be undone.
   http_config.validate(host)
-  with saved_state.Store = database.open() {
+  with saved_state.Store = database.open(saved_state.Options { files: upload_quota }) {
     members.add_admin_from_env("LEAD_NAME", "LEAD_PASSWORD", database, accounts.first_lead_rank)
     cores.each(config.core_count(port), _ => {
       http.serve(

@@ -26,3 +26,11 @@ pub fn member(name: Str, role: Str = "artist") -> TestClient {
   expect add_member(first_lead(), name, role).status() == 201
   log_in(name)
 }
+
+pub fn add_pack(owner: TestClient, pack: Str) {
+  expect owner.post("/packs", json.object().put("name", pack).finish()).status() == 201
+}
+
+pub fn upload(by: TestClient, pack: Str, path: Str, contents: [u8]) -> Reply {
+  by.call_with_bytes("PUT", "/packs/{pack}/files/{path}", contents)
+}

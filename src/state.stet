@@ -1,24 +1,40 @@
 // The stored data, and the rules that every change to it has to follow.
 import server/saved_state { Tx }
 import server/store
-import ./names { Name }
+import ./entry { Entry }
 
 // `owner` is a member's id.
 pub data Pack { owner: Text }
 
-pub type State { pub packs: store.Table<Name, Pack> = store.Table() }
+pub type State {
+  pub packs: store.Table<Text, Pack> = store.Table(),             // by name
+  pub entries: store.Table<(Text, Text), Entry> = store.Table(),  // by pack and path
+}
+
 pub State is store.Tables
 
 pub const database = saved_state.Database<State>.new()
 
+pub fn State.is_owner(self, member_id: Str, pack: Str) -> Bool {
+  // The rules and the routes both call this, so only this claim would notice a mistake in it.
+  claim result == (@packs.row(pack) is some(row) and row.owner == member_id)
+
+  @packs.get(pack)?.owner == member_id
+}
+
 pub State is saved_state.Stored {
   keeps_members = true
+  keeps_files = true
 
   fn rules(before: State, after: State, edit tx: Tx) {
-    State { packs } = after
+    State { packs, entries } = after
 
     only_own_packs = packs.all_old_rows(before.packs, pack => pack.owner == tx.user_id)
       and packs.all_new_values(before.packs, pack => pack.owner, owner => owner == tx.user_id)
     tx.guard_rule("only its owner changes a pack", only_own_packs)
+
+    only_own_entries =
+      entries.all_changes(before.entries, ((pack, _), _, _) => before.is_owner(tx.user_id, pack))
+    tx.guard_rule("only its owner changes what's in a pack", only_own_entries)
   }
 }

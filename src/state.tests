@@ -1,5 +1,7 @@
 // These tests break each rule in `State.rules` on purpose. The routes never do, so nothing else
 // would notice if a rule were weakened.
+import server/attachments
+import ./entry { Asset }
 
 // Ann owns the pack "base".
 fn world() -> State {
@@ -21,4 +23,11 @@ test "only its owner changes a pack" {
   expect not is_allowed("bo", state => state.packs.remove("base"))
   expect not is_allowed("bo", state => state.packs.put("base", Pack { owner: "bo" }))
   expect not is_allowed("bo", state => state.packs.put("new", Pack { owner: "ann" }))
+}
+
+test "only its owner changes what's in a pack" {
+  file = Entry.file(Asset { file: attachments.fake_file(), uploaded_at: Moment.epoch() })
+  expect is_allowed("ann", state => state.entries.put(("base", "sky"), file))
+  expect not is_allowed("bo", state => state.entries.put(("base", "sky"), file))
+  expect not is_allowed("ann", state => state.entries.put(("nowhere", "sky"), file))
 }

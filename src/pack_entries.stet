@@ -1,0 +1,129 @@
+// The routes for what's in a pack. Any member may look, and only the pack's owner may edit.
+import error
+import json { Json }
+import server/attachments
+import server/http { Request, Response, SignedIn }
+import server/rules
+import server/saved_state { Tx }
+import server/verbs { Verbs }
+import ./entry { Asset, Entry, Kind }
+import ./paths { AssetPath }
+import ./requests { Paging }
+import ./state { database, State }
+
+const max_file_bytes = 1 << 30
+const max_entries = 100_000
+
+pub fn add_routes(edit router: http.Router<Text>) {
+  router.read("GET /packs/:pack/entries", list)
+  router.write("DELETE /packs/:pack/entries/*", delete)
+  router.stream("GET /packs/:pack/files/*", download)
+  router.with(http.Options { max_body: max_file_bytes, stream_body: true }, group => {
+    group.write_stream("PUT /packs/:pack/files/*", upload)
+  })
+}
+
+pub fn check_owner(state: State, tx: Tx, pack: Str) {
+  claim succeeds == state.is_owner(tx.user_id, pack)
+
+  if not state.packs.has(pack) { fail error.not_found() }
+  if not state.is_owner(tx.user_id, pack) {
+    fail error.forbidden("Only its owner can change a pack.", code: "not_owner")
+  }
+}
+
+// Fails unless the caller may put an entry at `path`, in place of any that's there.
+fn check_put(state: State, tx: Tx, pack: Str, path: Str) {
+  check_owner(state, tx, pack)
+  if contradicts_pack(state, pack, path) {
+    fail error.conflict(
+      "A path can't be both a file and a folder in one pack.",
+      code: "path_conflict",
+    )
+  }
+
+  if not state.entries.has((pack, path)) and state.entries.count_under(pack) >= max_entries {
+    fail error.conflict("A pack holds up to {max_entries} entries.", code: "pack_full")
+  }
+}
+
+fn contradicts_pack(state: State, pack: Str, path: Str) -> Bool {
+  has_contents = state.entries.count_prefix((pack, "{path}/")) > 0
+  has_contents or paths.folders_of(path).any(folder => state.entries.has((pack, folder)))
+}
+
+fn put(edit state: State, edit tx: Tx, pack: Str, path: AssetPath, entry: Entry) -> Response {
+  check_put(state, tx, pack, path)
+  status: u16 = if state.entries.has((pack, path)) { 200 } else { 201 }
+  state.entries.put((pack, path), entry)
+  http.json_of(status, view_of(path, entry))
+}
+
+data EntryView is Json { path: Text, kind: Kind, size: Int? = none, sha256: Text? = none }
+data EntryPage is Json { entries: List<EntryView>, next: Text? }
+
+fn view_of(path: Str, entry: Entry) -> EntryView {
+  view = EntryView { path, kind: entry.kind() }
+  match entry {
+    :file(asset) => EntryView { ..view, size: asset.file.blob.size, sha256: asset.file.sha256 }
+  }
+}
+
+fn list(_: SignedIn<Text>, request: Request, pack: Str, paging: Paging) -> EntryPage {
+  database.read(request, state => {
+    if not state.packs.has(pack) { fail error.not_found() }
+    page = state.entries.all()
+      .under(pack)
+      .page(paging.from, paging.limit, ((_, path), entry) => view_of(path, entry))
+    EntryPage { entries: page.items, next: page.next }
+  })
+}
+
+fn upload(
+  caller: SignedIn<Text>,
+  edit out: http.Stream,
+  request: Request,
+  pack: Str,
+  rest: http.Rest,
+) {
+  path = requests.path_in(rest)
+  attachments.receive(
+    request,
+    rules.caller(caller),
+    database.upload_folder(),
+    max_file_bytes,
+    edit out,
+    database,
+    // This refuses an upload before its body is read, and says whose quota it counts against.
+    (state, tx) => {
+      check_put(state, tx, pack, path)
+      tx.user_id
+    },
+    (state, tx, file) => put(edit state, edit tx, pack, path, :file(Asset {
+      file,
+      uploaded_at: tx.now,
+    })),
+  )
+}
+
+fn download(
+  _: SignedIn<Text>,
+  edit out: http.Stream,
+  request: Request,
+  pack: Str,
+  rest: http.Rest,
+) {
+  path = requests.path_in(rest)
+  some(:file(asset)) = database.state().entries.get((pack, path)) else fail error.not_found()
+  requests.send_asset(request, edit out, path, pack, asset)
+}
+
+fn delete(caller: SignedIn<Text>, request: Request, pack: Str, rest: http.Rest) -> Response {
+  path = requests.path_in(rest)
+  database.write(request, caller, (state, tx) => {
+    check_owner(state, tx, pack)
+    if not state.entries.has((pack, path)) { fail error.not_found() }
+    state.entries.remove((pack, path))
+    http.empty(204)
+  })
+}

@@ -1,0 +1,67 @@
+import codec
+import sha256
+import tasks
+import server/scenarios { anonymous, power_loss, start }
+import ./main { add_pack, first_lead, member, with_server }
+
+with scenarios
+
+test "a file comes back byte for byte, even after a power loss" {
+  with_server(() => {
+    ann = member("ann")
+    add_pack(ann, "base")
+    contents: List<u8> = each([], [0, 255, 10, 13])
+    expect main.upload(ann, "base", "caf%C3%A9/old%20sign.png", "draft").status() == 201
+    saved = main.upload(ann, "base", "caf%C3%A9/old%20sign.png", contents)
+    expect saved.status() == 200 and saved.text_at("path") == "café/old sign.png"
+    expect saved.text_at("sha256") == codec.hex(sha256.sha256(contents))
+
+    power_loss()
+    start([])
+    expect ann.get("/packs/base/files/caf%C3%A9/old%20sign.png").bytes() == contents
+    expect ann.delete("/packs/base/entries/caf%C3%A9/old%20sign.png").status() == 204
+    expect ann.get("/packs/base/files/caf%C3%A9/old%20sign.png").status() == 404
+  })
+}
+
+test "members may read a pack, but not even a lead may edit another's" {
+  with_server(() => {
+    ann = member("ann")
+    add_pack(ann, "base")
+    expect main.upload(ann, "base", "sky", "blue").status() == 201
+    for other in [member("bo"), first_lead()] {
+      expect main.upload(other, "base", "sky", "red").status() == 403
+      expect other.delete("/packs/base/entries/sky").status() == 403
+      expect other.get("/packs/base/files/sky").body == "blue"
+    }
+
+    expect anonymous().get("/packs/base/files/sky").status() == 401
+    expect main.upload(ann, "nowhere", "sky", "blue").status() == 404
+    expect main.upload(ann, "base", "c:/sky", "blue").text_at("error") == "bad_path"
+  })
+}
+
+test "of a file and a folder that race for one path, only one is saved" {
+  with_server(() => {
+    ann = member("ann")
+    add_pack(ann, "base")
+    statuses = simulate(
+      only: [],
+      () => tasks.map_index(2, i => main.upload(ann, "base", ["a", "a/b/c"][i], "x").status()),
+    )
+    expect statuses.sorted() == [201, 409]
+    expect main.upload(ann, "base", "ab", "x").status() == 201
+  })
+}
+
+test "a pack's entries come in pages" {
+  with_server(() => {
+    ann = member("ann")
+    add_pack(ann, "base")
+    for path in ["c", "a/x", "b"] { _ = main.upload(ann, "base", path, "x") }
+    first = ann.get("/packs/base/entries?limit=2")
+    expect first.text_at("entries.0.path") == "a/x" and first.int_at("entries.size") == 2
+    expect ann.get("/packs/base/entries?from={first.text_at("next")}").text_at("entries.0.path")
+      == "c"
+  })
+}
