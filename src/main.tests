@@ -27,10 +27,24 @@ pub fn member(name: Str, role: Str = "artist") -> TestClient {
   log_in(name)
 }
 
-pub fn add_pack(owner: TestClient, pack: Str) {
+pub fn add_pack(owner: TestClient, pack: Str, lines: [Str] = []) {
   expect owner.post("/packs", json.object().put("name", pack).finish()).status() == 201
+  for line in lines { expect put_entry(owner, pack, line).status() == 201 }
 }
 
 pub fn upload(by: TestClient, pack: Str, path: Str, contents: [u8]) -> Reply {
   by.call_with_bytes("PUT", "/packs/{pack}/files/{path}", contents)
+}
+
+// Puts one entry in a pack. It's written as "sky = blue" for a file, "old -> new" for an alias,
+// "remove sky" or "replace town".
+pub fn put_entry(by: TestClient, pack: Str, line: Str) -> Reply {
+  (path, marker) = match line.words().list() {
+    [at, "=", contents] => return upload(by, pack, at, contents)
+    [at, "->", target] => (at, json.object().put("kind", "alias").put("target", target).finish())
+    [kind, at] => (at, json.object().put("kind", kind).finish())
+    else => panic("that isn't an entry")
+  }
+
+  by.put("/packs/{pack}/markers/{path}", marker)
 }

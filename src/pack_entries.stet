@@ -16,6 +16,7 @@ const max_entries = 100_000
 
 pub fn add_routes(edit router: http.Router<Text>) {
   router.read("GET /packs/:pack/entries", list)
+  router.write("PUT /packs/:pack/markers/*", add_marker)
   router.write("DELETE /packs/:pack/entries/*", delete)
   router.stream("GET /packs/:pack/files/*", download)
   router.with(http.Options { max_body: max_file_bytes, stream_body: true }, group => {
@@ -33,11 +34,11 @@ pub fn check_owner(state: State, tx: Tx, pack: Str) {
 }
 
 // Fails unless the caller may put an entry at `path`, in place of any that's there.
-fn check_put(state: State, tx: Tx, pack: Str, path: Str) {
+fn check_put(state: State, tx: Tx, pack: Str, path: Str, kind: Kind) {
   check_owner(state, tx, pack)
-  if contradicts_pack(state, pack, path) {
+  if contradicts_pack(state, pack, path, kind) {
     fail error.conflict(
-      "A path can't be both a file and a folder in one pack.",
+      "In one pack, nothing can be inside a file, an alias or a removed path.",
       code: "path_conflict",
     )
   }
@@ -47,25 +48,37 @@ fn check_put(state: State, tx: Tx, pack: Str, path: Str) {
   }
 }
 
-fn contradicts_pack(state: State, pack: Str, path: Str) -> Bool {
-  has_contents = state.entries.count_prefix((pack, "{path}/")) > 0
-  has_contents or paths.folders_of(path).any(folder => state.entries.has((pack, folder)))
+// A pack may have entries inside its own replace marker, and inside no other kind of entry.
+fn contradicts_pack(state: State, pack: Str, path: Str, kind: Kind) -> Bool {
+  if kind is not :replace and state.entries.count_prefix((pack, "{path}/")) > 0 { return true }
+  paths.folders_of(path).any(folder => {
+    state.entries.get((pack, folder)) is some(outer) and outer is not :replace
+  })
 }
 
-fn put(edit state: State, edit tx: Tx, pack: Str, path: AssetPath, entry: Entry) -> Response {
-  check_put(state, tx, pack, path)
+fn put(edit state: State, tx: Tx, pack: Str, path: AssetPath, entry: Entry) -> Response {
+  check_put(state, tx, pack, path, entry.kind())
   status: u16 = if state.entries.has((pack, path)) { 200 } else { 201 }
   state.entries.put((pack, path), entry)
   http.json_of(status, view_of(path, entry))
 }
 
-data EntryView is Json { path: Text, kind: Kind, size: Int? = none, sha256: Text? = none }
+data EntryView is Json {
+  path: Text,
+  kind: Kind,
+  size: Int? = none,
+  sha256: Text? = none,
+  target: Text? = none,
+}
+
 data EntryPage is Json { entries: List<EntryView>, next: Text? }
 
 fn view_of(path: Str, entry: Entry) -> EntryView {
   view = EntryView { path, kind: entry.kind() }
   match entry {
     :file(asset) => EntryView { ..view, size: asset.file.blob.size, sha256: asset.file.sha256 }
+    :alias(target) => EntryView { ..view, target }
+    :remove | :replace => view
   }
 }
 
@@ -96,14 +109,35 @@ fn upload(
     database,
     // This refuses an upload before its body is read, and says whose quota it counts against.
     (state, tx) => {
-      check_put(state, tx, pack, path)
+      check_put(state, tx, pack, path, :file)
       tx.user_id
     },
-    (state, tx, file) => put(edit state, edit tx, pack, path, :file(Asset {
+    (state, tx, file) => put(edit state, tx, pack, path, :file(Asset {
       file,
       uploaded_at: tx.now,
     })),
   )
+}
+
+type MarkerKind = remove | replace | alias
+data NewMarker is Json { kind: MarkerKind, target: AssetPath? }
+
+fn add_marker(
+  caller: SignedIn<Text>,
+  request: Request,
+  pack: Str,
+  rest: http.Rest,
+  new: NewMarker,
+) -> Response {
+  path = requests.path_in(rest)
+  marker: Entry = match (new.kind, new.target) {
+    (:remove, none) => :remove
+    (:replace, none) => :replace
+    (:alias, some(target)) => :alias(target)
+    else => fail error.bad_request("An alias needs a target, and other markers can't have one.")
+  }
+
+  database.write(request, caller, (state, tx) => put(edit state, tx, pack, path, marker))
 }
 
 fn download(

@@ -2,7 +2,7 @@ import codec
 import sha256
 import tasks
 import server/scenarios { anonymous, power_loss, start }
-import ./main { add_pack, first_lead, member, with_server }
+import ./main { add_pack, first_lead, member, put_entry, with_server }
 
 with scenarios
 
@@ -31,6 +31,7 @@ test "members may read a pack, but not even a lead may edit another's" {
     expect main.upload(ann, "base", "sky", "blue").status() == 201
     for other in [member("bo"), first_lead()] {
       expect main.upload(other, "base", "sky", "red").status() == 403
+      expect put_entry(other, "base", "remove sky").status() == 403
       expect other.delete("/packs/base/entries/sky").status() == 403
       expect other.get("/packs/base/files/sky").body == "blue"
     }
@@ -63,5 +64,44 @@ test "a pack's entries come in pages" {
     expect first.text_at("entries.0.path") == "a/x" and first.int_at("entries.size") == 2
     expect ann.get("/packs/base/entries?from={first.text_at("next")}").text_at("entries.0.path")
       == "c"
+  })
+}
+
+test "markers are listed, and take the place of a file at their path" {
+  with_server(() => {
+    ann = member("ann")
+    add_pack(ann, "fair", ["a -> b/c", "replace b", "c = file"])
+    expect put_entry(ann, "fair", "remove c").status() == 200
+    expect ann.get("/packs/fair/files/c").status() == 404
+    listed = ann.get("/packs/fair/entries")
+    expect listed.json_at("entries.0") == `{"path":"a","kind":"alias","target":"b/c"}`
+    expect listed.json_at("entries.1") == `{"path":"b","kind":"replace"}`
+    expect listed.json_at("entries.2") == `{"path":"c","kind":"remove"}`
+  })
+}
+
+test "only a replace marker may have its own pack's entries inside it, in either order" {
+  with_server(() => {
+    ann = member("ann")
+    (outer, status) = each(("replace a", 201), ("remove a", 409), ("a -> b", 409), ("a = x", 409))
+    add_pack(ann, "outer-first", [outer])
+    expect put_entry(ann, "outer-first", "a/b/c = x").status() == status
+    add_pack(ann, "inner-first", ["a/b/c = x"])
+    expect put_entry(ann, "inner-first", outer).status() == status
+  })
+}
+
+test "a malformed marker is refused" {
+  with_server(() => {
+    ann = member("ann")
+    add_pack(ann, "fair")
+    for body in [
+      `{"kind":"alias"}`,
+      `{"kind":"alias","target":"../a"}`,
+      `{"kind":"remove","target":"a"}`,
+      `{"kind":"file"}`,
+    ] {
+      expect ann.put("/packs/fair/markers/b", body).status() == 400
+    }
   })
 }
