@@ -1,7 +1,7 @@
 // Which of a stack's entries hide which paths. A layer's level is its place in the stack, and 0 is
 // the bottom.
 import ./entry { Entry }
-import ./paths { is_inside }
+import ./paths { is_inside, is_within }
 
 pub data Layer { pack: Text, entries: Map<Text, Entry> }
 
@@ -12,7 +12,7 @@ pub data Spot { level: Size, path: Text }
 // path and all that's inside it. A file or an alias also hides a file that's where it needs a
 // folder.
 pub spec fn hides(at: Str, entry: Entry, path: Str) -> Bool {
-  at == path or is_inside(path, at) or (entry is :file(_) | :alias(_) and is_inside(at, path))
+  is_within(path, at) or (entry is :file(_) | :alias(_) and is_inside(at, path))
 }
 
 pub spec fn is_hidden(layers: [Layer], level: Int, path: Str) -> Bool {
@@ -101,15 +101,15 @@ pub fn Overlay.entry_at(self, spot: Spot) -> Entry {
 // The highest entry at `path` or at a folder around it. Within a layer, that's the innermost.
 pub fn Overlay.top_cover(self, path: Str) -> Spot? {
   claim if result is some(spot) {
-    @top_at.get(spot.path) == spot.level and (spot.path == path or is_inside(path, spot.path))
+    @top_at.get(spot.path) == spot.level and is_within(path, spot.path)
   }
 
   claim every at, level in @top_at {
-    if at == path or is_inside(path, at) { result is some(spot) and spot.level >= level }
+    if is_within(path, at) { result is some(spot) and spot.level >= level }
   }
 
   var top: Spot? = none
-  candidates = paths.folders_of(path) + [path]
+  candidates = paths.places_of(path)
   for done, at in candidates {
     invariant every i in 0..done {
       if @top_at.get(candidates[i]) is some(seen) { top is some(spot) and spot.level >= seen }

@@ -20,6 +20,8 @@ pub spec fn is_inside(path: Str, folder: Str) -> Bool {
   folder.size < path.size and path.bytes[..folder.size] == folder.bytes and path[folder.size] == '/'
 }
 
+pub spec fn is_within(path: Str, place: Str) -> Bool { path == place or is_inside(path, place) }
+
 // The folders that `path` is inside, from the outermost.
 pub fn folders_of(path: Str) -> List<Str> {
   claim every folder: Text { result.has(folder) == is_inside(path, folder) }
@@ -30,6 +32,13 @@ pub fn folders_of(path: Str) -> List<Str> {
   }
 
   folders
+}
+
+// Those folders, and then `path` itself.
+pub fn places_of(path: Str) -> List<Str> {
+  claim every place: Text { result.has(place) == is_within(path, place) }
+
+  folders_of(path) + [path]
 }
 
 pub fn last_part(path: Str) -> Str { path.cut_last('/').1 else path }
