@@ -1,9 +1,16 @@
 // Combines a stack into one tree. A folder isn't stored: it exists while a file is served in it.
+import ./aliases { Alias, hops_fall, is_in_effect }
 import ./entry { Asset, Kind }
 import ./overlay { is_hidden, Layer, Overlay, Spot }
+import ./paths { AssetPath, is_within }
 
-// A file in the tree, and the pack that supplies it.
-pub data Served { pack: Text, asset: Asset }
+// A file in the tree. `pack` supplies it, and has it at `source`, which is another path if it's
+// shown `via` an alias.
+pub data Served { pack: Text, source: Text, asset: Asset, via: Hop? = none }
+
+// One step through the alias that `pack` has at the path `alias`. It leads `to` another served
+// file.
+pub data Hop { pack: Text, alias: Text, to: Text }
 
 // Something that a pack would have served, and the higher entry that's in its way.
 pub data Hidden { kind: Kind, by_pack: Text, by_path: Text, by_kind: Kind }
@@ -12,6 +19,13 @@ pub type Tree {
   pub readonly served: Map<Text, Served> = Map(),          // by path
   pub readonly hidden: Map<(Text, Text), Hidden> = Map(),  // by path and pack
 }
+
+// Why a stack can't be combined.
+pub type Flaw =
+  | looping(List<Alias>)
+  | dangling(List<Alias>)
+  | path_too_long(Alias)  // It would show a file at a path that nobody could ask for.
+  | too_large
 
 // Every file that nothing higher hides is served, from its own pack.
 pub spec fn serves_all_unhidden(served: Map<Text, Served>, layers: [Layer]) -> Bool {
@@ -28,6 +42,7 @@ spec fn serves(served: Map<Text, Served>, layers: [Layer], level: Int, path: Str
       and not is_hidden(layers, level, path) {
     served.get(path) is some(file)
       and file.pack == layers[level].pack
+      and file.via is none
       and identical(file.asset, asset)
   } else {
     true
@@ -38,13 +53,66 @@ spec fn serves(served: Map<Text, Served>, layers: [Layer], level: Int, path: Str
 pub spec fn is_unhidden_file(layers: [Layer], path: Str, file: Served) -> Bool {
   any level in 0..layers.size {
     layers[level].pack == file.pack
+      and file.source == path
       and layers[level].entries.get(path) is some(:file(asset))
       and identical(asset, file.asset)
       and not is_hidden(layers, level, path)
   }
 }
 
-pub fn combine(stack: Overlay) -> Tree {
+// `file` is another served file, shown by an alias that nothing higher hides at `path`.
+pub spec fn is_unhidden_alias(
+  layers: [Layer],
+  served: Map<Text, Served>,
+  path: Str,
+  file: Served,
+) -> Bool {
+  file.via is some(hop)
+    and served.get(hop.to) is some(original)
+    and identical(file, Served { ..original, via: hop })
+    and any level in 0..layers.size {
+      layers[level].pack == hop.pack and not is_hidden(layers, level, path)
+    }
+}
+
+spec fn is_right_for(layers: [Layer], served: Map<Text, Served>) -> Bool {
+  serves_all_unhidden(served, layers) and every path, file in served {
+    is_unhidden_file(layers, path, file) or is_unhidden_alias(layers, served, path, file)
+  }
+}
+
+spec fn has_file_within(served: Map<Text, Served>, place: Str) -> Bool {
+  any path, _ in served { is_within(path, place) }
+}
+
+// Aliases of folders can multiply a tree, so this gives up past `max_paths`, served or hidden.
+pub fn combine(stack: Overlay, max_paths: Int) -> Tree {
+  claim if succeeds { is_right_for(stack.layers, result.served) }
+
+  // No alias dangles, and none loops.
+  claim if succeeds {
+    every alias: Alias {
+      if is_in_effect(stack.layers, alias) { has_file_within(result.served, alias.target) }
+    }
+  }
+
+  claim if succeeds {
+    any hops: Map<Text, Int> { hops_fall(aliases.in_effect(stack), hops) }
+  }
+
+  in_effect = aliases.in_effect(stack)
+  _ = aliases.count_hops(stack, in_effect) catch e { fail Flaw.looping(e.aliases) }
+
+  var tree = place_files(stack)
+  tree.check_size(max_paths)
+  tree.show_aliases(stack, in_effect, max_paths)
+
+  broken = dangling(tree.served, in_effect)
+  if not broken.is_empty() { fail Flaw.dangling(broken) }
+  tree
+}
+
+fn place_files(stack: Overlay) -> Tree {
   claim serves_all_unhidden(result.served, stack.layers)
   claim every path, file in result.served { is_unhidden_file(stack.layers, path, file) }
 
@@ -58,16 +126,89 @@ pub fn combine(stack: Overlay) -> Tree {
         _rest.has(done) or serves(tree.served, stack.layers, level, done)
       }
 
-      :file(asset) = entry else continue
+      if entry is :remove | :replace { continue }
       prove every lower in 0..level { is_hidden(stack.layers, lower, path) }
-      match stack.hider(level, path) {
-        some(hider) => tree.hidden[(path, layer.pack)] = hidden_by(stack, hider, :file)
-        none => tree.served[path] = Served { pack: layer.pack, asset }
+      if stack.hider(level, path) is some(hider) {
+        tree.hidden[(path, layer.pack)] = hidden_by(stack, hider, entry.kind())
+      } else if entry is :file(asset) {
+        tree.served[path] = Served { pack: layer.pack, source: path, asset }
       }
     }
   }
 
   tree
+}
+
+// Offers each served file to the aliases that point at it, or at a folder around it. What they show
+// is then offered in its turn.
+fn Tree.show_aliases(edit self, stack: Overlay, in_effect: [Alias], max_paths: Int) {
+  proved require is_right_for(stack.layers, @served)
+  claim is_right_for(stack.layers, @served)
+
+  by_target = in_effect.group_by(alias => alias.target)
+  var waiting = @served.keys()
+  while waiting.pop() is some(original) {
+    for target in paths.places_of(original) {
+      for alias in by_target.get(target) else continue {
+        path = "{alias.path}{original[target.size..]}"
+        if @show(stack, alias, original, path) { waiting.push(path) }
+        @check_size(max_paths)
+      }
+    }
+  }
+}
+
+// Serves the file at `original` at `path` too. Returns false if a higher layer hides it there.
+fn Tree.show(edit self, stack: Overlay, alias: Alias, original: Str, path: Str) -> Bool {
+  proved require is_right_for(stack.layers, @served)
+  claim is_right_for(stack.layers, @served)
+
+  pack = stack.layers[alias.level].pack
+  if stack.hider(alias.level, path) is some(hider) {
+    @hidden[(path, pack)] = hidden_by(stack, hider, :alias)
+    return false
+  }
+
+  if AssetPath.of(path) is none { fail Flaw.path_too_long(alias) }
+  if @served.has(path) { panic("a pack has nothing inside its own alias") }
+  file = @served.get(original) else panic("only a served file is offered")
+  @served[path] = Served { ..file, via: Hop { pack, alias: alias.path, to: original } }
+  true
+}
+
+fn Tree.check_size(self, max_paths: Int) {
+  if @served.size + @hidden.size > max_paths { fail Flaw.too_large }
+}
+
+fn dangling(served: Map<Text, Served>, in_effect: [Alias]) -> List<Alias> {
+  claim every alias in in_effect { result.has(alias) != has_file_within(served, alias.target) }
+
+  var missing = Set.of(in_effect.map(alias => alias.target))
+  for path, _ in served {
+    invariant every alias in in_effect {
+      missing.has(alias.target)
+        != any done, _ in served { not _rest.has(done) and is_within(done, alias.target) }
+    }
+
+    remove_places(edit missing, path)
+  }
+
+  in_effect.filter(alias => missing.has(alias.target))
+}
+
+fn remove_places(edit missing: Set<Text>, path: Str) {
+  claim every place: Text {
+    missing.has(place) == ((old missing).has(place) and not is_within(path, place))
+  }
+
+  places = paths.places_of(path)
+  for done, place in places {
+    invariant every other: Text {
+      missing.has(other) == ((old missing).has(other) and not places[..done].has(other))
+    }
+
+    _ = missing.swap_remove(place)
+  }
 }
 
 fn hidden_by(stack: Overlay, hider: Spot, kind: Kind) -> Hidden {

@@ -1,6 +1,6 @@
 import ./overlay { stack_of }
 
-fn tree_of(packs: [Str]) -> Tree { combine(stack_of(packs)) }
+pub fn tree_of(packs: [Str]) -> Tree { combine(stack_of(packs), max_paths: 1_000) }
 
 // Each served path and its pack, as in "sky:base sun:fair".
 fn served_by(packs: [Str]) -> Text {
@@ -34,4 +34,33 @@ test "a hidden file says what hides it" {
   hidden = tree_of(["base: t/a = 1", "snow: replace t"]).hidden
   expect hidden.get(("t/a", "base"))
     == Hidden { kind: :file, by_pack: "snow", by_path: "t", by_kind: :replace }
+}
+
+test "an alias shows whatever wins at its target, from above or below" {
+  expect served_by(["base: a = 1, b -> a", "fair: a = 2"]) == "a:fair b:fair"
+  expect served_by(["base: a = 1, b = 1", "fair: b -> c, c -> a"]) == "a:base b:base c:base"
+}
+
+test "an alias of a folder takes a lower folder's place, and higher packs edit what it shows" {
+  packs = ["base: t/a = 1, t/b = 1, t/c = 1, u/z = 1", "link: u -> t", "top: u/a = 2, remove u/b"]
+  expect served_by(packs) == "t/a:base t/b:base t/c:base u/a:top u/c:base"
+  expect tree_of(packs).served.get("u/c")?.via == Hop { pack: "link", alias: "u", to: "t/c" }
+}
+
+test "a stack with a looping or dangling alias is refused" {
+  expect tree_of(["p: a -> b, b -> a"]) fails :looping([_, _])
+  expect tree_of(["p: a -> b, bc = 1"]) fails :dangling([Alias { path: "a", .. }])
+  expect tree_of(["p: a -> t, t/f = 1", "q: replace t"]) fails :dangling([_])
+  expect tree_of(["p: a -> f/inside, f = 1, b -> a"]) fails :dangling([_, _])
+  expect served_by(["p: a -> nowhere", "q: remove a"]) == ""
+}
+
+test "aliases can't make a tree too large, or a path too long" {
+  doubling = List.filled_by(12, i => "d{i + 1}/a -> d{i}, d{i + 1}/b -> d{i}").join(",")
+  expect tree_of(["p: d0/f = 1, {doubling}"]) fails :too_large
+  expect tree_of(["p: t/f = 1, {"x".repeat(254)} -> t"]) fails :path_too_long(_)
+
+  stack = stack_of(["p: a = 1", "q: a = 2, b -> a"])
+  expect combine(stack, max_paths: 3).served.size == 2
+  expect combine(stack, max_paths: 2) fails :too_large
 }
