@@ -148,6 +148,10 @@ fn follow(
     every known, count in old hops { hops.get(known) == count }
   }
 
+  claim if succeeds { trail.size == (old trail).size }
+  claim terminates
+  decreases max_hops + 1 - trail.size
+
   // A chain that's known to be too long is followed again, so that the refusal can name all of it.
   if hops.get(path) is some(count) and trail.size + count <= max_hops { return count }
   if trail.size > max_hops { fail Looping { aliases: without_repeats(trail) } }

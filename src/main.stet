@@ -14,6 +14,7 @@ import ./accounts
 import ./packs
 import ./state { database }
 import ./pack_entries
+import ./realms
 
 const upload_quota = attachments.Options {
   max_bytes_per_owner: 200 << 30,
@@ -24,6 +25,7 @@ fn add_routes(edit router: http.Router<Text>) {
   accounts.add_routes(edit router)
   packs.add_routes(edit router)
   pack_entries.add_routes(edit router)
+  realms.add_routes(edit router)
   router.health("/healthz", () => true)
 }
 

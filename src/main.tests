@@ -48,3 +48,12 @@ pub fn put_entry(by: TestClient, pack: Str, line: Str) -> Reply {
 
   by.put("/packs/{pack}/markers/{path}", marker)
 }
+
+pub fn set_stack(by: TestClient, realm: Str, packs: List<Text>) -> Reply {
+  by.put("/realms/{realm}/stack", json.object().put("packs", packs).finish())
+}
+
+pub fn add_realm(lead: TestClient, realm: Str, packs: List<Text>) {
+  expect lead.post("/realms", json.object().put("name", realm).finish()).status() == 201
+  expect set_stack(lead, realm, packs).status() == 200
+}

@@ -3,6 +3,10 @@
 import server/attachments
 import ./entry { Asset }
 
+fn asset() -> Asset {
+  Asset { file: attachments.fake_file(), uploaded_at: Moment.epoch() }
+}
+
 // Ann owns the pack "base".
 fn world() -> State {
   var state = State {}
@@ -10,9 +14,9 @@ fn world() -> State {
   state
 }
 
-fn is_allowed(user_id: Str, make_edit: fn(edit State)) -> Bool {
+fn is_allowed(user_id: Str, make_edit: fn(edit State), role: Role = :artist) -> Bool {
   before = world()
-  var after = copy before, tx = saved_state.fake_tx(user_id, Moment.epoch())
+  var after = copy before, tx = saved_state.fake_tx(user_id, Moment.epoch(), role.rank)
   make_edit(edit after)
   saved_state.run_rules(before, after, edit tx)
   tx.broken_rule is none
@@ -26,8 +30,17 @@ test "only its owner changes a pack" {
 }
 
 test "only its owner changes what's in a pack" {
-  file = Entry.file(Asset { file: attachments.fake_file(), uploaded_at: Moment.epoch() })
+  file = Entry.file(asset())
   expect is_allowed("ann", state => state.entries.put(("base", "sky"), file))
   expect not is_allowed("bo", state => state.entries.put(("base", "sky"), file))
   expect not is_allowed("ann", state => state.entries.put(("nowhere", "sky"), file))
+}
+
+test "only a lead changes a realm" {
+  role = each(Role.all)
+  file = Served { pack: "base", source: "sky", asset: asset() }
+  realm = Realm { packs: [], version: "1" }
+  expect is_allowed("ann", state => state.realms.put("north", realm), role) == (role == :lead)
+  expect is_allowed("ann", state => state.served.put(("north", "sky"), file), role)
+    == (role == :lead)
 }

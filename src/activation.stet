@@ -1,0 +1,83 @@
+// Makes a stack active. A realm stores its whole combined tree, so later edits to its packs don't
+// reach it, and every read of a path gets its answer from one row.
+import error
+import ./entry { Entry }
+import ./overlay { Layer, Overlay }
+import ./state { State }
+import ./tree { Flaw, Hidden, Served, Tree }
+
+// The most entries that a stack's packs may hold, and the most paths that they may come to.
+pub const max_paths = 200_000
+
+// Combines `packs` as they are now, from the bottom up.
+pub fn tree_for(state: State, packs: [Text]) -> Tree {
+  if Set.of(packs).size != packs.size {
+    fail error.bad_request("A pack can be in a stack only once.", code: "repeated_pack")
+  }
+
+  if packs.find_where(pack => not state.packs.has(pack)) is some(level) {
+    fail error.new(422, "Pack {level + 1} of that stack doesn't exist.", code: "unknown_pack")
+  }
+
+  if packs.sum(pack => state.entries.count_under(pack)) > max_paths { fail Flaw.too_large }
+  var stack = Overlay()
+  for pack in packs { stack.push(layer_of(state, pack)) }
+  tree.combine(stack, max_paths)
+}
+
+fn layer_of(state: State, pack: Str) -> Layer {
+  var entries = Map<Text, Entry>()
+  for row in state.entries.all().under(pack) { entries[row.key().1] = row.value() }
+  Layer { pack, entries }
+}
+
+pub data Change { path: Text, before: Served?, after: Served? }
+
+// How `next` differs from what the realm serves now.
+pub fn changes(state: State, realm: Str, next: Tree) -> List<Change> {
+  claim every change in result {
+    change.before != change.after
+      and change.before == state.served.row((realm, change.path))
+      and change.after == next.served.get(change.path)
+  }
+
+  claim every path: Text {
+    state.served.row((realm, path)) == next.served.get(path)
+      or any change in result { change.path == path }
+  }
+
+  gone = served_paths(state, realm).filter(path => not next.served.has(path))
+  candidates = next.served.keys() + gone
+  var found = List<Change>()
+  for done, path in candidates {
+    invariant every i in 0..done {
+      state.served.row((realm, candidates[i])) == next.served.get(candidates[i])
+        or any change in found { change.path == candidates[i] }
+    }
+
+    change = Change { path, before: state.served.get((realm, path)), after: next.served.get(path) }
+    if change.before != change.after { found.push(change) }
+  }
+
+  found
+}
+
+fn served_paths(state: State, realm: Str) -> List<Text> {
+  claim every path: Text { state.served.row((realm, path)) is none or result.has(path) }
+
+  state.served.all().under(realm).keys().map(key => key.1)
+}
+
+pub fn install(edit state: State, realm: Str, next: Tree) {
+  claim every path: Text { state.served.row((realm, path)) == next.served.get(path) }
+  claim every key: (Text, Text) {
+    key.0 == realm or state.served.row(key) == (old state).served.row(key)
+  }
+
+  for change in changes(state, realm, next) {
+    match change.after {
+      some(file) => state.served.put((realm, change.path), file)
+      none => state.served.remove((realm, change.path))
+    }
+  }
+}

@@ -1,0 +1,70 @@
+// The routes for realms and their stacks. Any member may look, and only a lead may edit.
+import error
+import json { Json }
+import server/http { Created, Reply, Request, Response, SignedIn }
+import server/verbs { Verbs }
+import ./accounts { Lead }
+import ./activation
+import ./names { Name }
+import ./refusals
+import ./requests { Paging }
+import ./state { database, Realm, State }
+import ./tree { Flaw }
+
+pub fn add_routes(edit router: http.Router<Text>) {
+  router.write("POST /realms", create)
+  router.read("GET /realms", list)
+  router.read("GET /realms/:realm", show)
+  router.with(requests.whole_tree, group => { group.write("PUT /realms/:realm/stack", activate) })
+}
+
+data RealmView is Json { name: Text, version: Text, packs: List<Text>, files: Int }
+data RealmPage is Json { realms: List<RealmView>, next: Text? }
+
+fn view_of(state: State, name: Str, realm: Realm) -> RealmView {
+  RealmView {
+    name,
+    version: realm.version,
+    packs: realm.packs,
+    files: state.served.count_under(name),
+  }
+}
+
+data NewRealm is Json { name: Name }
+
+fn create(lead: Lead, request: Request, new: NewRealm) -> Response {
+  database.write(request, lead, (state, tx) => {
+    if state.realms.has(new.name) { fail error.conflict("That name is in use.", code: "taken") }
+    realm = Realm { packs: [], version: tx.new_id() }
+    state.realms.insert(new.name, realm)
+    Created(view_of(state, new.name, realm)).respond()
+  })
+}
+
+fn list(_: SignedIn<Text>, request: Request, paging: Paging) -> RealmPage {
+  database.read(request, state => {
+    page = state.realms.all()
+      .page(paging.from, paging.limit, (name, realm) => view_of(state, name, realm))
+    RealmPage { realms: page.items, next: page.next }
+  })
+}
+
+fn show(_: SignedIn<Text>, request: Request, realm: Str) -> RealmView {
+  database.read(request, state => view_of(state, realm, error.found(state.realms.get(realm))))
+}
+
+// The names of a stack's packs, from the bottom up.
+pub type Stack = List<Text> where it.size <= 256, "can have up to 256 packs"
+
+data NewStack is Json { packs: Stack }
+
+fn activate(lead: Lead, request: Request, realm: Str, new: NewStack) -> Response {
+  database.write(request, lead, (state, tx) => {
+    if not state.realms.has(realm) { fail error.not_found() }
+    next = activation.tree_for(state, new.packs) catch Flaw(flaw) { return refusals.of_flaw(flaw) }
+    activation.install(edit state, realm, next)
+    active = Realm { packs: new.packs, version: tx.new_id() }
+    state.realms.put(realm, active)
+    http.json_of(200, view_of(state, realm, active))
+  })
+}

@@ -1,0 +1,42 @@
+import server/scenarios
+import ./main { add_pack, add_realm, first_lead, member, set_stack, with_server }
+
+with scenarios
+
+test "only a lead makes a realm or orders its packs" {
+  with_server(() => {
+    (lea, ann) = (first_lead(), member("ann"))
+    add_pack(ann, "base", ["sky = blue", "sea = green"])
+    add_pack(ann, "dry", ["remove sea"])
+    expect ann.post("/realms", `{"name":"north"}`).status() == 403
+    add_realm(lea, "north", ["dry", "base"])
+    expect lea.post("/realms", `{"name":"north"}`).status() == 409
+    expect set_stack(ann, "north", []).status() == 403
+    expect ann.get("/realms/north").int_at("files") == 2
+
+    expect set_stack(lea, "north", ["base", "dry"]).int_at("files") == 1
+    expect ann.get("/realms").json_at("realms.0.packs") == `["base","dry"]`
+    expect set_stack(lea, "south", []).status() == 404
+  })
+}
+
+test "a bad stack is refused with its reason, and the realm stays as it was" {
+  with_server(() => {
+    lea = first_lead()
+    add_pack(lea, "base", ["sky = blue", "roof -> sky"])
+    add_pack(lea, "cut", ["remove sky"])
+    add_pack(lea, "knot", ["sky -> roof"])
+    add_realm(lea, "north", ["base"])
+    before = lea.get("/realms/north").body
+
+    dangling = set_stack(lea, "north", ["base", "cut"])
+    expect dangling.status() == 422 and dangling.text_at("error") == "dangling_alias"
+    expect dangling.json_at("aliases") == `[{"pack":"base","path":"roof","target":"sky"}]`
+    looping = set_stack(lea, "north", ["base", "knot"])
+    expect looping.status() == 422 and looping.text_at("error") == "looping_alias"
+    expect looping.int_at("aliases.size") == 2
+    expect set_stack(lea, "north", ["base", "base"]).text_at("error") == "repeated_pack"
+    expect set_stack(lea, "north", ["base", "typo"]).text_at("error") == "unknown_pack"
+    expect lea.get("/realms/north").body == before
+  })
+}
