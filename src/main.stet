@@ -15,6 +15,7 @@ import ./packs
 import ./state { database }
 import ./pack_entries
 import ./realms
+import ./browse
 
 const upload_quota = attachments.Options {
   max_bytes_per_owner: 200 << 30,
@@ -26,6 +27,7 @@ fn add_routes(edit router: http.Router<Text>) {
   packs.add_routes(edit router)
   pack_entries.add_routes(edit router)
   realms.add_routes(edit router)
+  browse.add_routes(edit router)
   router.health("/healthz", () => true)
 }
 

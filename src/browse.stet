@@ -1,0 +1,111 @@
+// The routes that read a realm's combined tree.
+import codec
+import error
+import json { Json }
+import server/http { Request, SignedIn }
+import server/verbs { Verbs }
+import ./listing
+import ./requests { PageSize }
+import ./state { database, Realm, State }
+import ./tree { Served }
+
+pub fn add_routes(edit router: http.Router<Text>) {
+  router.read("GET /realms/:realm/tree", list_root)
+  router.read("GET /realms/:realm/tree/*", list)
+  router.stream("GET /realms/:realm/files/*", download)
+}
+
+// A client that sends the `version` from its listing is told if the realm has changed since, and so
+// never mixes the files of two stacks.
+fn realm_to_read(state: State, name: Str, version: Text?) -> Realm {
+  realm = error.found(state.realms.get(name))
+  if version is some(wanted) and wanted != realm.version {
+    fail error.conflict("The realm has changed since that version.", code: "stale_version")
+  }
+
+  realm
+}
+
+pub data FileView is Json { path: Text, pack: Text, source: Text, size: Int, sha256: Text }
+
+pub fn file_view(path: Str, served: Served) -> FileView {
+  claim result.path == path and result.pack == served.pack
+
+  file = served.asset.file
+  FileView {
+    path,
+    pack: served.pack,
+    source: served.source,
+    size: file.blob.size,
+    sha256: file.sha256,
+  }
+}
+
+data ListQuery is http.Query {
+  version: Text?,
+  recursive: Bool = false,
+  from: Text = "",
+  limit: PageSize = requests.usual_page_size,
+}
+
+data FolderView is Json { version: Text, folders: List<Text>, files: List<FileView>, next: Text? }
+
+fn list_root(caller: SignedIn<Text>, request: Request, realm: Str, query: ListQuery) -> FolderView {
+  list(caller, request, realm, http.Rest { text: "" }, query)
+}
+
+fn list(
+  _: SignedIn<Text>,
+  request: Request,
+  realm: Str,
+  rest: http.Rest,
+  query: ListQuery,
+) -> FolderView {
+  prefix = if rest.text == "" {
+    ""
+  } else {
+    "{requests.path_in(http.Rest { text: rest.text.trim_suffix("/") })}/"
+  }
+
+  // A cursor is a path in hex, so that it can go in a URL as it is.
+  from = error.check_field("from", codec.from_hex(query.from)?.into_text(), "must be a page's next")
+  database.read(request, state => {
+    version = realm_to_read(state, realm, query.version).version
+    if not listing.is_folder(state, realm, prefix) { fail error.not_found() }
+    page = listing.list(state, realm, listing.Wanted {
+      prefix,
+      from,
+      limit: query.limit,
+      recursive: query.recursive,
+    })
+
+    FolderView {
+      version,
+      folders: page.items.filter(item => item.file is none).map(item => item.path),
+      files: page.items.filter_map(item => file_view(item.path, try item.file)),
+      next: page.next.map(path => codec.hex(path)),
+    }
+  })
+}
+
+data AtVersion is http.Query { version: Text? }
+
+fn download(
+  _: SignedIn<Text>,
+  edit out: http.Stream,
+  request: Request,
+  realm: Str,
+  rest: http.Rest,
+  query: AtVersion,
+) {
+  path = requests.path_in(rest)
+  (version, served) = database.read(request, state => {
+    (
+      realm_to_read(state, realm, query.version).version,
+      error.found(listing.file_at(state, realm, path)),
+    )
+  })
+
+  http.add_response_header("x-realm-version", version)
+  requests.send_asset(request, edit out, path, served.pack, served.asset)
+}
