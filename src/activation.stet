@@ -3,7 +3,7 @@
 import error
 import ./entry { Entry }
 import ./overlay { Layer, Overlay }
-import ./state { State }
+import ./state { HiddenRows, State }
 import ./tree { Flaw, Hidden, Served, Tree }
 
 // The most entries that a stack's packs may hold, and the most paths that they may come to.
@@ -79,5 +79,17 @@ pub fn install(edit state: State, realm: Str, next: Tree) {
       some(file) => state.served.put((realm, change.path), file)
       none => state.served.remove((realm, change.path))
     }
+  }
+
+  record_hidden(edit state.hidden, realm, next)
+}
+
+fn record_hidden(edit rows: HiddenRows, realm: Str, next: Tree) {
+  for (_, path, pack) in rows.all().under(realm).keys() {
+    if not next.hidden.has((path, pack)) { rows.remove((realm, path, pack)) }
+  }
+
+  for (path, pack), hidden in next.hidden {
+    if rows.get((realm, path, pack)) != hidden { rows.put((realm, path, pack), hidden) }
   }
 }

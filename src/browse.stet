@@ -5,6 +5,7 @@ import json { Json }
 import server/http { Request, SignedIn }
 import server/verbs { Verbs }
 import ./listing
+import ./origin { Origin }
 import ./requests { PageSize }
 import ./state { database, Realm, State }
 import ./tree { Served }
@@ -13,6 +14,7 @@ pub fn add_routes(edit router: http.Router<Text>) {
   router.read("GET /realms/:realm/tree", list_root)
   router.read("GET /realms/:realm/tree/*", list)
   router.stream("GET /realms/:realm/files/*", download)
+  router.read("GET /realms/:realm/origin/*", explain)
 }
 
 // A client that sends the `version` from its listing is told if the realm has changed since, and so
@@ -108,4 +110,17 @@ fn download(
 
   http.add_response_header("x-realm-version", version)
   requests.send_asset(request, edit out, path, served.pack, served.asset)
+}
+
+fn explain(
+  _: SignedIn<Text>,
+  request: Request,
+  realm: Str,
+  rest: http.Rest,
+  query: AtVersion,
+) -> Origin {
+  path = requests.path_in(rest)
+  database.read(request, state => {
+    error.found(origin.explain(state, realm, realm_to_read(state, realm, query.version), path))
+  })
 }

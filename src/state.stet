@@ -3,7 +3,7 @@ import server/saved_state { Tx }
 import server/store
 import ./accounts { Role }
 import ./entry { Entry }
-import ./tree { Served }
+import ./tree { Hidden, Served }
 
 // `owner` is a member's id.
 pub data Pack { owner: Text }
@@ -11,11 +11,14 @@ pub data Pack { owner: Text }
 // `packs` is the active stack, from the bottom up. Each activation gives a realm a new `version`.
 pub data Realm { packs: List<Text>, version: Text }
 
+pub type HiddenRows = store.Table<(Text, Text, Text), Hidden>  // by realm, path and pack
+
 pub type State {
   pub packs: store.Table<Text, Pack> = store.Table(),             // by name
   pub entries: store.Table<(Text, Text), Entry> = store.Table(),  // by pack and path
   pub realms: store.Table<Text, Realm> = store.Table(),           // by name
   pub served: store.Table<(Text, Text), Served> = store.Table(),  // by realm and path
+  pub hidden: HiddenRows = store.Table(),
 }
 
 pub State is store.Tables
@@ -34,7 +37,7 @@ pub State is saved_state.Stored {
   keeps_files = true
 
   fn rules(before: State, after: State, edit tx: Tx) {
-    State { packs, entries, realms, served } = after
+    State { packs, entries, realms, served, hidden } = after
 
     only_own_packs = packs.all_old_rows(before.packs, pack => pack.owner == tx.user_id)
       and packs.all_new_values(before.packs, pack => pack.owner, owner => owner == tx.user_id)
@@ -46,6 +49,7 @@ pub State is saved_state.Stored {
 
     realms_are_untouched = realms.all_changes(before.realms, (_, _, _) => false)
       and served.all_changes(before.served, (_, _, _) => false)
+      and hidden.all_changes(before.hidden, (_, _, _) => false)
     tx.guard_rule("only a lead changes a realm", tx.role >= Role.lead.rank or realms_are_untouched)
   }
 }

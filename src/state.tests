@@ -40,6 +40,9 @@ test "only a lead changes a realm" {
   role = each(Role.all)
   file = Served { pack: "base", source: "sky", asset: asset() }
   realm = Realm { packs: [], version: "1" }
+  hidden = Hidden { kind: :file, by_pack: "fair", by_path: "sky", by_kind: :remove }
+  expect is_allowed("ann", state => state.hidden.put(("north", "sky", "base"), hidden), role)
+    == (role == :lead)
   expect is_allowed("ann", state => state.realms.put("north", realm), role) == (role == :lead)
   expect is_allowed("ann", state => state.served.put(("north", "sky"), file), role)
     == (role == :lead)

@@ -1,0 +1,39 @@
+import server/scenarios
+import ./main { add_pack, add_realm, first_lead, set_stack, with_server }
+
+with scenarios
+
+test "an origin names each alias on the way, the pack at the end, and what that overrides" {
+  with_server(() => {
+    lea = first_lead()
+    add_pack(lea, "base", ["town/inn = oak", "camp -> town"])
+    add_pack(lea, "fair", ["town/inn = flags", "home -> camp/inn"])
+    add_realm(lea, "north", ["base", "fair"])
+
+    origin = lea.get("/realms/north/origin/home")
+    expect origin.text_at("file.pack") == "fair" and origin.text_at("file.source") == "town/inn"
+    expect origin.int_at("aliases.size") == 2 and origin.int_at("hidden.size") == 1
+    expect origin.json_at("aliases.0")
+      == `{"pack":"fair","alias":"home","from":"home","to":"camp/inn"}`
+    expect origin.json_at("aliases.1")
+      == `{"pack":"base","alias":"camp","from":"camp/inn","to":"town/inn"}`
+    expect origin.text_at("hidden.0.pack") == "base"
+    expect origin.json_at("hidden.0.by") == `{"pack":"fair","path":"town/inn","kind":"file"}`
+  })
+}
+
+test "a missing file's origin names the marker that hides it, for as long as it does" {
+  with_server(() => {
+    lea = first_lead()
+    add_pack(lea, "base", ["town/inn = oak"])
+    add_pack(lea, "ruin", ["remove town"])
+    add_realm(lea, "north", ["base", "ruin"])
+    origin = lea.get("/realms/north/origin/town/inn")
+    expect origin.json_at("hidden.0.by") == `{"pack":"ruin","path":"town","kind":"remove"}`
+    expect not origin.contains("sha256")
+    expect lea.get("/realms/north/origin/town/well").status() == 404
+
+    expect set_stack(lea, "north", ["ruin", "base"]).status() == 200
+    expect lea.get("/realms/north/origin/town/inn").json_at("hidden") == "[]"
+  })
+}
