@@ -1,9 +1,11 @@
 // Makes a stack active. A realm stores its whole combined tree, so later edits to its packs don't
 // reach it, and every read of a path gets its answer from one row.
+import codec
 import error
+import sha256
 import ./entry { Entry }
 import ./overlay { Layer, Overlay }
-import ./state { HiddenRows, State }
+import ./state { HiddenRows, Realm, State }
 import ./tree { Flaw, Hidden, Served, Tree }
 
 // The most entries that a stack's packs may hold, and the most paths that they may come to.
@@ -29,6 +31,13 @@ fn layer_of(state: State, pack: Str) -> Layer {
   var entries = Map<Text, Entry>()
   for row in state.entries.all().under(pack) { entries[row.key().1] = row.value() }
   Layer { pack, entries }
+}
+
+// Identifies all that a preview of `packs` depends on. No version is ever used twice, so it stands
+// for its pack or realm too.
+pub fn fingerprint(state: State, realm: Realm, packs: [Text]) -> Text {
+  versions = packs.map(pack => state.packs.get(pack)?.version else "missing")
+  codec.hex(sha256.sha256("{realm.version} {versions.join(" ")}"))
 }
 
 pub data Change { path: Text, before: Served?, after: Served? }

@@ -16,6 +16,7 @@ import ./state { database }
 import ./pack_entries
 import ./realms
 import ./browse
+import ./preview
 
 const upload_quota = attachments.Options {
   max_bytes_per_owner: 200 << 30,
@@ -27,6 +28,7 @@ fn add_routes(edit router: http.Router<Text>) {
   packs.add_routes(edit router)
   pack_entries.add_routes(edit router)
   realms.add_routes(edit router)
+  preview.add_routes(edit router)
   browse.add_routes(edit router)
   router.health("/healthz", () => true)
 }

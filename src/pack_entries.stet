@@ -56,11 +56,19 @@ fn contradicts_pack(state: State, pack: Str, path: Str, kind: Kind) -> Bool {
   })
 }
 
-fn put(edit state: State, tx: Tx, pack: Str, path: AssetPath, entry: Entry) -> Response {
+fn put(edit state: State, edit tx: Tx, pack: Str, path: AssetPath, entry: Entry) -> Response {
   check_put(state, tx, pack, path, entry.kind())
   status: u16 = if state.entries.has((pack, path)) { 200 } else { 201 }
   state.entries.put((pack, path), entry)
+  note_edit(edit state, edit tx, pack)
   http.json_of(status, view_of(path, entry))
+}
+
+fn note_edit(edit state: State, edit tx: Tx, pack: Str) {
+  version = tx.new_id()
+  if not state.packs.update(pack, row => { row.version = version }) {
+    panic("its owner was just checked")
+  }
 }
 
 data EntryView is Json {
@@ -112,7 +120,7 @@ fn upload(
       check_put(state, tx, pack, path, :file)
       tx.user_id
     },
-    (state, tx, file) => put(edit state, tx, pack, path, :file(Asset {
+    (state, tx, file) => put(edit state, edit tx, pack, path, :file(Asset {
       file,
       uploaded_at: tx.now,
     })),
@@ -137,7 +145,7 @@ fn add_marker(
     else => fail error.bad_request("An alias needs a target, and other markers can't have one.")
   }
 
-  database.write(request, caller, (state, tx) => put(edit state, tx, pack, path, marker))
+  database.write(request, caller, (state, tx) => put(edit state, edit tx, pack, path, marker))
 }
 
 fn download(
@@ -158,6 +166,7 @@ fn delete(caller: SignedIn<Text>, request: Request, pack: Str, rest: http.Rest) 
     check_owner(state, tx, pack)
     if not state.entries.has((pack, path)) { fail error.not_found() }
     state.entries.remove((pack, path))
+    note_edit(edit state, edit tx, pack)
     http.empty(204)
   })
 }

@@ -13,7 +13,8 @@ data NewPack is Json { name: Name }
 fn create(caller: SignedIn<Text>, request: Request, new: NewPack) -> Response {
   database.write(request, caller, (state, tx) => {
     if state.packs.has(new.name) { fail error.conflict("That name is in use.", code: "taken") }
-    state.packs.insert(new.name, Pack { owner: tx.user_id })
+    version = tx.new_id()
+    state.packs.insert(new.name, Pack { owner: tx.user_id, version })
     Created(new).respond()
   })
 }

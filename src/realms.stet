@@ -56,11 +56,19 @@ fn show(_: SignedIn<Text>, request: Request, realm: Str) -> RealmView {
 // The names of a stack's packs, from the bottom up.
 pub type Stack = List<Text> where it.size <= 256, "can have up to 256 packs"
 
-data NewStack is Json { packs: Stack }
+// With a `preview`, the stack is made active only if that preview is still exact.
+data NewStack is Json { packs: Stack, preview: Text? }
 
 fn activate(lead: Lead, request: Request, realm: Str, new: NewStack) -> Response {
   database.write(request, lead, (state, tx) => {
-    if not state.realms.has(realm) { fail error.not_found() }
+    current = error.found(state.realms.get(realm))
+    if new.preview is some(seen) and seen != activation.fingerprint(state, current, new.packs) {
+      fail error.conflict(
+        "That preview is out of date, or is of another stack.",
+        code: "stale_preview",
+      )
+    }
+
     next = activation.tree_for(state, new.packs) catch Flaw(flaw) { return refusals.of_flaw(flaw) }
     activation.install(edit state, realm, next)
     active = Realm { packs: new.packs, version: tx.new_id() }

@@ -5,8 +5,8 @@ import ./accounts { Role }
 import ./entry { Entry }
 import ./tree { Hidden, Served }
 
-// `owner` is a member's id.
-pub data Pack { owner: Text }
+// `owner` is a member's id. Each edit of its entries gives a pack a new `version`.
+pub data Pack { owner: Text, version: Text }
 
 // `packs` is the active stack, from the bottom up. Each activation gives a realm a new `version`.
 pub data Realm { packs: List<Text>, version: Text }
@@ -46,6 +46,13 @@ pub State is saved_state.Stored {
     only_own_entries =
       entries.all_changes(before.entries, ((pack, _), _, _) => before.is_owner(tx.user_id, pack))
     tx.guard_rule("only its owner changes what's in a pack", only_own_entries)
+
+    // Otherwise a preview from before the edit could still be accepted.
+    edits_are_noted = entries.all_changes(
+      before.entries,
+      ((pack, _), _, _) => packs.get(pack)?.version != before.packs.get(pack)?.version,
+    )
+    tx.guard_rule("an edited pack gets a new version", edits_are_noted)
 
     realms_are_untouched = realms.all_changes(before.realms, (_, _, _) => false)
       and served.all_changes(before.served, (_, _, _) => false)

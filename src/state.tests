@@ -10,7 +10,7 @@ fn asset() -> Asset {
 // Ann owns the pack "base".
 fn world() -> State {
   var state = State {}
-  state.packs.put("base", Pack { owner: "ann" })
+  state.packs.put("base", Pack { owner: "ann", version: "1" })
   state
 }
 
@@ -25,15 +25,23 @@ fn is_allowed(user_id: Str, make_edit: fn(edit State), role: Role = :artist) -> 
 test "only its owner changes a pack" {
   expect is_allowed("ann", state => state.packs.remove("base"))
   expect not is_allowed("bo", state => state.packs.remove("base"))
-  expect not is_allowed("bo", state => state.packs.put("base", Pack { owner: "bo" }))
-  expect not is_allowed("bo", state => state.packs.put("new", Pack { owner: "ann" }))
+  expect not is_allowed("bo", state => state.packs.put("base", Pack { owner: "bo", version: "1" }))
+  expect not is_allowed("bo", state => state.packs.put("new", Pack { owner: "ann", version: "1" }))
+}
+
+fn add_marker(edit state: State, pack: Str) {
+  state.entries.put((pack, "sky"), :remove)
+  _ = state.packs.update(pack, row => { row.version = "2" })
 }
 
 test "only its owner changes what's in a pack" {
-  file = Entry.file(asset())
-  expect is_allowed("ann", state => state.entries.put(("base", "sky"), file))
-  expect not is_allowed("bo", state => state.entries.put(("base", "sky"), file))
-  expect not is_allowed("ann", state => state.entries.put(("nowhere", "sky"), file))
+  expect is_allowed("ann", state => add_marker(edit state, "base"))
+  expect not is_allowed("bo", state => add_marker(edit state, "base"), each(Role.all))
+  expect not is_allowed("ann", state => add_marker(edit state, "nowhere"))
+}
+
+test "an edited pack gets a new version" {
+  expect not is_allowed("ann", state => state.entries.put(("base", "sky"), :remove))
 }
 
 test "only a lead changes a realm" {

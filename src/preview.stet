@@ -1,0 +1,72 @@
+// Shows a lead what activating a stack would change, without changing anything.
+import error
+import json { Json }
+import server/http { Request, Response }
+import server/verbs { Verbs }
+import ./accounts { Lead }
+import ./activation { Change }
+import ./browse { FileView }
+import ./realms { Stack }
+import ./refusals
+import ./requests { PageSize }
+import ./state { database }
+import ./tree { Flaw }
+
+pub fn add_routes(edit router: http.Router<Text>) {
+  router.with(requests.whole_tree, group => { group.read("POST /realms/:realm/preview", preview) })
+}
+
+// With `origin_changed`, the bytes stay the same, but come from another pack, upload or alias.
+type ChangeKind = added | removed | contents_changed | origin_changed
+
+fn kind_of(change: Change) -> ChangeKind {
+  before = change.before else return :added
+  after = change.after else return :removed
+  if before.asset.file.sha256 == after.asset.file.sha256 {
+    :origin_changed
+  } else {
+    :contents_changed
+  }
+}
+
+data Proposal is Json { packs: Stack, from: Text = "", limit: PageSize = requests.usual_page_size }
+data ChangeView { path: Text, change: ChangeKind, before: FileView?, after: FileView? }
+
+// `totals` counts the changes on every page, by kind.
+data Preview is Json {
+  preview: Text,
+  totals: Map<Text, Int>,
+  changes: List<ChangeView>,
+  next: Text?,
+}
+
+fn preview(_: Lead, request: Request, realm: Str, proposal: Proposal) -> Response {
+  database.read(request, state => {
+    current = error.found(state.realms.get(realm))
+    next = activation.tree_for(state, proposal.packs) catch Flaw(flaw) {
+      return refusals.of_flaw(flaw)
+    }
+
+    var changes = activation.changes(state, realm, next)
+    changes.sort_by(change => change.path[..])
+    remaining = changes[changes.partition_point(change => change.path < proposal.from)..]
+    http.json_of(200, Preview {
+      preview: activation.fingerprint(state, current, proposal.packs),
+      totals: Map.of(
+        ChangeKind.all,
+        kind => (Text(kind.name), changes.count(change => kind_of(change) == kind)),
+      ),
+      changes: remaining.first_items(proposal.limit).map(view_of),
+      next: remaining.get(proposal.limit)?.path,
+    })
+  })
+}
+
+fn view_of(change: Change) -> ChangeView {
+  ChangeView {
+    path: change.path,
+    change: kind_of(change),
+    before: change.before.map(file => browse.file_view(change.path, file)),
+    after: change.after.map(file => browse.file_view(change.path, file)),
+  }
+}

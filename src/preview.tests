@@ -1,0 +1,101 @@
+import tasks
+import server/scenarios { Reply, TestClient }
+import ./main { add_pack, add_realm, first_lead, member, put_entry, set_stack, with_server }
+
+with scenarios
+
+fn ask(by: TestClient, packs: List<Text>, from: Str = "", limit: Int = 100) -> Reply {
+  body = json.object().put("packs", packs).put("from", from).put("limit", limit)
+  by.post("/realms/north/preview", body.finish())
+}
+
+fn accept(by: TestClient, packs: List<Text>, seen: Reply) -> Reply {
+  body = json.object().put("packs", packs).put("preview", seen.text_at("preview"))
+  by.put("/realms/north/stack", body.finish())
+}
+
+fn summary(seen: Reply) -> Text {
+  List
+    .filled_by(seen.int_at("changes.size"), i => {
+      "{seen.text_at("changes.{i}.path")} {seen.text_at("changes.{i}.change")}"
+    })
+    .join(", ")
+}
+
+// Returns the lead of the realm "north", which has only its base pack.
+fn set_up() -> TestClient {
+  lea = first_lead()
+  add_pack(lea, "base", ["inn = oak", "sea = green", "sky = blue", "well = dry", "roof -> sky"])
+  add_pack(lea, "fair", ["flag = red", "sea = green", "sky = gold", "remove well"])
+  add_realm(lea, "north", ["base"])
+  lea
+}
+
+test "a preview shows what adding, reordering or removing a pack would change" {
+  with_server(() => {
+    lea = set_up()
+    overrides = "roof contents_changed, sea origin_changed, sky contents_changed"
+    adding = ask(lea, ["base", "fair"])
+    expect summary(adding) == "flag added, {overrides}, well removed"
+    expect adding.json_at("changes.1.before")
+      == lea.get("/realms/north/origin/roof").json_at("file")
+
+    expect accept(lea, ["base", "fair"], adding).status() == 200
+    expect adding.json_at("changes.1.after") == lea.get("/realms/north/origin/roof").json_at("file")
+    expect summary(ask(lea, ["base", "fair"])) == ""
+    expect summary(ask(lea, ["fair", "base"])) == "{overrides}, well added"
+    expect summary(ask(lea, ["base"])) == "flag removed, {overrides}, well added"
+  })
+}
+
+test "a preview comes in pages, and each has the totals" {
+  with_server(() => {
+    lea = set_up()
+    first = ask(lea, ["base", "fair"], limit: 3)
+    expect summary(first) == "flag added, roof contents_changed, sea origin_changed"
+    second = ask(lea, ["base", "fair"], from: first.text_at("next"), limit: 2)
+    expect summary(second) == "sky contents_changed, well removed" and not second.contains("next")
+    expect second.json_at("totals")
+      == `{"added":1,"removed":1,"contents_changed":2,"origin_changed":1}`
+  })
+}
+
+test "a preview is only for leads, and refuses what an activation would" {
+  with_server(() => {
+    lea = set_up()
+    expect ask(member("ann"), ["base"]).status() == 403
+    add_pack(lea, "cut", ["remove sky"])
+    refusal = ask(lea, ["base", "cut"])
+    expect refusal.status() == 422 and refusal.body == set_stack(lea, "north", ["base", "cut"]).body
+  })
+}
+
+test "a preview can't be accepted once it's out of date, or for another stack" {
+  with_server(() => {
+    lea = set_up()
+    seen = ask(lea, ["base", "fair"])
+    expect accept(lea, ["fair", "base"], seen).text_at("error") == "stale_preview"
+    meanwhile = match each(0..4) {
+      0 => put_entry(lea, "fair", "sky = black")
+      1 => put_entry(lea, "fair", "remove inn")
+      2 => lea.delete("/packs/base/entries/inn")
+      else => set_stack(lea, "north", [])
+    }
+
+    expect meanwhile.status() < 300
+    expect accept(lea, ["base", "fair"], seen).text_at("error") == "stale_preview"
+  })
+}
+
+test "when two leads accept their previews at once, only one succeeds" {
+  with_server(() => {
+    leads = [set_up(), member("lou", "lead")]
+    stacks: List<List<Text>> = [["base", "fair"], ["fair"]]
+    seen = [ask(leads[0], stacks[0]), ask(leads[1], stacks[1])]
+    statuses = simulate(
+      only: [],
+      () => tasks.map_index(2, i => accept(leads[i], stacks[i], seen[i]).status()),
+    )
+    expect statuses.sorted() == [200, 409]
+  })
+}
