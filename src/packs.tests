@@ -1,5 +1,5 @@
 import server/scenarios { anonymous, kill, start }
-import ./main { member, with_server }
+import ./main { add_pack, add_realm, first_lead, member, put_entry, set_stack, with_server }
 
 with scenarios
 
@@ -13,5 +13,35 @@ test "a pack's name is used once, even after a crash" {
     kill()
     start([])
     expect bo.post("/packs", `{"name":"base"}`).text_at("error") == "taken"
+  })
+}
+
+test "a lead hands a dismissed artist's pack to another" {
+  with_server(() => {
+    (lea, ann, bo) = (first_lead(), member("ann"), member("bo"))
+    add_pack(ann, "base", ["sky = blue"])
+    expect lea.delete("/members/ann").status() == 204
+    expect bo.get("/packs").json_at("packs") == `[{"name":"base","owner":"ann","entries":1}]`
+
+    expect bo.put("/packs/base/owner", `{"owner":"bo"}`).status() == 403
+    expect lea.put("/packs/base/owner", `{"owner":"nobody"}`).status() == 400
+    expect lea.put("/packs/base/owner", `{"owner":"bo"}`).status() == 200
+    expect bo.get("/packs/base").text_at("owner") == "bo"
+    expect put_entry(bo, "base", "sky = red").status() == 200
+  })
+}
+
+test "its owner can delete a pack, unless a realm uses it" {
+  with_server(() => {
+    (lea, ann) = (first_lead(), member("ann"))
+    for pack in ["base", "base2"] { add_pack(ann, pack, ["sky = blue"]) }
+    add_realm(lea, "north", ["base"])
+    expect ann.delete("/packs/base").text_at("error") == "pack_in_use"
+
+    expect set_stack(lea, "north", []).status() == 200
+    expect lea.delete("/packs/base").status() == 403
+    expect ann.delete("/packs/base").status() == 204
+    expect lea.post("/packs", `{"name":"base"}`).int_at("entries") == 0
+    expect ann.get("/packs/base2/files/sky").body == "blue"
   })
 }

@@ -32,16 +32,35 @@ pub fn State.is_owner(self, member_id: Str, pack: Str) -> Bool {
   @packs.get(pack)?.owner == member_id
 }
 
+pub fn State.is_in_use(self, pack: Str) -> Bool {
+  @realms.all().values().any(realm => realm.packs.has(pack))
+}
+
 pub State is saved_state.Stored {
   keeps_members = true
   keeps_files = true
 
   fn rules(before: State, after: State, edit tx: Tx) {
     State { packs, entries, realms, served, hidden } = after
+    is_lead = tx.role >= Role.lead.rank
 
-    only_own_packs = packs.all_old_rows(before.packs, pack => pack.owner == tx.user_id)
-      and packs.all_new_values(before.packs, pack => pack.owner, owner => owner == tx.user_id)
-    tx.guard_rule("only its owner changes a pack", only_own_packs)
+    only_own_packs = packs.all_changes(before.packs, (_, old_pack, new_pack) => {
+      is_handover = old_pack?.version == new_pack?.version
+      if is_handover {
+        is_lead
+      } else {
+        [old_pack, new_pack].all(pack => pack is none or pack?.owner == tx.user_id)
+      }
+    })
+
+    tx.guard_rule("only its owner changes a pack, and only a lead hands it over", only_own_packs)
+
+    // Otherwise someone else could take its name, and so its place in the stack.
+    used_packs_stay = packs.all_changes(
+      before.packs,
+      (name, _, pack) => pack is not none or not after.is_in_use(name),
+    )
+    tx.guard_rule("a pack in an active stack isn't deleted", used_packs_stay)
 
     only_own_entries =
       entries.all_changes(before.entries, ((pack, _), _, _) => before.is_owner(tx.user_id, pack))
@@ -57,6 +76,6 @@ pub State is saved_state.Stored {
     realms_are_untouched = realms.all_changes(before.realms, (_, _, _) => false)
       and served.all_changes(before.served, (_, _, _) => false)
       and hidden.all_changes(before.hidden, (_, _, _) => false)
-    tx.guard_rule("only a lead changes a realm", tx.role >= Role.lead.rank or realms_are_untouched)
+    tx.guard_rule("only a lead changes a realm", is_lead or realms_are_untouched)
   }
 }

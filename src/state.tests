@@ -55,3 +55,19 @@ test "only a lead changes a realm" {
   expect is_allowed("ann", state => state.served.put(("north", "sky"), file), role)
     == (role == :lead)
 }
+
+test "a lead may hand a pack over, but not delete it" {
+  expect is_allowed(
+    "lea",
+    state => state.packs.put("base", Pack { owner: "bo", version: "1" }),
+    :lead,
+  )
+  expect not is_allowed("lea", state => state.packs.remove("base"), :lead)
+}
+
+test "a pack in an active stack isn't deleted" {
+  expect not is_allowed("ann", state => {
+    state.realms.put("north", Realm { packs: ["base"], version: "1" })
+    state.packs.remove("base")
+  }, :lead)
+}
