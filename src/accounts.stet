@@ -8,10 +8,12 @@ import server/verbs { Verbs }
 import ./names { Name }
 import ./state { database }
 
+pub const lead_rank = 1
+
 // `rank` is the role as server/members knows it.
 pub table Role | rank: Int {
   artist       | 0
-  lead         | 1
+  lead         | lead_rank
 }
 
 // The lead whom the settings name outranks the others, and so can dismiss one.

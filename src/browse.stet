@@ -2,8 +2,9 @@
 import codec
 import error
 import json { Json }
-import server/http { Request, SignedIn }
+import server/http { Request }
 import server/verbs { Verbs }
+import ./keys { Reader }
 import ./listing
 import ./origin { Origin }
 import ./requests { PageSize }
@@ -11,10 +12,12 @@ import ./state { database, Realm, State }
 import ./tree { Served }
 
 pub fn add_routes(edit router: http.Router<Text>) {
-  router.read("GET /realms/:realm/tree", list_root)
-  router.read("GET /realms/:realm/tree/*", list)
-  router.stream("GET /realms/:realm/files/*", download)
-  router.read("GET /realms/:realm/origin/*", explain)
+  router.with(keys.open_to_keys, group => {
+    group.read("GET /realms/:realm/tree", list_root)
+    group.read("GET /realms/:realm/tree/*", list)
+    group.stream("GET /realms/:realm/files/*", download)
+    group.read("GET /realms/:realm/origin/*", explain)
+  })
 }
 
 // A client that sends the `version` from its listing is told if the realm has changed since, and so
@@ -52,17 +55,11 @@ data ListQuery is http.Query {
 
 data FolderView is Json { version: Text, folders: List<Text>, files: List<FileView>, next: Text? }
 
-fn list_root(caller: SignedIn<Text>, request: Request, realm: Str, query: ListQuery) -> FolderView {
-  list(caller, request, realm, http.Rest { text: "" }, query)
+fn list_root(reader: Reader, request: Request, query: ListQuery) -> FolderView {
+  list(reader, request, http.Rest { text: "" }, query)
 }
 
-fn list(
-  _: SignedIn<Text>,
-  request: Request,
-  realm: Str,
-  rest: http.Rest,
-  query: ListQuery,
-) -> FolderView {
+fn list(reader: Reader, request: Request, rest: http.Rest, query: ListQuery) -> FolderView {
   prefix = if rest.text == "" {
     ""
   } else {
@@ -72,9 +69,9 @@ fn list(
   // A cursor is a path in hex, so that it can go in a URL as it is.
   from = error.check_field("from", codec.from_hex(query.from)?.into_text(), "must be a page's next")
   database.read(request, state => {
-    version = realm_to_read(state, realm, query.version).version
-    if not listing.is_folder(state, realm, prefix) { fail error.not_found() }
-    page = listing.list(state, realm, listing.Wanted {
+    version = realm_to_read(state, reader.realm, query.version).version
+    if not listing.is_folder(state, reader.realm, prefix) { fail error.not_found() }
+    page = listing.list(state, reader.realm, listing.Wanted {
       prefix,
       from,
       limit: query.limit,
@@ -93,18 +90,17 @@ fn list(
 data AtVersion is http.Query { version: Text? }
 
 fn download(
-  _: SignedIn<Text>,
+  reader: Reader,
   edit out: http.Stream,
   request: Request,
-  realm: Str,
   rest: http.Rest,
   query: AtVersion,
 ) {
   path = requests.path_in(rest)
   (version, served) = database.read(request, state => {
     (
-      realm_to_read(state, realm, query.version).version,
-      error.found(listing.file_at(state, realm, path)),
+      realm_to_read(state, reader.realm, query.version).version,
+      error.found(listing.file_at(state, reader.realm, path)),
     )
   })
 
@@ -112,15 +108,11 @@ fn download(
   requests.send_asset(request, edit out, path, served.pack, served.asset)
 }
 
-fn explain(
-  _: SignedIn<Text>,
-  request: Request,
-  realm: Str,
-  rest: http.Rest,
-  query: AtVersion,
-) -> Origin {
+fn explain(reader: Reader, request: Request, rest: http.Rest, query: AtVersion) -> Origin {
   path = requests.path_in(rest)
   database.read(request, state => {
-    error.found(origin.explain(state, realm, realm_to_read(state, realm, query.version), path))
+    error.found(
+      origin.explain(state, reader.realm, realm_to_read(state, reader.realm, query.version), path)
+    )
   })
 }

@@ -13,6 +13,7 @@ import server/saved_state
 import ./accounts
 import ./packs
 import ./state { database }
+import ./keys
 import ./pack_entries
 import ./realms
 import ./browse
@@ -29,6 +30,7 @@ fn add_routes(edit router: http.Router<Text>) {
   pack_entries.add_routes(edit router)
   realms.add_routes(edit router)
   preview.add_routes(edit router)
+  keys.add_routes(edit router)
   browse.add_routes(edit router)
   router.health("/healthz", () => true)
 }
@@ -41,7 +43,7 @@ fn main() {
   system.private_file_modes()  // so that this machine's other users can't read what it saves
   host = settings.host("HOST") else "127.0.0.1"
   port = settings.port("PORT") else 8080
-  http_config = http.Config { max_body: 65_536, staff_role: accounts.Role.lead.rank }
+  http_config = http.Config { max_body: 65_536, staff_role: accounts.lead_rank }
 
   // Check the settings first, since opening the data may upgrade it, and that can't be undone.
   http_config.validate(host)

@@ -1,7 +1,7 @@
 // The stored data, and the rules that every change to it has to follow.
 import server/saved_state { Tx }
 import server/store
-import ./accounts { Role }
+import ./accounts { lead_rank }
 import ./entry { Entry }
 import ./tree { Hidden, Served }
 
@@ -42,7 +42,7 @@ pub State is saved_state.Stored {
 
   fn rules(before: State, after: State, edit tx: Tx) {
     State { packs, entries, realms, served, hidden } = after
-    is_lead = tx.role >= Role.lead.rank
+    is_lead = tx.role >= lead_rank
 
     only_own_packs = packs.all_changes(before.packs, (_, old_pack, new_pack) => {
       is_handover = old_pack?.version == new_pack?.version

@@ -1,0 +1,44 @@
+import server/scenarios { TestClient, as_user }
+import ./main { add_pack, add_realm, first_lead, member, set_stack, with_server }
+
+with scenarios
+
+pub fn game_server(lead: TestClient, realm: Str) -> TestClient {
+  key = lead.post("/realms/{realm}/keys", `{"label":"shard 1"}`).text_at("key")
+  as_user("{realm}-server").with_header("authorization", "Bearer {key}")
+}
+
+test "a game server reads its own realm's tree, and nothing else" {
+  with_server(() => {
+    lea = first_lead()
+    add_pack(lea, "base", ["sky = blue"])
+    for realm in ["north", "south"] { add_realm(lea, realm, ["base"]) }
+    shard = game_server(lea, "north")
+    for route in ["tree", "tree/", "files/sky", "origin/sky"] {
+      expect shard.get("/realms/north/{route}").status() == 200
+      expect shard.get("/realms/south/{route}").status() == 404
+    }
+
+    for route in ["/packs", "/packs/base/files/sky", "/realms", "/realms/north/keys"] {
+      expect shard.get(route).status() == 401
+    }
+
+    expect shard.post("/packs", `{"name":"mine"}`).status() == 401
+    expect set_stack(shard, "north", []).status() == 401
+  })
+}
+
+test "only a lead makes or revokes a key" {
+  with_server(() => {
+    (lea, ann) = (first_lead(), member("ann"))
+    expect lea.post("/realms/north/keys", `{"label":"early"}`).status() == 404
+    add_realm(lea, "north", [])
+    expect ann.post("/realms/north/keys", `{"label":"mine"}`).status() == 403
+
+    shard = game_server(lea, "north")
+    id = lea.get("/realms/north/keys").text_at("keys.0.id")
+    expect ann.delete("/realms/north/keys/{id}").status() == 403
+    expect lea.delete("/realms/north/keys/{id}").status() == 204
+    expect shard.get("/realms/north/tree").status() == 401
+  })
+}
