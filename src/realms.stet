@@ -1,6 +1,7 @@
 // The routes for realms and their stacks. Any member may look, and only a lead may edit.
 import error
 import json { Json }
+import server/api_keys
 import server/http { Created, Reply, Request, Response, SignedIn }
 import server/verbs { Verbs }
 import ./accounts { Lead }
@@ -15,7 +16,10 @@ pub fn add_routes(edit router: http.Router<Text>) {
   router.write("POST /realms", create)
   router.read("GET /realms", list)
   router.read("GET /realms/:realm", show)
-  router.with(requests.whole_tree, group => { group.write("PUT /realms/:realm/stack", activate) })
+  router.with(requests.whole_tree, group => {
+    group.write("PUT /realms/:realm/stack", activate)
+    group.write("DELETE /realms/:realm", delete)
+  })
 }
 
 data RealmView is Json { name: Text, version: Text, packs: List<Text>, files: Int }
@@ -74,5 +78,16 @@ fn activate(lead: Lead, request: Request, realm: Str, new: NewStack) -> Response
     active = Realm { packs: new.packs, version: tx.new_id() }
     state.realms.put(realm, active)
     http.json_of(200, view_of(state, realm, active))
+  })
+}
+
+fn delete(lead: Lead, request: Request, realm: Str) -> Response {
+  database.write(request, lead, (state, tx) => {
+    if not state.realms.has(realm) { fail error.not_found() }
+    state.realms.remove(realm)
+    _ = state.served.remove_range(:under(realm))
+    _ = state.hidden.remove_range(:under(realm))
+    api_keys.revoke_team_keys(edit tx, realm)
+    http.empty(204)
   })
 }

@@ -1,4 +1,5 @@
 import server/scenarios
+import ./keys
 import ./main { add_pack, add_realm, first_lead, member, set_stack, with_server }
 
 with scenarios
@@ -38,5 +39,20 @@ test "a bad stack is refused with its reason, and the realm stays as it was" {
     expect set_stack(lea, "north", ["base", "base"]).text_at("error") == "repeated_pack"
     expect set_stack(lea, "north", ["base", "typo"]).text_at("error") == "unknown_pack"
     expect lea.get("/realms/north").body == before
+  })
+}
+
+test "a deleted realm leaves no files or keys for the next one of its name" {
+  with_server(() => {
+    lea = first_lead()
+    for pack in ["base", "fair"] { add_pack(lea, pack, ["sky = blue"]) }
+    add_realm(lea, "north", ["base", "fair"])
+    shard = keys.game_server(lea, "north")
+    expect member("ann").delete("/realms/north").status() == 403
+    expect lea.delete("/realms/north").status() == 204
+    expect lea.get("/realms/north/files/sky").status() == 404
+
+    expect lea.post("/realms", `{"name":"north"}`).int_at("files") == 0
+    expect shard.get("/realms/north/tree").status() == 401
   })
 }
