@@ -1,6 +1,9 @@
 // Helpers for the scenes that run the real server on a simulated network, disk and clock, and the
 // tests that cover every route.
 import json
+import tasks
+import server/access_test { Customer }
+import server/request_search
 import server/scenarios { Reply, TestClient, anonymous, as_user }
 
 pub fn with_server(scene: fn()) {
@@ -56,4 +59,89 @@ pub fn set_stack(by: TestClient, realm: Str, packs: List<Text>) -> Reply {
 pub fn add_realm(lead: TestClient, realm: Str, packs: List<Text>) {
   expect lead.post("/realms", json.object().put("name", realm).finish()).status() == 201
   expect set_stack(lead, realm, packs).status() == 200
+}
+
+test "whatever fails, a realm serves the whole of one stack, and what was acknowledged is kept"
+    with scenarios {
+  set_time_limit(5m)
+  with_server(() => {
+    lea = first_lead()
+    add_pack(lea, "base", ["sky = blue", "well = dry"])
+    add_pack(lea, "fair", ["sky = gold", "remove well"])
+    add_pack(lea, "draft")
+    add_realm(lea, "north", ["base"])
+    replies = simulate(() => tasks.map_index(2, i => {
+      if i == 0 {
+        set_stack(lea, "north", ["base", "fair"])
+      } else {
+        put_entry(lea, "draft", "sea = green")
+      }
+    }))
+
+    is_switched = lea.get("/realms/north").int_at("packs.size") == 2
+    if replies[0].end is :status(200) { expect is_switched }
+    expect lea.get("/realms/north/files/sky").body == if is_switched { "gold" } else { "blue" }
+    expect lea.get("/realms/north/files/well").status() == if is_switched { 404 } else { 200 }
+
+    is_uploaded = lea.get("/packs/draft").int_at("entries") == 1
+    if replies[1].end is :status(201) { expect is_uploaded }
+    if is_uploaded { expect lea.get("/packs/draft/files/sea").body == "green" }
+  })
+}
+
+// A lead, an artist and a game server, with a realm and its packs. The next two tests find each
+// route by themselves. If one of them can't make a request work, send that route one here.
+fn set_up_team(name: Str) -> Customer {
+  (lead, artist, leaver) =
+    (member("{name}-lead", "lead"), member("{name}-artist"), member("{name}-leaver"))
+  packs: List<Text> = ["{name}-base", "{name}-fair"]
+  add_pack(lead, packs[0], ["town/inn = {name}-oak", "sky = {name}-blue", "camp -> town"])
+  add_pack(artist, packs[1], ["replace town", "town/inn = {name}-flags", "remove sky"])
+  add_realm(lead, name, packs)
+  stack = json.object().put("packs", packs)
+  seen = lead.post("/realms/{name}/preview", stack.finish()).text_at("preview")
+  version = lead.put("/realms/{name}/stack", stack.put("preview", seen).finish()).text_at("version")
+  _ = lead.put("/packs/{packs[0]}/owner", json.object().put("owner", "{name}-lead").finish())
+  _ = lead.get("/packs/{packs[0]}/files/sky")
+  for route in ["tree", "tree/town", "files/town/inn", "origin/town/inn"] {
+    _ = lead.get("/realms/{name}/{route}?version={version}")
+  }
+
+  shard = keys.game_server(lead, name)
+  Customer {
+    people: [lead, artist, shard],
+    leavers: [(leaver, lead.new_request("DELETE", "/members/{name}-leaver", ""))],
+    refused: [
+      (artist, "POST PUT DELETE /realms/*"),
+      (artist, "/realms/:realm/keys/*"),
+      (artist, "/members/*"),
+      (artist, "/packs/:pack/owner"),
+      (shard, "/packs/*"),
+      (shard, "/members/*"),
+      (
+        shard,
+        "/realms/* except /realms/:realm/tree/* /realms/:realm/files/* /realms/:realm/origin/*",
+      ),
+    ],
+  }
+}
+
+// Everyone works for one studio, so only their roles keep them apart.
+test "each route refuses the roles that it should" with scenarios {
+  set_time_limit(5m)
+
+  // A handover would take away the pack that other routes are tried on. packs.tests covers it.
+  access_test.run(with_server, set_up_team, [:shared("/*"), :untested("PUT /packs/:pack/owner")])
+}
+
+// Given several people in one customer, request_search stops with an index out of range in its own
+// code. So it gets just the leads, who can use every route.
+test "no sequence of requests breaks a rule" (seed: request_search.Seed) with scenarios {
+  set_time_limit(120s)
+  request_search.run(
+    with_server,
+    seed,
+    name => Customer { people: [set_up_team(name).people[0]] },
+    requests: 250,
+  )
 }
