@@ -19,9 +19,11 @@ import ./realms
 import ./browse
 import ./preview
 
-const upload_quota = attachments.Options {
-  max_bytes_per_owner: 200 << 30,
-  max_files_per_owner: 500_000,
+const store_options = saved_state.Options {
+  files: attachments.Options { max_bytes_per_owner: 200 << 30, max_files_per_owner: 500_000 },
+
+  // An activation is one change, so that nobody sees half of it. The largest writes about 400 MB.
+  max_change_bytes: 512 << 20,
 }
 
 fn add_routes(edit router: http.Router<Text>) {
@@ -47,7 +49,7 @@ fn main() {
 
   // Check the settings first, since opening the data may upgrade it, and that can't be undone.
   http_config.validate(host)
-  with saved_state.Store = database.open(saved_state.Options { files: upload_quota }) {
+  with saved_state.Store = database.open(store_options) {
     members.add_admin_from_env("LEAD_NAME", "LEAD_PASSWORD", database, accounts.first_lead_rank)
     cores.each(config.core_count(port), _ => {
       http.serve(

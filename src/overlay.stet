@@ -24,8 +24,8 @@ pub spec fn is_hidden(layers: [Layer], level: Int, path: Str) -> Bool {
 // A stack, indexed so that a lookup doesn't depend on how many layers it has.
 pub type Overlay {
   pub readonly layers: List<Layer>,
-  top_at: Map<Text, Size>,      // The highest level that has an entry at each path.
-  top_inside: Map<Text, Spot>,  // The highest file or alias inside each folder.
+  top_at: Map<Text, Size>,              // The highest level that has an entry at each path.
+  top_inside: Map<Text, Frozen<Spot>>,  // The highest file or alias inside each folder.
 }
   claim every path, level in @top_at { level < @layers.size and @layers[level].entries.has(path) }
   claim every level in 0..@layers.size {
@@ -71,13 +71,16 @@ pub fn Overlay.push(edit self, take layer: Layer) {
     }
 
     @top_at[path] = level
-    if entry is :file(_) | :alias(_) { mark_folders(edit @top_inside, Spot { level, path }) }
+    if entry is :file(_) | :alias(_) {
+      mark_folders(edit @top_inside, Frozen.of(Spot { level, path }))
+    }
   }
 
   @layers.push(layer)
 }
 
-fn mark_folders(edit top_inside: Map<Text, Spot>, spot: Spot) {
+// The folders share one copy of `spot`, since a stack can have millions of them.
+fn mark_folders(edit top_inside: Map<Text, Frozen<Spot>>, spot: Frozen<Spot>) {
   claim every folder: Text {
     top_inside.get(folder)
       == if is_inside(spot.path, folder) { some(spot) } else { (old top_inside).get(folder) }
@@ -133,5 +136,5 @@ pub fn Overlay.hider(self, level: Size, path: Str) -> Spot? {
 
   if @top_cover(path) is some(cover) and cover.level > level { return cover }
   inner = try @top_inside.get(path)
-  if inner.level > level { inner } else { none }
+  if inner.level > level { inner.value } else { none }
 }

@@ -7,7 +7,7 @@ import ./paths { AssetPath }
 import ./state { database }
 
 // For routes that may work through the whole of a large tree or pack.
-pub const whole_tree = http.Options { time_limit: 60s, memory: 2 << 30 }
+pub const whole_tree = http.Options { time_limit: 60s, memory: 3 << 30 }
 
 pub type PageSize = Int where 1 <= it <= 10_000
 pub const usual_page_size = 1_000

@@ -1,0 +1,140 @@
+#!/usr/bin/env python3
+"""Runs the built server with the largest tree, pack and file that its limits allow."""
+import hashlib
+import http.client
+import json
+import os
+import subprocess
+import sys
+import time
+from concurrent.futures import ThreadPoolExecutor
+from contextlib import contextmanager
+
+MAX_PATHS, MAX_ENTRIES, MAX_FILE_MIB = 200_000, 100_000, 1024
+LOGIN = {"name": "lea", "password": "a long password"}
+headers = {}
+
+
+def start():
+    settings = dict(os.environ, LEAD_NAME=LOGIN["name"], LEAD_PASSWORD=LOGIN["password"])
+    server = subprocess.Popen(
+        [os.environ["PROGRAM"]], env=settings, stdout=subprocess.PIPE, stderr=open("log", "a")
+    )
+    assert server.stdout.readline(), "the server didn't start"
+    return server
+
+
+def connect():
+    return http.client.HTTPConnection("127.0.0.1", int(os.environ["PORT"]), timeout=120)
+
+
+def call(method, path, body=None, status=200, connection=None):
+    connection = connection or connect()
+    sent = dict(headers)
+    if isinstance(body, dict):
+        body, sent["content-type"] = json.dumps(body), "application/json"
+    connection.request(method, path, body, sent)
+    reply = connection.getresponse()
+    text = reply.read()
+    assert reply.status == status, (method, path, reply.status, text[:300])
+    return json.loads(text) if "json" in reply.getheader("content-type", "") else text
+
+
+@contextmanager
+def timed(what):
+    began = time.time()
+    yield
+    print(f"{what}: {time.time() - began:.1f} s", flush=True)
+
+
+def folder(n):
+    return f"{n:03}".ljust(30, "x")
+
+
+def file_path(n):
+    """With its folder, this is as long and as deep as a path can be."""
+    return "/".join([f"{n:03}".ljust(14, "y")] * 15)
+
+
+def activate_largest_tree():
+    call("POST", "/packs", {"name": "base"}, 201)
+    for n in range(400):
+        call("PUT", f"/packs/base/files/{folder(0)}/{file_path(n)}", b"%d" % n, 201)
+    for n in range(1, 500):
+        call("PUT", f"/packs/base/markers/{folder(n)}", {"kind": "alias", "target": folder(0)}, 201)
+
+    with timed("preview"):
+        preview = call("POST", "/realms/north/preview", {"packs": ["base"], "limit": 10_000})
+    assert preview["totals"]["added"] == MAX_PATHS
+    with timed("activate"):
+        call("PUT", "/realms/north/stack", {"packs": ["base"], "preview": preview["preview"]})
+
+    call("PUT", "/packs/base/files/one-more", b"", 201)
+    assert call("PUT", "/realms/north/stack", {"packs": ["base"]}, 422)["error"] == "stack_too_large"
+
+
+def read_largest_tree():
+    with timed("list"):
+        assert len(call("GET", "/realms/north/tree")["folders"]) == 500
+        count, cursor = 0, ""
+        while cursor is not None:
+            page = call("GET", f"/realms/north/tree?recursive=true&limit=10000&from={cursor}")
+            count, cursor = count + len(page["files"]), page.get("next")
+    assert count == MAX_PATHS
+    assert call("GET", f"/realms/north/files/{folder(499)}/{file_path(7)}") == b"7"
+    with timed("delete the realm"):
+        call("DELETE", "/realms/north", status=204)
+
+
+def use_fullest_packs():
+    """Two full packs of aliases, whose paths share no folder."""
+
+    def fill(worker):
+        connection, pack = connect(), ["even", "odd"][worker % 2]
+        for n in range(worker, 2 * MAX_ENTRIES - 2, 16):
+            path = f"/packs/{pack}/markers/{n:030}/{file_path(0)}"
+            call("PUT", path, {"kind": "alias", "target": "sky"}, 201, connection)
+
+    for pack in ["even", "odd"]:
+        call("POST", "/packs", {"name": pack}, 201)
+        call("PUT", f"/packs/{pack}/files/sky", b"blue", 201)
+    with timed("fill two packs"), ThreadPoolExecutor(16) as pool:
+        list(pool.map(fill, range(16)))
+    assert call("PUT", "/packs/odd/markers/more", {"kind": "remove"}, 409)["error"] == "pack_full"
+
+    call("POST", "/realms", {"name": "south"}, 201)
+    with timed("activate them"):
+        assert call("PUT", "/realms/south/stack", {"packs": ["even", "odd"]})["files"] == MAX_PATHS - 1
+    call("PUT", "/realms/south/stack", {"packs": []})
+    call("DELETE", "/packs/odd", status=204)
+
+
+def send_largest_file():
+    chunk, connection = os.urandom(1 << 20), connect()
+    sized = {**headers, "content-length": MAX_FILE_MIB << 20}
+    with timed("upload and download"):
+        connection.request("PUT", "/packs/base/files/terrain", [chunk] * MAX_FILE_MIB, sized)
+        saved = json.load(connection.getresponse())
+        connection.request("GET", "/packs/base/files/terrain", headers=headers)
+        reply, digest = connection.getresponse(), hashlib.sha256()
+        for _ in range(MAX_FILE_MIB):
+            assert reply.read(len(chunk)) == chunk
+            digest.update(chunk)
+    assert digest.hexdigest() == saved["sha256"]
+
+
+server = start()
+try:
+    headers["authorization"] = "Bearer " + call("POST", "/login", LOGIN)["token"]
+    call("POST", "/realms", {"name": "north"}, 201)
+    activate_largest_tree()
+    server.kill()
+    server.wait()
+    with timed("restart"):
+        server = start()
+    read_largest_tree()
+    send_largest_file()
+    if "--full-packs" in sys.argv:  # slow/full_packs.sh passes this.
+        use_fullest_packs()
+finally:
+    server.kill()
