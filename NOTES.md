@@ -12,3 +12,16 @@
 4. A preview shows exactly what activating that stack would change.
 5. Nobody but its owner changes what's in a pack.
 6. What a realm serves changes only when a world lead changes it.
+
+## Other rules
+- A path has up to 255 bytes and 16 parts, with no empty, `.` or `..` part, and no `\`, `:` or ASCII control character. Paths are compared byte for byte, so case matters.
+- The name of a pack, a realm or an added member is 1 to 64 lower-case letters, digits, hyphens or underscores.
+- A pack has one entry at each path, and a new one takes the old one's place. Only a replace marker may have its own pack's entries inside it.
+- A file or an alias inside a folder hides a lower pack's file that has the folder's name.
+- A marker that finds nothing to hide is allowed.
+- The pack that supplies an aliased file is the one that holds its bytes, and not the one with the alias.
+- An alias can't reach the file that it hides, so one that points at its own path loops. So does one that points inside itself or at a folder around itself, and a chain of more than 40.
+- A stack is refused if an alias would give a file a path that's too long or too deep.
+- A pack can be in a stack only once, and can't be deleted while it's in an active one. An empty stack is allowed.
+- A file that a realm still serves counts against its uploader's quota, even once it has left the pack.
+- Only the first lead can dismiss another lead. A dismissed member's packs stay, and so do the keys that they made.
