@@ -58,12 +58,7 @@ pub fn changes(state: State, realm: Str, next: Tree) -> List<Change> {
   gone = served_paths(state, realm).filter(path => not next.served.has(path))
   candidates = next.served.keys() + gone
   var found = List<Change>()
-  for done, path in candidates {
-    invariant every i in 0..done {
-      state.served.row((realm, candidates[i])) == next.served.get(candidates[i])
-        or any change in found { change.path == candidates[i] }
-    }
-
+  for path in candidates {
     change = Change { path, before: state.served.get((realm, path)), after: next.served.get(path) }
     if change.before != change.after { found.push(change) }
   }

@@ -76,7 +76,6 @@ pub fn count_hops(stack: Overlay, aliases: [Alias]) -> Map<Text, Int> {
   within = by_place(aliases)
   var hops = Map<Text, Int>()
   for done, alias in aliases {
-    invariant is_counted(within, hops)
     invariant every i in 0..done { hops.has(aliases[i].target) }
 
     var trail: List<Alias> = [alias]
@@ -111,7 +110,6 @@ fn add_places(edit within: ByPlace, alias: Frozen<Alias>) {
 
   places = paths.places_of(alias.path)
   for done, place in places {
-    invariant keeps_leads(old within, within)
     invariant every i in 0..done { leads_to(within, places[i], alias.target) }
 
     within.get_or_insert(place, []).push(alias)

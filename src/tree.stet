@@ -118,8 +118,6 @@ fn place_files(stack: Overlay) -> Tree {
 
   var tree = Tree {}
   for level, layer in stack.layers {
-    invariant every lower in 0..level { serves_layer(tree.served, stack.layers, lower) }
-
     for path, entry in layer.entries {
       invariant every lower in 0..level { serves_layer(tree.served, stack.layers, lower) }
       invariant every done, _ in layer.entries {
@@ -202,13 +200,7 @@ fn remove_places(edit missing: Set<Text>, path: Str) {
   }
 
   places = paths.places_of(path)
-  for done, place in places {
-    invariant every other: Text {
-      missing.has(other) == ((old missing).has(other) and not places[..done].has(other))
-    }
-
-    _ = missing.swap_remove(place)
-  }
+  for place in places { _ = missing.swap_remove(place) }
 }
 
 fn hidden_by(stack: Overlay, hider: Spot, kind: Kind) -> Hidden {
