@@ -54,9 +54,27 @@ pub spec fn is_unhidden_file(layers: [Layer], path: Str, file: Served) -> Bool {
   any level in 0..layers.size {
     layers[level].pack == file.pack
       and file.source == path
+      and file.via is none
       and layers[level].entries.get(path) is some(:file(asset))
       and identical(asset, file.asset)
       and not is_hidden(layers, level, path)
+  }
+}
+
+// `alias` would show the file that's at `original` at `path`.
+pub spec fn would_show(alias: Alias, original: Str, path: Str) -> Bool {
+  is_within(original, alias.target)
+    and path.bytes == alias.path.bytes + original.bytes[alias.target.size..]
+}
+
+// `hop` is through an alias that's in effect, and that nothing higher hides at `path`.
+pub spec fn is_open(layers: [Layer], path: Str, hop: Hop) -> Bool {
+  any alias: Alias {
+    is_in_effect(layers, alias)
+      and hop.pack == alias.pack
+      and hop.alias == alias.path
+      and would_show(alias, hop.to, path)
+      and not is_hidden(layers, alias.level, path)
   }
 }
 
@@ -68,16 +86,43 @@ pub spec fn is_unhidden_alias(
   file: Served,
 ) -> Bool {
   file.via is some(hop)
+    and is_open(layers, path, hop)
     and served.get(hop.to) is some(original)
     and identical(file, Served { ..original, via: hop })
-    and any level in 0..layers.size {
-      layers[level].pack == hop.pack and not is_hidden(layers, level, path)
+}
+
+// `alias` shows the file that's at `original`, unless something higher hides it there.
+spec fn shows(layers: [Layer], served: Map<Text, Served>, alias: Alias, original: Str) -> Bool {
+  every path: Text {
+    if would_show(alias, original, path) and not is_hidden(layers, alias.level, path) {
+      served.get(path)?.via is some(hop)
+        and hop.pack == alias.pack
+        and hop.alias == alias.path
+        and hop.to == original
     }
+  }
+}
+
+spec fn all_show(layers: [Layer], served: Map<Text, Served>, original: Str) -> Bool {
+  every alias: Alias {
+    if is_in_effect(layers, alias) { shows(layers, served, alias, original) }
+  }
+}
+
+spec fn keeps_served(before: Map<Text, Served>, after: Map<Text, Served>) -> Bool {
+  every path, file in before { after.get(path) is some(kept) and identical(kept, file) }
+}
+
+// `file` has the bytes and the pack of an upload that's served at its own path. So no alias brings
+// back a hidden file, and no aliases show one another a file that no pack has.
+spec fn is_from_upload(served: Map<Text, Served>, file: Served) -> Bool {
+  served.get(file.source) is some(upload) and identical(upload, Served { ..file, via: none })
 }
 
 spec fn is_right_for(layers: [Layer], served: Map<Text, Served>) -> Bool {
   serves_all_unhidden(served, layers) and every path, file in served {
-    is_unhidden_file(layers, path, file) or is_unhidden_alias(layers, served, path, file)
+    (is_unhidden_file(layers, path, file) or is_unhidden_alias(layers, served, path, file))
+      and is_from_upload(served, file)
   }
 }
 
@@ -88,6 +133,9 @@ spec fn has_file_within(served: Map<Text, Served>, place: Str) -> Bool {
 // Aliases of folders can multiply a tree, so this gives up past `max_paths`, served or hidden.
 pub fn combine(stack: Overlay, max_paths: Int) -> Tree {
   claim if succeeds { is_right_for(stack.layers, result.served) }
+  claim if succeeds {
+    every original, _ in result.served { all_show(stack.layers, result.served, original) }
+  }
 
   // No alias dangles, and none loops.
   claim if succeeds {
@@ -141,25 +189,77 @@ fn place_files(stack: Overlay) -> Tree {
 // is then offered in its turn.
 fn Tree.show_aliases(edit self, stack: Overlay, in_effect: [Alias], max_paths: Int) {
   proved require is_right_for(stack.layers, @served)
+  proved require every alias: Alias { in_effect.has(alias) == is_in_effect(stack.layers, alias) }
   claim is_right_for(stack.layers, @served)
+  claim if succeeds {
+    every original, _ in @served { all_show(stack.layers, @served, original) }
+  }
 
   by_target = in_effect.group_by(alias => alias.target)
   var waiting = @served.keys()
   while waiting.pop() is some(original) {
-    for target in paths.places_of(original) {
-      for alias in by_target.get(target) else continue {
-        path = "{alias.path}{original[target.size..]}"
-        if @show(stack, alias, original, path) { waiting.push(path) }
-        @check_size(max_paths)
+    invariant is_right_for(stack.layers, @served)
+    invariant every path, _ in @served {
+      waiting.has(path) or all_show(stack.layers, @served, path)
+    }
+
+    places = paths.places_of(original)
+    for done, target in places {
+      invariant every path, _ in @served {
+        path == original or waiting.has(path) or all_show(stack.layers, @served, path)
+      }
+
+      invariant every alias in in_effect {
+        if places[..done].has(alias.target) { shows(stack.layers, @served, alias, original) }
+      }
+
+      if by_target.get(target) is some(pointing) {
+        @offer(stack, pointing, original, edit waiting, max_paths)
       }
     }
+  }
+}
+
+// Shows `original` through each alias, and adds the paths that they serve to `waiting`.
+fn Tree.offer(
+  edit self,
+  stack: Overlay,
+  pointing: [Alias],
+  original: Str,
+  edit waiting: List<Text>,
+  max_paths: Int,
+) {
+  proved require is_right_for(stack.layers, @served)
+  proved require every alias in pointing {
+    is_in_effect(stack.layers, alias) and is_within(original, alias.target)
+  }
+
+  claim is_right_for(stack.layers, @served) and keeps_served(old @served, @served)
+  claim every path in old waiting { waiting.has(path) }
+  claim every path, _ in @served { (old @served).has(path) or waiting.has(path) }
+  claim if succeeds {
+    every alias in pointing { shows(stack.layers, @served, alias, original) }
+  }
+
+  for done, alias in pointing {
+    invariant every i in 0..done { shows(stack.layers, @served, pointing[i], original) }
+
+    path = "{alias.path}{original[alias.target.size..]}"
+    if @show(stack, alias, original, path) { waiting.push(path) }
+    @check_size(max_paths)
   }
 }
 
 // Serves the file at `original` at `path` too. Returns false if a higher layer hides it there.
 fn Tree.show(edit self, stack: Overlay, alias: Alias, original: Str, path: Str) -> Bool {
   proved require is_right_for(stack.layers, @served)
-  claim is_right_for(stack.layers, @served)
+  proved require is_in_effect(stack.layers, alias) and would_show(alias, original, path)
+  claim is_right_for(stack.layers, @served) and keeps_served(old @served, @served)
+  claim every other, _ in @served {
+    (old @served).has(other) or (succeeds and result and other == path)
+  }
+
+  claim if succeeds { shows(stack.layers, @served, alias, original) }
 
   pack = stack.layers[alias.level].pack
   if stack.hider(alias.level, path) is some(hider) {
