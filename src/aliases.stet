@@ -1,6 +1,6 @@
 // Finds the aliases that are in effect in a stack, and any loop among them.
 import ./overlay { Layer, Overlay }
-import ./paths { is_within }
+import ./paths { is_inside, is_within }
 
 // As with an operating system's symbolic links, a longer chain counts as a loop.
 pub const max_hops = 40
@@ -51,18 +51,59 @@ pub fn in_effect(stack: Overlay) -> List<Alias> {
   found
 }
 
-// Whenever one alias points at another, or at a folder that holds another, the second has fewer
-// hops left. A count can't fall forever, so following them never leads back to the first.
-pub spec fn hops_fall(aliases: [Alias], hops: Map<Text, Int>) -> Bool {
-  every first in aliases {
-    every second in aliases {
-      if is_within(second.path, first.target) { has_fewer(hops, second.target, first.target) }
-    }
+// `path` is inside `alias`, no other entry takes it over, and so it's looked up at `next`.
+pub spec fn sends(layers: [Layer], alias: Alias, path: Str, next: Str) -> Bool {
+  is_in_effect(layers, alias)
+    and is_inside(path, alias.path)
+    and not is_covered(layers, alias.level, path)
+    and (every at, _ in layers[alias.level].entries {
+      if is_within(path, at) { at.size <= alias.path.size }
+    })
+    and next.bytes == alias.target.bytes + path.bytes[alias.path.size..]
+}
+
+// To find what's at `path`, one has to look at `next`. Either an alias at `path` or inside it
+// points there, or `path` is inside an alias that sends it there.
+pub spec fn depends_on(layers: [Layer], path: Str, next: Str) -> Bool {
+  any alias: Alias {
+    (is_in_effect(layers, alias) and is_within(alias.path, path) and next == alias.target)
+      or sends(layers, alias, path, next)
   }
+}
+
+// Each alias's target has a count of hops, and whatever a counted path depends on has a lower one.
+// A count can't fall forever, so following aliases never leads back to a path, or on without end.
+pub spec fn hops_fall(layers: [Layer], hops: Map<Text, Int>) -> Bool {
+  (every alias: Alias {
+    if is_in_effect(layers, alias) { hops.has(alias.target) }
+  })
+    and every path, _ in hops {
+      every next: Text {
+        if depends_on(layers, path, next) { has_fewer(hops, next, path) }
+      }
+    }
 }
 
 spec fn has_fewer(hops: Map<Text, Int>, path: Str, than: Str) -> Bool {
   hops.get(path) is some(fewer) and hops.get(than) is some(more) and fewer < more
+}
+
+// What those counts are for: however one follows aliases from a target, no path comes up twice.
+pub proof fn no_path_comes_twice(
+  layers: [Layer],
+  hops: Map<Text, Int>,
+  first: Alias,
+  trail: [Text],
+) {
+  require hops_fall(layers, hops), is_in_effect(layers, first), trail.first() == first.target
+  require every i in 1..trail.size { depends_on(layers, trail[i - 1], trail[i]) }
+  claim every i in 0..trail.size - 1 { trail[i] != trail[trail.size - 1] }
+  claim hops.has(trail[trail.size - 1])
+  claim every i in 0..trail.size - 1 { has_fewer(hops, trail[trail.size - 1], trail[i]) }
+
+  if trail.size > 1 {
+    no_path_comes_twice(layers, hops, first, trail[..trail.size - 1])
+  }
 }
 
 // The aliases that are at each path or inside it.
@@ -71,7 +112,8 @@ type ByPlace = Map<Text, List<Frozen<Alias>>>
 // For each alias's target, counts the most aliases that it takes to get from there to a file. Fails
 // if there's a loop.
 pub fn count_hops(stack: Overlay, aliases: [Alias]) -> Map<Text, Int> {
-  claim if succeeds { hops_fall(aliases, result) }
+  proved require every alias: Alias { aliases.has(alias) == is_in_effect(stack.layers, alias) }
+  claim if succeeds { hops_fall(stack.layers, result) }
 
   within = by_place(aliases)
   var hops = Map<Text, Int>()
@@ -132,6 +174,16 @@ spec fn is_counted(within: ByPlace, hops: Map<Text, Int>) -> Bool {
   }
 }
 
+spec fn is_sent_on(layers: [Layer], hops: Map<Text, Int>) -> Bool {
+  every path, _ in hops {
+    every alias: Alias {
+      every next: Text {
+        if sends(layers, alias, path, next) { has_fewer(hops, next, path) }
+      }
+    }
+  }
+}
+
 // Counts the hops from `path`, which `trail` led to, and remembers the answer in `hops`.
 fn follow(
   stack: Overlay,
@@ -140,8 +192,9 @@ fn follow(
   edit trail: List<Alias>,
   edit hops: Map<Text, Int>,
 ) -> Int {
-  proved require is_counted(within, hops)
+  proved require is_counted(within, hops) and is_sent_on(stack.layers, hops)
   claim if succeeds { is_counted(within, hops) and hops.get(path) == result }
+  claim if succeeds { is_sent_on(stack.layers, hops) }
   claim if succeeds {
     every known, count in old hops { hops.get(known) == count }
   }
@@ -164,6 +217,13 @@ fn follow(
   if within.get(path) is some(found) {
     for done, alias in found {
       invariant every i in 0..done { hops.get(found[i].target) is some(count) and count < most }
+      invariant every outer: Alias {
+        every next: Text {
+          if sends(stack.layers, outer, path, next) {
+            hops.get(next) is some(count) and count < most
+          }
+        }
+      }
 
       trail.push(alias.value)
       most = max(most, 1 + follow(stack, within, alias.target, edit trail, edit hops))
@@ -176,6 +236,12 @@ fn follow(
 
 // If `path` is inside an alias of a folder, returns that alias and where it sends `path`.
 fn redirect(stack: Overlay, path: Str) -> (Alias, Text)? {
+  claim every alias: Alias {
+    every next: Text {
+      if sends(stack.layers, alias, path, next) { result is some((_, to)) and to == next }
+    }
+  }
+
   cover = try stack.top_cover(path)
   :alias(target) = stack.entry_at(cover) else return none
   rest = try path.strip_prefix("{cover.path}/")

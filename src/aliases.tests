@@ -21,6 +21,11 @@ test "an alias loops if it points inside itself, or to a folder around itself" {
   expect loop_in(["p: x/f = 1, x/a -> y, y/b -> x"]) == "x/a y/b"
 }
 
+test "a loop may go through the inside of a folder's alias" {
+  expect loop_in(["p: t/f = 1, u -> t, t/x -> u/x"]) == "u t/x"
+  expect loop_in(["p: t/f = 1, u -> t, t/x -> u/x", "q: u/x = 2"]) == ""
+}
+
 test "an alias can't reach the file that it hides" {
   expect loop_in(["p: a = 1, b -> a", "q: a -> b"]) == "b a"
 }

@@ -101,6 +101,11 @@ pub fn Overlay.entry_at(self, spot: Spot) -> Entry {
   @layers[spot.level].entries.get(spot.path) else panic("a spot is where an entry is")
 }
 
+// `spot` is higher than the entry at `path` in `level`, or in that layer and at least as deep.
+pub spec fn outranks(spot: Spot, level: Int, path: Str) -> Bool {
+  spot.level > level or (spot.level == level and spot.path.size >= path.size)
+}
+
 // The highest entry at `path` or at a folder around it. Within a layer, that's the innermost.
 pub fn Overlay.top_cover(self, path: Str) -> Spot? {
   claim if result is some(spot) {
@@ -108,15 +113,19 @@ pub fn Overlay.top_cover(self, path: Str) -> Spot? {
   }
 
   claim every at, level in @top_at {
-    if is_within(path, at) { result is some(spot) and spot.level >= level }
+    if is_within(path, at) { result is some(spot) and outranks(spot, level, at) }
   }
 
   var top: Spot? = none
   candidates = paths.places_of(path)
   for done, at in candidates {
     invariant every i in 0..done {
-      if @top_at.get(candidates[i]) is some(seen) { top is some(spot) and spot.level >= seen }
+      if @top_at.get(candidates[i]) is some(seen) {
+        top is some(spot) and outranks(spot, seen, candidates[i])
+      }
     }
+
+    invariant if top is some(spot) { candidates[..done].has(spot.path) }
 
     level = @top_at.get(at) else continue
     if level >= (top?.level else 0) { top = Spot { level, path: at } }

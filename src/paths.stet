@@ -22,12 +22,21 @@ pub spec fn is_inside(path: Str, folder: Str) -> Bool {
 
 pub spec fn is_within(path: Str, place: Str) -> Bool { path == place or is_inside(path, place) }
 
+pub spec fn goes_inward(places: [Str]) -> Bool {
+  every j in 0..places.size {
+    every i in 0..j { places[i].size < places[j].size }
+  }
+}
+
 // The folders that `path` is inside, from the outermost.
 pub fn folders_of(path: Str) -> List<Str> {
   claim every folder: Text { result.has(folder) == is_inside(path, folder) }
+  claim goes_inward(result)
 
   var folders = List<Str>()
   for end in 0..path.size {
+    invariant every folder in folders { folder.size < end }
+
     if path[end] == '/' { folders.push(path[..end]) }
   }
 
@@ -37,6 +46,7 @@ pub fn folders_of(path: Str) -> List<Str> {
 // Those folders, and then `path` itself.
 pub fn places_of(path: Str) -> List<Str> {
   claim every place: Text { result.has(place) == is_within(path, place) }
+  claim goes_inward(result)
 
   folders_of(path) + [path]
 }

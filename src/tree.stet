@@ -145,7 +145,7 @@ pub fn combine(stack: Overlay, max_paths: Int) -> Tree {
   }
 
   claim if succeeds {
-    any hops: Map<Text, Int> { hops_fall(aliases.in_effect(stack), hops) }
+    any hops: Map<Text, Int> { hops_fall(stack.layers, hops) }
   }
 
   in_effect = aliases.in_effect(stack)
