@@ -1,9 +1,9 @@
 // Compares `tree.combine` with a slow model on random stacks. The real code starts from the files
 // and works toward the aliases. The model starts from a path, and looks down the stack for it.
 import random
-import ./entry { Entry }
+import ./entry { Entry, Kind }
 import ./overlay { Layer, Overlay }
-import ./tree
+import ./tree { Hidden, Hop }
 
 const max_hops = 40
 
@@ -97,6 +97,60 @@ fn random_layer(edit rng: random.Rng, pack: Str) -> Layer {
   Layer { pack, entries }
 }
 
+// The alias that a look at `path` goes through first.
+fn first_hop(layers: [Layer], path: Str) -> Hop? {
+  :see(to) = look_once(layers, path) else return none
+  (level, alias, _) = try first_entry(layers, path)
+  Hop { pack: layers[level].pack, alias, to }
+}
+
+// What the layer at `level` has to offer at `path`, whether or not it wins there. An alias that's
+// in effect offers the files that it points at, and one that isn't has only itself to offer.
+fn offer_of(layers: [Layer], level: Size, path: Str) -> Kind? {
+  (_, at, entry) = try first_entry(layers[level..level + 1], path)
+  match entry {
+    :file(_) if at == path => :file
+    :alias(target) if first_entry(layers[level + 1..], at) is none => if look_up(
+      layers,
+      "{target}{path[at.size..]}",
+    ) is :nothing {
+      none
+    } else {
+      :alias
+    }
+    :alias(_) if at == path => :alias
+    else => none
+  }
+}
+
+// The entries that may be blamed for hiding `path` from the layers that are below `above`. That's
+// the first one at it or around it, or failing that, the highest files and aliases inside it.
+fn to_blame(above: [Layer], path: Str, kind: Kind) -> List<Hidden> {
+  if first_entry(above, path) is some((level, at, entry)) {
+    return [Hidden { kind, by_pack: above[level].pack, by_path: at, by_kind: entry.kind() }]
+  }
+
+  for layer in reverse above {
+    inside = layer.entries
+      .filter((at, entry) => at.starts_with("{path}/") and entry is :file(_) | :alias(_))
+      .map((at, entry) => Hidden { kind, by_pack: layer.pack, by_path: at, by_kind: entry.kind() })
+    if not inside.is_empty() { return inside }
+  }
+
+  []
+}
+
+fn compare_hidden(layers: [Layer], hidden: Map<(Text, Text), Hidden>, path: Str) {
+  for level, layer in layers {
+    blamed =
+      offer_of(layers, level, path).map(kind => to_blame(layers[level + 1..], path, kind)) else []
+    match hidden.get((path, layer.pack)) {
+      some(said) => expect blamed.has(said)
+      none => expect blamed.is_empty()
+    }
+  }
+}
+
 type Outcome = plain | aliased | dangling | looping
 
 fn compare(stack: Overlay, short_paths: [Text]) -> Outcome {
@@ -117,7 +171,8 @@ fn compare(stack: Overlay, short_paths: [Text]) -> Outcome {
     return :dangling
   }
 
-  served = tree.combine(stack, 10_000).served
+  combined = tree.combine(stack, 10_000)
+  served = combined.served
   for path in served.keys() + short_paths {
     found: Finding = if served.get(path) is some(file) {
       :file(file.pack, file.source)
@@ -126,6 +181,11 @@ fn compare(stack: Overlay, short_paths: [Text]) -> Outcome {
     }
 
     expect found == look_up(layers, path)
+  }
+
+  for path, file in served { expect file.via == first_hop(layers, path) }
+  for path in combined.hidden.keys().map(key => key.0) + short_paths {
+    compare_hidden(layers, combined.hidden, path)
   }
 
   // No path is both a file and a folder.

@@ -175,6 +175,8 @@ fn place_files(stack: Overlay) -> Tree {
       if entry is :remove | :replace { continue }
       prove every lower in 0..level { is_hidden(stack.layers, lower, path) }
       if stack.hider(level, path) is some(hider) {
+        // An entry inside an alias leaves it in effect. `show` finds which of its files that hides.
+        if entry is :alias(_) and hider.path.size > path.size { continue }
         tree.hidden[(path, layer.pack)] = hidden_by(stack, hider, entry.kind())
       } else if entry is :file(asset) {
         tree.served[path] = Served { pack: layer.pack, source: path, asset }

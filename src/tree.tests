@@ -36,6 +36,18 @@ test "a hidden file says what hides it" {
     == Hidden { kind: :file, by_pack: "snow", by_path: "t", by_kind: :replace }
 }
 
+test "an alias of a folder isn't said to be hidden by a file that overrides a part of it" {
+  hidden = tree_of(["base: t/a = 1, t/b = 1, u -> t", "top: u/a = 2"]).hidden
+  expect hidden.keys() == [("u/a", "base")]
+}
+
+test "an alias of a file is hidden by a higher folder, and any alias by an entry around it" {
+  expect tree_of(["base: f = 1, u -> f", "top: u/a = 2"]).hidden.get(("u", "base"))
+    == Hidden { kind: :alias, by_pack: "top", by_path: "u/a", by_kind: :file }
+  expect tree_of(["base: t/a = 1, u/v -> t", "top: remove u"]).hidden.get(("u/v", "base"))
+    == Hidden { kind: :alias, by_pack: "top", by_path: "u", by_kind: :remove }
+}
+
 test "an alias shows whatever wins at its target, from above or below" {
   expect served_by(["base: a = 1, b -> a", "fair: a = 2"]) == "a:fair b:fair"
   expect served_by(["base: a = 1, b = 1", "fair: b -> c, c -> a"]) == "a:base b:base c:base"
