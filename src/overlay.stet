@@ -1,5 +1,6 @@
 // Which of a stack's entries hide which paths. A layer's level is its place in the stack, and 0 is
 // the bottom.
+import ./aliases { is_covered }
 import ./entry { Entry }
 import ./paths { is_inside, is_within }
 
@@ -142,6 +143,9 @@ pub fn Overlay.hider(self, level: Size, path: Str) -> Spot? {
       and @layers[spot.level].entries.get(spot.path) is some(entry)
       and hides(spot.path, entry, path)
   }
+
+  // It's only one inside `path` if none is at `path` or around it.
+  claim is_covered(@layers, level, path) == (result is some(spot) and spot.path.size <= path.size)
 
   if @top_cover(path) is some(cover) and cover.level > level { return cover }
   inner = try @top_inside.get(path)

@@ -1,9 +1,9 @@
 // Combines a stack into one tree. A folder isn't stored: it exists while a file is served in it.
 part tree_rules
 
-import ./aliases { Alias, hops_fall, is_in_effect }
+import ./aliases { Alias, hops_fall, is_covered, is_in_effect }
 import ./entry { Asset, Kind }
-import ./overlay { is_hidden, Layer, Overlay, Spot }
+import ./overlay { hides, is_hidden, Layer, Overlay, Spot }
 import ./paths { AssetPath, is_within }
 
 // A file in the tree. `pack` supplies it, and has it at `source`, which is another path if it's
@@ -48,6 +48,7 @@ pub fn combine(stack: Overlay, max_paths: Int) -> Tree {
 fn place_files(stack: Overlay) -> Tree {
   claim serves_all_unhidden(result.served, stack.layers)
   claim every path, file in result.served { is_unhidden_file(stack.layers, path, file) }
+  claim is_truthful(stack.layers, result) and tells_of_entries(stack.layers, result.hidden)
 
   var tree = Tree {}
   for level, layer in stack.layers {
@@ -55,6 +56,22 @@ fn place_files(stack: Overlay) -> Tree {
       invariant every lower in 0..level { serves_layer(tree.served, stack.layers, lower) }
       invariant every done, _ in layer.entries {
         _rest.has(done) or serves(tree.served, stack.layers, level, done)
+      }
+
+      invariant every lower in 0..level {
+        every at: Text { tells_of(stack.layers, tree.hidden, lower, at) }
+      }
+
+      invariant every done, _ in layer.entries {
+        _rest.has(done) or tells_of(stack.layers, tree.hidden, level, done)
+      }
+
+      invariant every (at, pack), hidden in tree.hidden {
+        any loser in 0..stack.layers.size {
+          stack.layers[loser].pack == pack
+            and is_to_blame(stack.layers, loser, at, hidden)
+            and has_lost(stack.layers, loser, at, hidden.kind)
+        }
       }
 
       if entry is :remove | :replace { continue }
@@ -75,29 +92,29 @@ fn place_files(stack: Overlay) -> Tree {
 // Offers each served file to the aliases that point at it, or at a folder around it. What they show
 // is then offered in its turn.
 fn Tree.show_aliases(edit self, stack: Overlay, in_effect: [Alias], max_paths: Int) {
-  proved require is_right_for(stack.layers, @served)
+  proved require is_right_for(stack.layers, @served) and is_truthful(stack.layers, self)
   proved require every alias: Alias { in_effect.has(alias) == is_in_effect(stack.layers, alias) }
-  claim is_right_for(stack.layers, @served)
+  claim is_right_for(stack.layers, @served) and is_truthful(stack.layers, self)
+  claim only_grows(old self, self)
   claim if succeeds {
-    every original, _ in @served { all_show(stack.layers, @served, original) }
+    every original, _ in @served { all_show(stack.layers, self, original) }
   }
 
   by_target = in_effect.group_by(alias => alias.target)
   var waiting = @served.keys()
   while waiting.pop() is some(original) {
-    invariant is_right_for(stack.layers, @served)
-    invariant every path, _ in @served {
-      waiting.has(path) or all_show(stack.layers, @served, path)
-    }
+    invariant every path in waiting { @served.has(path) }
+    invariant is_right_for(stack.layers, @served) and is_truthful(stack.layers, self)
+    invariant every path, _ in @served { waiting.has(path) or all_show(stack.layers, self, path) }
 
     places = paths.places_of(original)
     for done, target in places {
       invariant every path, _ in @served {
-        path == original or waiting.has(path) or all_show(stack.layers, @served, path)
+        path == original or waiting.has(path) or all_show(stack.layers, self, path)
       }
 
       invariant every alias in in_effect {
-        if places[..done].has(alias.target) { shows(stack.layers, @served, alias, original) }
+        if places[..done].has(alias.target) { shows(stack.layers, self, alias, original) }
       }
 
       if by_target.get(target) is some(pointing) {
@@ -116,20 +133,24 @@ fn Tree.offer(
   edit waiting: List<Text>,
   max_paths: Int,
 ) {
-  proved require is_right_for(stack.layers, @served)
+  proved require is_right_for(stack.layers, @served) and is_truthful(stack.layers, self)
+  proved require @served.has(original)
   proved require every alias in pointing {
     is_in_effect(stack.layers, alias) and is_within(original, alias.target)
   }
 
-  claim is_right_for(stack.layers, @served) and keeps_served(old @served, @served)
+  claim is_right_for(stack.layers, @served)
+    and is_truthful(stack.layers, self)
+    and only_grows(old self, self)
   claim every path in old waiting { waiting.has(path) }
+  claim every path in waiting { (old waiting).has(path) or @served.has(path) }
   claim every path, _ in @served { (old @served).has(path) or waiting.has(path) }
   claim if succeeds {
-    every alias in pointing { shows(stack.layers, @served, alias, original) }
+    every alias in pointing { shows(stack.layers, self, alias, original) }
   }
 
   for done, alias in pointing {
-    invariant every i in 0..done { shows(stack.layers, @served, pointing[i], original) }
+    invariant every i in 0..done { shows(stack.layers, self, pointing[i], original) }
 
     path = "{alias.path}{original[alias.target.size..]}"
     if @show(stack, alias, original, path) { waiting.push(path) }
@@ -139,18 +160,26 @@ fn Tree.offer(
 
 // Serves the file at `original` at `path` too. Returns false if a higher layer hides it there.
 fn Tree.show(edit self, stack: Overlay, alias: Alias, original: Str, path: Str) -> Bool {
-  proved require is_right_for(stack.layers, @served)
+  proved require is_right_for(stack.layers, @served) and is_truthful(stack.layers, self)
   proved require is_in_effect(stack.layers, alias) and would_show(alias, original, path)
-  claim is_right_for(stack.layers, @served) and keeps_served(old @served, @served)
+  proved require @served.has(original)
+  claim is_right_for(stack.layers, @served)
+    and is_truthful(stack.layers, self)
+    and only_grows(old self, self)
   claim every other, _ in @served {
     (old @served).has(other) or (succeeds and result and other == path)
   }
 
-  claim if succeeds { shows(stack.layers, @served, alias, original) }
+  claim if succeeds {
+    shows(stack.layers, self, alias, original) and (not result or @served.has(path))
+  }
 
   pack = stack.layers[alias.level].pack
   if stack.hider(alias.level, path) is some(hider) {
-    @hidden[(path, pack)] = hidden_by(stack, hider, :alias)
+    hidden = hidden_by(stack, hider, :alias)
+    prove is_to_blame(stack.layers, alias.level, path, hidden)
+    prove is_offered(stack.layers, @served, alias.level, path)
+    @hidden[(path, pack)] = hidden
     return false
   }
 
