@@ -34,7 +34,8 @@ fn realm_to_read(state: State, name: Str, version: Text?) -> Realm {
 pub data FileView is Json { path: Text, pack: Text, source: Text, size: Int, sha256: Text }
 
 pub fn file_view(path: Str, served: Served) -> FileView {
-  claim result.path == path and result.pack == served.pack
+  claim result.path == path and result.pack == served.pack and result.source == served.source
+  claim result.sha256 == served.asset.file.sha256
 
   file = served.asset.file
   FileView {

@@ -4,6 +4,7 @@ import ./browse { FileView }
 import ./entry { Kind }
 import ./listing
 import ./state { Realm, State }
+import ./tree { Hidden, Hop }
 
 data HopView { pack: Text, alias: Text, from: Text, to: Text }
 data HiderView { pack: Text, path: Text, kind: Kind }
@@ -21,8 +22,50 @@ pub data Origin {
 
 pub Origin is Json
 
+// `hops` are the aliases that the realm's files record, one after another, from `path` to `end`.
+spec fn leads(state: State, name: Str, path: Str, hops: [HopView], end: Str) -> Bool {
+  end == (hops.last()?.to else path) and every i, hop in hops {
+    hop.from == (if i == 0 { path } else { hops[i - 1].to })
+      and state.served.row((name, hop.from))?.via
+        == Hop { pack: hop.pack, alias: hop.alias, to: hop.to }
+  }
+}
+
+spec fn is_whole_way(state: State, name: Str, path: Str, hops: [HopView]) -> Bool {
+  end = hops.last()?.to else path
+  leads(state, name, path, hops, end) and state.served.row((name, end))?.via is none
+}
+
+// The realm records just this of one of its packs.
+spec fn is_recorded(state: State, name: Str, realm: Realm, view: HiddenView) -> Bool {
+  realm.packs.has(view.pack)
+    and state.hidden.row((name, view.path, view.pack)) == Hidden {
+      kind: view.kind,
+      by_pack: view.by.pack,
+      by_path: view.by.path,
+      by_kind: view.by.kind,
+    }
+}
+
 // Returns none if no pack in the stack offers anything at `path`.
 pub fn explain(state: State, name: Str, realm: Realm, path: Str) -> Origin? {
+  claim (result is none)
+    == (state.served.row((name, path)) is none
+      and every pack in realm.packs { state.hidden.row((name, path, pack)) is none })
+
+  claim if result is some(origin) {
+    origin.file == state.served.row((name, path)).map(file => browse.file_view(path, file))
+      and is_whole_way(state, name, path, origin.aliases)
+  }
+
+  claim if result is some(origin) {
+    every view: HiddenView {
+      origin.hidden.has(view)
+        == (is_recorded(state, name, realm, view)
+          and (view.path == path or any hop in origin.aliases { hop.to == view.path }))
+    }
+  }
+
   served = listing.file_at(state, name, path)
   aliases = hops_from(state, name, path)
   hidden = hidden_at(state, name, realm, path)
@@ -39,8 +82,12 @@ pub fn explain(state: State, name: Str, realm: Realm, path: Str) -> Origin? {
 }
 
 fn hops_from(state: State, name: Str, path: Str) -> List<HopView> {
+  claim is_whole_way(state, name, path, result)
+
   var hops = List<HopView>(), from = Text(path)
   while listing.file_at(state, name, from)?.via is some(hop) {
+    invariant leads(state, name, path, hops, from)
+
     hops.push(HopView { pack: hop.pack, alias: hop.alias, from, to: hop.to })
     from = hop.to
   }
@@ -49,6 +96,13 @@ fn hops_from(state: State, name: Str, path: Str) -> List<HopView> {
 }
 
 fn hidden_at(state: State, name: Str, realm: Realm, path: Str) -> List<HiddenView> {
+  claim every view: HiddenView {
+    result.has(view) == (view.path == path and is_recorded(state, name, realm, view))
+  }
+
+  claim result.is_empty()
+    == every pack in realm.packs { state.hidden.row((name, path, pack)) is none }
+
   realm.packs.reversed().filter_map(pack => {
     hidden = try state.hidden.get((name, path, pack))
     by = HiderView { pack: hidden.by_pack, path: hidden.by_path, kind: hidden.by_kind }
