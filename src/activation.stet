@@ -6,13 +6,65 @@ import sha256
 import ./entry { Entry }
 import ./overlay { Layer, Overlay }
 import ./state { HiddenRows, Realm, State }
-import ./tree { Flaw, Hidden, Served, Tree }
+import ./tree { Flaw, Hidden, is_tree_of, Served, Tree }
 
 // The most entries that a stack's packs may hold, and the most paths that they may come to.
 pub const max_paths = 200_000
 
+// `layer` has just the entries that are stored for `pack`.
+spec fn is_layer_of(state: State, pack: Str, layer: Layer) -> Bool {
+  layer.pack == pack and every path: Text {
+    identical(layer.entries.get(path), state.entries.row((pack, path)))
+  }
+}
+
+// `next` is the combined tree of the stored `packs`, in that order.
+pub spec fn is_tree_for(state: State, packs: [Text], next: Tree) -> Bool {
+  any layers: List<Layer> {
+    layers.size == packs.size
+      and (every level, pack in packs { is_layer_of(state, pack, layers[level]) })
+      and is_tree_of(layers, next)
+  }
+}
+
+// The realm's stored rows are those of `next`, and no others.
+pub spec fn serves_just(state: State, realm: Str, next: Tree) -> Bool {
+  (every path: Text { state.served.row((realm, path)) == next.served.get(path) })
+    and notes_just(state.hidden, realm, next)
+}
+
+spec fn notes_just(rows: HiddenRows, realm: Str, next: Tree) -> Bool {
+  every path: Text {
+    every pack: Text {
+      rows.row((realm, path, pack)) == next.hidden.get((path, pack))
+    }
+  }
+}
+
+// Makes `packs` the realm's active stack.
+pub fn activate(edit state: State, realm: Str, packs: [Text], version: Str) -> Realm {
+  // It's refused just when its preview is, and otherwise installs the tree that was previewed.
+  claim if tree_for(old state, packs) fails _ { fails }
+  claim if tree_for(old state, packs) returns next { succeeds and serves_just(state, realm, next) }
+  claim if succeeds {
+    state.realms.row(realm) == result and result.packs == packs and result.version == version
+  }
+
+  claim if fails { identical(state, old state) }
+
+  install(edit state, realm, tree_for(state, packs))
+  active = Realm { packs, version }
+  state.realms.put(realm, active)
+  active
+}
+
 // Combines `packs` as they are now, from the bottom up.
 pub fn tree_for(state: State, packs: [Text]) -> Tree {
+  claim if succeeds { is_tree_for(state, packs, result) }
+  claim if succeeds {
+    every pack in packs { state.packs.has(pack) and packs.count_of(pack) == 1 }
+  }
+
   if Set.of(packs).size != packs.size {
     fail error.bad_request("A pack can be in a stack only once.", code: "repeated_pack")
   }
@@ -23,13 +75,32 @@ pub fn tree_for(state: State, packs: [Text]) -> Tree {
 
   if packs.sum(pack => state.entries.count_under(pack)) > max_paths { fail Flaw.too_large }
   var stack = Overlay()
-  for pack in packs { stack.push(layer_of(state, pack)) }
+  for done, pack in packs {
+    invariant stack.layers.size == done
+    invariant every level in 0..done { is_layer_of(state, packs[level], stack.layers[level]) }
+
+    stack.push(layer_of(state, pack))
+  }
+
   tree.combine(stack, max_paths)
 }
 
 fn layer_of(state: State, pack: Str) -> Layer {
+  claim is_layer_of(state, pack, result)
+
   var entries = Map<Text, Entry>()
-  for row in state.entries.all().under(pack) { entries[row.key().1] = row.value() }
+  for row in state.entries.all().under(pack) {
+    invariant every path: Text {
+      if entries.has(path) {
+        identical(entries.get(path), state.entries.row((pack, path)))
+      } else {
+        state.entries.row((pack, path)) is none or _rest.rows_left().has((pack, path))
+      }
+    }
+
+    entries[row.key().1] = row.value()
+  }
+
   Layer { pack, entries }
 }
 
@@ -73,7 +144,7 @@ fn served_paths(state: State, realm: Str) -> List<Text> {
 }
 
 pub fn install(edit state: State, realm: Str, next: Tree) {
-  claim every path: Text { state.served.row((realm, path)) == next.served.get(path) }
+  claim serves_just(state, realm, next)
   claim every key: (Text, Text) {
     key.0 == realm or state.served.row(key) == (old state).served.row(key)
   }
@@ -89,11 +160,28 @@ pub fn install(edit state: State, realm: Str, next: Tree) {
 }
 
 fn record_hidden(edit rows: HiddenRows, realm: Str, next: Tree) {
-  for (_, path, pack) in rows.all().under(realm).keys() {
+  claim notes_just(rows, realm, next)
+  claim every key: (Text, Text, Text) { key.0 == realm or rows.row(key) == (old rows).row(key) }
+
+  stored = rows.all().under(realm).keys()
+  for done, (_, path, pack) in stored {
+    invariant every key: (Text, Text, Text) {
+      key.0 != realm
+        or rows.row(key) is none
+        or next.hidden.has((key.1, key.2))
+        or stored[done..].has(key)
+    }
+
     if not next.hidden.has((path, pack)) { rows.remove((realm, path, pack)) }
   }
 
   for (path, pack), hidden in next.hidden {
+    invariant every key: (Text, Text, Text) {
+      key.0 != realm
+        or _rest.has((key.1, key.2))
+        or rows.row(key) == next.hidden.get((key.1, key.2))
+    }
+
     if rows.get((realm, path, pack)) != hidden { rows.put((realm, path, pack), hidden) }
   }
 }

@@ -73,10 +73,10 @@ fn activate(lead: Lead, request: Request, realm: Str, new: NewStack) -> Response
       )
     }
 
-    next = activation.tree_for(state, new.packs) catch Flaw(flaw) { return refusals.of_flaw(flaw) }
-    activation.install(edit state, realm, next)
-    active = Realm { packs: new.packs, version: tx.new_id() }
-    state.realms.put(realm, active)
+    active = activation.activate(edit state, realm, new.packs, tx.new_id()) catch Flaw(flaw) {
+      return refusals.of_flaw(flaw)
+    }
+
     http.json_of(200, view_of(state, realm, active))
   })
 }
