@@ -69,13 +69,54 @@ pub State is saved_state.Stored {
     // Otherwise a preview from before the edit could still be accepted.
     edits_are_noted = entries.all_changes(
       before.entries,
-      ((pack, _), _, _) => packs.get(pack)?.version != before.packs.get(pack)?.version,
+      ((pack, _), _, _) => is_later(before.packs.get(pack)?.version, packs.get(pack)?.version),
     )
-    tx.guard_rule("an edited pack gets a new version", edits_are_noted)
+    tx.guard_rule("an edited pack gets a later version", edits_are_noted)
 
     realms_are_untouched = realms.all_changes(before.realms, (_, _, _) => false)
       and served.all_changes(before.served, (_, _, _) => false)
       and hidden.all_changes(before.hidden, (_, _, _) => false)
     tx.guard_rule("only a lead changes a realm", is_lead or realms_are_untouched)
+
+    // A lead owns packs too, and their edits wait for an activation as anyone's do.
+    packs_are_untouched = packs.all_changes(before.packs, (_, _, _) => false)
+      and entries.all_changes(before.entries, (_, _, _) => false)
+    tx.guard_rule(
+      "a change to a pack leaves every realm alone",
+      packs_are_untouched or realms_are_untouched,
+    )
+
+    // `?version=` and stale previews depend on this.
+    trees_are_noted = realms.all_changes(
+      before.realms,
+      (name, _, _) => is_renewed(before, after, name),
+    )
+      and served.all_changes(before.served, ((name, _), _, _) => is_renewed(before, after, name))
+      and hidden.all_changes(before.hidden, ((name, _, _), _, _) => is_renewed(before, after, name))
+    tx.guard_rule("a changed realm gets a later version", trees_are_noted)
+
+    // Otherwise the next realm or pack of that name would start with them.
+    no_rows_are_left = realms.all_changes(before.realms, (name, _, realm) => {
+      realm is not none or (served.count_under(name) == 0 and hidden.count_under(name) == 0)
+    })
+      and packs.all_changes(
+        before.packs,
+        (name, _, pack) => pack is not none or entries.count_under(name) == 0,
+      )
+    tx.guard_rule("a deleted realm or pack leaves nothing behind", no_rows_are_left)
+  }
+}
+
+fn is_renewed(before: State, after: State, realm: Str) -> Bool {
+  is_later(before.realms.get(realm)?.version, after.realms.get(realm)?.version)
+}
+
+// Whether a pack or a realm was made, deleted or given a later version. Each id from `tx.new_id()`
+// sorts after all the earlier ones, so this also rules out going back to a version.
+fn is_later(old_version: Text?, new_version: Text?) -> Bool {
+  match (old_version, new_version) {
+    (some(earlier), some(later)) => earlier < later
+    (none, none) => false
+    else => true
   }
 }

@@ -8,19 +8,34 @@ fn asset() -> Asset {
   Asset { file: attachments.fake_file(), uploaded_at: Moment.epoch() }
 }
 
-// Ann owns the pack "base".
+fn served_file(pack: Str = "live") -> Served { Served { pack, source: "sky", asset: asset() } }
+
+fn hidden_file() -> Hidden {
+  Hidden { kind: :file, by_pack: "fair", by_path: "sky", by_kind: :remove }
+}
+
+// Ann owns the packs "base" and "live", and the realm "north" serves the second.
 fn world() -> State {
   var state = State {}
-  state.packs.put("base", Pack { owner: "ann", version: "1" })
+  for pack in ["base", "live"] { state.packs.put(pack, Pack { owner: "ann", version: "1" }) }
+  state.entries.put(("live", "sky"), :file(asset()))
+  state.realms.put("north", Realm { packs: ["live"], version: "1" })
+  state.served.put(("north", "sky"), served_file())
+  state.hidden.put(("north", "sea", "live"), hidden_file())
   state
 }
 
-fn is_allowed(user_id: Str, make_edit: fn(edit State), role: Role = :artist) -> Bool {
+// The name of the first rule that the edit breaks, or "" if it's allowed.
+fn broken_by(user_id: Str, make_edit: fn(edit State), role: Role = :artist) -> Text {
   before = world()
   var after = copy before, tx = saved_state.fake_tx(user_id, Moment.epoch(), role.rank)
   make_edit(edit after)
   saved_state.run_rules(before, after, edit tx)
-  tx.broken_rule is none
+  tx.broken_rule.map(rule => "{rule.text()}") else ""
+}
+
+fn is_allowed(user_id: Str, make_edit: fn(edit State), role: Role = :artist) -> Bool {
+  broken_by(user_id, make_edit, role) == ""
 }
 
 test "only its owner changes a pack" {
@@ -41,20 +56,75 @@ test "only its owner changes what's in a pack" {
   expect not is_allowed("ann", state => add_marker(edit state, "nowhere"))
 }
 
-test "an edited pack gets a new version" {
-  expect not is_allowed("ann", state => state.entries.put(("base", "sky"), :remove))
+test "an edited pack gets a later version" {
+  version = each("0", "1")
+  expect broken_by("ann", state => {
+    add_marker(edit state, "base")
+    _ = state.packs.update("base", row => { row.version = version })
+  }) == "an edited pack gets a later version"
+}
+
+type RealmEdit = add_file | swap_file | drop_file | add_note | drop_note | restack
+
+// Edits "north", and leaves it with `version`.
+fn edit_north(edit state: State, how: RealmEdit, version: Str) {
+  _ = state.realms.update("north", row => { row.version = version })
+  match how {
+    :add_file => state.served.put(("north", "sun"), served_file())
+    :swap_file => state.served.put(("north", "sky"), served_file("base"))
+    :drop_file => state.served.remove(("north", "sky"))
+    :add_note => state.hidden.put(("north", "sky", "live"), hidden_file())
+    :drop_note => state.hidden.remove(("north", "sea", "live"))
+    :restack => _ = state.realms.update("north", row => row.packs.push("base"))
+  }
 }
 
 test "only a lead changes a realm" {
-  role = each(Role.all)
-  file = Served { pack: "base", source: "sky", asset: asset() }
-  realm = Realm { packs: [], version: "1" }
-  hidden = Hidden { kind: :file, by_pack: "fair", by_path: "sky", by_kind: :remove }
-  expect is_allowed("ann", state => state.hidden.put(("north", "sky", "base"), hidden), role)
-    == (role == :lead)
-  expect is_allowed("ann", state => state.realms.put("north", realm), role) == (role == :lead)
-  expect is_allowed("ann", state => state.served.put(("north", "sky"), file), role)
-    == (role == :lead)
+  (role, how) = (each(Role.all), each(RealmEdit.all))
+  expected = if role == :lead { "" } else { "only a lead changes a realm" }
+  expect broken_by("ann", state => edit_north(edit state, how, "2"), role) == expected
+  expect broken_by(
+    "ann",
+    state => state.realms.put("south", Realm { packs: [], version: "1" }),
+    role,
+  ) == expected
+}
+
+test "a changed realm gets a later version" {
+  (how, version) = (each(RealmEdit.all), each("0", "1"))
+  expect broken_by("lea", state => edit_north(edit state, how, version), :lead)
+    == "a changed realm gets a later version"
+}
+
+test "one realm's new version doesn't excuse a change under another name" {
+  expect broken_by("lea", state => {
+    edit_north(edit state, :add_file, "2")
+    state.served.put(("south", "sky"), served_file())
+  }, :lead) == "a changed realm gets a later version"
+}
+
+test "a lead's edit of their own pack can't change a realm" {
+  how = each(RealmEdit.all)
+  expect broken_by("ann", state => {
+    add_marker(edit state, "base")
+    edit_north(edit state, how, "2")
+  }, :lead) == "a change to a pack leaves every realm alone"
+}
+
+test "a deleted realm leaves nothing behind" {
+  (drops_file, drops_note) = (each(true, false), each(true, false))
+  expect is_allowed("lea", state => {
+    state.realms.remove("north")
+    if drops_file { state.served.remove(("north", "sky")) }
+    if drops_note { state.hidden.remove(("north", "sea", "live")) }
+  }, :lead) == (drops_file and drops_note)
+}
+
+test "a deleted pack leaves nothing behind" {
+  expect broken_by("ann", state => {
+    state.entries.put(("base", "sky"), :remove)
+    state.packs.remove("base")
+  }) == "a deleted realm or pack leaves nothing behind"
 }
 
 test "a lead may hand a pack over, but not delete it" {
@@ -67,8 +137,8 @@ test "a lead may hand a pack over, but not delete it" {
 }
 
 test "a pack in an active stack isn't deleted" {
-  expect not is_allowed("ann", state => {
-    state.realms.put("north", Realm { packs: ["base"], version: "1" })
-    state.packs.remove("base")
-  }, :lead)
+  expect broken_by("ann", state => {
+    state.entries.remove(("live", "sky"))
+    state.packs.remove("live")
+  }) == "a pack in an active stack isn't deleted"
 }
