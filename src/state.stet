@@ -53,18 +53,23 @@ pub State is saved_state.Stored {
       }
     })
 
-    tx.guard_rule("only its owner changes a pack, and only a lead hands it over", only_own_packs)
+    kept_only_own_packs =
+      tx.keeps_rule("only its owner changes a pack, and only a lead hands it over", only_own_packs)
+    proved require kept_only_own_packs
 
     // Otherwise someone else could take its name, and so its place in the stack.
     used_packs_stay = packs.all_changes(
       before.packs,
       (name, _, pack) => pack is not none or not after.is_in_use(name),
     )
-    tx.guard_rule("a pack in an active stack isn't deleted", used_packs_stay)
+    kept_used_packs_stay = tx.keeps_rule("a pack in an active stack isn't deleted", used_packs_stay)
+    proved require kept_used_packs_stay
 
     only_own_entries =
       entries.all_changes(before.entries, ((pack, _), _, _) => before.is_owner(tx.user_id, pack))
-    tx.guard_rule("only its owner changes what's in a pack", only_own_entries)
+    kept_only_own_entries =
+      tx.keeps_rule("only its owner changes what's in a pack", only_own_entries)
+    proved require kept_only_own_entries
 
     // Otherwise a preview from before the edit could still be accepted.
     edits_are_noted = entries.all_changes(
@@ -76,15 +81,17 @@ pub State is saved_state.Stored {
     realms_are_untouched = realms.all_changes(before.realms, (_, _, _) => false)
       and served.all_changes(before.served, (_, _, _) => false)
       and hidden.all_changes(before.hidden, (_, _, _) => false)
-    tx.guard_rule("only a lead changes a realm", is_lead or realms_are_untouched)
+    kept_only_leads = tx.keeps_rule("only a lead changes a realm", is_lead or realms_are_untouched)
+    proved require kept_only_leads
 
     // A lead owns packs too, and their edits wait for an activation as anyone's do.
     packs_are_untouched = packs.all_changes(before.packs, (_, _, _) => false)
       and entries.all_changes(before.entries, (_, _, _) => false)
-    tx.guard_rule(
+    kept_apart = tx.keeps_rule(
       "a change to a pack leaves every realm alone",
       packs_are_untouched or realms_are_untouched,
     )
+    proved require kept_apart
 
     // `?version=` and stale previews depend on this.
     trees_are_noted = realms.all_changes(
@@ -103,7 +110,9 @@ pub State is saved_state.Stored {
         before.packs,
         (name, _, pack) => pack is not none or entries.count_under(name) == 0,
       )
-    tx.guard_rule("a deleted realm or pack leaves nothing behind", no_rows_are_left)
+    kept_no_rows_are_left =
+      tx.keeps_rule("a deleted realm or pack leaves nothing behind", no_rows_are_left)
+    proved require kept_no_rows_are_left
   }
 }
 
