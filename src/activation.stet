@@ -41,6 +41,21 @@ spec fn notes_just(rows: HiddenRows, realm: Str, next: Tree) -> Bool {
   }
 }
 
+// The realm serves just the combined tree of `packs`, as they were `before`.
+pub spec fn is_activated(before: State, after: State, realm: Str, packs: [Text]) -> Bool {
+  any next: Tree {
+    is_tree_for(before, packs, next) and serves_just(after, realm, next)
+  }
+}
+
+pub spec fn has_same_rows(before: State, after: State, realm: Str) -> Bool {
+  every path: Text {
+    before.served.row((realm, path)) == after.served.row((realm, path)) and every pack: Text {
+      before.hidden.row((realm, path, pack)) == after.hidden.row((realm, path, pack))
+    }
+  }
+}
+
 // Makes `packs` the realm's active stack.
 pub fn activate(edit state: State, realm: Str, packs: [Text], version: Str) -> Realm {
   // It's refused just when its preview is, and otherwise installs the tree that was previewed.
@@ -50,6 +65,8 @@ pub fn activate(edit state: State, realm: Str, packs: [Text], version: Str) -> R
     state.realms.row(realm) == result and result.packs == packs and result.version == version
   }
 
+  claim if succeeds { is_activated(old state, state, realm, packs) }
+  claim every other: Text { other == realm or has_same_rows(old state, state, other) }
   claim if fails { identical(state, old state) }
 
   install(edit state, realm, tree_for(state, packs))

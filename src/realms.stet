@@ -39,8 +39,10 @@ data NewRealm is Json { name: Name }
 fn create(lead: Lead, request: Request, new: NewRealm) -> Response {
   database.write(request, lead, (state, tx) => {
     if state.realms.has(new.name) { fail error.conflict("That name is in use.", code: "taken") }
-    realm = Realm { packs: [], version: tx.new_id() }
-    state.realms.insert(new.name, realm)
+    realm = activation.activate(edit state, new.name, [], tx.new_id()) catch Flaw(_) {
+      panic("an empty stack has no flaw")
+    }
+
     Created(view_of(state, new.name, realm)).respond()
   })
 }

@@ -2,6 +2,7 @@
 import server/saved_state { Tx }
 import server/store
 import ./accounts { lead_rank }
+import ./activation
 import ./entry { Entry }
 import ./tree { Hidden, Served }
 
@@ -113,7 +114,23 @@ pub State is saved_state.Stored {
     kept_no_rows_are_left =
       tx.keeps_rule("a deleted realm or pack leaves nothing behind", no_rows_are_left)
     proved require kept_no_rows_are_left
+
+    // No route can change a realm in any other way than to make it serve just its stack's tree. So
+    // none can make a stack active whose aliases loop or dangle. This is proved, and never runs.
+    if not tx.skips_proof {
+      proved require every name: Text {
+        if after.realms.row(name) is some(realm) {
+          is_untouched(before, after, name)
+            or activation.is_activated(before, after, name, realm.packs)
+        }
+      }
+    }
   }
+}
+
+spec fn is_untouched(before: State, after: State, realm: Str) -> Bool {
+  before.realms.row(realm) == after.realms.row(realm)
+    and activation.has_same_rows(before, after, realm)
 }
 
 fn is_renewed(before: State, after: State, realm: Str) -> Bool {
