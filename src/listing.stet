@@ -1,4 +1,7 @@
 // Reads the tree that a realm serves.
+part listing_lemmas
+
+import ./paths { is_inside }
 import ./state { State }
 import ./tree { Served }
 
@@ -19,35 +22,148 @@ pub data Page { items: List<Item>, next: Text? }
 // inside the folder, and no folders.
 pub data Wanted { prefix: Text, from: Text = "", limit: Size, recursive: Bool = false }
 
+spec fn is_served_under(state: State, realm: Str, prefix: Str, path: Str) -> Bool {
+  state.served.row((realm, path)) is not none and prefix.bytes.is_prefix_of(path.bytes)
+}
+
+spec fn is_child(prefix: Str, path: Str) -> Bool {
+  prefix.size <= path.size and every i in prefix.size..path.size { path[i] != '/' }
+}
+
+// `item` is how the listing shows the file at `path`: as the row that a download looks up, or if
+// it's deeper than the listing goes, as the folder that holds it.
+spec fn stands_for(state: State, realm: Str, wanted: Wanted, item: Item, path: Str) -> Bool {
+  is_served_under(state, realm, wanted.prefix, path)
+    and if wanted.recursive or is_child(wanted.prefix, path) {
+      item.path == path and item.file == state.served.row((realm, path))
+    } else {
+      item.file is none and is_inside(path, item.path) and is_child(wanted.prefix, item.path)
+    }
+}
+
+// `items` show each file from `wanted.from` until `end`, and no file past that.
+spec fn lists_until(state: State, realm: Str, wanted: Wanted, items: [Item], end: Text?) -> Bool {
+  every path: Text {
+    if is_served_under(state, realm, wanted.prefix, path) and wanted.from <= path {
+      (any item in items { stands_for(state, realm, wanted, item, path) })
+        == not (end is some(stop) and stop <= path)
+    }
+  }
+}
+
 pub fn list(state: State, realm: Str, wanted: Wanted) -> Page {
   // A listing and a download agree.
   claim every item in result.items {
     item.file is none or item.file == file_at(state, realm, item.path)
   }
 
+  // Nothing is made up, and nothing is left out or shown again on the next page.
+  claim every item in result.items {
+    any path: Text {
+      wanted.from <= path and stands_for(state, realm, wanted, item, path)
+    }
+  }
+
+  claim lists_until(state, realm, wanted, result.items, result.next)
+  claim result.items.all_distinct(item => item)
+
+  // Only a full page has another after it.
+  claim result.items.size <= wanted.limit
+  claim if result.next is some(next) {
+    result.items.size == wanted.limit and is_served_under(state, realm, wanted.prefix, next)
+  }
+
   var items = List<Item>(), from = wanted.from
   while first_path(state, realm, wanted.prefix, from) is some(path) {
-    if items.size == wanted.limit { return Page { items, next: path } }
-    (name, deeper) = path[wanted.prefix.size..].cut('/')
-    if deeper is none or wanted.recursive {
-      items.push(Item { path, file: file_at(state, realm, path) })
-      from = "{path} "  // No character in a path sorts before a space.
-    } else {
-      items.push(Item { path: "{wanted.prefix}{name}", file: none })
-
-      // "0" sorts just after "/", so this skips the folder's files.
-      from = "{wanted.prefix}{name}0"
+    invariant wanted.from <= from and items.size <= wanted.limit
+    invariant lists_until(state, realm, wanted, items, from)
+    invariant every item in items {
+      any shown: Text {
+        wanted.from <= shown and stands_for(state, realm, wanted, item, shown)
+      }
     }
+
+    invariant items.all_distinct(item => item)
+
+    if items.size == wanted.limit { return Page { items, next: path } }
+    (item, past) = item_for(state, realm, wanted, path)
+    items.push(item)
+    from = past
   }
 
   Page { items, next: none }
 }
 
+// Returns the item that shows `path`, and the first path that could follow all that it stands for.
+fn item_for(state: State, realm: Str, wanted: Wanted, path: Str) -> (Item, Text) {
+  proved require is_served_under(state, realm, wanted.prefix, path)
+  claim stands_for(state, realm, wanted, result.0, path) and path < result.1
+  claim every other: Text {
+    if path <= other and is_served_under(state, realm, wanted.prefix, other) {
+      stands_for(state, realm, wanted, result.0, other) == (other < result.1)
+    }
+  }
+
+  (name, deeper) = path[wanted.prefix.size..].cut('/')
+  if deeper is none or wanted.recursive {
+    past = "{path}\0"  // No text sorts between the two.
+    prove every other: Text {
+      if path <= other { (other < past) == (other == path) }
+    } by {
+      nothing_between(path.bytes, other.bytes)
+    }
+
+    return (Item { path, file: file_at(state, realm, path) }, past)
+  }
+
+  // "0" sorts just after "/", so this skips the folder's files.
+  folder = "{wanted.prefix}{name}"
+  past = "{folder}0"
+  prove is_inside(path, folder)
+  prove every other: Text {
+    if path <= other { (other < past) == is_inside(other, folder) }
+  } by {
+    folder_is_together(folder, path, other)
+  }
+
+  (Item { path: folder, file: none }, past)
+}
+
+// The first served path that starts with `prefix`, and isn't before `from`.
 fn first_path(state: State, realm: Str, prefix: Str, from: Str) -> Text? {
-  row = try state.served.all().with_prefix((realm, prefix)).from((realm, from)).first()
-  row.key().1
+  claim if result is some(first) {
+    is_served_under(state, realm, prefix, first) and from <= first
+  }
+
+  claim every path: Text {
+    if is_served_under(state, realm, prefix, path) and from <= path {
+      result is some(first) and first <= path
+    }
+  }
+
+  // Proofs know nothing of `with_prefix`, so this seeks to the prefix and tests what it finds.
+  start = if from < prefix { prefix } else { from }
+  prove every path: Text {
+    if prefix.bytes.is_prefix_of(path.bytes) { prefix <= path }
+  } by {
+    less_past(path.bytes, prefix.bytes, prefix.size)
+  }
+
+  row = try state.served.all().under(realm).from((realm, start)).first()
+  found = row.key().1
+  prove every path: Text {
+    if prefix.bytes.is_prefix_of(path.bytes) and found <= path {
+      prefix.bytes.is_prefix_of(found.bytes)
+    }
+  } by {
+    prefix_is_together(prefix.bytes, found.bytes, path.bytes)
+  }
+
+  if found.starts_with(prefix) { found } else { none }
 }
 
 pub fn is_folder(state: State, realm: Str, prefix: Str) -> Bool {
+  claim result == (prefix == "" or any path: Text { is_served_under(state, realm, prefix, path) })
+
   prefix == "" or first_path(state, realm, prefix, "") is not none
 }
