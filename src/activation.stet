@@ -143,10 +143,15 @@ pub fn changes(state: State, realm: Str, next: Tree) -> List<Change> {
       or any change in result { change.path == path }
   }
 
+  claim result.all_distinct(change => change.path)
+
   gone = served_paths(state, realm).filter(path => not next.served.has(path))
   candidates = next.served.keys() + gone
   var found = List<Change>()
-  for path in candidates {
+  prove candidates.all_distinct(path => path)
+  for done, path in candidates {
+    invariant every change in found { candidates[..done].has(change.path) }
+
     change = Change { path, before: state.served.get((realm, path)), after: next.served.get(path) }
     if change.before != change.after { found.push(change) }
   }
@@ -156,6 +161,7 @@ pub fn changes(state: State, realm: Str, next: Tree) -> List<Change> {
 
 fn served_paths(state: State, realm: Str) -> List<Text> {
   claim every path: Text { state.served.row((realm, path)) is none or result.has(path) }
+  claim result.all_distinct(path => path)
 
   state.served.all().under(realm).keys().map(key => key.1)
 }

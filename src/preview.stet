@@ -47,19 +47,44 @@ fn preview(_: Lead, request: Request, realm: Str, proposal: Proposal) -> Respons
       return refusals.of_flaw(flaw)
     }
 
-    var changes = activation.changes(state, realm, next)
-    changes.sort_by(change => change.path[..])
-    remaining = changes[changes.partition_point(change => change.path < proposal.from)..]
+    changes = activation.changes(state, realm, next)
+    totals = Map.of(
+      ChangeKind.all,
+      kind => (Text(kind.name), changes.count(change => kind_of(change) == kind)),
+    )
+
+    page = page_of(changes, proposal.from, proposal.limit)
     http.json_of(200, Preview {
       preview: activation.fingerprint(state, current, proposal.packs),
-      totals: Map.of(
-        ChangeKind.all,
-        kind => (Text(kind.name), changes.count(change => kind_of(change) == kind)),
-      ),
-      changes: remaining.first_items(proposal.limit).map(view_of),
-      next: remaining.get(proposal.limit)?.path,
+      totals,
+      changes: page.changes.map(view_of),
+      next: page.next,
     })
   })
+}
+
+data Page { changes: List<Change>, next: Text? }
+
+fn page_of(take changes: List<Change>, from: Str, limit: PageSize) -> Page {
+  proved require changes.all_distinct(change => change.path)
+
+  // It has just the changes from `from` until the next page, and is full if there is one.
+  claim every change: Change {
+    result.changes.has(change)
+      == ((old changes).has(change)
+        and from <= change.path
+        and not (result.next is some(next) and next <= change.path))
+  }
+
+  claim result.changes.size <= limit and (result.next is none or result.changes.size == limit)
+
+  changes.sort_by(change => change.path[..])
+  prove every j in 0..changes.size {
+    every i in 0..j { changes[i].path < changes[j].path }
+  }
+
+  remaining = changes[changes.partition_point(change => change.path < from)..]
+  Page { changes: remaining.first_items(limit), next: remaining.get(limit)?.path }
 }
 
 fn view_of(change: Change) -> ChangeView {
