@@ -8,7 +8,7 @@ import ./tree { Hidden, Hop }
 const max_hops = 40
 
 // What's at a path: a pack's file, another path to look at, or nothing.
-type Finding = file(pack: Text, source: Text) | see(Text) | nothing
+pub type Finding = file(pack: Text, source: Text) | see(Text) | nothing
 
 // The first entry on the way down the stack that's at `path` or around it, with its level and path.
 fn first_entry(layers: [Layer], path: Str) -> (Int, Text, Entry)? {
@@ -35,7 +35,7 @@ fn look_once(layers: [Layer], path: Str) -> Finding {
   }
 }
 
-fn look_up(layers: [Layer], path: Str, hops: Int = 0) -> Finding {
+pub fn look_up(layers: [Layer], path: Str, hops: Int = 0) -> Finding {
   expect hops <= max_hops
   finding = look_once(layers, path)
   if finding is :see(next) { look_up(layers, next, hops + 1) } else { finding }
@@ -98,7 +98,7 @@ fn random_layer(edit rng: random.Rng, pack: Str) -> Layer {
 }
 
 // The alias that a look at `path` goes through first.
-fn first_hop(layers: [Layer], path: Str) -> Hop? {
+pub fn first_hop(layers: [Layer], path: Str) -> Hop? {
   :see(to) = look_once(layers, path) else return none
   (level, alias, _) = try first_entry(layers, path)
   Hop { pack: layers[level].pack, alias, to }
@@ -140,10 +140,14 @@ fn to_blame(above: [Layer], path: Str, kind: Kind) -> List<Hidden> {
   []
 }
 
+// Each true thing that could be said of what's hidden at `path` in the layer at `level`.
+pub fn explanations(layers: [Layer], level: Size, path: Str) -> List<Hidden> {
+  to_blame(layers[level + 1..], path, offer_of(layers, level, path) else return [])
+}
+
 fn compare_hidden(layers: [Layer], hidden: Map<(Text, Text), Hidden>, path: Str) {
   for level, layer in layers {
-    blamed =
-      offer_of(layers, level, path).map(kind => to_blame(layers[level + 1..], path, kind)) else []
+    blamed = explanations(layers, level, path)
     match hidden.get((path, layer.pack)) {
       some(said) => expect blamed.has(said)
       none => expect blamed.is_empty()

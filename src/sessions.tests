@@ -3,7 +3,11 @@ import codec
 import json { Json }
 import random
 import sha256
-import server/scenarios { TestClient }
+import server/scenarios { Reply, TestClient }
+import ./entry { Entry, Kind }
+import ./model
+import ./overlay { Layer }
+import ./tree { Hidden, Hop }
 import ./main { add_pack, add_realm, first_lead, put_entry, set_stack, with_server }
 
 const pack_names: List<Text> = ["base", "snow", "fair"]
@@ -11,8 +15,18 @@ const some_paths: List<Text> = ["a", "b", "a/a", "a/b", "b/a", "b/b", "a/b/a"]
 
 data File { path: Text, pack: Text, source: Text, sha256: Text }
 data Folder is Json { folders: List<Text>, files: List<File> }
-data Change { path: Text, before: File?, after: File? }
-data Preview is Json { changes: List<Change> }
+data Change { path: Text, change: Text, before: File?, after: File? }
+data Preview is Json { preview: Text, totals: Map<Text, Int>, changes: List<Change>, next: Text? }
+data Step { pack: Text, alias: Text, from: Text, to: Text }
+data Winner { pack: Text, path: Text, kind: Kind }
+data Loser { pack: Text, path: Text, kind: Kind, by: Winner }
+data Origin is Json { file: File?, aliases: List<Step>, hidden: List<Loser> }
+
+// What each pack should hold. A file there stands for one upload, whatever its bytes.
+type Packs = Map<Text, Map<Text, Entry>>
+
+// How often each thing worth testing has come up.
+type Tally = Map<Text, Int>
 
 // Browses a folder and those inside it, and checks each file against its download and its origin.
 fn browse(client: TestClient, folder: Str) -> List<File> {
@@ -30,18 +44,107 @@ fn browse(client: TestClient, folder: Str) -> List<File> {
   files
 }
 
-fn edit_a_pack(client: TestClient, edit rng: random.Rng) {
+fn edit_a_pack(client: TestClient, edit rng: random.Rng, edit packs: Packs, upload_id: Str) {
   pack = pack_names[rng.below(pack_names.size)]
   path = some_paths[rng.below(some_paths.size)]
-  reply = match rng.below(8) {
-    0 => put_entry(client, pack, "remove {path}")
-    1 => put_entry(client, pack, "replace {path}")
-    2 => put_entry(client, pack, "{path} -> {some_paths[rng.below(some_paths.size)]}")
-    3 | 4 => client.delete("/packs/{pack}/entries/{path}")
-    else => put_entry(client, pack, "{path} = {pack}:{path}:{rng.below(2)}")
+  target = some_paths[rng.below(some_paths.size)]
+  (reply, entry): (Reply, Entry?) = match rng.below(8) {
+    0 => (put_entry(client, pack, "remove {path}"), :remove)
+    1 => (put_entry(client, pack, "replace {path}"), :replace)
+    2 => (put_entry(client, pack, "{path} -> {target}"), :alias(target))
+    3 | 4 => (client.delete("/packs/{pack}/entries/{path}"), none)
+    else =>
+      (put_entry(client, pack, "{path} = {pack}:{path}:{rng.below(2)}"), overlay.file_of(upload_id))
   }
 
-  expect reply.status() < 300 or reply.text_at("error") is "path_conflict" | "not_found"
+  if reply.status() >= 300 {
+    expect reply.text_at("error") is "path_conflict" | "not_found"
+  } else if entry is some(saved) {
+    packs[pack][path] = saved
+  } else {
+    expect packs[pack].swap_remove(path) is not none
+  }
+}
+
+// Reads a preview again in pages of `limit`, which have to add up to the `whole` one.
+fn check_pages(lead: TestClient, stack: List<Text>, whole: Preview, limit: Int) {
+  var changes = List<Change>(), from: Text? = ""
+  while from is some(cursor) {
+    body = json.object().put("packs", stack).put("from", cursor).put("limit", limit)
+    page = json.decode<Preview>(lead.post("/realms/north/preview", body.finish()).body)
+    expect page.totals == whole.totals and page.preview == whole.preview
+    expect page.changes.size == min(limit, whole.changes.size - changes.size)
+    changes += page.changes
+    expect (page.next is none) == (changes.size == whole.changes.size)
+    from = page.next
+  }
+
+  expect changes == whole.changes and changes.map(change => change.path).is_sorted()
+}
+
+fn check_kinds(preview: Preview, edit tally: Tally) {
+  var totals =
+    Map.of(["added", "removed", "contents_changed", "origin_changed"], kind => (Text(kind), 0))
+  for change in preview.changes {
+    expect change.change == match (change.before, change.after) {
+      (none, _) => "added"
+      (_, none) => "removed"
+      (some(was), some(now)) => if was.sha256 == now.sha256 {
+        "origin_changed"
+      } else {
+        "contents_changed"
+      }
+    }
+
+    totals.increment(change.change)
+    tally.increment(change.change)
+  }
+
+  expect preview.totals == totals
+}
+
+// The upload that the model finds at `path`, and the alias that it's reached through.
+fn upload_at(layers: [Layer], path: Str) -> (Entry, Hop?)? {
+  :file(pack, source) = model.look_up(layers, path) else return none
+  layer = try layers.first_where(layer => layer.pack == pack)
+  (layer.entries[source], model.first_hop(layers, path))
+}
+
+// Checks the origin of `path` against the model's account of the active `layers`.
+fn check_origin(client: TestClient, layers: [Layer], path: Str, edit tally: Tally) {
+  found = model.look_up(layers, path)
+  var steps = List<Step>(), from = Text(path)
+  while found is :file(_, _) and model.first_hop(layers, from) is some(hop) {
+    steps.push(Step { pack: hop.pack, alias: hop.alias, from, to: hop.to })
+    from = hop.to
+  }
+
+  var losers = List<(Text, Text, List<Hidden>)>()
+  for at in [Text(path)] + steps.map(step => step.to) {
+    for level, layer in reverse layers {
+      allowed = model.explanations(layers, level, at)
+      if not allowed.is_empty() { losers.push((layer.pack, at, allowed)) }
+    }
+  }
+
+  reply = client.get("/realms/north/origin/{path}")
+  if found is :nothing and losers.is_empty() {
+    expect reply.status() == 404
+    return
+  }
+
+  origin = json.decode<Origin>(reply.body)
+  expect (origin.file.map(file => model.Finding.file(file.pack, file.source)) else :nothing)
+    == found
+  expect origin.aliases == steps and origin.hidden.size == losers.size
+  for i, (pack, at, allowed) in losers {
+    Loser { kind, by, .. } = origin.hidden[i]
+    expect origin.hidden[i].pack == pack and origin.hidden[i].path == at
+    expect allowed.has(Hidden { kind, by_pack: by.pack, by_path: by.path, by_kind: by.kind })
+    tally.increment("hidden {kind.name}")
+    tally.increment("hidden by {by.kind.name}")
+    if at != path { tally.increment("hidden behind an alias") }
+  }
 }
 
 test "each activation changes just what its preview said, and nothing else changes the tree"
@@ -52,28 +155,47 @@ test "each activation changes just what its preview said, and nothing else chang
     for pack in pack_names { add_pack(lea, pack) }
     add_realm(lea, "north", [])
 
-    var rng = random.new(1), expected = Map<Text, File>(), refusals = 0
-    for _ in 0..300 {
-      for _ in 0..2 { edit_a_pack(lea, edit rng) }
+    var rng = random.new(1), expected = Map<Text, File>(), refusals = 0, tally = Tally()
+    var packs: Packs = Map.of(pack_names, pack => (pack, Map())), active = List<Layer>()
+    for round in 0..300 {
+      for i in 0..2 { edit_a_pack(lea, edit rng, edit packs, "{round}.{i}") }
       var stack = copy pack_names
       rng.shuffle(edit stack)
       stack.truncate(rng.below(5))
 
       seen = lea.post("/realms/north/preview", json.object().put("packs", stack).finish())
-      expect set_stack(lea, "north", stack).status() == seen.status()
       if seen.status() == 422 {
         refusals += 1
       } else {
-        apply(json.decode<Preview>(seen.body), edit expected)
+        preview = json.decode<Preview>(seen.body)
+        check_pages(lea, stack, preview, limit: 1 + round % 3)
+        check_kinds(preview, edit tally)
+        apply(preview, edit expected)
+
+        next = stack.map(pack => Layer { pack, entries: packs[pack] })
+        for path in expected.keys() + preview.changes.map(change => change.path) {
+          expect preview.changes.any(change => change.path == path)
+            == (upload_at(active, path) != upload_at(next, path))
+        }
+
+        active = next
       }
 
+      expect set_stack(lea, "north", stack).status() == seen.status()
       expect Map.of(browse(lea, ""), file => (file.path, file)) == expected
       for path in some_paths {
         if not expected.has(path) { expect lea.get("/realms/north/files/{path}").status() == 404 }
       }
+
+      for path in Set.of(some_paths + expected.keys()) {
+        check_origin(lea, active, path, edit tally)
+      }
     }
 
+    // The test would say little if a case were rare. There are four kinds of change, two of hidden
+    // entry and four of hider, and what's hidden behind an alias.
     expect 30 <= refusals <= 200
+    expect tally.size == 11 and tally.all((_, count) => count >= 3)
   })
 }
 
