@@ -1,4 +1,5 @@
-// The routes that read a realm's combined tree.
+// The routes that read a realm's combined tree. Each gets its answer from a `_reply` function,
+// which privacy.stet's proof covers, so read the stored data only there.
 import codec
 import error
 import json { Json }
@@ -54,7 +55,12 @@ data ListQuery is http.Query {
   limit: PageSize = requests.usual_page_size,
 }
 
-data FolderView is Json { version: Text, folders: List<Text>, files: List<FileView>, next: Text? }
+pub data FolderView is Json {
+  version: Text,
+  folders: List<Text>,
+  files: List<FileView>,
+  next: Text?,
+}
 
 fn list_root(reader: Reader, request: Request, query: ListQuery) -> FolderView {
   list(reader, request, http.Rest { text: "" }, query)
@@ -69,23 +75,25 @@ fn list(reader: Reader, request: Request, rest: http.Rest, query: ListQuery) -> 
 
   // A cursor is a path in hex, so that it can go in a URL as it is.
   from = error.check_field("from", codec.from_hex(query.from)?.into_text(), "must be a page's next")
-  database.read(request, state => {
-    version = realm_to_read(state, reader.realm, query.version).version
-    if not listing.is_folder(state, reader.realm, prefix) { fail error.not_found() }
-    page = listing.list(state, reader.realm, listing.Wanted {
-      prefix,
-      from,
-      limit: query.limit,
-      recursive: query.recursive,
-    })
+  wanted = listing.Wanted { prefix, from, limit: query.limit, recursive: query.recursive }
+  database.read(request, state => folder_reply(state, reader.realm, query.version, wanted))
+}
 
-    FolderView {
-      version,
-      folders: page.items.filter(item => item.file is none).map(item => item.path),
-      files: page.items.filter_map(item => file_view(item.path, try item.file)),
-      next: page.next.map(path => codec.hex(path)),
-    }
-  })
+pub fn folder_reply(
+  state: State,
+  realm: Str,
+  version: Text?,
+  wanted: listing.Wanted,
+) -> FolderView {
+  current = realm_to_read(state, realm, version)
+  if not listing.is_folder(state, realm, wanted.prefix) { fail error.not_found() }
+  page = listing.list(state, realm, wanted)
+  FolderView {
+    version: current.version,
+    folders: page.items.filter(item => item.file is none).map(item => item.path),
+    files: page.items.filter_map(item => file_view(item.path, try item.file)),
+    next: page.next.map(path => codec.hex(path)),
+  }
 }
 
 data AtVersion is http.Query { version: Text? }
@@ -98,22 +106,22 @@ fn download(
   query: AtVersion,
 ) {
   path = requests.path_in(rest)
-  (version, served) = database.read(request, state => {
-    (
-      realm_to_read(state, reader.realm, query.version).version,
-      error.found(listing.file_at(state, reader.realm, path)),
-    )
-  })
-
+  (version, served) =
+    database.read(request, state => file_reply(state, reader.realm, query.version, path))
   http.add_response_header("x-realm-version", version)
   requests.send_asset(request, edit out, path, served.pack, served.asset)
 }
 
+// Returns the realm's version too.
+pub fn file_reply(state: State, realm: Str, version: Text?, path: Str) -> (Text, Served) {
+  (realm_to_read(state, realm, version).version, error.found(listing.file_at(state, realm, path)))
+}
+
 fn explain(reader: Reader, request: Request, rest: http.Rest, query: AtVersion) -> Origin {
   path = requests.path_in(rest)
-  database.read(request, state => {
-    error.found(
-      origin.explain(state, reader.realm, realm_to_read(state, reader.realm, query.version), path)
-    )
-  })
+  database.read(request, state => origin_reply(state, reader.realm, query.version, path))
+}
+
+pub fn origin_reply(state: State, realm: Str, version: Text?, path: Str) -> Origin {
+  error.found(origin.explain(state, realm, realm_to_read(state, realm, version), path))
 }

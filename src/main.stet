@@ -18,6 +18,7 @@ import ./pack_entries
 import ./realms
 import ./browse
 import ./preview
+import ./privacy
 
 const store_options = saved_state.Options {
   files: attachments.Options { max_bytes_per_owner: 200 << 30, max_files_per_owner: 500_000 },

@@ -1,0 +1,61 @@
+// Proves that unreleased work makes no difference to what a game server is sent. Nothing calls this
+// code.
+import error
+import ./browse { FolderView }
+import ./listing { Wanted }
+import ./origin { Origin }
+import ./state { State }
+import ./tree { Served }
+
+// Each route that a key may use. Add a case for each new one.
+pub type Read = tree(Wanted) | file(Text) | origin(Text)
+
+type Outcome = folder(FolderView) | file(Text, Served) | origin(Origin) | refused(error.Error)
+
+fn outcome_of(state: State, realm: Str, version: Text?, asked: Read) -> Outcome {
+  reply_to(state, realm, version, asked) catch refusal { :refused(refusal) }
+}
+
+fn reply_to(state: State, realm: Str, version: Text?, asked: Read) -> Outcome {
+  match asked {
+    :tree(wanted) => :folder(browse.folder_reply(state, realm, version, wanted))
+    :file(path) => {
+      (current, served) = browse.file_reply(state, realm, version, path)
+      :file(current, served)
+    }
+    :origin(path) => :origin(browse.origin_reply(state, realm, version, path))
+  }
+}
+
+// Each reply and each refusal is the same, whatever packs there are and whatever is in them.
+pub fn packs_change_no_reply(
+  edit state: State,
+  other: State,
+  realm: Str,
+  version: Text?,
+  asked: Read,
+) -> ProofOnly<Bool> fails nothing {
+  claim result
+
+  before = outcome_of(state, realm, version, asked)
+  state.packs = copy other.packs
+  state.entries = copy other.entries
+  after = outcome_of(state, realm, version, asked)
+  proof_only(identical(before, after))
+}
+
+// A download is the same, whatever the other realms are and whatever they serve.
+pub proof fn other_realms_change_no_download(
+  one: State,
+  other: State,
+  realm: Str,
+  version: Text?,
+  path: Text,
+) {
+  require one.realms.row(realm) == other.realms.row(realm)
+  require identical(one.served.row((realm, path)), other.served.row((realm, path)))
+  claim identical(
+    outcome_of(one, realm, version, :file(path)),
+    outcome_of(other, realm, version, :file(path)),
+  )
+}
