@@ -42,3 +42,21 @@ test "only a lead makes or revokes a key" {
     expect shard.get("/realms/north/tree").status() == 401
   })
 }
+
+test "a dismissed lead's keys go on working, until another lead revokes them" {
+  with_server(() => {
+    (lea, lou) = (first_lead(), member("lou", "lead"))
+    add_pack(lou, "base", ["sky = blue"])
+    add_realm(lou, "north", ["base"])
+    shard = game_server(lou, "north")
+    expect lea.delete("/members/lou").status() == 204
+    expect lou.get("/realms/north/files/sky").status() == 401
+
+    scenarios.kill()
+    scenarios.start([])
+    expect shard.get("/realms/north/files/sky").body == "blue"
+    id = lea.get("/realms/north/keys").text_at("keys.0.id")
+    expect lea.delete("/realms/north/keys/{id}").status() == 204
+    expect shard.get("/realms/north/files/sky").status() == 401
+  })
+}

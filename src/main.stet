@@ -42,7 +42,9 @@ fn sign_in(request: http.SignInRequest) -> auth.SignIn<Text> {
   members.identify_caller(request, database.members())
 }
 
-fn main() {
+fn main() { serve(store_options) }
+
+fn serve(options: saved_state.Options) {
   system.private_file_modes()  // so that this machine's other users can't read what it saves
   host = settings.host("HOST") else "127.0.0.1"
   port = settings.port("PORT") else 8080
@@ -50,7 +52,7 @@ fn main() {
 
   // Check the settings first, since opening the data may upgrade it, and that can't be undone.
   http_config.validate(host)
-  with saved_state.Store = database.open(store_options) {
+  with saved_state.Store = database.open(options) {
     members.add_admin_from_env("LEAD_NAME", "LEAD_PASSWORD", database, accounts.first_lead_rank)
     cores.each(config.core_count(port), _ => {
       http.serve(

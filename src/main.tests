@@ -6,8 +6,18 @@ import server/access_test { Customer }
 import server/request_search
 import server/scenarios { Reply, TestClient, anonymous, as_user }
 
-pub fn with_server(scene: fn()) {
-  scenarios.run(main, settings: ["LEAD_NAME=lea", "LEAD_PASSWORD=lea password"], scene)
+const lead_settings: [Str] = ["LEAD_NAME=lea", "LEAD_PASSWORD=lea password"]
+
+pub fn with_server(scene: fn()) { scenarios.run(main, settings: lead_settings, scene) }
+
+// As `with_server`, but each member may keep only 10 bytes.
+pub fn with_small_quota(scene: fn()) {
+  files = attachments.Options { ..store_options.files, max_bytes_per_owner: 10 }
+  options = saved_state.Options { ..store_options, files }
+  scenarios.run(() => {
+    serve(options)
+    0
+  }, settings: lead_settings, scene)
 }
 
 pub fn try_login(name: Str, password: Str) -> Reply {

@@ -105,3 +105,28 @@ test "a malformed marker is refused" {
     }
   })
 }
+
+test "a file counts against its uploader's quota until no pack has it and no realm serves it" {
+  main.with_small_quota(() => {
+    (lea, ann) = (first_lead(), member("ann"))
+    add_pack(ann, "base", ["sky = 123456", "roof -> sky"])
+    for realm in ["north", "south"] { main.add_realm(lea, realm, ["base"]) }
+    expect ann.delete("/packs/base/entries/sky").status() == 204
+
+    // It counts once, however many paths and realms serve it, and against nobody else.
+    expect put_entry(ann, "base", "sea = 12345").text_at("error") == "over_quota"
+    expect put_entry(ann, "base", "sun = 1234").status() == 201
+    add_pack(lea, "own", ["sea = 1234567890"])
+
+    expect main.set_stack(lea, "north", []).status() == 200
+    expect put_entry(ann, "base", "sea = 1").text_at("error") == "over_quota"
+    released = if each(true, false) {
+      lea.delete("/realms/south")
+    } else {
+      main.set_stack(lea, "south", [])
+    }
+
+    expect released.status() < 300
+    expect put_entry(ann, "base", "sea = 123456").status() == 201
+  })
+}

@@ -56,3 +56,36 @@ test "a deleted realm leaves no files or keys for the next one of its name" {
     expect shard.get("/realms/north/tree").status() == 401
   })
 }
+
+test "a stack may have 256 packs with the longest names, and no more" {
+  with_server(() => {
+    lea = first_lead()
+    packs = List.filled_by(257, i => i.zero_pad(64))
+    for pack in packs { add_pack(lea, pack, ["sky = blue"]) }
+    add_realm(lea, "north", packs[..256])
+    expect lea.get("/realms/north/files/sky").header("x-pack") == packs[255]
+    expect lea.get("/realms/north/origin/sky").int_at("hidden.size") == 255
+
+    for (count, status) in [(256, 200), (257, 400)] {
+      body = json.object().put("packs", packs[..count]).finish()
+      expect lea.post("/realms/north/preview", body).status() == status
+      expect lea.put("/realms/north/stack", body).status() == status
+      expect lea.get("/realms/north").int_at("packs.size") == 256
+    }
+  })
+}
+
+test "edits and activations go on after the clock is set back, even across a restart" {
+  with_server(() => {
+    lea = first_lead()
+    add_pack(lea, "base", ["sky = blue"])
+    add_realm(lea, "north", ["base"])
+    restarts = each(false, true)
+    if restarts { scenarios.power_loss() }
+    scenarios.move_clock(-24h)
+    if restarts { scenarios.start([]) }
+    expect main.put_entry(lea, "base", "sky = red").status() == 200
+    expect set_stack(lea, "north", ["base"]).status() == 200
+    expect lea.get("/realms/north/files/sky").body == "red"
+  })
+}
