@@ -99,11 +99,17 @@ test "whatever fails, a realm serves the whole of one stack, and what was acknow
   })
 }
 
-// A lead, an artist and a game server, with a realm and its packs. The next two tests find each
+// A lead, an artist and a game server, with a realm and its packs. The next three tests find each
 // route by themselves. If one of them can't make a request work, send that route one here.
 fn set_up_team(name: Str) -> Customer {
   (lead, artist, leaver) =
     (member("{name}-lead", "lead"), member("{name}-artist"), member("{name}-leaver"))
+
+  // These two are in no stack. One is to hand over, which would spoil it for the other routes, and
+  // the other is for the tests to delete.
+  for pack in ["spare", "draft"] { add_pack(lead, "{name}-{pack}") }
+  _ = lead.get("/packs/{name}-draft")
+
   packs: List<Text> = ["{name}-base", "{name}-fair"]
   add_pack(lead, packs[0], ["town/inn = {name}-oak", "sky = {name}-blue", "camp -> town"])
   add_pack(artist, packs[1], ["replace town", "town/inn = {name}-flags", "remove sky"])
@@ -111,7 +117,7 @@ fn set_up_team(name: Str) -> Customer {
   stack = json.object().put("packs", packs)
   seen = lead.post("/realms/{name}/preview", stack.finish()).text_at("preview")
   version = lead.put("/realms/{name}/stack", stack.put("preview", seen).finish()).text_at("version")
-  _ = lead.put("/packs/{packs[0]}/owner", json.object().put("owner", "{name}-lead").finish())
+  _ = lead.put("/packs/{name}-spare/owner", json.object().put("owner", "{name}-artist").finish())
   _ = lead.get("/packs/{packs[0]}/files/sky")
   for route in ["tree", "tree/town", "files/town/inn", "origin/town/inn"] {
     _ = lead.get("/realms/{name}/{route}?version={version}")
@@ -136,22 +142,39 @@ fn set_up_team(name: Str) -> Customer {
   }
 }
 
+// The access test lets `leavers` use what's shared, which here is everything. So this adds a lead
+// who has already been dismissed.
+fn set_up_with_dismissed(name: Str) -> Customer {
+  (team, dismissed) = (set_up_team(name), member("{name}-gone", "lead"))
+  expect first_lead().delete("/members/{name}-gone").status() == 204
+  Customer { ..team, refused: team.refused + [(dismissed, "/* except /login /healthz")] }
+}
+
 // Everyone works for one studio, so only their roles keep them apart.
 test "each route refuses the roles that it should" with scenarios {
   set_time_limit(5m)
-
-  // A handover would take away the pack that other routes are tried on. packs.tests covers it.
-  access_test.run(with_server, set_up_team, [:shared("/*"), :untested("PUT /packs/:pack/owner")])
+  access_test.run(with_server, set_up_with_dismissed, [:shared("/*")])
 }
 
 // Given several people in one customer, request_search stops with an index out of range in its own
-// code. So it gets just the leads, who can use every route.
-test "no sequence of requests breaks a rule" (seed: request_search.Seed) with scenarios {
+// code. So each of its customers is one person. They share the studio's packs and realms anyway.
+fn only_lead(name: Str) -> Customer { Customer { people: [set_up_team(name).people[0]] } }
+
+fn lead_or_artist(name: Str) -> Customer {
+  if name == access_test.names[0] {
+    only_lead(name)
+  } else {
+    Customer { people: [set_up_team(name).people[1]] }
+  }
+}
+
+test "no sequence of leads' requests breaks a rule" (seed: request_search.Seed) with scenarios {
   set_time_limit(120s)
-  request_search.run(
-    with_server,
-    seed,
-    name => Customer { people: [set_up_team(name).people[0]] },
-    requests: 250,
-  )
+  request_search.run(with_server, seed, only_lead, requests: 250)
+}
+
+test "no sequence of a lead's and an artist's requests breaks a rule" (seed: request_search.Seed)
+    with scenarios {
+  set_time_limit(120s)
+  request_search.run(with_server, seed, lead_or_artist, requests: 250)
 }
