@@ -1,3 +1,4 @@
+import sim
 import tasks
 import server/scenarios { Reply, TestClient }
 import ./main { add_pack, add_realm, first_lead, member, put_entry, set_stack, with_server }
@@ -97,5 +98,41 @@ test "when two leads accept their previews at once, only one succeeds" {
       () => tasks.map_index(2, i => accept(leads[i], stacks[i], seen[i]).status()),
     )
     expect statuses.sorted() == [200, 409]
+  })
+}
+
+test "a preview isn't accepted for another realm, or for a new pack of the same name" {
+  with_server(() => {
+    lea = set_up()
+    add_realm(lea, "south", ["base"])
+    other = lea.post("/realms/south/preview", `{"packs":["fair"]}`)
+    expect accept(lea, ["fair"], other).text_at("error") == "stale_preview"
+
+    seen = ask(lea, ["fair"])
+    expect lea.delete("/packs/fair").status() == 204
+    add_pack(lea, "fair")
+    expect accept(lea, ["fair"], seen).text_at("error") == "stale_preview"
+  })
+}
+
+test "an upload that races with a preview's acceptance never goes live unseen" {
+  with_server(() => {
+    (lea, ann) = (first_lead(), member("ann"))
+    add_pack(ann, "base", ["sky = blue"])
+    add_realm(lea, "north", [])
+    seen = ask(lea, ["base"])
+    statuses = simulate(only: [], () => tasks.map_index(2, i => {
+      if i == 0 { return put_entry(ann, "base", "sky = red").status() }
+      scenarios.wait(Duration.from_ms(Sim.below(40)))
+      accept(lea, ["base"], seen).status()
+    }))
+
+    expect statuses[0] == 200
+    sent = lea.get("/realms/north/files/sky")
+    if statuses[1] == 200 {
+      expect sent.body == "blue"
+    } else {
+      expect statuses[1] == 409 and sent.status() == 404
+    }
   })
 }

@@ -34,6 +34,9 @@ pub fn State.is_owner(self, member_id: Str, pack: Str) -> Bool {
 }
 
 pub fn State.is_in_use(self, pack: Str) -> Bool {
+  // The same goes for this one.
+  claim result == any name: Text { @realms.row(name) is some(realm) and realm.packs.has(pack) }
+
   @realms.all().values().any(realm => realm.packs.has(pack))
 }
 
