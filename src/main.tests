@@ -113,6 +113,8 @@ fn set_up_team(name: Str) -> Customer {
   packs: List<Text> = ["{name}-base", "{name}-fair"]
   add_pack(lead, packs[0], ["town/inn = {name}-oak", "sky = {name}-blue", "camp -> town"])
   add_pack(artist, packs[1], ["replace town", "town/inn = {name}-flags", "remove sky"])
+  _ = lead.delete("/packs/{packs[0]}/entries/sky")
+  _ = put_entry(lead, packs[0], "sky = {name}-blue")
   add_realm(lead, name, packs)
   stack = json.object().put("packs", packs)
   seen = lead.post("/realms/{name}/preview", stack.finish()).text_at("preview")
