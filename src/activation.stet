@@ -149,9 +149,7 @@ pub fn changes(state: State, realm: Str, next: Tree) -> List<Change> {
   candidates = next.served.keys() + gone
   var found = List<Change>()
   prove candidates.all_distinct(path => path)
-  for done, path in candidates {
-    invariant every change in found { candidates[..done].has(change.path) }
-
+  for path in candidates {
     change = Change { path, before: state.served.get((realm, path)), after: next.served.get(path) }
     if change.before != change.after { found.push(change) }
   }

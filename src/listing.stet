@@ -76,14 +76,9 @@ pub fn list(state: State, realm: Str, wanted: Wanted) -> Page {
   var items = List<Item>(), from = wanted.from
   while first_path(state, realm, wanted.prefix, from) is some(path) {
     invariant wanted.from <= from and items.size <= wanted.limit
-    invariant lists_until(state, realm, wanted, items, from)
-    invariant every item in items {
-      any shown: Text {
-        wanted.from <= shown and stands_for(state, realm, wanted, item, shown)
-      }
-    }
 
-    invariant items.all_distinct(item => item)
+    // Each file before `from` has been shown, and no later one has.
+    invariant lists_until(state, realm, wanted, items, from)
 
     if items.size == wanted.limit { return Page { items, next: path } }
     (item, past) = item_for(state, realm, wanted, path)
@@ -119,7 +114,6 @@ fn item_for(state: State, realm: Str, wanted: Wanted, path: Str) -> (Item, Text)
   // "0" sorts just after "/", so this skips the folder's files.
   folder = "{wanted.prefix}{name}"
   past = "{folder}0"
-  prove is_inside(path, folder)
   prove every other: Text {
     if path <= other { (other < past) == is_inside(other, folder) }
   } by {

@@ -4,18 +4,6 @@ part of listing
 proof fn nothing_between(path: [u8], other: [u8]) {
   require not other.less(path)
   claim other.less(path + [0]) == (other == path)
-
-  if path.size <= other.size and other[..path.size] == path {
-    less_past(other, path + [0], path.size)
-  } else if path.size <= other.size {
-    less_before(other, path + [0], path.size)
-    less_before(other, path, path.size)
-  } else if path[..other.size] == other {
-    less_past(other, path, other.size)
-  } else {
-    less_before(other, path + [0], other.size)
-    less_before(other, path, other.size)
-  }
 }
 
 // From any file in a folder, the rest of its files come next, and end just before "{folder}0".
@@ -28,12 +16,4 @@ proof fn folder_is_together(folder: Str, path: Str, other: Str) {
 proof fn prefix_is_together(prefix: [u8], middle: [u8], last: [u8]) {
   require not middle.less(prefix), not last.less(middle), prefix.is_prefix_of(last)
   claim prefix.is_prefix_of(middle)
-
-  shared = min(prefix.size, middle.size)
-  if middle[..shared] == prefix[..shared] {
-    less_past(middle, prefix, shared)
-  } else {
-    less_before(middle, prefix, shared)
-    less_before(last, middle, shared)
-  }
 }

@@ -126,8 +126,6 @@ pub fn Overlay.top_cover(self, path: Str) -> Spot? {
       }
     }
 
-    invariant if top is some(spot) { candidates[..done].has(spot.path) }
-
     level = @top_at.get(at) else continue
     if level >= (top?.level else 0) { top = Spot { level, path: at } }
   }

@@ -35,8 +35,6 @@ pub fn folders_of(path: Str) -> List<Str> {
 
   var folders = List<Str>()
   for end in 0..path.size {
-    invariant every folder in folders { folder.size < end }
-
     if path[end] == '/' { folders.push(path[..end]) }
   }
 

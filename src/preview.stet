@@ -79,10 +79,6 @@ fn page_of(take changes: List<Change>, from: Str, limit: PageSize) -> Page {
   claim result.changes.size <= limit and (result.next is none or result.changes.size == limit)
 
   changes.sort_by(change => change.path[..])
-  prove every j in 0..changes.size {
-    every i in 0..j { changes[i].path < changes[j].path }
-  }
-
   remaining = changes[changes.partition_point(change => change.path < from)..]
   Page { changes: remaining.first_items(limit), next: remaining.get(limit)?.path }
 }

@@ -103,6 +103,7 @@ fn Tree.show_aliases(edit self, stack: Overlay, in_effect: [Alias], max_paths: I
   by_target = in_effect.group_by(alias => alias.target)
   var waiting = @served.keys()
   while waiting.pop() is some(original) {
+    // Each served file has been offered to every alias, or is waiting to be.
     invariant every path in waiting { @served.has(path) }
     invariant is_right_for(stack.layers, @served) and is_truthful(stack.layers, self)
     invariant every path, _ in @served { waiting.has(path) or all_show(stack.layers, self, path) }
@@ -149,9 +150,7 @@ fn Tree.offer(
     every alias in pointing { shows(stack.layers, self, alias, original) }
   }
 
-  for done, alias in pointing {
-    invariant every i in 0..done { shows(stack.layers, self, pointing[i], original) }
-
+  for alias in pointing {
     path = "{alias.path}{original[alias.target.size..]}"
     if @show(stack, alias, original, path) { waiting.push(path) }
     @check_size(max_paths)
