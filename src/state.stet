@@ -98,24 +98,27 @@ pub State is saved_state.Stored {
     proved require kept_apart
 
     // `?version=` and stale previews depend on this.
-    trees_are_noted = realms.all_changes(
-      before.realms,
-      (name, _, _) => is_renewed(before, after, name),
-    )
-      and served.all_changes(before.served, ((name, _), _, _) => is_renewed(before, after, name))
-      and hidden.all_changes(before.hidden, ((name, _, _), _, _) => is_renewed(before, after, name))
-    tx.guard_rule("a changed realm gets a later version", trees_are_noted)
+    stacks_are_noted =
+      realms.all_changes(before.realms, (name, _, _) => is_renewed(before, after, name))
+    trees_are_noted = served.all_changes(
+      before.served,
+      ((name, _), _, _) => is_renewed(before, after, name),
+    ) and hidden.all_changes(before.hidden, ((name, _, _), _, _) => is_renewed(before, after, name))
+    tx.guard_rule("a changed realm gets a later version", stacks_are_noted and trees_are_noted)
 
     // Otherwise the next realm or pack of that name would start with them.
-    no_rows_are_left = realms.all_changes(before.realms, (name, _, realm) => {
+    realms_go_whole = realms.all_changes(before.realms, (name, _, realm) => {
       realm is not none or (served.count_under(name) == 0 and hidden.count_under(name) == 0)
     })
-      and packs.all_changes(
-        before.packs,
-        (name, _, pack) => pack is not none or entries.count_under(name) == 0,
-      )
-    kept_no_rows_are_left =
-      tx.keeps_rule("a deleted realm or pack leaves nothing behind", no_rows_are_left)
+
+    packs_go_whole = packs.all_changes(
+      before.packs,
+      (name, _, pack) => pack is not none or entries.count_under(name) == 0,
+    )
+    kept_no_rows_are_left = tx.keeps_rule(
+      "a deleted realm or pack leaves nothing behind",
+      realms_go_whole and packs_go_whole,
+    )
     proved require kept_no_rows_are_left
 
     // No route can change a realm in any other way than to make it serve just its stack's tree. So
