@@ -11,7 +11,8 @@
 3. A stack with a looping or dangling alias can't be made active.
 4. A preview shows exactly what activating that stack would change.
 5. Nobody but its owner changes what's in a pack.
-6. What a realm serves changes only when a world lead changes it.
+6. What a realm serves changes only when a world lead changes it, and the realm then gets a new version.
+7. A game server is told nothing about edits that aren't active in its realm, or about other realms.
 
 ## Other rules
 - A path has up to 255 bytes and 16 parts, with no empty, `.` or `..` part, and no `\`, `:` or ASCII control character. Paths are compared byte for byte, so case matters.

@@ -71,17 +71,31 @@ The last three take a listing's `?version=`, and answer 409 if the realm has cha
 A file may have 1 GiB, a pack 100,000 entries, and a member 200 GiB in 500,000 files. A stack may have 256 packs and 200,000 entries, and come to 200,000 paths, served or hidden. Other writes wait during an activation, which took up to 10 s and 2 GB of memory at those limits with the longest paths.
 
 ## What's proved, and what's tested
-Proved, for every stack:
-- A marker or a file hides only what's in lower packs. Every uploaded file that nothing hides is served, from its own pack. Anything else that's served is a copy of a served file, with the same pack (src/overlay.stet, src/tree.stet).
-- Combining fails if an alias that's in effect has no file at or inside its target. It also fails if aliases lead back to themselves, each pointing at the next or at a folder that holds it (src/tree.stet, src/aliases.stet). These checks run on every activation, and the proof is that they miss no such alias.
-- The list of changes has just the paths that differ. Activating leaves the realm with exactly the combined tree, and other realms' files alone (src/activation.stet).
-- Each file in a listing is the same stored row, with the same pack, that a download looks up (src/listing.stet).
+The proofs trust the library's store and its sign-in. They're about calls that return, so they don't rule out a request that panics or runs out of time. They stop short of HTTP: that a route passes on what it was sent, and sends what it was given, is only tested.
 
-Checked on every change as the server runs (src/state.stet): only its owner edits a pack, only a lead hands one over or changes a realm, an edited pack gets a new version, and a pack in use isn't deleted.
+**Proved of every stack that combines** (src/tree_rules.stet has the terms):
+- A marker or a file hides only what's in lower packs. Every uploaded file that nothing hides is served, from its own pack.
+- An alias that's in effect shows every file that's served at or inside its target, except where a higher pack hides it. Nothing else is served, and each aliased file has the bytes and the pack of an upload that's served at its own path.
+- No alias that's in effect dangles or loops, even through the inside of a folder's alias (src/aliases.stet). These checks run on every activation, and the proof is that they miss no such alias.
+- The tree notes every hidden file, every alias that's out of effect and every path where an alias loses, and nothing else. Each note blames a higher entry that does hide it.
 
-Only tested:
-- That aliases show all the right files, that loops through the inside of a folder's alias are refused, and that a sound stack is accepted. src/model.tests compares these with a slow model.
-- Loading a stack's packs, that a listing leaves nothing out, explanations, paging, stale previews, and all that the routes read and send. src/sessions.tests checks previews, listings and downloads against each other.
-- Who may read what, races, and recovery from crashes. test/largest.py and slow/full_packs.sh try the size limits on the built server.
+**Proved of every route,** including any that's added later (src/state.stet):
+- A realm that's made or changed serves just the combined tree of its stack's packs, as they were stored then and in the stack's order.
+- Only a lead changes a realm, and no change to a pack touches one, even a lead's.
+- Only its owner edits a pack, and only a lead hands one over. A pack in use isn't deleted, and a deleted pack or realm leaves no rows behind.
 
-The proofs trust the library's store.
+The last two are also checked on every change as the server runs.
+
+**Proved of the functions that routes get their answers from:**
+- A preview's changes are just the paths whose files differ, and its pages have each one once. From the same stored packs, activating installs the tree that was previewed, or is refused if the preview was (src/activation.stet, src/preview.stet).
+- A listing's pages show every served file once, as the row that a download looks up or as the folder that holds it, and show nothing else (src/listing.stet).
+- An origin gives the aliases that its realm records from the path to the upload, and just the hidden entries that it records on the way (src/origin.stet).
+- No listing, download, origin or refusal from src/browse.stet depends on the packs as they are now, and no download depends on another realm (src/privacy.stet).
+
+**Checked on every change, but not proved:** a pack whose entries change, and a realm that changes at all, get a later version (src/state.stet).
+
+**Only tested:**
+- That a sound stack is accepted, which aliases a refusal blames, the limit of 40 on a chain, and which entry an origin blames if several hide a path. src/model.tests compares random stacks with a slow model.
+- A preview's kinds of change and totals, the order of hidden entries, and that an out-of-date preview or `?version=` is refused. src/sessions.tests checks previews, listings, downloads and origins against each other and that model.
+- That a game server learns nothing of other realms from a listing or an origin, and nothing unreleased from any other route. src/privacy.tests compares all that it's sent with a secret and without. Neither that nor the proof covers how long the server takes, which also shows in a version and in `uploaded_at`.
+- Who may read what, quotas, the limit of 256 packs, races, and recovery from crashes. test/largest.py and slow/full_packs.sh try the size limits on the built server.
