@@ -123,18 +123,19 @@ def send_largest_file():
     assert digest.hexdigest() == saved["sha256"]
 
 
-server = start()
-try:
-    headers["authorization"] = "Bearer " + call("POST", "/login", LOGIN)["token"]
-    call("POST", "/realms", {"name": "north"}, 201)
-    activate_largest_tree()
-    server.kill()
-    server.wait()
-    with timed("restart"):
-        server = start()
-    read_largest_tree()
-    send_largest_file()
-    if "--full-packs" in sys.argv:  # slow/full_packs.sh passes this.
-        use_fullest_packs()
-finally:
-    server.kill()
+if __name__ == "__main__":
+    server = start()
+    try:
+        headers["authorization"] = "Bearer " + call("POST", "/login", LOGIN)["token"]
+        call("POST", "/realms", {"name": "north"}, 201)
+        activate_largest_tree()
+        server.kill()
+        server.wait()
+        with timed("restart"):
+            server = start()
+        read_largest_tree()
+        send_largest_file()
+        if "--full-packs" in sys.argv:  # slow/full_packs.sh passes this.
+            use_fullest_packs()
+    finally:
+        server.kill()

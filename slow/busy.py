@@ -1,0 +1,70 @@
+#!/usr/bin/env python3
+"""Activates the largest stacks while others use the server. Run it in an empty folder, with the
+built server's path in PROGRAM and a free port in PORT."""
+import multiprocessing
+import sys
+import time
+from concurrent.futures import ProcessPoolExecutor
+from contextlib import contextmanager
+from pathlib import Path
+
+sys.path.append(str(Path(__file__).parent.parent / "test"))
+from largest import LOGIN, call, connect, file_path, folder, headers, start, timed
+
+UPLOAD = ("PUT", "/packs/draft/files/sky", b"blue")
+
+forks = multiprocessing.get_context("fork")
+is_over = forks.Event()
+
+
+def repeat(request):
+    connection, deadline = connect(), time.time() + 600
+    while not is_over.is_set() and time.time() < deadline:
+        call(*request, connection=connection)
+
+
+@contextmanager
+def meanwhile(requests):
+    """Sends each request over and over, from a process of its own. All have to succeed."""
+    is_over.clear()
+    with ProcessPoolExecutor(len(requests), forks) as pool:
+        running = [pool.submit(repeat, request) for request in requests]
+        try:
+            yield
+        finally:
+            is_over.set()
+        for sender in running:
+            sender.result()
+
+
+def activate(packs):
+    call("PUT", "/realms/north/stack", {"packs": packs})
+
+
+def add_largest_tree(pack, first_folder):
+    call("POST", "/packs", {"name": pack}, 201)
+    for n in range(400):
+        call("PUT", f"/packs/{pack}/files/{folder(first_folder)}/{file_path(n)}", b"x", 201)
+    for n in range(first_folder + 1, first_folder + 500):
+        alias = {"kind": "alias", "target": folder(first_folder)}
+        call("PUT", f"/packs/{pack}/markers/{folder(n)}", alias, 201)
+
+
+def edits_outlast_activations():
+    """The store rewrites its log after a few of these, and has other writers help with that."""
+    add_largest_tree("summer", 0)
+    add_largest_tree("winter", 500)
+    with timed("upload during activations"), meanwhile([UPLOAD] * 4):
+        for pack in ["summer", "winter"] * 6:
+            activate([pack])
+
+
+server = start()
+try:
+    headers["authorization"] = "Bearer " + call("POST", "/login", LOGIN)["token"]
+    call("POST", "/realms", {"name": "north"}, 201)
+    call("POST", "/packs", {"name": "draft"}, 201)
+    call(*UPLOAD, 201)
+    edits_outlast_activations()
+finally:
+    server.kill()
