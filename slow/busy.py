@@ -12,6 +12,11 @@ sys.path.append(str(Path(__file__).parent.parent / "test"))
 from largest import LOGIN, call, connect, file_path, folder, headers, start, timed
 
 UPLOAD = ("PUT", "/packs/draft/files/sky", b"blue")
+MARK = ("PUT", "/packs/draft/markers/sea", {"kind": "remove"})
+HAND_OVER = ("PUT", "/packs/draft/owner", {"owner": "lea"})
+RESTACK = ("PUT", "/realms/south/stack", {"packs": ["draft"]})
+DOWNLOAD = ("GET", "/realms/south/files/sky")
+LIST = ("GET", "/realms/south/tree")
 
 forks = multiprocessing.get_context("fork")
 is_over = forks.Event()
@@ -50,21 +55,25 @@ def add_largest_tree(pack, first_folder):
         call("PUT", f"/packs/{pack}/markers/{folder(n)}", alias, 201)
 
 
-def edits_outlast_activations():
+def requests_outlast_activations():
     """The store rewrites its log after a few of these, and has other writers help with that."""
     add_largest_tree("summer", 0)
     add_largest_tree("winter", 500)
-    with timed("upload during activations"), meanwhile([UPLOAD] * 4):
-        for pack in ["summer", "winter"] * 6:
-            activate([pack])
+    for write in [UPLOAD, MARK, HAND_OVER, RESTACK]:
+        with timed(write[1]), meanwhile([write] * 4 + [DOWNLOAD, LIST]):
+            for pack in ["summer", "winter"] * 5:
+                activate([pack])
 
 
 server = start()
 try:
     headers["authorization"] = "Bearer " + call("POST", "/login", LOGIN)["token"]
-    call("POST", "/realms", {"name": "north"}, 201)
+    for realm in ["north", "south"]:
+        call("POST", "/realms", {"name": realm}, 201)
     call("POST", "/packs", {"name": "draft"}, 201)
     call(*UPLOAD, 201)
-    edits_outlast_activations()
+    call(*MARK, 201)
+    call(*RESTACK)
+    requests_outlast_activations()
 finally:
     server.kill()
