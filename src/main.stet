@@ -48,7 +48,10 @@ fn serve(options: saved_state.Options) {
   system.private_file_modes()  // so that this machine's other users can't read what it saves
   host = settings.host("HOST") else "127.0.0.1"
   port = settings.port("PORT") else 8080
-  http_config = http.Config { max_body: 65_536, staff_role: accounts.lead_rank }
+
+  // Saving a large activation takes steps of over a second, and the store may have any request that
+  // writes do one of them. So every route needs more than the usual `cpu`.
+  http_config = http.Config { max_body: 65_536, staff_role: accounts.lead_rank, cpu: 5s }
 
   // Check the settings first, since opening the data may upgrade it, and that can't be undone.
   http_config.validate(host)
