@@ -4,12 +4,12 @@ built server's path in PROGRAM and a free port in PORT."""
 import multiprocessing
 import sys
 import time
-from concurrent.futures import ProcessPoolExecutor
+from concurrent.futures import ProcessPoolExecutor, ThreadPoolExecutor
 from contextlib import contextmanager
 from pathlib import Path
 
 sys.path.append(str(Path(__file__).parent.parent / "test"))
-from largest import LOGIN, call, connect, file_path, folder, headers, start, timed
+from largest import LOGIN, MAX_ENTRIES, call, connect, file_path, folder, headers, start, timed
 
 UPLOAD = ("PUT", "/packs/draft/files/sky", b"blue")
 MARK = ("PUT", "/packs/draft/markers/sea", {"kind": "remove"})
@@ -65,6 +65,34 @@ def requests_outlast_activations():
                 activate([pack])
 
 
+def add_full_pack(number):
+    """Its paths share no folder, which makes a stack the slowest to combine."""
+    pack, target = f"{number:064}", f"{folder(0)}/{file_path(0)}"
+    alias = {"kind": "alias", "target": target}
+
+    def fill(worker):
+        connection = connect()
+        for n in range(worker, MAX_ENTRIES - 1, 16):
+            path = f"{number}{n:029}/{file_path(0)}"
+            call("PUT", f"/packs/{pack}/markers/{path}", alias, 201, connection)
+
+    call("POST", "/packs", {"name": pack}, 201)
+    call("PUT", f"/packs/{pack}/files/{target}", b"blue", 201)
+    with ThreadPoolExecutor(16) as pool:
+        list(pool.map(fill, range(16)))
+    return pack
+
+
+def activations_outlast_requests():
+    """The store drops a change that keeps other writers waiting for 10 s."""
+    with timed("fill four packs"), ProcessPoolExecutor(4, forks) as pool:
+        packs = list(pool.map(add_full_pack, range(4)))
+    with meanwhile([UPLOAD, MARK] * 4 + [DOWNLOAD, LIST] * 3):
+        for stack in [packs[:2], packs[2:]] * 2:
+            with timed("activate two"):
+                activate(stack)
+
+
 server = start()
 try:
     headers["authorization"] = "Bearer " + call("POST", "/login", LOGIN)["token"]
@@ -75,5 +103,6 @@ try:
     call(*MARK, 201)
     call(*RESTACK)
     requests_outlast_activations()
+    activations_outlast_requests()
 finally:
     server.kill()
