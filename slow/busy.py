@@ -22,18 +22,21 @@ forks = multiprocessing.get_context("fork")
 is_over = forks.Event()
 
 
-def repeat(request):
+def repeat(request, patience):
     connection, deadline = connect(), time.time() + 600
     while not is_over.is_set() and time.time() < deadline:
+        began = time.time()
         call(*request, connection=connection)
+        waited = time.time() - began
+        assert waited < patience, f"{request[1]} waited {waited:.1f} s, and may wait {patience:.1f}"
 
 
 @contextmanager
-def meanwhile(requests):
+def meanwhile(requests, patience=30):
     """Sends each request over and over, from a process of its own. All have to succeed."""
     is_over.clear()
     with ProcessPoolExecutor(len(requests), forks) as pool:
-        running = [pool.submit(repeat, request) for request in requests]
+        running = [pool.submit(repeat, request, patience) for request in requests]
         try:
             yield
         finally:
@@ -42,8 +45,8 @@ def meanwhile(requests):
             sender.result()
 
 
-def activate(packs):
-    call("PUT", "/realms/north/stack", {"packs": packs})
+def activate(packs, status=200):
+    call("PUT", "/realms/north/stack", {"packs": packs}, status)
 
 
 def add_largest_tree(pack, first_folder):
@@ -83,14 +86,24 @@ def add_full_pack(number):
     return pack
 
 
-def activations_outlast_requests():
+def activations_outlast_requests(packs):
     """The store drops a change that keeps other writers waiting for 10 s."""
-    with timed("fill four packs"), ProcessPoolExecutor(4, forks) as pool:
-        packs = list(pool.map(add_full_pack, range(4)))
     with meanwhile([UPLOAD, MARK] * 4 + [DOWNLOAD, LIST] * 3):
         for stack in [packs[:2], packs[2:]] * 2:
             with timed("activate two"):
                 activate(stack)
+
+
+def nobody_waits_for_combining(packs):
+    """A preview shows how long that takes on this machine. Neither stack has a file to change."""
+    call("POST", "/packs", {"name": "cut"}, 201)
+    call("PUT", f"/packs/cut/markers/{folder(0)}", {"kind": "remove"}, 201)
+    activate(packs[:2])
+    for stack, status in [(packs[:2], 200), ([packs[0], "cut"], 422)]:
+        began = time.time()
+        call("POST", "/realms/north/preview", {"packs": stack}, status)
+        with meanwhile([MARK], patience=(time.time() - began) * 2 / 3):
+            activate(stack, status)
 
 
 server = start()
@@ -103,6 +116,9 @@ try:
     call(*MARK, 201)
     call(*RESTACK)
     requests_outlast_activations()
-    activations_outlast_requests()
+    with timed("fill four packs"), ProcessPoolExecutor(4, forks) as fillers:
+        full_packs = list(fillers.map(add_full_pack, range(4)))
+    nobody_waits_for_combining(full_packs)
+    activations_outlast_requests(full_packs)
 finally:
     server.kill()
