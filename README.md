@@ -68,7 +68,7 @@ Send a member's token or a game server's key as `Authorization: Bearer …`. Bod
 
 The last three take a listing's `?version=`, and answer 409 if the realm has changed since. Lists and previews come in pages: pass `next` back as `from`, with a `limit` of up to 10,000. A preview takes those in its body. A stack that can't be made active gets 422, with up to 100 of the `aliases` to blame.
 
-A file may have 1 GiB, a pack 100,000 entries, and a member 200 GiB in 500,000 files. A stack may have 256 packs and 200,000 entries, and come to 200,000 paths, served or hidden. Other writes wait during an activation, which took up to 10 s and 2 GB of memory at those limits with the longest paths.
+A file may have 1 GiB, a pack 100,000 entries, and a member 200 GiB in 500,000 files. A stack may have 256 packs and 200,000 entries, and come to 200,000 paths, served or hidden. At those limits, with the longest paths, an activation took up to 8 s and 3 GB of memory, and other writes waited for up to 4 s of that. If it has no `preview` and one of its packs is edited meanwhile, they wait for all of it. One that keeps them waiting for 10 s is refused and changes nothing, so send it again once the edits stop.
 
 ## What's proved, and what's tested
 The proofs trust the library's store and its sign-in. They're about calls that return, so they don't rule out a request that panics or runs out of time. They stop short of HTTP: that a route passes on what it was sent, and sends what it was given, is only tested.
@@ -98,4 +98,4 @@ The last two are also checked on every change as the server runs.
 - That a sound stack is accepted, which aliases a refusal blames, the limit of 40 on a chain, and which entry an origin blames if several hide a path. src/model.tests compares random stacks with a slow model.
 - A preview's kinds of change and totals, the order of hidden entries, and that an out-of-date preview or `?version=` is refused. src/sessions.tests checks previews, listings, downloads and origins against each other and that model.
 - That a game server learns nothing of other realms from a listing or an origin, and nothing unreleased from any other route. src/privacy.tests compares all that it's sent with a secret and without. Neither that nor the proof covers how long the server takes, which also shows in a version and in `uploaded_at`.
-- Who may read what, quotas, the limit of 256 packs, races, and recovery from crashes. test/largest.py and slow/full_packs.sh try the size limits on the built server.
+- Who may read what, quotas, the limit of 256 packs, races, and recovery from crashes. test/largest.py and slow/full_packs.sh try the size limits on the built server, and slow/busy.py tries them while others use it.

@@ -18,12 +18,16 @@ spec fn is_layer_of(state: State, pack: Str, layer: Layer) -> Bool {
   }
 }
 
+spec fn are_layers_of(state: State, packs: [Text], layers: [Layer]) -> Bool {
+  layers.size == packs.size and every level, pack in packs {
+    state.packs.row(pack) is not none and is_layer_of(state, pack, layers[level])
+  }
+}
+
 // `next` is the combined tree of the stored `packs`, in that order.
 pub spec fn is_tree_for(state: State, packs: [Text], next: Tree) -> Bool {
   any layers: List<Layer> {
-    layers.size == packs.size
-      and (every level, pack in packs { is_layer_of(state, pack, layers[level]) })
-      and is_tree_of(layers, next)
+    are_layers_of(state, packs, layers) and is_tree_of(layers, next)
   }
 }
 
@@ -56,11 +60,31 @@ pub spec fn has_same_rows(before: State, after: State, realm: Str) -> Bool {
   }
 }
 
-// Makes `packs` the realm's active stack.
-pub fn activate(edit state: State, realm: Str, packs: [Text], version: Str) -> Realm {
-  // It's refused just when its preview is, and otherwise installs the tree that was previewed.
-  claim if tree_for(old state, packs) fails _ { fails }
-  claim if tree_for(old state, packs) returns next { succeeds and serves_just(state, realm, next) }
+// A stack's tree, and its packs as they were when they were combined.
+pub type Combined { layers: List<Layer>, pub readonly tree: Tree }
+  claim is_tree_of(@layers, @tree)
+
+// Makes `packs` the realm's active stack. Other writers wait for this, so it takes a tree that was
+// combined `earlier`, and only combines the packs again if they've changed since.
+pub fn activate(
+  edit state: State,
+  realm: Str,
+  packs: [Text],
+  earlier: Combined,
+  version: Str,
+) -> Realm {
+  // Either way, it installs what `combine` made of these packs, which is what a preview shows.
+  claim if are_layers_of(old state, packs, earlier.layers) {
+    succeeds and serves_just(state, realm, earlier.tree)
+  }
+
+  claim if not are_layers_of(old state, packs, earlier.layers) {
+    (if combine(old state, packs) fails _ { fails })
+      and if combine(old state, packs) returns next {
+        succeeds and serves_just(state, realm, next.tree)
+      }
+  }
+
   claim if succeeds {
     state.realms.row(realm) == result and result.packs == packs and result.version == version
   }
@@ -69,17 +93,29 @@ pub fn activate(edit state: State, realm: Str, packs: [Text], version: Str) -> R
   claim every other: Text { other == realm or has_same_rows(old state, state, other) }
   claim if fails { identical(state, old state) }
 
-  install(edit state, realm, tree_for(state, packs))
+  if is_current(state, packs, earlier.layers) {
+    install(edit state, realm, earlier.tree)
+  } else {
+    install(edit state, realm, combine(state, packs).tree)
+  }
+
   active = Realm { packs, version }
   state.realms.put(realm, active)
   active
 }
 
+fn is_current(state: State, packs: [Text], layers: [Layer]) -> Bool {
+  claim result == are_layers_of(state, packs, layers)
+
+  layers.map(layer => layer.pack) == packs
+    and layers.all(layer => state.packs.has(layer.pack) and layer == layer_of(state, layer.pack))
+}
+
 // Combines `packs` as they are now, from the bottom up.
-pub fn tree_for(state: State, packs: [Text]) -> Tree {
-  claim if succeeds { is_tree_for(state, packs, result) }
+pub fn combine(state: State, packs: [Text]) -> Combined {
+  claim if succeeds { are_layers_of(state, packs, result.layers) }
   claim if succeeds {
-    every pack in packs { state.packs.has(pack) and packs.count_of(pack) == 1 }
+    every pack in packs { packs.count_of(pack) == 1 }
   }
 
   if Set.of(packs).size != packs.size {
@@ -99,7 +135,7 @@ pub fn tree_for(state: State, packs: [Text]) -> Tree {
     stack.push(layer_of(state, pack))
   }
 
-  tree.combine(stack, max_paths)
+  Combined { tree: tree.combine(stack, max_paths), layers: stack.layers }
 }
 
 fn layer_of(state: State, pack: Str) -> Layer {

@@ -43,11 +43,11 @@ data Preview is Json {
 fn preview(_: Lead, request: Request, realm: Str, proposal: Proposal) -> Response {
   database.read(request, state => {
     current = error.found(state.realms.get(realm))
-    next = activation.tree_for(state, proposal.packs) catch Flaw(flaw) {
+    next = activation.combine(state, proposal.packs) catch Flaw(flaw) {
       return refusals.of_flaw(flaw)
     }
 
-    changes = activation.changes(state, realm, next)
+    changes = activation.changes(state, realm, next.tree)
     totals = Map.of(
       ChangeKind.all,
       kind => (Text(kind.name), changes.count(change => kind_of(change) == kind)),

@@ -5,7 +5,7 @@ import server/api_keys
 import server/http { Created, Reply, Request, Response, SignedIn }
 import server/verbs { Verbs }
 import ./accounts { Lead }
-import ./activation
+import ./activation { Combined }
 import ./names { Name }
 import ./refusals
 import ./requests { Paging }
@@ -39,7 +39,10 @@ data NewRealm is Json { name: Name }
 fn create(lead: Lead, request: Request, new: NewRealm) -> Response {
   database.write(request, lead, (state, tx) => {
     if state.realms.has(new.name) { fail error.conflict("That name is in use.", code: "taken") }
-    realm = activation.activate(edit state, new.name, [], tx.new_id()) catch Flaw(_) {
+    realm = {
+      empty = activation.combine(state, [])
+      activation.activate(edit state, new.name, [], empty, tx.new_id())
+    } catch Flaw(_) {
       panic("an empty stack has no flaw")
     }
 
@@ -65,17 +68,41 @@ pub type Stack = List<Text> where it.size <= 256, "can have up to 256 packs"
 // With a `preview`, the stack is made active only if that preview is still exact.
 data NewStack is Json { packs: Stack, preview: Text? }
 
+type Attempt = sound(Frozen<Combined>) | flawed(Flaw) | refused(error.Error)
+
+fn try_stack(state: State, packs: [Text]) -> Attempt {
+  combined = activation.combine(state, packs) catch e {
+    return match e {
+      Flaw(flaw) => :flawed(flaw)
+      error.Error(refusal) => :refused(refusal)
+    }
+  }
+
+  :sound(Frozen.of(combined))
+}
+
 fn activate(lead: Lead, request: Request, realm: Str, new: NewStack) -> Response {
+  NewStack { packs, preview } = new
+
+  // The slow part comes first, since the store drops a change that holds other writers up for 10 s.
+  // Only the change refuses, so that a repeat with an idempotency key gets its first reply.
+  attempt = database.read(request, state => try_stack(state, packs))
   database.write(request, lead, (state, tx) => {
     current = error.found(state.realms.get(realm))
-    if new.preview is some(seen) and seen != activation.fingerprint(state, current, new.packs) {
+    if preview is some(seen) and seen != activation.fingerprint(state, current, packs) {
       fail error.conflict(
         "That preview is out of date, or is of another stack.",
         code: "stale_preview",
       )
     }
 
-    active = activation.activate(edit state, realm, new.packs, tx.new_id()) catch Flaw(flaw) {
+    earlier = match attempt {
+      :sound(combined) => combined.value
+      :flawed(flaw) => return refusals.of_flaw(flaw)
+      :refused(refusal) => fail refusal
+    }
+
+    active = activation.activate(edit state, realm, packs, earlier, tx.new_id()) catch Flaw(flaw) {
       return refusals.of_flaw(flaw)
     }
 

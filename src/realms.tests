@@ -89,3 +89,15 @@ test "edits and activations go on after the clock is set back, even across a res
     expect lea.get("/realms/north/files/sky").body == "red"
   })
 }
+
+test "a repeated activation gets its first reply, even if its stack has been broken since" {
+  with_server(() => {
+    lea = first_lead()
+    add_pack(lea, "base", ["sky = blue"])
+    add_realm(lea, "north", [])
+    careful = lea.with_header("idempotency-key", "once")
+    first = set_stack(careful, "north", ["base"])
+    expect first.status() == 200 and main.put_entry(lea, "base", "roof -> nowhere").status() == 201
+    expect set_stack(careful, "north", ["base"]).body == first.body
+  })
+}

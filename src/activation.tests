@@ -1,0 +1,35 @@
+import ./overlay { file_of }
+import ./state { Pack }
+
+fn with_packs() -> State {
+  var state = State {}
+  for pack in ["base", "fair", "bare"] {
+    state.packs.put(pack, Pack { owner: "ann", version: "1" })
+  }
+
+  state.entries.put(("base", "sky"), file_of("blue"))
+  state
+}
+
+test "an edit that comes after a stack was combined is activated with it" {
+  var state = with_packs()
+  earlier = combine(state, ["base", "fair"])
+  state.entries.put(("fair", "sky"), file_of("gold"))
+  _ = activate(edit state, "north", ["base", "fair"], earlier, "2")
+  expect state.served.get(("north", "sky"))?.pack == "fair"
+}
+
+test "a stack is refused if it has been broken since it was combined" {
+  var state = with_packs()
+  earlier = combine(state, ["base", "bare"])
+  if each(true, false) {
+    state.entries.put(("base", "roof"), :alias("nowhere"))
+    expect activate(edit state, "north", ["base", "bare"], earlier, "2") fails :dangling(_)
+  } else {
+    state.packs.remove("bare")
+    expect activate(edit state, "north", ["base", "bare"], earlier, "2") fails error.Error {
+      status: 422,
+      ..,
+    }
+  }
+}
