@@ -136,3 +136,13 @@ test "an upload that races with a preview's acceptance never goes live unseen" {
     }
   })
 }
+
+test "a preview shows a file whose origin changes beyond its first alias" {
+  with_server(() => {
+    lea = first_lead()
+    add_pack(lea, "base", ["sky = blue", "dome -> sky", "roof -> sky", "attic -> roof"])
+    add_pack(lea, "fair", ["roof -> dome"])
+    add_realm(lea, "north", ["base"])
+    expect summary(ask(lea, ["base", "fair"])) == "attic origin_changed, roof origin_changed"
+  })
+}
