@@ -205,3 +205,46 @@ fn apply(preview: Preview, edit files: Map<Text, File>) {
     if change.after is some(file) { files[change.path] = file }
   }
 }
+
+// Each served file, and the aliases that its origin says it comes through.
+fn ways_to_files(client: TestClient) -> Map<Text, (File, List<Step>)> {
+  Map.of(browse(client, ""), file => {
+    origin = json.decode<Origin>(client.get("/realms/north/origin/{file.path}").body)
+    (file.path, (file, origin.aliases))
+  })
+}
+
+// The sessions above seldom make a chain. Here each folder is an alias of one with a lower number.
+test "a preview lists just the files that will come from elsewhere, or by other aliases"
+    with scenarios {
+  set_time_limit(120s)
+  with_server(() => {
+    lea = first_lead()
+    for pack in pack_names { add_pack(lea, pack, ["0/{pack} = {pack}:0/{pack}:"]) }
+    add_realm(lea, "north", [])
+
+    var rng = random.new(1), before = ways_to_files(lea)
+    for _ in 0..100 {
+      folder = 1 + rng.below(6)
+      alias = "{folder} -> {max(0, folder - 1 - rng.below(2))}"
+      expect put_entry(lea, pack_names[rng.below(3)], alias).status() < 300
+      var stack = copy pack_names
+      rng.shuffle(edit stack)
+      stack.truncate(2 + rng.below(4))
+
+      seen = lea.post("/realms/north/preview", json.object().put("packs", stack).finish())
+      expect set_stack(lea, "north", stack).status() == seen.status()
+      if seen.status() == 422 { continue }
+
+      after = ways_to_files(lea)
+      changed = Set.of(before.keys() + after.keys())
+        .keys()
+        .filter(path => before.get(path) != after.get(path))
+      expect json.decode<Preview>(seen.body).changes.map(change => change.path) == changed.sorted()
+      before = after
+    }
+
+    // The test would say little if its chains were short.
+    expect before.any((_, way) => way.1.size >= 3)
+  })
+}
