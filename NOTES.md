@@ -20,6 +20,7 @@
 - A pack has one entry at each path, and a new one takes the old one's place. Only a replace marker may have its own pack's entries inside it.
 - A file or an alias inside a folder hides a lower pack's file that has the folder's name.
 - An origin says that an alias is hidden if a higher entry is at its path or around it, and the paths inside it then have no explanation. Otherwise it's said to be hidden only at each path where it would have shown a file.
+- A preview says `origin_changed` if a file keeps its bytes, but they come from another upload or any alias on the way differs. It doesn't list a path where only the hidden entries change.
 - A marker that finds nothing to hide is allowed.
 - The pack that supplies an aliased file is the one that holds its bytes, and not the one with the alias.
 - An alias can't reach the file that it hides, so one that points at its own path loops. So does one that points inside itself or at a folder around itself, and a chain of more than 40.

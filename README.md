@@ -87,7 +87,7 @@ The proofs trust the library's store and its sign-in. They're about calls that r
 The last two are also checked on every change as the server runs.
 
 **Proved of the functions that routes get their answers from:**
-- A preview's changes are just the paths whose files differ, and its pages have each one once. From the same stored packs, activating installs the tree that was previewed, or is refused if the preview was (src/activation.stet, src/preview.stet).
+- A preview lists just the paths whose upload or first alias would change, and those that an alias takes to a listed path. Its pages have each one once. From the same stored packs, activating installs the tree that was previewed, or is refused if the preview was (src/activation.stet, src/preview.stet).
 - A listing's pages show every served file once, as the row that a download looks up or as the folder that holds it, and show nothing else (src/listing.stet).
 - An origin gives the aliases that its realm records from the path to the upload, and just the hidden entries that it records on the way (src/origin.stet).
 - No listing, download, origin or refusal from src/browse.stet depends on the packs as they are now, and no download depends on another realm (src/privacy.stet).

@@ -9,8 +9,8 @@ import ./browse { FileView }
 import ./realms { Stack }
 import ./refusals
 import ./requests { PageSize }
-import ./state { database }
-import ./tree { Flaw }
+import ./state { database, State }
+import ./tree { Flaw, Served, Tree }
 
 pub fn add_routes(edit router: http.Router<Text>) {
   router.with(requests.whole_tree, group => { group.read("POST /realms/:realm/preview", preview) })
@@ -47,7 +47,7 @@ fn preview(_: Lead, request: Request, realm: Str, proposal: Proposal) -> Respons
       return refusals.of_flaw(flaw)
     }
 
-    changes = activation.changes(state, realm, next.tree)
+    changes = changes_to_show(state, realm, next.tree)
     totals = Map.of(
       ChangeKind.all,
       kind => (Text(kind.name), changes.count(change => kind_of(change) == kind)),
@@ -61,6 +61,48 @@ fn preview(_: Lead, request: Request, realm: Str, proposal: Proposal) -> Respons
       next: page.next,
     })
   })
+}
+
+spec fn lists(changes: [Change], path: Str) -> Bool {
+  any change in changes { change.path == path }
+}
+
+spec fn is_alias_of_listed(changes: [Change], file: Served?) -> Bool {
+  file?.via is some(hop) and lists(changes, hop.to)
+}
+
+// A stored file records only its first alias. Its origin also changes with that of the file that
+// the alias shows.
+fn changes_to_show(state: State, realm: Str, next: Tree) -> List<Change> {
+  claim every change in result {
+    change.before == state.served.row((realm, change.path))
+      and change.after == next.served.get(change.path)
+  }
+
+  claim every path: Text {
+    lists(result, path)
+      == (state.served.row((realm, path)) != next.served.get(path)
+        or is_alias_of_listed(result, next.served.get(path)))
+  }
+
+  claim result.all_distinct(change => change.path)
+
+  var changes = activation.changes(state, realm, next)
+  var listed = Set.of(changes.map(change => change.path))
+  loop {
+    invariant every path: Text { listed.has(path) == lists(changes, path) }
+    invariant every change in changes {
+      change.before != change.after or (change.after?.via is some(hop) and listed.has(hop.to))
+    }
+
+    further = next.served.filter((path, file) => {
+      file.via is some(hop) and listed.has(hop.to) and not listed.has(path)
+    })
+
+    if further.is_empty() { return changes }
+    listed.extend(further.keys())
+    changes += further.map((path, file) => Change { path, before: file, after: file })
+  }
 }
 
 data Page { changes: List<Change>, next: Text? }

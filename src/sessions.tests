@@ -103,22 +103,23 @@ fn check_kinds(preview: Preview, edit tally: Tally) {
   expect preview.totals == totals
 }
 
-// The upload that the model finds at `path`, and the alias that it's reached through.
-fn upload_at(layers: [Layer], path: Str) -> (Entry, Hop?)? {
+// The aliases that the model follows from `path` to a file.
+fn steps_from(layers: [Layer], path: Str) -> List<Step> {
+  hop = model.first_hop(layers, path) else return []
+  [Step { pack: hop.pack, alias: hop.alias, from: path, to: hop.to }] + steps_from(layers, hop.to)
+}
+
+// The upload that the model finds at `path`, and the aliases that it's reached through.
+fn upload_at(layers: [Layer], path: Str) -> (Entry, List<Step>)? {
   :file(pack, source) = model.look_up(layers, path) else return none
   layer = try layers.first_where(layer => layer.pack == pack)
-  (layer.entries[source], model.first_hop(layers, path))
+  (layer.entries[source], steps_from(layers, path))
 }
 
 // Checks the origin of `path` against the model's account of the active `layers`.
 fn check_origin(client: TestClient, layers: [Layer], path: Str, edit tally: Tally) {
   found = model.look_up(layers, path)
-  var steps = List<Step>(), from = Text(path)
-  while found is :file(_, _) and model.first_hop(layers, from) is some(hop) {
-    steps.push(Step { pack: hop.pack, alias: hop.alias, from, to: hop.to })
-    from = hop.to
-  }
-
+  steps: List<Step> = if found is :nothing { [] } else { steps_from(layers, path) }
   var losers = List<(Text, Text, List<Hidden>)>()
   for at in [Text(path)] + steps.map(step => step.to) {
     for level, layer in reverse layers {
