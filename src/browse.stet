@@ -36,7 +36,7 @@ pub data FileView is Json { path: Text, pack: Text, source: Text, size: Int, sha
 
 pub fn file_view(path: Str, served: Served) -> FileView {
   claim result.path == path and result.pack == served.pack and result.source == served.source
-  claim result.sha256 == served.asset.file.sha256
+  claim result.sha256 == served.asset.file.sha256 and result.size == served.asset.file.blob.size
 
   file = served.asset.file
   FileView {
