@@ -68,12 +68,12 @@ Send a member's token or a game server's key as `Authorization: Bearer …`. Bod
 
 The last three take a listing's `?version=`, and answer 409 if the realm has changed since. Lists and previews come in pages: pass `next` back as `from`, with a `limit` of up to 10,000. A preview takes those in its body. A stack that can't be made active gets 422, with up to 100 of the `aliases` to blame.
 
-A file may have 1 GiB, a pack 100,000 entries, and a member 200 GiB in 500,000 files. A stack may have 256 packs and 200,000 entries, and come to 200,000 paths, served or hidden. At those limits, with the longest paths, an activation took up to 8 s and 3 GB of memory, and other writes waited for up to 4 s of that. If it has no `preview` and one of its packs is edited meanwhile, they wait for all of it. One that keeps them waiting for 10 s is refused and changes nothing, so send it again once the edits stop.
+A file may have 1 GiB, a pack 100,000 entries, and a member 200 GiB in 500,000 files. A stack may have 256 packs and 200,000 entries, and come to 200,000 paths, served or hidden. At those limits, with the longest paths, an activation took up to 8 s and 3 GB of memory, and other writes waited for up to 4 s of that. If it has no `preview` and one of its packs is edited meanwhile, they also wait while it combines the packs again. One that keeps them waiting for 10 s is refused and changes nothing, so send it again once the edits stop.
 
 ## What's proved, and what's tested
 The proofs trust the library's store and its sign-in. They're about calls that return, so they don't rule out a request that panics or runs out of time. They stop short of HTTP: that a route passes on what it was sent, and sends what it was given, is only tested.
 
-**Proved of every stack that combines** (src/tree_rules.stet has the terms):
+**Proved of every stack that combines** (src/tree_rules.stet has the terms). An alias is *in effect* unless a higher pack has an entry at its path or around it.
 - A marker or a file hides only what's in lower packs. Every uploaded file that nothing hides is served, from its own pack.
 - An alias that's in effect shows every file that's served at or inside its target, except where a higher pack hides it. Nothing else is served, and each aliased file has the bytes and the pack of an upload that's served at its own path.
 - No alias that's in effect dangles or loops, even through the inside of a folder's alias (src/aliases.stet). These checks run on every activation, and the proof is that they miss no such alias.
@@ -87,7 +87,7 @@ The proofs trust the library's store and its sign-in. They're about calls that r
 The last two are also checked on every change as the server runs.
 
 **Proved of the functions that routes get their answers from:**
-- A preview lists just the paths whose upload or first alias would change, and those that an alias takes to a listed path. Its pages have each one once. From the same stored packs, activating installs the tree that was previewed, or is refused if the preview was (src/activation.stet, src/preview.stet).
+- A preview lists just the paths whose upload or first alias would change, and those that an alias takes to a listed path. Its pages have each one once. From the same stored packs, activating installs the tree that was previewed (src/activation.stet, src/preview.stet).
 - A listing's pages show every served file once, as the row that a download looks up or as the folder that holds it, and show nothing else (src/listing.stet).
 - An origin gives the aliases that its realm records from the path to the upload, and just the hidden entries that it records on the way (src/origin.stet).
 - No listing, download, origin or refusal from src/browse.stet depends on the packs as they are now, and no download depends on another realm (src/privacy.stet).
@@ -95,7 +95,7 @@ The last two are also checked on every change as the server runs.
 **Checked on every change, but not proved:** a pack whose entries change, and a realm that changes at all, get a later version (src/state.stet).
 
 **Only tested:**
-- That a sound stack is accepted, which aliases a refusal blames, the limit of 40 on a chain, and which entry an origin blames if several hide a path. src/model.tests compares random stacks with a slow model.
-- A preview's kinds of change and totals, the order of hidden entries, and that an out-of-date preview or `?version=` is refused. src/sessions.tests checks previews, listings, downloads and origins against each other and that model.
+- That a sound stack is accepted, that no path is both a file and a folder, which aliases a refusal blames, the limit of 40 on a chain, and which entry an origin blames if several hide a path. src/model.tests compares random stacks with a slow model.
+- A preview's kinds of change and totals, the order of hidden entries, that an activation gets the same refusal as its preview, and that an out-of-date preview or `?version=` is refused. src/sessions.tests checks previews, listings, downloads and origins against each other and that model.
 - That a game server learns nothing of other realms from a listing or an origin, and nothing unreleased from any other route. src/privacy.tests compares all that it's sent with a secret and without. Neither that nor the proof covers how long the server takes, which also shows in a version and in `uploaded_at`.
 - Who may read what, quotas, the limit of 256 packs, races, and recovery from crashes. test/largest.py and slow/full_packs.sh try the size limits on the built server, and slow/busy.py tries them while others use it.

@@ -67,6 +67,15 @@ test "a stack with a looping or dangling alias is refused" {
   expect served_by(["p: a -> nowhere", "q: remove a"]) == ""
 }
 
+test "a higher entry inside an alias doesn't excuse it from dangling" {
+  expect tree_of(["base: f = 1, u -> f", "top: u/a = 2, remove f"]) fails :dangling([_])
+}
+
+test "an alias may point inside itself only if a higher pack takes its target over" {
+  expect served_by(["p: a -> a/b", "q: replace a/b, a/b/c = 1"]) == "a/b/c:q a/c:q"
+  expect tree_of(["p: a -> a/b", "q: a/b/c = 1"]) fails :looping([_])
+}
+
 test "aliases can't make a tree too large, or a path too long" {
   doubling = List.filled_by(12, i => "d{i + 1}/a -> d{i}, d{i + 1}/b -> d{i}").join(",")
   expect tree_of(["p: d0/f = 1, {doubling}"]) fails :too_large
