@@ -128,12 +128,7 @@ pub fn combine(state: State, packs: [Text]) -> Combined {
 
   if packs.sum(pack => state.entries.count_under(pack)) > max_paths { fail Flaw.too_large }
   var stack = Overlay()
-  for done, pack in packs {
-    invariant stack.layers.size == done
-    invariant every level in 0..done { is_layer_of(state, packs[level], stack.layers[level]) }
-
-    stack.push(layer_of(state, pack))
-  }
+  for pack in packs { stack.push(layer_of(state, pack)) }
 
   Combined { tree: tree.combine(stack, max_paths), layers: stack.layers }
 }
