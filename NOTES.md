@@ -1,12 +1,7 @@
 # Notes
 
 ## Open questions
-- **When does an artist's edit reach a realm?** SPEC.md doesn't say. Here a realm serves its packs as they were when its stack was made active, and later edits wait until a lead activates it again. So an artist can't break a live alias, or ship half of an upload.
-- **Does a broken alias count if a higher pack hides it?** Here it doesn't, since it isn't in the combined tree. A lead can then get past one with a small pack on top. That pack's entry has to be at the alias's path or around it, since one inside it leaves the alias in effect.
-- **May one artist read another's pack?** Here they may, since they need to know what they override. Game servers may not.
 - **Should a dismissed lead's keys stop working?** Here they go on, so that game servers do. A lead who kept a copy can still download that realm, and the list of keys gives each maker's id but not their name. The alternative is to revoke them at the dismissal.
-- **May a lead take an artist's pack?** Here a lead can hand any pack to themselves, edit or delete it, and hand it back. The alternative is to hand over only a dismissed member's packs.
-- **Are artists trusted not to exhaust the server?** Here they are. Packs and markers have no quota, so one artist can fill the memory, and then artists' edits get 507. And thousands of aliases into a chain that lengthens their paths keep a preview or an activation busy for its whole minute, after which it gets 503 and blames no alias. The alternative is a limit on each.
 - **Do game servers save files on Windows or macOS?** Here `A` and `a` are two paths, and names such as `CON`, `x.` and `.. ` are allowed. On such a disk they'd collide or fail. The alternative is to refuse them.
 - **Should a preview show more of an origin?** Here its `before` and `after` have no aliases or upload time, so they can look the same, and a path isn't listed if only its hidden entries change. The alternative is to show both origins whole.
 
@@ -20,6 +15,10 @@
 7. A game server is told nothing about edits that aren't active in its realm, or about other realms.
 
 ## Other rules
+- An edit goes live only when a lead activates a stack with its pack.
+- Every member may read every pack. Game servers may not.
+- A lead may hand any pack to any member, themselves included.
+- Artists are trusted not to exhaust the server, so there's no quota on a member's packs or markers. If they fill the memory, artists' edits get 507. A preview or an activation whose aliases keep it busy for a minute gets 503.
 - A path has up to 255 bytes and 16 parts, with no empty, `.` or `..` part, and no `\`, `:` or ASCII control character. Paths are compared byte for byte, so case matters.
 - The name of a pack, a realm or an added member is 1 to 64 lower-case letters, digits, hyphens or underscores.
 - A pack has one entry at each path, and a new one takes the old one's place. Only a replace marker may have its own pack's entries inside it.
@@ -29,6 +28,7 @@
 - A preview says `origin_changed` if a file keeps its bytes, but they come from another upload or any alias on the way differs.
 - A marker that finds nothing to hide is allowed.
 - The pack that supplies an aliased file is the one that holds its bytes, and not the one with the alias.
+- A broken alias doesn't count if a higher pack hides it. That pack's entry has to be at the alias's path or around it, since one inside it leaves the alias in effect.
 - An alias can't reach the file that it hides, so one that points at its own path loops. So does one that points inside itself, unless a higher pack has an entry at that target or around it. One that leads to a folder around itself loops even if a higher pack removes the inner copy, and so does a chain of more than 40.
 - A stack is refused if an alias would give a file a path that's too long or too deep.
 - A pack can be in a stack only once, and can't be deleted while it's in an active one. An empty stack is allowed.

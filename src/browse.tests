@@ -83,3 +83,18 @@ test "a download that races with an activation agrees with its listing, or says 
     expect lea.get(address).text_at("error") == "stale_version"
   })
 }
+
+test "a range is sent only with a matching If-Range" {
+  with_server(() => {
+    lea = first_lead()
+    add_pack(lea, "base", ["sky = blue"])
+    add_realm(lea, "north", ["base"])
+    ranged = lea.with_header("range", "bytes=2-")
+    for address in ["/realms/north/files/sky", "/packs/base/files/sky"] {
+      expect ranged.get(address).body == "blue"
+      expect ranged.with_header("if-range", `"other"`).get(address).body == "blue"
+      rest = ranged.with_header("if-range", lea.get(address).header("etag")).get(address)
+      expect rest.status() == 206 and rest.body == "ue"
+    }
+  })
+}
