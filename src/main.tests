@@ -71,6 +71,16 @@ pub fn add_realm(lead: TestClient, realm: Str, packs: List<Text>) {
   expect set_stack(lead, realm, packs).status() == 200
 }
 
+// Returns the lead who owns the pack "base", which is all that the realm "north" serves.
+pub fn set_up_town() -> TestClient {
+  lea = first_lead()
+  add_pack(lea, "base", [
+    "town/inn = oak", "town/well = dry", "sky = blue", "roof -> sky", "attic -> roof",
+  ])
+  add_realm(lea, "north", ["base"])
+  lea
+}
+
 test "whatever fails, a realm serves the whole of one stack, and what was acknowledged is kept"
     with scenarios {
   set_time_limit(5m)

@@ -146,3 +146,36 @@ test "a preview shows a file whose origin changes beyond its first alias" {
     expect summary(ask(lea, ["base", "fair"])) == "attic origin_changed, roof origin_changed"
   })
 }
+
+test "a preview shows the aliases that a file comes through, before and after" {
+  with_server(() => {
+    lea = main.set_up_town()
+    add_pack(lea, "re", ["roof -> tiles", "tiles -> sky"])
+    seen = ask(lea, ["base", "re"])
+    expect summary(seen) == "attic origin_changed, roof origin_changed, tiles added"
+    expect not seen.json_at("changes.2").contains("before")
+
+    attic_to_roof = `{"pack":"base","alias":"attic","from":"attic","to":"roof"}`
+    roof_to_sky = `{"pack":"base","alias":"roof","from":"roof","to":"sky"}`
+    roof_to_tiles = `{"pack":"re","alias":"roof","from":"roof","to":"tiles"}`
+    tiles_to_sky = `{"pack":"re","alias":"tiles","from":"tiles","to":"sky"}`
+    expect seen.json_at("changes.0.before.aliases") == "[{attic_to_roof},{roof_to_sky}]"
+    expect seen.json_at("changes.0.after.aliases")
+      == "[{attic_to_roof},{roof_to_tiles},{tiles_to_sky}]"
+    expect seen.text_at("changes.0.before.uploaded_at")
+      == seen.text_at("changes.0.after.uploaded_at")
+  })
+}
+
+test "a preview shows when the same bytes were uploaded again" {
+  with_server(() => {
+    lea = main.set_up_town()
+    scenarios.wait(1s)
+    expect put_entry(lea, "base", "town/inn = oak").status() == 200
+    seen = ask(lea, ["base"])
+    expect summary(seen) == "town/inn origin_changed"
+    for side in ["before", "after"] { expect seen.json_at("changes.0.{side}.aliases") == "[]" }
+    expect json.decode<Moment>(seen.json_at("changes.0.before.uploaded_at"))
+      < json.decode<Moment>(seen.json_at("changes.0.after.uploaded_at"))
+  })
+}
