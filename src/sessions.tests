@@ -1,5 +1,6 @@
 // Edits packs and activates stacks at random, and checks the rules as a client would see them.
 import codec
+import format { Flat }
 import json { Json }
 import random
 import sha256
@@ -15,12 +16,13 @@ const some_paths: List<Text> = ["a", "b", "a/a", "a/b", "b/a", "b/b", "a/b/a"]
 
 data File { path: Text, pack: Text, source: Text, sha256: Text }
 data Folder is Json { folders: List<Text>, files: List<File> }
-data Change { path: Text, change: Text, before: File?, after: File? }
+data Side { file: Flat<File>, uploaded_at: Moment, aliases: List<Step> }
+data Change { path: Text, change: Text, before: Side?, after: Side? }
 data Preview is Json { preview: Text, totals: Map<Text, Int>, changes: List<Change>, next: Text? }
 data Step { pack: Text, alias: Text, from: Text, to: Text }
 data Winner { pack: Text, path: Text, kind: Kind }
 data Loser { pack: Text, path: Text, kind: Kind, by: Winner }
-data Origin is Json { file: File?, aliases: List<Step>, hidden: List<Loser> }
+data Origin is Json { file: File?, uploaded_at: Moment?, aliases: List<Step>, hidden: List<Loser> }
 
 // What each pack should hold. A file there stands for one upload, whatever its bytes.
 type Packs = Map<Text, Map<Text, Entry>>
@@ -42,6 +44,15 @@ fn browse(client: TestClient, folder: Str) -> List<File> {
   var files = listed.files
   for inner in listed.folders { files += browse(client, inner) }
   files
+}
+
+// What a preview should show of each served file, according to its listing and its origin.
+fn served_sides(client: TestClient) -> Map<Text, Side> {
+  Map.of(browse(client, ""), file => {
+    origin = json.decode<Origin>(client.get("/realms/north/origin/{file.path}").body)
+    uploaded_at = origin.uploaded_at else panic("a served file was uploaded")
+    (file.path, Side { file: Flat(file), uploaded_at, aliases: origin.aliases })
+  })
 }
 
 fn edit_a_pack(client: TestClient, edit rng: random.Rng, edit packs: Packs, upload_id: Str) {
@@ -89,7 +100,7 @@ fn check_kinds(preview: Preview, edit tally: Tally) {
     expect change.change == match (change.before, change.after) {
       (none, _) => "added"
       (_, none) => "removed"
-      (some(was), some(now)) => if was.sha256 == now.sha256 {
+      (some(was), some(now)) => if was.file.value.sha256 == now.file.value.sha256 {
         "origin_changed"
       } else {
         "contents_changed"
@@ -156,7 +167,7 @@ test "each activation changes just what its preview said, and nothing else chang
     for pack in pack_names { add_pack(lea, pack) }
     add_realm(lea, "north", [])
 
-    var rng = random.new(1), expected = Map<Text, File>(), refusals = 0, tally = Tally()
+    var rng = random.new(1), expected = Map<Text, Side>(), refusals = 0, tally = Tally()
     var packs: Packs = Map.of(pack_names, pack => (pack, Map())), active = List<Layer>()
     for round in 0..300 {
       for i in 0..2 { edit_a_pack(lea, edit rng, edit packs, "{round}.{i}") }
@@ -183,7 +194,7 @@ test "each activation changes just what its preview said, and nothing else chang
       }
 
       expect set_stack(lea, "north", stack).status() == seen.status()
-      expect Map.of(browse(lea, ""), file => (file.path, file)) == expected
+      expect served_sides(lea) == expected
       for path in some_paths {
         if not expected.has(path) { expect lea.get("/realms/north/files/{path}").status() == 404 }
       }
@@ -200,19 +211,12 @@ test "each activation changes just what its preview said, and nothing else chang
   })
 }
 
-fn apply(preview: Preview, edit files: Map<Text, File>) {
+fn apply(preview: Preview, edit files: Map<Text, Side>) {
   for change in preview.changes {
+    expect change.before != change.after
     expect files.swap_remove(change.path) == change.before
     if change.after is some(file) { files[change.path] = file }
   }
-}
-
-// Each served file, and the aliases that its origin says it comes through.
-fn ways_to_files(client: TestClient) -> Map<Text, (File, List<Step>)> {
-  Map.of(browse(client, ""), file => {
-    origin = json.decode<Origin>(client.get("/realms/north/origin/{file.path}").body)
-    (file.path, (file, origin.aliases))
-  })
 }
 
 // The sessions above seldom make a chain. Here each folder is an alias of one with a lower number.
@@ -224,7 +228,7 @@ test "a preview lists just the files that will come from elsewhere, or by other 
     for pack in pack_names { add_pack(lea, pack, ["0/{pack} = {pack}:0/{pack}:"]) }
     add_realm(lea, "north", [])
 
-    var rng = random.new(1), before = ways_to_files(lea)
+    var rng = random.new(1), before = served_sides(lea)
     for _ in 0..100 {
       folder = 1 + rng.below(6)
       alias = "{folder} -> {max(0, folder - 1 - rng.below(2))}"
@@ -237,15 +241,17 @@ test "a preview lists just the files that will come from elsewhere, or by other 
       expect set_stack(lea, "north", stack).status() == seen.status()
       if seen.status() == 422 { continue }
 
-      after = ways_to_files(lea)
+      after = served_sides(lea)
       changed = Set.of(before.keys() + after.keys())
         .keys()
         .filter(path => before.get(path) != after.get(path))
-      expect json.decode<Preview>(seen.body).changes.map(change => change.path) == changed.sorted()
-      before = after
+      preview = json.decode<Preview>(seen.body)
+      expect preview.changes.map(change => change.path) == changed.sorted()
+      apply(preview, edit before)
+      expect before == after
     }
 
     // The test would say little if its chains were short.
-    expect before.any((_, way) => way.1.size >= 3)
+    expect before.any((_, side) => side.aliases.size >= 3)
   })
 }
