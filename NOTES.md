@@ -3,7 +3,6 @@
 ## Open questions
 - **Should a dismissed lead's keys stop working?** Here they go on, so that game servers do. A lead who kept a copy can still download that realm, and the list of keys gives each maker's id but not their name. The alternative is to revoke them at the dismissal.
 - **Do game servers save files on Windows or macOS?** Here `A` and `a` are two paths, and names such as `CON`, `x.` and `.. ` are allowed. On such a disk they'd collide or fail. The alternative is to refuse them.
-- **Should a preview show more of an origin?** Here its `before` and `after` have no aliases or upload time, so they can look the same, and a path isn't listed if only its hidden entries change. The alternative is to show both origins whole.
 
 ## Rules that must always hold
 1. A listing and a download always agree about which pack supplies a path.
@@ -13,6 +12,7 @@
 5. Nobody but its owner changes what's in a pack.
 6. What a realm serves changes only when a world lead changes it, and the realm then gets a new version.
 7. A game server is told nothing about edits that aren't active in its realm, or about other realms.
+8. A preview's `before` and `after` agree with that path's origin before and after the activation.
 
 ## Other rules
 - An edit goes live only when a lead activates a stack with its pack.
@@ -25,7 +25,7 @@
 - A file or an alias inside a folder hides a lower pack's file that has the folder's name.
 - An origin says that an alias is hidden if a higher entry is at its path or around it, and the paths inside it then have no explanation. Otherwise it's said to be hidden only at each path where it would have shown a file.
 - A file that's removed from an alias's target is explained only at its own path, and has no origin under the alias.
-- A preview says `origin_changed` if a file keeps its bytes, but they come from another upload or any alias on the way differs.
+- A preview says `origin_changed` if a file keeps its bytes, but they come from another upload or any alias on the way differs. It doesn't list a path where only the hidden entries change.
 - A marker that finds nothing to hide is allowed.
 - The pack that supplies an aliased file is the one that holds its bytes, and not the one with the alias.
 - A broken alias doesn't count if a higher pack hides it. That pack's entry has to be at the alias's path or around it, since one inside it leaves the alias in effect.

@@ -59,7 +59,7 @@ Send a member's token or a game server's key as `Authorization: Bearer …`. Bod
 | `PUT /packs/P/owner` | lead | `{owner}` hands the pack over |
 | `POST /realms`, `DELETE /realms/R` | lead | Makes `{name}`, or deletes a realm and its keys |
 | `GET /realms`, `/realms/R` | member | Shows active stacks |
-| `POST /realms/R/preview` | lead | `{packs}` returns each path that would be `added` or `removed`, or have its `contents_changed` or just its `origin_changed` |
+| `POST /realms/R/preview` | lead | `{packs}` returns each path that would be `added` or `removed`, or have its `contents_changed` or just its `origin_changed`. Its `before` and `after` have the file, with its origin's `uploaded_at` and `aliases` |
 | `PUT /realms/R/stack` | lead | Activates `{packs}`. Add the preview's `preview` field to get 409 if the realm or a pack has changed since |
 | `POST`, `GET /realms/R/keys`, `DELETE /realms/R/keys/ID` | lead | `{label, password}` returns a game server's `key`, once |
 | `GET /realms/R/tree`, `/realms/R/tree/FOLDER` | member, R's key | Lists folders, and files with their pack, size and hash. `?recursive=true` lists every file inside |
@@ -90,6 +90,7 @@ The last two are also checked on every change as the server runs.
 
 **Proved of the functions that routes get their answers from:**
 - A preview lists just the paths whose upload or first alias would change, and those that an alias takes to a listed path. Its pages have each one once. From the same stored packs, activating installs the tree that was previewed (src/activation.stet, src/preview.stet).
+- A change's `before` has the file, the upload time and the aliases that its path's origin gives now, and its `after` has those that it gives once the realm serves the previewed tree (src/preview.stet).
 - A listing's pages show every served file once, as the row that a download looks up or as the folder that holds it, and show nothing else (src/listing.stet).
 - An origin gives the aliases that its realm records from the path to the upload, and just the hidden entries that it records on the way (src/origin.stet).
 - No listing, download, origin or refusal from src/browse.stet depends on the packs as they are now, and no download depends on another realm (src/privacy.stet).

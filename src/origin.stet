@@ -6,7 +6,7 @@ import ./listing
 import ./state { Realm, State }
 import ./tree { Hidden, Hop }
 
-data HopView { pack: Text, alias: Text, from: Text, to: Text }
+pub data HopView { pack: Text, alias: Text, from: Text, to: Text }
 data HiderView { pack: Text, path: Text, kind: Kind }
 data HiddenView { pack: Text, path: Text, kind: Kind, by: HiderView }
 
@@ -22,18 +22,27 @@ pub data Origin {
 
 pub Origin is Json
 
-// `hops` are the aliases that the realm's files record, one after another, from `path` to `end`.
-spec fn leads(state: State, name: Str, path: Str, hops: [HopView], end: Str) -> Bool {
+// `hops` follow one another from `path` to `end`. `via` gives the alias that a path is shown
+// through.
+spec fn leads(path: Str, hops: [HopView], end: Str, via: fn(Str) -> Hop?) -> Bool {
   end == (hops.last()?.to else path) and every i, hop in hops {
     hop.from == (if i == 0 { path } else { hops[i - 1].to })
-      and state.served.row((name, hop.from))?.via
-        == Hop { pack: hop.pack, alias: hop.alias, to: hop.to }
+      and via(hop.from) == Hop { pack: hop.pack, alias: hop.alias, to: hop.to }
   }
 }
 
-spec fn is_whole_way(state: State, name: Str, path: Str, hops: [HopView]) -> Bool {
+// `hops` are all the aliases that the realm's files record, from `path` to its upload.
+pub spec fn is_whole_way(state: State, name: Str, path: Str, hops: [HopView]) -> Bool {
   end = hops.last()?.to else path
-  leads(state, name, path, hops, end) and state.served.row((name, end))?.via is none
+  leads(path, hops, end, at => state.served.row((name, at))?.via)
+    and state.served.row((name, end))?.via is none
+}
+
+pub proof fn only_one_way(state: State, name: Str, path: Str, one: [HopView], other: [HopView]) {
+  require is_whole_way(state, name, path, one), is_whole_way(state, name, path, other)
+  claim one == other
+
+  prove every i in 0..min(one.size, other.size) { one[i] == other[i] }
 }
 
 // The realm records just this of one of its packs.
@@ -55,6 +64,7 @@ pub fn explain(state: State, name: Str, realm: Realm, path: Str) -> Origin? {
 
   claim if result is some(origin) {
     origin.file == state.served.row((name, path)).map(file => browse.file_view(path, file))
+      and origin.uploaded_at == state.served.row((name, path))?.asset.uploaded_at
       and is_whole_way(state, name, path, origin.aliases)
   }
 
@@ -81,12 +91,16 @@ pub fn explain(state: State, name: Str, realm: Realm, path: Str) -> Origin? {
   }
 }
 
-fn hops_from(state: State, name: Str, path: Str) -> List<HopView> {
+pub fn hops_from(state: State, name: Str, path: Str) -> List<HopView> {
   claim is_whole_way(state, name, path, result)
 
+  follow(path, at => listing.file_at(state, name, at)?.via)
+}
+
+pub fn follow(path: Str, via: fn(Str) -> Hop?) -> List<HopView> {
   var hops = List<HopView>(), from = Text(path)
-  while listing.file_at(state, name, from)?.via is some(hop) {
-    invariant leads(state, name, path, hops, from)
+  while via(from) is some(hop) {
+    invariant leads(path, hops, from, via)
 
     hops.push(HopView { pack: hop.pack, alias: hop.alias, from, to: hop.to })
     from = hop.to

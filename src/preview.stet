@@ -1,15 +1,17 @@
 // Shows a lead what activating a stack would change, without changing anything.
 import error
+import format { Flat }
 import json { Json }
 import server/http { Request, Response }
 import server/verbs { Verbs }
 import ./accounts { Lead }
 import ./activation { Change }
 import ./browse { FileView }
+import ./origin { HopView, is_whole_way }
 import ./realms { Stack }
 import ./refusals
 import ./requests { PageSize }
-import ./state { database, State }
+import ./state { database, Realm, State }
 import ./tree { Flaw, Served, Tree }
 
 pub fn add_routes(edit router: http.Router<Text>) {
@@ -30,7 +32,8 @@ fn kind_of(change: Change) -> ChangeKind {
 }
 
 data Proposal is Json { packs: Stack, from: Text = "", limit: PageSize = requests.usual_page_size }
-data ChangeView { path: Text, change: ChangeKind, before: FileView?, after: FileView? }
+data ChangeView { path: Text, change: ChangeKind, before: Side?, after: Side? }
+pub data Side { file: Flat<FileView>, uploaded_at: Moment, aliases: List<HopView> }
 
 // `totals` counts the changes on every page, by kind.
 data Preview is Json {
@@ -57,7 +60,7 @@ fn preview(_: Lead, request: Request, realm: Str, proposal: Proposal) -> Respons
     http.json_of(200, Preview {
       preview: activation.fingerprint(state, current, proposal.packs),
       totals,
-      changes: page.changes.map(view_of),
+      changes: page.changes.map(change => view_of(state, realm, next.tree, change)),
       next: page.next,
     })
   })
@@ -125,11 +128,55 @@ fn page_of(take changes: List<Change>, from: Str, limit: PageSize) -> Page {
   Page { changes: remaining.first_items(limit), next: remaining.get(limit)?.path }
 }
 
-fn view_of(change: Change) -> ChangeView {
+// `side` has the file that the realm serves at `path`, and each alias on the way to its upload.
+spec fn is_side_of(state: State, realm: Str, path: Str, side: Side?) -> Bool {
+  file = state.served.row((realm, path)) else return side is none
+  side is some(shown)
+    and shown.file.value == browse.file_view(path, file)
+    and shown.uploaded_at == file.asset.uploaded_at
+    and is_whole_way(state, realm, path, shown.aliases)
+}
+
+fn view_of(state: State, realm: Str, next: Tree, change: Change) -> ChangeView {
+  proved require change.before == state.served.row((realm, change.path))
+  proved require change.after == next.served.get(change.path)
+  claim result.path == change.path and is_side_of(state, realm, result.path, result.before)
+  claim every activated: State {
+    if activation.serves_just(activated, realm, next) {
+      is_side_of(activated, realm, result.path, result.after)
+    }
+  }
+
+  path = change.path
   ChangeView {
-    path: change.path,
+    path,
     change: kind_of(change),
-    before: change.before.map(file => browse.file_view(change.path, file)),
-    after: change.after.map(file => browse.file_view(change.path, file)),
+    before: side_of(path, change.before, origin.hops_from(state, realm, path)),
+    after: side_of(path, change.after, origin.follow(path, at => next.served.get(at)?.via)),
+  }
+}
+
+fn side_of(path: Str, served: Served?, take aliases: List<HopView>) -> Side? {
+  file = try served
+  Side { file: Flat(browse.file_view(path, file)), uploaded_at: file.asset.uploaded_at, aliases }
+}
+
+// So each side says just what that path's origin does.
+pub proof fn side_agrees_with_origin(
+  state: State,
+  name: Str,
+  realm: Realm,
+  path: Str,
+  side: Side?,
+) {
+  require is_side_of(state, name, path, side)
+  claim if origin.explain(state, name, realm, path) returns told {
+    side?.file.value == told?.file
+      and side?.uploaded_at == told?.uploaded_at
+      and (side is none or side?.aliases == told?.aliases)
+  }
+
+  if side is some(shown) and origin.explain(state, name, realm, path) returns some(told) {
+    origin.only_one_way(state, name, path, shown.aliases, told.aliases)
   }
 }

@@ -23,6 +23,13 @@ fn summary(seen: Reply) -> Text {
     .join(", ")
 }
 
+// The JSON of an origin's `file`, with its `uploaded_at` and `aliases` added.
+fn side_from_origin(by: TestClient, path: Str) -> Text {
+  told = by.get("/realms/north/origin/{path}")
+  added = ["uploaded_at", "aliases"].map(name => "\"{name}\":{told.json_at(name)}")
+  told.json_at("file").replace("}", ",{added.join(",")}}")
+}
+
 // Returns the lead of the realm "north", which has only its base pack.
 fn set_up() -> TestClient {
   lea = first_lead()
@@ -38,11 +45,10 @@ test "a preview shows what adding, reordering or removing a pack would change" {
     overrides = "roof contents_changed, sea origin_changed, sky contents_changed"
     adding = ask(lea, ["base", "fair"])
     expect summary(adding) == "flag added, {overrides}, well removed"
-    expect adding.json_at("changes.1.before")
-      == lea.get("/realms/north/origin/roof").json_at("file")
+    expect adding.json_at("changes.1.before") == side_from_origin(lea, "roof")
 
     expect accept(lea, ["base", "fair"], adding).status() == 200
-    expect adding.json_at("changes.1.after") == lea.get("/realms/north/origin/roof").json_at("file")
+    expect adding.json_at("changes.1.after") == side_from_origin(lea, "roof")
     expect summary(ask(lea, ["base", "fair"])) == ""
     expect summary(ask(lea, ["fair", "base"])) == "{overrides}, well added"
     expect summary(ask(lea, ["base"])) == "flag removed, {overrides}, well added"

@@ -10,7 +10,7 @@ import time
 from concurrent.futures import ThreadPoolExecutor
 from contextlib import contextmanager
 
-MAX_PATHS, MAX_ENTRIES, MAX_FILE_MIB = 200_000, 100_000, 1024
+MAX_PATHS, MAX_ENTRIES, MAX_FILE_MIB, MAX_HOPS = 200_000, 100_000, 1024, 40
 LOGIN = {"name": "lea", "password": "a long password"}
 headers = {}
 
@@ -86,6 +86,26 @@ def read_largest_tree():
         call("DELETE", "/realms/north", status=204)
 
 
+def preview_longest_chains():
+    """A full page of the longest paths, each behind the most aliases, both before and after."""
+    packs = ["a" * 64, "b" * 64]
+    links = [f"{n:03}".ljust(252, "x") for n in range(100 + MAX_HOPS)]
+    for pack in packs:
+        call("POST", "/packs", {"name": pack}, 201)
+        for n in range(100):
+            call("PUT", f"/packs/{pack}/files/{links[-1]}/{n:02}", b"x", 201)
+        for n, link in enumerate(links[:-1]):
+            alias = {"kind": "alias", "target": links[max(n + 1, 100)]}
+            call("PUT", f"/packs/{pack}/markers/{link}", alias, 201)
+
+    call("POST", "/realms", {"name": "east"}, 201)
+    call("PUT", "/realms/east/stack", {"packs": packs[:1]})
+    with timed("preview the longest chains"):
+        changes = call("POST", "/realms/east/preview", {"packs": packs[1:], "limit": 10_000})["changes"]
+    assert len(changes) == 10_000
+    assert all(len(change[side]["aliases"]) == MAX_HOPS for change in changes for side in ["before", "after"])
+
+
 def use_fullest_packs():
     """Two full packs of aliases, whose paths share no folder."""
 
@@ -134,6 +154,7 @@ if __name__ == "__main__":
         with timed("restart"):
             server = start()
         read_largest_tree()
+        preview_longest_chains()
         send_largest_file()
         if "--full-packs" in sys.argv:  # slow/full_packs.sh passes this.
             use_fullest_packs()
