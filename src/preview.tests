@@ -5,7 +5,7 @@ import ./main { add_pack, add_realm, first_lead, member, put_entry, set_stack, w
 
 with scenarios
 
-fn ask(by: TestClient, packs: List<Text>, from: Str = "", limit: Int = 100) -> Reply {
+pub fn ask(by: TestClient, packs: List<Text>, from: Str = "", limit: Int = 100) -> Reply {
   body = json.object().put("packs", packs).put("from", from).put("limit", limit)
   by.post("/realms/north/preview", body.finish())
 }

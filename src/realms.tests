@@ -1,6 +1,7 @@
-import server/scenarios
+import server/scenarios { TestClient }
 import ./keys
 import ./main { add_pack, add_realm, first_lead, member, set_stack, with_server }
+import ./preview
 
 with scenarios
 
@@ -99,5 +100,54 @@ test "a repeated activation gets its first reply, even if its stack has been bro
     first = set_stack(careful, "north", ["base"])
     expect first.status() == 200 and main.put_entry(lea, "base", "roof -> nowhere").status() == 201
     expect set_stack(careful, "north", ["base"]).body == first.body
+  })
+}
+
+// The 422 that both a preview and an activation of `packs` get. It leaves "north" as it was.
+fn refusal_of(lead: TestClient, packs: List<Text>) -> scenarios.Reply {
+  before = lead.get("/realms/north").body
+  (seen, refusal) = (preview.ask(lead, packs), set_stack(lead, "north", packs))
+  expect seen.status() == 422 and refusal.status() == 422 and seen.body == refusal.body
+  expect lead.get("/realms/north").body == before
+  refusal
+}
+
+test "a stack is refused if two names in a folder differ only in case, unless one is hidden" {
+  with_server(() => {
+    lea = main.set_up_town()
+    add_pack(lea, "fair", ["Town/inn = flags"])
+    refusal = refusal_of(lea, ["base", "fair"])
+    expect refusal.text_at("error") == "case_clash"
+      and refusal.json_at("paths") == `["Town","town"]`
+
+    add_pack(lea, "broken", ["door -> nowhere"])
+    expect refusal_of(lea, ["base", "fair", "broken"]).text_at("error") == "dangling_alias"
+    add_pack(lea, "cut", ["remove Town"])
+    expect set_stack(lea, "north", ["base", "fair", "cut"]).status() == 200
+    expect lea.get("/realms/north/files/Town/inn").status() == 404
+  })
+}
+
+test "names that an alias shows can clash, and letters other than A to Z can't" {
+  with_server(() => {
+    lea = main.set_up_town()
+    add_pack(lea, "link", ["camp -> town"])
+    add_pack(lea, "tent", ["camp/Inn = canvas"])
+    refusal = refusal_of(lea, ["base", "link", "tent"])
+    expect refusal.text_at("error") == "case_clash"
+    expect refusal.json_at("paths") == `["camp/Inn","camp/inn"]`
+
+    add_pack(lea, "accents", ["%C3%A9 = small", "%C3%89 = capital"])
+    expect set_stack(lea, "north", ["base", "accents"]).int_at("files") == 7
+  })
+}
+
+test "a refusal has the first 100 clashing paths, in byte order" {
+  with_server(() => {
+    lea = main.set_up_town()
+    paths = List.filled_by(60, n => n).flat_map(n => List.filled_by(2, i => "{n}/{["a", "A"][i]}"))
+    add_pack(lea, "twins")
+    for path in paths { expect main.upload(lea, "twins", path, "x").status() == 201 }
+    expect refusal_of(lea, ["twins"]).json_at("paths") == json.encode(copy paths.sorted()[..100])
   })
 }
