@@ -22,6 +22,13 @@ pub spec fn is_inside(path: Str, folder: Str) -> Bool {
 
 pub spec fn is_within(path: Str, place: Str) -> Bool { path == place or is_inside(path, place) }
 
+// Whether two paths are in the same folder, and have names that differ only in the case of A to Z.
+pub spec fn clash(one: Str, other: Str) -> Bool {
+  one != other
+    and one.lower_ascii() == other.lower_ascii()
+    and every folder: Text { is_inside(one, folder) == is_inside(other, folder) }
+}
+
 pub spec fn goes_inward(places: [Str]) -> Bool {
   every j in 0..places.size {
     every i in 0..j { places[i].size < places[j].size }

@@ -8,6 +8,7 @@ pub spec fn is_tree_of(layers: [Layer], tree: Tree) -> Bool {
     and is_truthful(layers, tree)
     and tells_of_entries(layers, tree.hidden)
     and none_dangles(layers, tree.served)
+    and none_clashes(tree.served)
     and any hops: Map<Text, Int> { hops_fall(layers, hops) }
 }
 
@@ -117,6 +118,17 @@ spec fn has_file_within(served: Map<Text, Served>, place: Str) -> Bool {
 spec fn none_dangles(layers: [Layer], served: Map<Text, Served>) -> Bool {
   every alias: Alias {
     if is_in_effect(layers, alias) { has_file_within(served, alias.target) }
+  }
+}
+
+// No folder, nor the top, holds two files or folders whose names differ only in case.
+spec fn none_clashes(served: Map<Text, Served>) -> Bool {
+  every one: Text {
+    every other: Text {
+      if has_file_within(served, one) and has_file_within(served, other) {
+        not paths.clash(one, other)
+      }
+    }
   }
 }
 
