@@ -2,7 +2,7 @@
 
 ## Open questions
 - **Should a dismissed lead's keys stop working?** Here they go on, so that game servers do. A lead who kept a copy can still download that realm, and the list of keys gives each maker's id but not their name. The alternative is to revoke them at the dismissal.
-- **Do game servers save files on Windows or macOS?** Here `A` and `a` are two paths, and names such as `CON`, `x.` and `.. ` are allowed. On such a disk they'd collide or fail. The alternative is to refuse them.
+- **Do game servers save files on Windows or macOS?** Here names such as `CON`, `x.` and `.. ` are allowed. On such a disk they'd fail. The alternative is to refuse them.
 
 ## Rules that must always hold
 1. A listing and a download always agree about which pack supplies a path.
@@ -13,13 +13,14 @@
 6. What a realm serves changes only when a world lead changes it, and the realm then gets a new version.
 7. A game server is told nothing about edits that aren't active in its realm, or about other realms.
 8. A preview's `before` and `after` agree with that path's origin before and after the activation.
+9. A stack with names in one folder that differ only in the case of A to Z can't be made active.
 
 ## Other rules
 - An edit goes live only when a lead activates a stack with its pack.
 - Every member may read every pack. Game servers may not.
 - A lead may hand any pack to any member, themselves included.
 - Artists are trusted not to exhaust the server, so there's no quota on a member's packs or markers. If they fill the memory, artists' edits get 507. A preview or an activation whose aliases keep it busy for a minute gets 503.
-- A path has up to 255 bytes and 16 parts, with no empty, `.` or `..` part, and no `\`, `:` or ASCII control character. Paths are compared byte for byte, so case matters.
+- A path has up to 255 bytes and 16 parts, with no empty, `.` or `..` part, and no `\`, `:` or ASCII control character. Paths are looked up byte for byte, so case matters.
 - The name of a pack, a realm or an added member is 1 to 64 lower-case letters, digits, hyphens or underscores.
 - A pack has one entry at each path, and a new one takes the old one's place. Only a replace marker may have its own pack's entries inside it.
 - A file or an alias inside a folder hides a lower pack's file that has the folder's name.
@@ -31,6 +32,7 @@
 - A broken alias doesn't count if a higher pack hides it. That pack's entry has to be at the alias's path or around it, since one inside it leaves the alias in effect.
 - An alias can't reach the file that it hides, so one that points at its own path loops. So does one that points inside itself, unless a higher pack has an entry at that target or around it. One that leads to a folder around itself loops even if a higher pack removes the inner copy, and so does a chain of more than 40.
 - A stack is refused if an alias would give a file a path that's too long or too deep.
+- Names clash only in the combined tree, so a pack may hold both. Files and folders count, including those that aliases show, and hidden ones don't. Any other refusal comes before `case_clash`.
 - A pack can be in a stack only once, and can't be deleted while it's in an active one. An empty stack is allowed.
 - A file that a realm still serves counts against its uploader's quota, even once it has left the pack.
 - Only the first lead can dismiss another lead. A dismissed member's packs stay, and so do the keys that they made.

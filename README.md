@@ -66,7 +66,7 @@ Send a member's token or a game server's key as `Authorization: Bearer …`. Bod
 | `GET /realms/R/files/PATH` | member, R's key | Downloads, with the headers `x-pack`, `x-sha256` and `x-realm-version` |
 | `GET /realms/R/origin/PATH` | member, R's key | The supplying pack, the aliases on the way, and what's hidden there and by what |
 
-The last three take a listing's `?version=`, and answer 409 if the realm has changed since. Lists and previews come in pages: pass `next` back as `from`, with a `limit` of up to 10,000. A preview takes those in its body. A stack that can't be made active gets 422, with up to 100 of the `aliases` to blame.
+The last three take a listing's `?version=`, and answer 409 if the realm has changed since. Lists and previews come in pages: pass `next` back as `from`, with a `limit` of up to 10,000. A preview takes those in its body. A stack that can't be made active gets 422, with up to 100 of the `aliases` to blame. If one of its folders has names that differ only in the case of A to Z, the code is `case_clash`, and `paths` has the first 100 of those files and folders, in byte order.
 
 A download's `Range` is honored only with a matching `If-Range`, which is the file's `ETag`. Otherwise the whole file is sent.
 
@@ -79,6 +79,7 @@ The proofs trust the library's store and its sign-in. They're about calls that r
 - A marker or a file hides only what's in lower packs. Every uploaded file that nothing hides is served, from its own pack.
 - An alias that's in effect shows every file that's served at or inside its target, except where a higher pack hides it. Nothing else is served, and each aliased file has the bytes and the pack of an upload that's served at its own path.
 - No alias that's in effect dangles or loops, even through the inside of a folder's alias (src/aliases.stet). These checks run on every activation, and the proof is that they miss no such alias.
+- No folder, nor the top, holds two files or folders whose names differ only in the case of A to Z. This check also runs on every activation, and the proof is that it finds all such names and no others (src/clashes.stet).
 - The tree notes every hidden file, every alias that's out of effect and every path where an alias loses, and nothing else. Each note blames a higher entry that does hide it.
 
 **Proved of every route,** including any that's added later (src/state.stet):
@@ -98,7 +99,7 @@ The last two are also checked on every change as the server runs.
 **Checked on every change, but not proved:** a pack whose entries change, and a realm that changes at all, get a later version (src/state.stet).
 
 **Only tested:**
-- That a sound stack is accepted, that no path is both a file and a folder, which aliases a refusal blames, the limit of 40 on a chain, and which entry an origin blames if several hide a path. src/model.tests compares random stacks with a slow model.
+- That a sound stack is accepted, that no path is both a file and a folder, which aliases a refusal blames, which refusal comes first, the order and the limit of a clash's `paths`, the limit of 40 on a chain, and which entry an origin blames if several hide a path. src/model.tests compares random stacks with a slow model.
 - A preview's kinds of change and totals, the order of hidden entries, that an activation gets the same refusal as its preview, and that an out-of-date preview or `?version=` is refused. src/sessions.tests checks previews, listings, downloads and origins against each other and that model.
 - That a game server learns nothing of other realms from a listing or an origin, and nothing unreleased from any other route. src/privacy.tests compares all that it's sent with a secret and without. Neither that nor the proof covers how long the server takes, which also shows in a version and in `uploaded_at`.
 - Who may read what, quotas, the limit of 256 packs, races, and recovery from crashes. test/largest.py and slow/full_packs.sh try the size limits on the built server, and slow/busy.py tries them while others use it.

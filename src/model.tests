@@ -210,3 +210,55 @@ test "random stacks combine as the model says" {
   // The test would say little if an outcome were rare.
   for outcome in Outcome.all { expect counts[outcome] >= 200 }
 }
+
+fn respell(path: Str) -> Text { path.replace("c", "A") }
+
+fn respell_layer(layer: Layer) -> Layer {
+  entries = layer.entries.map((path, entry) => {
+    (respell(path), if entry is :alias(target) { Entry.alias(respell(target)) } else { entry })
+  })
+
+  Layer { pack: layer.pack, entries: Map.of_pairs(entries) }
+}
+
+// Compares every two files, at the part where their paths first differ.
+fn clashes_of(files: [Text]) -> List<Text> {
+  var found = Set<Text>()
+  for one in files {
+    for other in files {
+      (parts, others) = (one.split('/').list(), other.split('/').list())
+      at = parts.common_prefix(others).size
+      if one != other and parts[at].upper_ascii() == others[at].upper_ascii() {
+        found.add(parts[..at + 1].join("/"))
+      }
+    }
+  }
+
+  found.keys().sorted()
+}
+
+// The test above vouches for each stack's files. Here they're all renamed, so that some clash.
+test "a random stack is refused for just the names that clash, if it has no other flaw" {
+  set_time_limit(120s)
+  var rng = random.new(1), accepted = 0, clashing = 0
+  for _ in 0..4_000 {
+    var plain = Overlay(), mixed = Overlay()
+    for level in 0..1 + rng.below(4) { plain.push(random_layer(edit rng, "pack{level}")) }
+    for layer in plain.layers { mixed.push(respell_layer(layer)) }
+    combined = tree.combine(plain, 10_000) catch _ {
+      expect tree.combine(mixed, 10_000) fails :looping(_) | :dangling(_)
+      continue
+    }
+
+    expected = clashes_of(combined.served.keys().map(path => respell(path)))
+    if expected.is_empty() {
+      expect tree.combine(mixed, 10_000).served.size == combined.served.size
+      accepted += 1
+    } else {
+      expect tree.combine(mixed, 10_000) fails :case_clash(listed) and listed == expected
+      clashing += 1
+    }
+  }
+
+  expect accepted >= 200 and clashing >= 200
+}

@@ -2,6 +2,7 @@
 part tree_rules
 
 import ./aliases { Alias, hops_fall, is_covered, is_in_effect }
+import ./clashes
 import ./entry { Asset, Kind }
 import ./overlay { hides, is_hidden, Layer, Overlay, Spot }
 import ./paths { AssetPath, is_within }
@@ -28,6 +29,7 @@ pub type Flaw =
   | dangling(List<Alias>)
   | path_too_long(Alias)  // It would show a file at a path that nobody could ask for.
   | too_large
+  | case_clash(List<Text>)  // The paths of the files and folders, in byte order.
 
 // Aliases of folders can multiply a tree, so this gives up past `max_paths`, served or hidden.
 pub fn combine(stack: Overlay, max_paths: Int) -> Tree {
@@ -42,6 +44,9 @@ pub fn combine(stack: Overlay, max_paths: Int) -> Tree {
 
   broken = dangling(tree.served, in_effect)
   if not broken.is_empty() { fail Flaw.dangling(broken) }
+
+  clashing = clashes.among(tree.served.map((path, _) => path[..]))
+  if not clashing.is_empty() { fail Flaw.case_clash(clashing.keys().sorted()) }
   tree
 }
 

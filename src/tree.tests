@@ -85,3 +85,15 @@ test "aliases can't make a tree too large, or a path too long" {
   expect combine(stack, max_paths: 3).served.size == 2
   expect combine(stack, max_paths: 2) fails :too_large
 }
+
+test "a file clashes with a folder, and clashing folders are searched too" {
+  expect tree_of(["p: T = 1, t/a = 1"]) fails :case_clash(["T", "t"])
+  expect tree_of([
+    "p: T/b = 1, t/B = 1, t/aa = 1, t/aA = 1, t/AA = 1, t.x = 1, t.X = 1",
+  ]) fails :case_clash(["T", "t", "t.X", "t.x", "t/AA", "t/aA", "t/aa"])
+}
+
+test "markers and empty folders don't clash" {
+  expect served_by(["p: t/a = 1, u = 1, V/a = 1", "q: replace T, remove U, remove V/a, v = 1"])
+    == "t/a:p u:p v:q"
+}
