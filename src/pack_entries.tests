@@ -130,3 +130,28 @@ test "a file counts against its uploader's quota until no pack has it and no rea
     expect put_entry(ann, "base", "sea = 123456").status() == 201
   })
 }
+
+test "a file or an alias is refused at a path that Windows can't save, and is told why" {
+  with_server(() => {
+    lea = main.set_up_town()
+    for (path, why) in [
+      ("nul.png", "device"),
+      ("props/Com1/a", "device"),
+      ("aux.tar.gz", "device"),
+      ("CON", "device"),
+      ("x.", "ends in a dot or a space"),
+      ("a/..%20/y", "ends in a dot or a space"),
+      ("a*b", "? *"),
+    ] {
+      for line in ["{path} = x", "{path} -> sky"] {
+        refusal = put_entry(lea, "base", line)
+        expect refusal.status() == 400 and refusal.text_at("error") == "bad_path"
+        expect refusal.text_at("message").contains(why)
+      }
+    }
+
+    expect lea.get("/packs/base").int_at("entries") == 5
+    add_pack(lea, "near", ["console.png = x", "com10 = x", "a.nul = x", ".hidden = x"])
+    add_pack(lea, "markers", ["remove CON", "replace x.", "old -> nul.png"])
+  })
+}
