@@ -15,6 +15,26 @@ fn is_path(text: Str) -> Bool {
     and text.bytes.all(c => c >= ' ' and c is not ('\\' | ':' | 0x7f))
 }
 
+// Why Windows can't save a path. Such a path is still an AssetPath, since older entries may be
+// stored at one, and a marker or an alias's target may name it.
+pub type Unsavable = bad_ending | bad_character | device_name
+
+pub fn why_unsavable(path: Str) -> Unsavable? {
+  for part in path.split('/') {
+    if part.ends_with(".") or part.ends_with(" ") { return :bad_ending }
+    if part.bytes.any(c => c is '<' | '>' | '"' | '|' | '?' | '*') { return :bad_character }
+    if is_device(part.cut('.').0) { return :device_name }
+  }
+
+  none
+}
+
+fn is_device(stem: Str) -> Bool {
+  name = stem.upper_ascii()
+  name is "CON" | "PRN" | "AUX" | "NUL"
+    or name.bytes is ['C', 'O', 'M', '1'..='9'] | ['L', 'P', 'T', '1'..='9']
+}
+
 // Whether `path` is somewhere inside `folder`. "townhall" isn't inside "town".
 pub spec fn is_inside(path: Str, folder: Str) -> Bool {
   folder.size < path.size and path.bytes[..folder.size] == folder.bytes and path[folder.size] == '/'
@@ -68,4 +88,22 @@ test "a path has one spelling" {
 test "anything else isn't a path" {
   expect not is_path(each("", "/a", "a/", "a//b", "./a", "a/../b", "a\\b", "c:/a", "a\nb"))
   expect not is_path("a".repeat(256)) and not is_path("a/".repeat(16) + "a")
+}
+
+test "Windows can't save a device's name, in any case, in any part and with any extension" {
+  stem = each("con", "PRN", "Aux", "nuL", "com1", "COM5", "cOm9", "lpt1", "LPT5", "Lpt9")
+  (before, after) = (each("", "a/"), each("", ".png", ".tar.gz", "/a"))
+  expect why_unsavable("{before}{stem}{after}") == :device_name
+  near =
+    each("a{stem}", "{stem}0", "{stem} a", "a.{stem}", ".{stem}", "com", "com0", "lpt0", "lpta")
+  expect why_unsavable("{before}{near}{after}") is none
+}
+
+test "Windows can't save six characters, or a part that ends in a dot or a space" {
+  for c in u8(' ')..='~' {
+    inner: Unsavable? = if `<>"|?*`.has(c) { :bad_character } else { none }
+    last: Unsavable? = if ". ".has(c) { :bad_ending } else { inner }
+    expect why_unsavable("é/{Char(c)}a") == inner
+    expect why_unsavable("a{Char(c)}/é") == last and why_unsavable("é/a{Char(c)}") == last
+  }
 }

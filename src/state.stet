@@ -4,6 +4,7 @@ import server/store
 import ./accounts { lead_rank }
 import ./activation
 import ./entry { Entry }
+import ./paths
 import ./tree { Hidden, Served }
 
 // `owner` is a member's id. Each edit of its entries gives a pack a new `version`.
@@ -74,6 +75,15 @@ pub State is saved_state.Stored {
     kept_only_own_entries =
       tx.keeps_rule("only its owner changes what's in a pack", only_own_entries)
     proved require kept_only_own_entries
+
+    // This leaves alone the entries that were stored before the rule was made.
+    paths_are_savable = entries.all_changes(before.entries, ((_, path), _, entry) => {
+      entry is not some(:file(_) | :alias(_)) or paths.why_unsavable(path) is none
+    })
+
+    kept_paths_are_savable =
+      tx.keeps_rule("no file or alias is put where Windows can't save it", paths_are_savable)
+    proved require kept_paths_are_savable
 
     // Otherwise a preview from before the edit could still be accepted.
     edits_are_noted = entries.all_changes(

@@ -64,6 +64,14 @@ test "an edited pack gets a later version" {
   }) == "an edited pack gets a later version"
 }
 
+test "only a marker is put where Windows can't save a file" {
+  entry: Entry = each(:file(asset()), :alias("sky"), :remove, :replace)
+  expect is_allowed("ann", state => {
+    add_marker(edit state, "base")
+    state.entries.put(("base", "nul.png"), entry)
+  }) == (entry is :remove | :replace)
+}
+
 type RealmEdit = add_file | swap_file | drop_file | add_note | drop_note | restack
 
 // Edits "north", and leaves it with `version`.
