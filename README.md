@@ -53,7 +53,7 @@ Send a member's token or a game server's key as `Authorization: Bearer …`. Bod
 | `POST /members`, `DELETE /members/NAME` | lead | Adds `{name, password, role}` as an `artist` or a `lead`, or dismisses one |
 | `POST /packs` | member | `{name}` makes a pack that they own |
 | `GET /packs`, `/packs/P`, `/packs/P/entries`, `/packs/P/files/PATH` | member | Reads packs as they are now |
-| `PUT /packs/P/files/PATH` | owner | Uploads the body |
+| `PUT /packs/P/files/PATH` | owner | Uploads the body. Neither a file nor an alias can be put at a path that Windows can't save, such as `nul.png` |
 | `PUT /packs/P/markers/PATH` | owner | `{kind}`, and a `target` for an alias |
 | `DELETE /packs/P/entries/PATH`, `DELETE /packs/P` | owner | Deletes a file or a marker, or the pack |
 | `PUT /packs/P/owner` | lead | `{owner}` hands the pack over |
@@ -86,8 +86,9 @@ The proofs trust the library's store and its sign-in. They're about calls that r
 - A realm that's made or changed serves just the combined tree of its stack's packs, as they were stored then and in the stack's order.
 - Only a lead changes a realm, and no change to a pack touches one, even a lead's.
 - Only its owner edits a pack, and only a lead hands one over. A pack in use isn't deleted, and a deleted pack or realm leaves no rows behind.
+- No file or alias is put at a path that `paths.why_unsavable` objects to. That it objects to just the names that NOTES.md lists is only tested.
 
-The last two are also checked on every change as the server runs.
+The last three are also checked on every change as the server runs.
 
 **Proved of the functions that routes get their answers from:**
 - A preview lists just the paths whose upload or first alias would change, and those that an alias takes to a listed path. Its pages have each one once. From the same stored packs, activating installs the tree that was previewed (src/activation.stet, src/preview.stet).

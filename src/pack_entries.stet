@@ -7,7 +7,7 @@ import server/rules
 import server/saved_state { Tx }
 import server/verbs { Verbs }
 import ./entry { Asset, Entry, Kind }
-import ./paths { AssetPath }
+import ./paths { AssetPath, Unsavable }
 import ./requests { Paging }
 import ./state { database, State }
 
@@ -35,6 +35,10 @@ pub fn check_owner(state: State, tx: Tx, pack: Str) {
 
 // Fails unless the caller may put an entry at `path`, in place of any that's there.
 fn check_put(state: State, tx: Tx, pack: Str, path: Str, kind: Kind) {
+  if kind is :file | :alias and paths.why_unsavable(path) is some(reason) {
+    fail error.bad_request(explain(reason), code: "bad_path")
+  }
+
   check_owner(state, tx, pack)
   if contradicts_pack(state, pack, path, kind) {
     fail error.conflict(
@@ -46,6 +50,12 @@ fn check_put(state: State, tx: Tx, pack: Str, path: Str, kind: Kind) {
   if not state.entries.has((pack, path)) and state.entries.count_under(pack) >= max_entries {
     fail error.conflict("A pack holds up to {max_entries} entries.", code: "pack_full")
   }
+}
+
+table explain(reason: Unsavable) -> error.Sentence {
+  :bad_ending    => "Windows can't save a name that ends in a dot or a space."
+  :bad_character => "Windows can't save a name that has a double quote or any of < > | ? * in it."
+  :device_name   => "Windows can't save a device's name, such as CON, com1 or nul.png."
 }
 
 // A pack may have entries inside its own replace marker, and inside no other kind of entry.
