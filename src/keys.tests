@@ -60,3 +60,22 @@ test "a dismissed lead's keys go on working, until another lead revokes them" {
     expect shard.get("/realms/north/files/sky").status() == 401
   })
 }
+
+test "the list of keys says who made each, and whether they've been dismissed" {
+  with_server(() => {
+    lea = main.set_up_town()
+    shards = [game_server(lea, "north"), game_server(member("max", "lead"), "north")]
+    expect lea.delete("/members/max").status() == 204
+    if each(false, true) {
+      scenarios.kill()
+      scenarios.start([])
+    }
+
+    listed = lea.get("/realms/north/keys")
+    for i, (name, is_dismissed) in [("lea", "false"), ("max", "true")] {
+      expect shards[i].get("/realms/north/files/sky").body == "blue"
+      expect listed.text_at("keys.{i}.creator_name") == name
+      expect listed.json_at("keys.{i}.creator_dismissed") == is_dismissed
+    }
+  })
+}
