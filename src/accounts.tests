@@ -32,3 +32,22 @@ test "a member replaces the password that the lead gave them" {
     expect try_login("ann", "only ann knows").status() == 200
   })
 }
+
+test "no route shows a member's id without their name" {
+  with_server(() => {
+    lea = main.set_up_town()
+    maxine = member("maxine", "lead")
+    main.add_pack(maxine, "fair", ["sky = gold"])
+    expect main.set_stack(maxine, "north", ["base", "fair"]).status() == 200
+    id = maxine.post("/realms/north/keys", `{"label":"shard"}`).text_at("creator")
+    if each(false, true) { expect lea.delete("/members/maxine").status() == 204 }
+
+    for (method, pattern) in scenarios.served_routes() {
+      if method != "GET" { continue }
+      for address in scenarios.fill_in_path(pattern, ["north", "fair", "sky"]) {
+        reply = lea.get(address)
+        expect reply.contains("maxine") or not reply.contains(id)
+      }
+    }
+  })
+}
