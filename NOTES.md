@@ -1,7 +1,7 @@
 # Notes
 
 ## Open questions
-- **Should a dismissed lead's keys stop working?** Here they go on, so that game servers do. A lead who kept a copy can still download that realm, and the list of keys gives each maker's id but not their name. The alternative is to revoke them at the dismissal.
+None.
 
 ## Rules that must always hold
 1. A listing and a download always agree about which pack supplies a path.
@@ -35,4 +35,4 @@
 - Names clash only in the combined tree, so a pack may hold both. Files and folders count, including those that aliases show, and hidden ones don't. Any other refusal comes before `case_clash`.
 - A pack can be in a stack only once, and can't be deleted while it's in an active one. An empty stack is allowed.
 - A file that a realm still serves counts against its uploader's quota, even once it has left the pack.
-- Only the first lead can dismiss another lead. A dismissed member's packs stay, and so do the keys that they made.
+- Only the first lead can dismiss another lead. A dismissed member's packs stay, and the keys that they made go on working.

@@ -61,7 +61,7 @@ Send a member's token or a game server's key as `Authorization: Bearer …`. Bod
 | `GET /realms`, `/realms/R` | member | Shows active stacks |
 | `POST /realms/R/preview` | lead | `{packs}` returns each path that would be `added` or `removed`, or have its `contents_changed` or just its `origin_changed`. Its `before` and `after` have the file, with its origin's `uploaded_at` and `aliases` |
 | `PUT /realms/R/stack` | lead | Activates `{packs}`. Add the preview's `preview` field to get 409 if the realm or a pack has changed since |
-| `POST`, `GET /realms/R/keys`, `DELETE /realms/R/keys/ID` | lead | `{label, password}` returns a game server's `key`, once |
+| `POST`, `GET /realms/R/keys`, `DELETE /realms/R/keys/ID` | lead | `{label, password}` returns a game server's `key`, once. The list has each one's `creator_name` and `creator_dismissed` |
 | `GET /realms/R/tree`, `/realms/R/tree/FOLDER` | member, R's key | Lists folders, and files with their pack, size and hash. `?recursive=true` lists every file inside |
 | `GET /realms/R/files/PATH` | member, R's key | Downloads, with the headers `x-pack`, `x-sha256` and `x-realm-version` |
 | `GET /realms/R/origin/PATH` | member, R's key | The supplying pack, the aliases on the way, and what's hidden there and by what |

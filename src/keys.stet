@@ -1,11 +1,12 @@
 // Keys for game servers. Each one reads the tree of one realm, which server/api_keys knows as its
 // team.
 import error
+import format { Flat }
 import json { Json }
 import server/account
 import server/api_keys
 import server/http { Created, Reply, Request, Response, SignedIn }
-import server/members
+import server/members { Members }
 import server/verbs { Verbs }
 import ./accounts { Lead, lead_rank }
 import ./state { database }
@@ -62,11 +63,20 @@ fn create(
   )
 }
 
-data KeyList is Json { keys: List<api_keys.Key> }
+data KeyView { key: Flat<api_keys.Key>, creator_name: Text, creator_dismissed: Bool }
+data KeyList is Json { keys: List<KeyView> }
+
+fn view_of(everyone: Members, key: api_keys.Key) -> KeyView {
+  id = key.creator else panic("a team's key has a creator")
+  creator = everyone.get(id) else panic("members are never removed")
+  KeyView { key: Flat(key), creator_name: creator.name, creator_dismissed: creator.disabled }
+}
 
 fn list(_: Lead, realm: Str) -> KeyList {
   if not database.state().realms.has(realm) { fail error.not_found() }
-  KeyList { keys: api_keys.list(database.members().value, :team(realm)) }
+  everyone = database.members()
+  listed = api_keys.list(everyone.value, :team(realm))
+  KeyList { keys: listed.map(key => view_of(everyone.value, key)) }
 }
 
 fn revoke(lead: Lead, request: Request, realm: Str, id: Str) -> Response {
