@@ -13,6 +13,7 @@ None.
 7. A game server is told nothing about edits that aren't active in its realm, or about other realms.
 8. A preview's `before` and `after` agree with that path's origin before and after the activation.
 9. A stack with names in one folder that differ only in the case of A to Z can't be made active.
+10. Data that an earlier release saved still opens, and each realm serves what it did, at the same version.
 
 ## Other rules
 - An edit goes live only when a lead activates a stack with its pack.
