@@ -91,7 +91,8 @@ The proofs trust the library's store and its sign-in. They're about calls that r
 The last three are also checked on every change as the server runs.
 
 **Proved of the functions that routes get their answers from:**
-- A preview lists just the paths whose upload or first alias would change, and those that an alias takes to a listed path. Its pages have each one once. From the same stored packs, activating installs the tree that was previewed (src/activation.stet, src/preview.stet).
+- A preview lists just the paths whose upload or first alias would change, and those that an alias takes to a listed path. Its pages have each one once (src/activation.stet, src/preview.stet).
+- If neither the stored packs nor the realm has changed, an activation accepts just the stacks that its preview does, and gives the same refusal for the others. It installs the tree that was previewed (src/agreement.stet).
 - A change's `before` has the file, the upload time and the aliases that its path's origin gives now, and its `after` has those that it gives once the realm serves the previewed tree (src/preview.stet).
 - A listing's pages show every served file once, as the row that a download looks up or as the folder that holds it, and show nothing else (src/listing.stet).
 - An origin gives the aliases that its realm records from the path to the upload, and just the hidden entries that it records on the way (src/origin.stet).
@@ -101,7 +102,7 @@ The last three are also checked on every change as the server runs.
 
 **Only tested:**
 - That a sound stack is accepted, that no path is both a file and a folder, which aliases a refusal blames, which refusal comes first, the order and the limit of a clash's `paths`, the limit of 40 on a chain, and which entry an origin blames if several hide a path. src/model.tests compares random stacks with a slow model.
-- A preview's kinds of change and totals, the order of hidden entries, that an activation gets the same refusal as its preview, and that an out-of-date preview or `?version=` is refused. src/sessions.tests checks previews, listings, downloads and origins against each other and that model.
+- A preview's kinds of change and totals, the order of hidden entries, and that an out-of-date preview or `?version=` is refused. src/sessions.tests checks previews, listings, downloads and origins against each other and that model.
 - That a game server learns nothing of other realms from a listing or an origin, and nothing unreleased from any other route. src/privacy.tests compares all that it's sent with a secret and without. Neither that nor the proof covers how long the server takes, which also shows in a version and in `uploaded_at`.
 - That older data opens and is served as it was, even with names that would now be refused (test/old_data.py).
 - Who may read what, who made each key, quotas, the limit of 256 packs, races, and recovery from crashes. test/largest.py and slow/full_packs.sh try the size limits on the built server, and slow/busy.py tries them while others use it.

@@ -19,6 +19,7 @@ import ./realms
 import ./browse
 import ./preview
 import ./privacy
+import ./agreement
 
 const store_options = saved_state.Options {
   files: attachments.Options { max_bytes_per_owner: 200 << 30, max_files_per_owner: 500_000 },

@@ -31,39 +31,59 @@ fn kind_of(change: Change) -> ChangeKind {
   }
 }
 
-data Proposal is Json { packs: Stack, from: Text = "", limit: PageSize = requests.usual_page_size }
+pub data Proposal is Json {
+  packs: Stack,
+  from: Text = "",
+  limit: PageSize = requests.usual_page_size,
+}
+
 data ChangeView { path: Text, change: ChangeKind, before: Side?, after: Side? }
 pub data Side { file: Flat<FileView>, uploaded_at: Moment, aliases: List<HopView> }
 
 // `totals` counts the changes on every page, by kind.
-data Preview is Json {
+pub data Preview is Json {
   preview: Text,
   totals: Map<Text, Int>,
   changes: List<ChangeView>,
   next: Text?,
 }
 
+// Only `preview_of` may refuse a stack, since agreement.stet's proof is of it.
 fn preview(_: Lead, request: Request, realm: Str, proposal: Proposal) -> Response {
   database.read(request, state => {
-    current = error.found(state.realms.get(realm))
-    next = activation.combine(state, proposal.packs) catch Flaw(flaw) {
-      return refusals.of_flaw(flaw)
-    }
-
-    changes = changes_to_show(state, realm, next.tree)
-    totals = Map.of(
-      ChangeKind.all,
-      kind => (Text(kind.name), changes.count(change => kind_of(change) == kind)),
-    )
-
-    page = page_of(changes, proposal.from, proposal.limit)
-    http.json_of(200, Preview {
-      preview: activation.fingerprint(state, current, proposal.packs),
-      totals,
-      changes: page.changes.map(change => view_of(state, realm, next.tree, change)),
-      next: page.next,
-    })
+    seen = preview_of(state, realm, proposal) catch Flaw(flaw) { return refusals.of_flaw(flaw) }
+    http.json_of(200, seen)
   })
+}
+
+pub fn preview_of(state: State, realm: Str, proposal: Proposal) -> Preview {
+  claim if succeeds {
+    every change in result.changes { is_side_of(state, realm, change.path, change.before) }
+  }
+
+  claim if succeeds and activation.combine(state, proposal.packs) returns combined {
+    every activated: State {
+      if activation.serves_just(activated, realm, combined.tree) {
+        came_true(activated, realm, result)
+      }
+    }
+  }
+
+  current = error.found(state.realms.get(realm))
+  next = activation.combine(state, proposal.packs)
+  changes = changes_to_show(state, realm, next.tree)
+  totals = Map.of(
+    ChangeKind.all,
+    kind => (Text(kind.name), changes.count(change => kind_of(change) == kind)),
+  )
+
+  page = page_of(changes, proposal.from, proposal.limit)
+  Preview {
+    preview: activation.fingerprint(state, current, proposal.packs),
+    totals,
+    changes: page.changes.map(change => view_of(state, realm, next.tree, change)),
+    next: page.next,
+  }
 }
 
 spec fn lists(changes: [Change], path: Str) -> Bool {
@@ -135,6 +155,10 @@ spec fn is_side_of(state: State, realm: Str, path: Str, side: Side?) -> Bool {
     and shown.file.value == browse.file_view(path, file)
     and shown.uploaded_at == file.asset.uploaded_at
     and is_whole_way(state, realm, path, shown.aliases)
+}
+
+pub spec fn came_true(activated: State, realm: Str, seen: Preview) -> Bool {
+  every change in seen.changes { is_side_of(activated, realm, change.path, change.after) }
 }
 
 fn view_of(state: State, realm: Str, next: Tree, change: Change) -> ChangeView {

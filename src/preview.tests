@@ -185,3 +185,18 @@ test "a preview shows when the same bytes were uploaded again" {
       < json.decode<Moment>(seen.json_at("changes.0.after.uploaded_at"))
   })
 }
+
+test "a stack that hides over a thousand files is accepted, as its preview is" {
+  set_time_limit(120s)
+  with_server(() => {
+    lea = main.set_up_town()
+    add_pack(lea, "forest")
+    for n in 0..1_001 {
+      expect put_entry(lea, "forest", "trees/{n} = oak").status() == 201
+    }
+
+    add_pack(lea, "fire", ["remove trees"])
+    expect summary(ask(lea, ["base", "forest", "fire"])) == ""
+    expect set_stack(lea, "north", ["base", "forest", "fire"]).status() == 200
+  })
+}

@@ -66,11 +66,11 @@ fn show(_: SignedIn<Text>, request: Request, realm: Str) -> RealmView {
 pub type Stack = List<Text> where it.size <= 256, "can have up to 256 packs"
 
 // With a `preview`, the stack is made active only if that preview is still exact.
-data NewStack is Json { packs: Stack, preview: Text? }
+pub data NewStack is Json { packs: Stack, preview: Text? }
 
-type Attempt = sound(Frozen<Combined>) | flawed(Flaw) | refused(error.Error)
+pub type Attempt = sound(Frozen<Combined>) | flawed(Flaw) | refused(error.Error)
 
-fn try_stack(state: State, packs: [Text]) -> Attempt {
+pub fn try_stack(state: State, packs: [Text]) -> Attempt {
   combined = activation.combine(state, packs) catch e {
     return match e {
       Flaw(flaw) => :flawed(flaw)
@@ -81,33 +81,40 @@ fn try_stack(state: State, packs: [Text]) -> Attempt {
   :sound(Frozen.of(combined))
 }
 
+// Only `try_stack` and `change_stack` may refuse a stack, since agreement.stet's proof is of them.
 fn activate(lead: Lead, request: Request, realm: Str, new: NewStack) -> Response {
-  NewStack { packs, preview } = new
-
   // The slow part comes first, since the store drops a change that holds other writers up for 10 s.
   // Only the change refuses, so that a repeat with an idempotency key gets its first reply.
-  attempt = database.read(request, state => try_stack(state, packs))
+  attempt = database.read(request, state => try_stack(state, new.packs))
   database.write(request, lead, (state, tx) => {
-    current = error.found(state.realms.get(realm))
-    if preview is some(seen) and seen != activation.fingerprint(state, current, packs) {
-      fail error.conflict(
-        "That preview is out of date, or is of another stack.",
-        code: "stale_preview",
-      )
-    }
-
-    earlier = match attempt {
-      :sound(combined) => combined.value
-      :flawed(flaw) => return refusals.of_flaw(flaw)
-      :refused(refusal) => fail refusal
-    }
-
-    active = activation.activate(edit state, realm, packs, earlier, tx.new_id()) catch Flaw(flaw) {
+    active = change_stack(edit state, realm, new, attempt, tx.new_id()) catch Flaw(flaw) {
       return refusals.of_flaw(flaw)
     }
 
     http.json_of(200, view_of(state, realm, active))
   })
+}
+
+pub fn change_stack(
+  edit state: State,
+  realm: Str,
+  new: NewStack,
+  attempt: Attempt,
+  version: Str,
+) -> Realm {
+  current = error.found(state.realms.get(realm))
+  if new.preview is some(seen) and seen != activation.fingerprint(state, current, new.packs) {
+    fail error.conflict(
+      "That preview is out of date, or is of another stack.",
+      code: "stale_preview",
+    )
+  }
+
+  match attempt {
+    :sound(earlier) => activation.activate(edit state, realm, new.packs, earlier.value, version)
+    :flawed(flaw) => fail flaw
+    :refused(refusal) => fail refusal
+  }
 }
 
 fn delete(lead: Lead, request: Request, realm: Str) -> Response {

@@ -1,0 +1,72 @@
+// Proves that an activation does just what its preview said. Nothing calls this code.
+import error
+import ./activation
+import ./preview { Preview, Proposal }
+import ./realms { NewStack }
+import ./state { State }
+import ./tree { Flaw }
+
+type Verdict = accepted | flawed(Flaw) | refused(error.Error)
+
+fn previewed(state: State, realm: Str, proposal: Proposal) -> (Verdict, Preview?) {
+  seen = preview.preview_of(state, realm, proposal) catch e {
+    return match e {
+      Flaw(flaw) => (:flawed(flaw), none)
+      error.Error(refusal) => (:refused(refusal), none)
+    }
+  }
+
+  (:accepted, seen)
+}
+
+// Makes the route's two calls, each with the state that it would be given.
+fn activated(
+  at_read: State,
+  edit at_write: State,
+  realm: Str,
+  new: NewStack,
+  version: Str,
+) -> Verdict {
+  attempt = realms.try_stack(at_read, new.packs)
+  _ = realms.change_stack(edit at_write, realm, new, attempt, version) catch e {
+    return match e {
+      Flaw(flaw) => :flawed(flaw)
+      error.Error(refusal) => :refused(refusal)
+    }
+  }
+
+  :accepted
+}
+
+// Both give the same refusal, or both accept and the realm then serves what was previewed. That's
+// so with the preview's fingerprint or without it, and whatever changes between the three steps,
+// apart from the packs and this realm.
+pub fn activation_agrees_with_preview(
+  at_preview: State,
+  edit at_read: State,
+  edit at_write: State,
+  realm: Str,
+  proposal: Proposal,
+  sends_fingerprint: Bool,
+  version: Str,
+) -> ProofOnly<Bool> fails nothing {
+  require at_write.realms.get(realm) == at_preview.realms.get(realm)
+  claim result
+
+  (at_read.packs, at_read.entries) = (copy at_preview.packs, copy at_preview.entries)
+  (at_write.packs, at_write.entries) = (copy at_preview.packs, copy at_preview.entries)
+  (expected, seen) = previewed(at_preview, realm, proposal)
+  new = NewStack {
+    packs: proposal.packs,
+    preview: if sends_fingerprint { copy seen?.preview } else { none },
+  }
+
+  verdict = activated(at_read, edit at_write, realm, new, version)
+  shown = seen else return proof_only(identical(verdict, expected))
+  combined = activation.combine(at_preview, new.packs) catch _ { return proof_only(false) }
+  proof_only(
+    verdict is :accepted
+      and activation.serves_just(at_write, realm, combined.tree)
+      and preview.came_true(at_write, realm, shown)
+  )
+}
