@@ -93,6 +93,7 @@ The last three are also checked on every change as the server runs.
 **Proved of the functions that routes get their answers from:**
 - A preview lists just the paths whose upload or first alias would change, and those that an alias takes to a listed path. Its pages have each one once (src/activation.stet, src/preview.stet).
 - If neither the stored packs nor the realm has changed, an activation accepts just the stacks that its preview does, and gives the same refusal for the others. It installs the tree that was previewed (src/agreement.stet).
+- An activation's write, which other writers wait for, combines nothing unless one of the stack's packs has changed since it was tried (src/realms.stet, src/agreement.stet).
 - A change's `before` has the file, the upload time and the aliases that its path's origin gives now, and its `after` has those that it gives once the realm serves the previewed tree (src/preview.stet).
 - A listing's pages show every served file once, as the row that a download looks up or as the folder that holds it, and show nothing else (src/listing.stet).
 - An origin gives the aliases that its realm records from the path to the upload, and just the hidden entries that it records on the way (src/origin.stet).

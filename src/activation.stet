@@ -60,6 +60,15 @@ pub spec fn has_same_rows(before: State, after: State, realm: Str) -> Bool {
   }
 }
 
+// Each of `packs` is stored alike in both, whatever the other packs hold.
+pub spec fn has_same_packs(one: State, other: State, packs: [Text]) -> Bool {
+  every pack in packs {
+    (one.packs.row(pack) is none) == (other.packs.row(pack) is none) and every path: Text {
+      identical(one.entries.row((pack, path)), other.entries.row((pack, path)))
+    }
+  }
+}
+
 // A stack's tree, and its packs as they were when they were combined.
 pub type Combined { layers: List<Layer>, pub readonly tree: Tree }
   claim is_tree_of(@layers, @tree)
@@ -73,6 +82,8 @@ pub fn activate(
   earlier: Combined,
   version: Str,
 ) -> Realm {
+  claim if are_layers_of(old state, packs, earlier.layers) { tree.combine never called }
+
   // Either way, it installs what `combine` made of these packs, which is what a preview shows.
   claim if are_layers_of(old state, packs, earlier.layers) {
     succeeds and serves_just(state, realm, earlier.tree)

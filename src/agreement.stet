@@ -27,6 +27,11 @@ fn activated(
   new: NewStack,
   version: Str,
 ) -> Verdict {
+  // No writer waits while unedited packs are combined.
+  claim if activation.has_same_packs(at_read, old at_write, new.packs) {
+    after realms.try_stack returned _ { tree.combine never called }
+  }
+
   attempt = realms.try_stack(at_read, new.packs)
   _ = realms.change_stack(edit at_write, realm, new, attempt, version) catch e {
     return match e {

@@ -83,10 +83,15 @@ pub fn try_stack(state: State, packs: [Text]) -> Attempt {
 
 // Only `try_stack` and `change_stack` may refuse a stack, since agreement.stet's proof is of them.
 fn activate(lead: Lead, request: Request, realm: Str, new: NewStack) -> Response {
+  claim never uses tree.combine except [try_stack, activation.activate]
+
   // The slow part comes first, since the store drops a change that holds other writers up for 10 s.
   // Only the change refuses, so that a repeat with an idempotency key gets its first reply.
   attempt = database.read(request, state => try_stack(state, new.packs))
   database.write(request, lead, (state, tx) => {
+    // Nothing is combined here, unless `activation.activate` finds that a pack has changed.
+    claim try_stack never called
+
     active = change_stack(edit state, realm, new, attempt, tx.new_id()) catch Flaw(flaw) {
       return refusals.of_flaw(flaw)
     }

@@ -73,6 +73,26 @@ def activate_largest_tree():
     assert call("PUT", "/realms/north/stack", {"packs": ["base"]}, 422)["error"] == "stack_too_large"
 
 
+def share_of_combining_that_a_marker_waits():
+    """The stack is found too large only at its last path, and then there's nothing to save."""
+    began, longest_wait = time.time(), 0
+    with ThreadPoolExecutor(1) as pool:
+        activation = pool.submit(call, "PUT", "/realms/north/stack", {"packs": ["base"]}, 422)
+        while not activation.done():
+            sent = time.time()
+            call("PUT", "/packs/draft/markers/sea", {"kind": "remove"})
+            longest_wait = max(longest_wait, time.time() - sent)
+    assert activation.result()["error"] == "stack_too_large" and longest_wait > 0
+    return longest_wait / (time.time() - began)
+
+
+def write_while_combining():
+    call("POST", "/packs", {"name": "draft"}, 201)
+    call("PUT", "/packs/draft/markers/sea", {"kind": "remove"}, 201)
+    # A marker that's held up waits nearly all of that time, in every try. A busy disk may spoil a few.
+    assert any(share_of_combining_that_a_marker_waits() < 0.5 for _ in range(5))
+
+
 def read_largest_tree():
     with timed("list"):
         assert len(call("GET", "/realms/north/tree")["folders"]) == 500
@@ -149,6 +169,7 @@ if __name__ == "__main__":
         headers["authorization"] = "Bearer " + call("POST", "/login", LOGIN)["token"]
         call("POST", "/realms", {"name": "north"}, 201)
         activate_largest_tree()
+        write_while_combining()
         server.kill()
         server.wait()
         with timed("restart"):
