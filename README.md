@@ -99,6 +99,8 @@ The last three are also checked on every change as the server runs.
 - An origin gives the aliases that its realm records from the path to the upload, and just the hidden entries that it records on the way (src/origin.stet).
 - No listing, download, origin or refusal from src/browse.stet depends on the packs as they are now, and no download depends on another realm (src/privacy.stet).
 
+**Proved of the settings:** the server starts with a CPU limit of at least 5 s a request (src/main.stet). That this lets a small write succeed during the largest activation is only tested, by slow/busy.py.
+
 **Checked on every change, but not proved:** a pack whose entries change, and a realm that changes at all, get a later version (src/state.stet).
 
 **Only tested:**

@@ -46,12 +46,14 @@ fn sign_in(request: http.SignInRequest) -> auth.SignIn<Text> {
 fn main() { serve(store_options) }
 
 fn serve(options: saved_state.Options) {
+  // Saving a large activation takes steps of over a second, and the store may have any request that
+  // writes do one of them. So every route needs more than the usual `cpu`, as slow/busy.py shows.
+  claim before http.serve(config: used) { used.cpu >= 5s }
+
   system.private_file_modes()  // so that this machine's other users can't read what it saves
   host = settings.host("HOST") else "127.0.0.1"
   port = settings.port("PORT") else 8080
 
-  // Saving a large activation takes steps of over a second, and the store may have any request that
-  // writes do one of them. So every route needs more than the usual `cpu`.
   http_config = http.Config { max_body: 65_536, staff_role: accounts.lead_rank, cpu: 5s }
 
   // Check the settings first, since opening the data may upgrade it, and that can't be undone.
