@@ -48,15 +48,6 @@ fn inside(folder: Str, files: [Str]) -> Set<Text> {
   claim every place: Text { result.has(place) == is_clashing(files, place) }
 
   deeper = files.filter(file => file != folder)
-  prove every one: Text {
-    every other: Text {
-      if has_place(files, one) and has_place(files, other) and clash(one, other) {
-        has_place(deeper, one) and has_place(deeper, other)
-      }
-    }
-  } by {
-    clash_is_inside(files, folder, one, other)
-  }
 
   // allow(may-not-terminate): each call goes one folder deeper, and a path has up to 16 parts.
   among(deeper, "{folder}/")

@@ -41,8 +41,6 @@ pub spec fn is_whole_way(state: State, name: Str, path: Str, hops: [HopView]) ->
 pub proof fn only_one_way(state: State, name: Str, path: Str, one: [HopView], other: [HopView]) {
   require is_whole_way(state, name, path, one), is_whole_way(state, name, path, other)
   claim one == other
-
-  prove every i in 0..min(one.size, other.size) { one[i] == other[i] }
 }
 
 // The realm records just this of one of its packs.
