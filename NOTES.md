@@ -1,7 +1,7 @@
 # Notes
 
 ## Open questions
-None.
+- **Should more device names be refused?** Here just those listed below are. Some versions of Windows also reserve `CONIN$`, `CONOUT$`, `COM¹` and a device's name with a space before its dot, as in `nul .png`. The alternative is to refuse those too.
 
 ## Rules that must always hold
 1. A listing and a download always agree about which pack supplies a path.
@@ -21,7 +21,7 @@ None.
 - A lead may hand any pack to any member, themselves included.
 - Artists are trusted not to exhaust the server, so there's no quota on a member's packs or markers. If they fill the memory, artists' edits get 507. A preview or an activation whose aliases keep it busy for a minute gets 503.
 - A path has up to 255 bytes and 16 parts, with no empty, `.` or `..` part, and no `\`, `:` or ASCII control character. Paths are looked up byte for byte, so case matters.
-- An upload or an alias gets 400 `bad_path` if Windows can't save its path: a part ends in a dot or a space, has one of `< > " | ? *`, or up to its first dot is CON, PRN, AUX, NUL, COM1 to COM9 or LPT1 to LPT9, in any case. Remove and replace markers and aliases' targets may have such a path. An entry that's already stored at one can be read, served and deleted, but not uploaded again.
+- An upload or an alias gets 400 `bad_path` if Windows can't save its path: a part ends in a dot or a space, has one of `< > " | ? *`, or up to its first dot is CON, PRN, AUX, NUL, COM1 to COM9 or LPT1 to LPT9, in any case. Remove and replace markers and aliases' targets may have such a path. An entry that's already stored at one can be read, served and deleted, but not uploaded again. An alias of its folder shows it too.
 - The name of a pack, a realm or an added member is 1 to 64 lower-case letters, digits, hyphens or underscores.
 - A pack has one entry at each path, and a new one takes the old one's place. Only a replace marker may have its own pack's entries inside it.
 - A file or an alias inside a folder hides a lower pack's file that has the folder's name.

@@ -70,7 +70,7 @@ The last three take a listing's `?version=`, and answer 409 if the realm has cha
 
 A download's `Range` is honored only with a matching `If-Range`, which is the file's `ETag`. Otherwise the whole file is sent.
 
-A file may have 1 GiB, a pack 100,000 entries, and a member 200 GiB in 500,000 files. A stack may have 256 packs and 200,000 entries, and come to 200,000 paths, served or hidden. At those limits, with the longest paths, an activation took 4 to 16 s and 3 GB of memory on a busy server, and other writes waited for about half of that time. If it has no `preview` and one of its packs is edited meanwhile, they also wait while it combines the packs again. One that keeps them waiting for 10 s is refused and changes nothing, so send it again once the edits stop.
+A file may have 1 GiB, a pack 100,000 entries, and a member 200 GiB in 500,000 files. A stack may have 256 packs and 200,000 entries, and come to 200,000 paths, served or hidden. At those limits, with the longest paths, an activation took 4 to 19 s and about 3 GB of memory on a busy server, and other writes waited for about half of that time. If it has no `preview` and one of its packs is edited meanwhile, they also wait while it combines the packs again. One that keeps them waiting for 10 s is refused and changes nothing, so send it again once the edits stop. Swapping two full packs for two others can reach that limit when every core is busy. The largest page of a preview, with 10,000 of the longest paths behind 40 aliases each, is 700 MB, so ask for a lower `limit` if chains are long.
 
 ## What's proved, and what's tested
 The proofs trust the library's store and its sign-in. They're about calls that return, so they don't rule out a request that panics or runs out of time. They stop short of HTTP: that a route passes on what it was sent, and sends what it was given, is only tested.
