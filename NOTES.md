@@ -1,19 +1,21 @@
 # Notes
 
 ## Open questions
-- **Should more device names be refused?** Here just those listed below are. Some versions of Windows also reserve `CONIN$`, `CONOUT$`, `COM¹` and a device's name with a space before its dot, as in `nul .png`. The alternative is to refuse those too.
+- **Should a withdrawal reach a release's copies?** Here dropping a release drops just that version. A restore of it, or another activation of the same files, is a release of its own, which game servers can read until it's dropped too. The alternative is to drop its restores with it.
 
 ## Rules that must always hold
 1. A listing and a download always agree about which pack supplies a path.
 2. A removal marker hides only what lies below it in the stack.
-3. A stack with a looping or dangling alias can't be made active.
-4. A preview shows exactly what activating that stack would change.
+3. A stack with a looping or dangling alias can't be made active, even by a restore.
+4. A preview shows exactly what activating that stack, or restoring that release, would change.
 5. Nobody but its owner changes what's in a pack.
 6. What a realm serves changes only when a world lead changes it, and the realm then gets a new version.
-7. A game server is told nothing about edits that aren't active in its realm, or about other realms.
-8. A preview's `before` and `after` agree with that path's origin before and after the activation.
-9. A stack with names in one folder that differ only in the case of A to Z can't be made active.
-10. Data that an earlier release saved still opens, and each realm serves what it did, at the same version.
+7. A game server is told nothing about edits that are in none of its realm's kept releases, or about other realms.
+8. A preview's `before` and `after` agree with that path's origin before and after the activation or restore.
+9. A stack with names in one folder that differ only in the case of A to Z can't be made active, even by a restore.
+10. Data that an earlier build saved still opens, and each realm serves what it did, at the same version.
+11. A kept release always gives the same listings, bytes and origins, whatever happens to packs, members or other releases, and restoring it serves just those.
+12. Applying the changes between two releases to a copy of the first gives exactly the paths and bytes of the second.
 
 ## Other rules
 - An edit goes live only when a lead activates a stack with its pack.
@@ -35,5 +37,9 @@
 - A stack is refused if an alias would give a file a path that's too long or too deep.
 - Names clash only in the combined tree, so a pack may hold both. Files and folders count, including those that aliases show, and hidden ones don't. Any other refusal comes before `case_clash`.
 - A pack can be in a stack only once, and can't be deleted while it's in an active one. An empty stack is allowed.
-- A file that a realm still serves counts against its uploader's quota, even once it has left the pack.
+- Making a realm, and each activation or restore, makes a release, even if no file changes. A realm keeps its newest 10, counting the active one. A refusal makes and drops nothing.
+- A restore's preview goes stale only when the realm gets a new version. `stale_preview` comes before `unknown_release`, and a preview of packs isn't accepted for a release, or the other way round.
+- `restored_from` is the version that the lead asked for, even if that was itself a restore, or has since been dropped.
+- A deleted pack's name can't be used again, even by its last owner, while a kept release of any realm lists it.
+- A file counts once against its uploader's quota while a pack holds it or a kept release serves it. One that a release only hides doesn't count.
 - Only the first lead can dismiss another lead. A dismissed member's packs stay, and the keys that they made go on working.
