@@ -4,8 +4,10 @@ import codec
 import error
 import sha256
 import ./entry { Entry }
+import ./history { Release }
 import ./overlay { Layer, Overlay }
-import ./state { HiddenRows, Realm, State }
+import ./sheets { holds_just, served_row, TreeId }
+import ./state { State }
 import ./tree { Flaw, Hidden, is_tree_of, Served, Tree }
 
 // The most entries that a stack's packs may hold, and the most paths that they may come to.
@@ -31,32 +33,10 @@ pub spec fn is_tree_for(state: State, packs: [Text], next: Tree) -> Bool {
   }
 }
 
-// The realm's stored rows are those of `next`, and no others.
-pub spec fn serves_just(state: State, realm: Str, next: Tree) -> Bool {
-  (every path: Text { state.served.row((realm, path)) == next.served.get(path) })
-    and notes_just(state.hidden, realm, next)
-}
-
-spec fn notes_just(rows: HiddenRows, realm: Str, next: Tree) -> Bool {
-  every path: Text {
-    every pack: Text {
-      rows.row((realm, path, pack)) == next.hidden.get((path, pack))
-    }
-  }
-}
-
-// The realm serves just the combined tree of `packs`, as they were `before`.
-pub spec fn is_activated(before: State, after: State, realm: Str, packs: [Text]) -> Bool {
+// The stored tree is just the combined tree of `packs`, as they were `before`.
+pub spec fn is_activated(before: State, after: State, id: TreeId, packs: [Text]) -> Bool {
   any next: Tree {
-    is_tree_for(before, packs, next) and serves_just(after, realm, next)
-  }
-}
-
-pub spec fn has_same_rows(before: State, after: State, realm: Str) -> Bool {
-  every path: Text {
-    before.served.row((realm, path)) == after.served.row((realm, path)) and every pack: Text {
-      before.hidden.row((realm, path, pack)) == after.hidden.row((realm, path, pack))
-    }
+    is_tree_for(before, packs, next) and holds_just(after, id, next)
   }
 }
 
@@ -81,38 +61,46 @@ pub fn activate(
   packs: [Text],
   earlier: Combined,
   version: Str,
-) -> Realm {
+) -> Release {
   claim if are_layers_of(old state, packs, earlier.layers) { tree.combine never called }
 
   // Either way, it installs what `combine` made of these packs, which is what a preview shows.
   claim if are_layers_of(old state, packs, earlier.layers) {
-    succeeds and serves_just(state, realm, earlier.tree)
+    succeeds and holds_just(state, result.tree_in(realm), earlier.tree)
   }
 
   claim if not are_layers_of(old state, packs, earlier.layers) {
     (if combine(old state, packs) fails _ { fails })
       and if combine(old state, packs) returns next {
-        succeeds and serves_just(state, realm, next.tree)
+        succeeds and holds_just(state, result.tree_in(realm), next.tree)
       }
   }
 
   claim if succeeds {
-    state.realms.row(realm) == result and result.packs == packs and result.version == version
+    state.realms.row(realm)?.active() == result
+      and result.packs == packs
+      and result.version == version
   }
 
-  claim if succeeds { is_activated(old state, state, realm, packs) }
-  claim every other: Text { other == realm or has_same_rows(old state, state, other) }
+  claim if succeeds { is_activated(old state, state, result.tree_in(realm), packs) }
+  claim every other: TreeId {
+    other.realm == realm or sheets.has_same_rows(old state, state, other)
+  }
+
   claim if fails { identical(state, old state) }
 
   if is_current(state, packs, earlier.layers) {
-    install(edit state, realm, earlier.tree)
+    install(edit state, realm, packs, earlier.tree, version)
   } else {
-    install(edit state, realm, combine(state, packs).tree)
+    install(edit state, realm, packs, combine(state, packs).tree, version)
   }
+}
 
-  active = Realm { packs, version }
-  state.realms.put(realm, active)
-  active
+fn install(edit state: State, realm: Str, packs: [Text], next: Tree, version: Str) -> Release {
+  saved = sheets.save(edit state, realm, version, next)
+  release = Release { version, packs, base: saved.base }
+  history.add(edit state, realm, release)
+  release
 }
 
 fn is_current(state: State, packs: [Text], layers: [Layer]) -> Bool {
@@ -165,86 +153,36 @@ fn layer_of(state: State, pack: Str) -> Layer {
 
 // Identifies all that a preview of `packs` depends on. No version is ever used twice, so it stands
 // for its pack or realm too.
-pub fn fingerprint(state: State, realm: Realm, packs: [Text]) -> Text {
+pub fn fingerprint(state: State, active: Release, packs: [Text]) -> Text {
   versions = packs.map(pack => state.packs.get(pack)?.version else "missing")
-  codec.hex(sha256.sha256("{realm.version} {versions.join(" ")}"))
+  codec.hex(sha256.sha256("{active.version} {versions.join(" ")}"))
 }
 
 pub data Change { path: Text, before: Served?, after: Served? }
 
-// How `next` differs from what the realm serves now.
-pub fn changes(state: State, realm: Str, next: Tree) -> List<Change> {
+// How `next` differs from a stored tree.
+pub fn changes(state: State, id: TreeId, next: Tree) -> List<Change> {
   claim every change in result {
     change.before != change.after
-      and change.before == state.served.row((realm, change.path))
+      and change.before == served_row(state, id, change.path)
       and change.after == next.served.get(change.path)
   }
 
   claim every path: Text {
-    state.served.row((realm, path)) == next.served.get(path)
+    served_row(state, id, path) == next.served.get(path)
       or any change in result { change.path == path }
   }
 
   claim result.all_distinct(change => change.path)
 
-  gone = served_paths(state, realm).filter(path => not next.served.has(path))
+  gone = sheets.served_paths(state, id).filter(path => not next.served.has(path))
   candidates = next.served.keys() + gone
   var found = List<Change>()
   prove candidates.all_distinct(path => path)
   for path in candidates {
-    change = Change { path, before: state.served.get((realm, path)), after: next.served.get(path) }
+    change = Change { path, before: sheets.file_at(state, id, path), after: next.served.get(path) }
     if change.before != change.after { found.push(change) }
   }
 
   found
-}
-
-fn served_paths(state: State, realm: Str) -> List<Text> {
-  claim every path: Text { state.served.row((realm, path)) is none or result.has(path) }
-  claim result.all_distinct(path => path)
-
-  state.served.all().under(realm).keys().map(key => key.1)
-}
-
-pub fn install(edit state: State, realm: Str, next: Tree) {
-  claim serves_just(state, realm, next)
-  claim every key: (Text, Text) {
-    key.0 == realm or state.served.row(key) == (old state).served.row(key)
-  }
-
-  for change in changes(state, realm, next) {
-    match change.after {
-      some(file) => state.served.put((realm, change.path), file)
-      none => state.served.remove((realm, change.path))
-    }
-  }
-
-  record_hidden(edit state.hidden, realm, next)
-}
-
-fn record_hidden(edit rows: HiddenRows, realm: Str, next: Tree) {
-  claim notes_just(rows, realm, next)
-  claim every key: (Text, Text, Text) { key.0 == realm or rows.row(key) == (old rows).row(key) }
-
-  stored = rows.all().under(realm).keys()
-  for done, (_, path, pack) in stored {
-    invariant every key: (Text, Text, Text) {
-      key.0 != realm
-        or rows.row(key) is none
-        or next.hidden.has((key.1, key.2))
-        or stored[done..].has(key)
-    }
-
-    if not next.hidden.has((path, pack)) { rows.remove((realm, path, pack)) }
-  }
-
-  for (path, pack), hidden in next.hidden {
-    invariant every key: (Text, Text, Text) {
-      key.0 != realm
-        or _rest.has((key.1, key.2))
-        or rows.row(key) == next.hidden.get((key.1, key.2))
-    }
-
-    if rows.get((realm, path, pack)) != hidden { rows.put((realm, path, pack), hidden) }
-  }
 }

@@ -15,8 +15,8 @@ test "an edit that comes after a stack was combined is activated with it" {
   var state = with_packs()
   earlier = combine(state, ["base", "fair"])
   state.entries.put(("fair", "sky"), file_of("gold"))
-  _ = activate(edit state, "north", ["base", "fair"], earlier, "2")
-  expect state.served.get(("north", "sky"))?.pack == "fair"
+  release = activate(edit state, "north", ["base", "fair"], earlier, "2")
+  expect sheets.file_at(state, release.tree_in("north"), "sky")?.pack == "fair"
 }
 
 test "a stack is refused if it has been broken since it was combined" {

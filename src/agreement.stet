@@ -1,8 +1,10 @@
 // Proves that an activation does just what its preview said. Nothing calls this code.
 import error
 import ./activation
+import ./history
 import ./preview { Preview, Proposal }
 import ./realms { NewStack }
+import ./sheets
 import ./state { State }
 import ./tree { Flaw }
 
@@ -69,9 +71,10 @@ pub fn activation_agrees_with_preview(
   verdict = activated(at_read, edit at_write, realm, new, version)
   shown = seen else return proof_only(identical(verdict, expected))
   combined = activation.combine(at_preview, new.packs) catch _ { return proof_only(false) }
+  active = history.active(at_write, realm) catch _ { return proof_only(false) }
   proof_only(
     verdict is :accepted
-      and activation.serves_just(at_write, realm, combined.tree)
-      and preview.came_true(at_write, realm, shown)
+      and sheets.holds_just(at_write, active.tree_in(realm), combined.tree)
+      and preview.came_true(at_write, active.tree_in(realm), shown)
   )
 }

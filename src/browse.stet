@@ -5,11 +5,13 @@ import error
 import json { Json }
 import server/http { Request }
 import server/verbs { Verbs }
+import ./history { Release }
 import ./keys { Reader }
 import ./listing
 import ./origin { Origin }
 import ./requests { PageSize }
-import ./state { database, Realm, State }
+import ./sheets
+import ./state { database, State }
 import ./tree { Served }
 
 pub fn add_routes(edit router: http.Router<Text>) {
@@ -23,13 +25,13 @@ pub fn add_routes(edit router: http.Router<Text>) {
 
 // A client that sends the `version` from its listing is told if the realm has changed since, and so
 // never mixes the files of two stacks.
-fn realm_to_read(state: State, name: Str, version: Text?) -> Realm {
-  realm = error.found(state.realms.get(name))
-  if version is some(wanted) and wanted != realm.version {
+fn release_to_read(state: State, realm: Str, version: Text?) -> Release {
+  release = history.active(state, realm)
+  if version is some(wanted) and wanted != release.version {
     fail error.conflict("The realm has changed since that version.", code: "stale_version")
   }
 
-  realm
+  release
 }
 
 pub data FileView is Json { path: Text, pack: Text, source: Text, size: Int, sha256: Text }
@@ -85,11 +87,12 @@ pub fn folder_reply(
   version: Text?,
   wanted: listing.Wanted,
 ) -> FolderView {
-  current = realm_to_read(state, realm, version)
-  if not listing.is_folder(state, realm, wanted.prefix) { fail error.not_found() }
-  page = listing.list(state, realm, wanted)
+  release = release_to_read(state, realm, version)
+  id = release.tree_in(realm)
+  if not listing.is_folder(state, id, wanted.prefix) { fail error.not_found() }
+  page = listing.list(state, id, wanted)
   FolderView {
-    version: current.version,
+    version: release.version,
     folders: page.items.filter(item => item.file is none).map(item => item.path),
     files: page.items.filter_map(item => file_view(item.path, try item.file)),
     next: page.next.map(path => codec.hex(path)),
@@ -112,9 +115,10 @@ fn download(
   requests.send_asset(request, edit out, path, served.pack, served.asset)
 }
 
-// Returns the realm's version too.
+// Returns the release's version too.
 pub fn file_reply(state: State, realm: Str, version: Text?, path: Str) -> (Text, Served) {
-  (realm_to_read(state, realm, version).version, error.found(listing.file_at(state, realm, path)))
+  release = release_to_read(state, realm, version)
+  (release.version, error.found(sheets.file_at(state, release.tree_in(realm), path)))
 }
 
 fn explain(reader: Reader, request: Request, rest: http.Rest, query: AtVersion) -> Origin {
@@ -123,5 +127,6 @@ fn explain(reader: Reader, request: Request, rest: http.Rest, query: AtVersion) 
 }
 
 pub fn origin_reply(state: State, realm: Str, version: Text?, path: Str) -> Origin {
-  error.found(origin.explain(state, realm, realm_to_read(state, realm, version), path))
+  release = release_to_read(state, realm, version)
+  error.found(origin.explain(state, release.tree_in(realm), release, path))
 }

@@ -2,15 +2,9 @@
 part listing_lemmas
 
 import ./paths { is_inside }
+import ./sheets { file_at, served_row, TreeId }
 import ./state { State }
 import ./tree { Served }
-
-// What a download of `path` sends.
-pub fn file_at(state: State, realm: Str, path: Str) -> Served? {
-  claim result == state.served.row((realm, path))
-
-  state.served.get((realm, path))
-}
 
 // `file` is none for a folder.
 pub data Item { path: Text, file: Served? }
@@ -22,8 +16,8 @@ pub data Page { items: List<Item>, next: Text? }
 // inside the folder, and no folders.
 pub data Wanted { prefix: Text, from: Text = "", limit: Size, recursive: Bool = false }
 
-spec fn is_served_under(state: State, realm: Str, prefix: Str, path: Str) -> Bool {
-  state.served.row((realm, path)) is not none and prefix.bytes.is_prefix_of(path.bytes)
+spec fn is_served_under(state: State, id: TreeId, prefix: Str, path: Str) -> Bool {
+  served_row(state, id, path) is not none and prefix.bytes.is_prefix_of(path.bytes)
 }
 
 spec fn is_child(prefix: Str, path: Str) -> Bool {
@@ -32,56 +26,56 @@ spec fn is_child(prefix: Str, path: Str) -> Bool {
 
 // `item` is how the listing shows the file at `path`: as the row that a download looks up, or if
 // it's deeper than the listing goes, as the folder that holds it.
-spec fn stands_for(state: State, realm: Str, wanted: Wanted, item: Item, path: Str) -> Bool {
-  is_served_under(state, realm, wanted.prefix, path)
+spec fn stands_for(state: State, id: TreeId, wanted: Wanted, item: Item, path: Str) -> Bool {
+  is_served_under(state, id, wanted.prefix, path)
     and if wanted.recursive or is_child(wanted.prefix, path) {
-      item.path == path and item.file == state.served.row((realm, path))
+      item.path == path and item.file == served_row(state, id, path)
     } else {
       item.file is none and is_inside(path, item.path) and is_child(wanted.prefix, item.path)
     }
 }
 
 // `items` show each file from `wanted.from` until `end`, and no file past that.
-spec fn lists_until(state: State, realm: Str, wanted: Wanted, items: [Item], end: Text?) -> Bool {
+spec fn lists_until(state: State, id: TreeId, wanted: Wanted, items: [Item], end: Text?) -> Bool {
   every path: Text {
-    if is_served_under(state, realm, wanted.prefix, path) and wanted.from <= path {
-      (any item in items { stands_for(state, realm, wanted, item, path) })
+    if is_served_under(state, id, wanted.prefix, path) and wanted.from <= path {
+      (any item in items { stands_for(state, id, wanted, item, path) })
         == not (end is some(stop) and stop <= path)
     }
   }
 }
 
-pub fn list(state: State, realm: Str, wanted: Wanted) -> Page {
+pub fn list(state: State, id: TreeId, wanted: Wanted) -> Page {
   // A listing and a download agree.
   claim every item in result.items {
-    item.file is none or item.file == file_at(state, realm, item.path)
+    item.file is none or item.file == file_at(state, id, item.path)
   }
 
   // Nothing is made up, and nothing is left out or shown again on the next page.
   claim every item in result.items {
     any path: Text {
-      wanted.from <= path and stands_for(state, realm, wanted, item, path)
+      wanted.from <= path and stands_for(state, id, wanted, item, path)
     }
   }
 
-  claim lists_until(state, realm, wanted, result.items, result.next)
+  claim lists_until(state, id, wanted, result.items, result.next)
   claim result.items.all_distinct(item => item)
 
   // Only a full page has another after it.
   claim result.items.size <= wanted.limit
   claim if result.next is some(next) {
-    result.items.size == wanted.limit and is_served_under(state, realm, wanted.prefix, next)
+    result.items.size == wanted.limit and is_served_under(state, id, wanted.prefix, next)
   }
 
   var items = List<Item>(), from = wanted.from
-  while first_path(state, realm, wanted.prefix, from) is some(path) {
+  while first_path(state, id, wanted.prefix, from) is some(path) {
     invariant wanted.from <= from and items.size <= wanted.limit
 
     // Each file before `from` has been shown, and no later one has.
-    invariant lists_until(state, realm, wanted, items, from)
+    invariant lists_until(state, id, wanted, items, from)
 
     if items.size == wanted.limit { return Page { items, next: path } }
-    (item, past) = item_for(state, realm, wanted, path)
+    (item, past) = item_for(state, id, wanted, path)
     items.push(item)
     from = past
   }
@@ -90,12 +84,12 @@ pub fn list(state: State, realm: Str, wanted: Wanted) -> Page {
 }
 
 // Returns the item that shows `path`, and the first path that could follow all that it stands for.
-fn item_for(state: State, realm: Str, wanted: Wanted, path: Str) -> (Item, Text) {
-  proved require is_served_under(state, realm, wanted.prefix, path)
-  claim stands_for(state, realm, wanted, result.0, path) and path < result.1
+fn item_for(state: State, id: TreeId, wanted: Wanted, path: Str) -> (Item, Text) {
+  proved require is_served_under(state, id, wanted.prefix, path)
+  claim stands_for(state, id, wanted, result.0, path) and path < result.1
   claim every other: Text {
-    if path <= other and is_served_under(state, realm, wanted.prefix, other) {
-      stands_for(state, realm, wanted, result.0, other) == (other < result.1)
+    if path <= other and is_served_under(state, id, wanted.prefix, other) {
+      stands_for(state, id, wanted, result.0, other) == (other < result.1)
     }
   }
 
@@ -108,7 +102,7 @@ fn item_for(state: State, realm: Str, wanted: Wanted, path: Str) -> (Item, Text)
       nothing_between(path.bytes, other.bytes)
     }
 
-    return (Item { path, file: file_at(state, realm, path) }, past)
+    return (Item { path, file: file_at(state, id, path) }, past)
   }
 
   // "0" sorts just after "/", so this skips the folder's files.
@@ -124,13 +118,11 @@ fn item_for(state: State, realm: Str, wanted: Wanted, path: Str) -> (Item, Text)
 }
 
 // The first served path that starts with `prefix`, and isn't before `from`.
-fn first_path(state: State, realm: Str, prefix: Str, from: Str) -> Text? {
-  claim if result is some(first) {
-    is_served_under(state, realm, prefix, first) and from <= first
-  }
+fn first_path(state: State, id: TreeId, prefix: Str, from: Str) -> Text? {
+  claim if result is some(first) { is_served_under(state, id, prefix, first) and from <= first }
 
   claim every path: Text {
-    if is_served_under(state, realm, prefix, path) and from <= path {
+    if is_served_under(state, id, prefix, path) and from <= path {
       result is some(first) and first <= path
     }
   }
@@ -143,8 +135,7 @@ fn first_path(state: State, realm: Str, prefix: Str, from: Str) -> Text? {
     less_past(path.bytes, prefix.bytes, prefix.size)
   }
 
-  row = try state.served.all().under(realm).from((realm, start)).first()
-  found = row.key().1
+  found = try sheets.first_served(state, id, start)
   prove every path: Text {
     if prefix.bytes.is_prefix_of(path.bytes) and found <= path {
       prefix.bytes.is_prefix_of(found.bytes)
@@ -156,8 +147,8 @@ fn first_path(state: State, realm: Str, prefix: Str, from: Str) -> Text? {
   if found.starts_with(prefix) { found } else { none }
 }
 
-pub fn is_folder(state: State, realm: Str, prefix: Str) -> Bool {
-  claim result == (prefix == "" or any path: Text { is_served_under(state, realm, prefix, path) })
+pub fn is_folder(state: State, id: TreeId, prefix: Str) -> Bool {
+  claim result == (prefix == "" or any path: Text { is_served_under(state, id, prefix, path) })
 
-  prefix == "" or first_path(state, realm, prefix, "") is not none
+  prefix == "" or first_path(state, id, prefix, "") is not none
 }

@@ -1,4 +1,3 @@
-import ./activation
 import ./overlay
 
 // These names sort on either side of "a/", where a listing skips.
@@ -13,9 +12,9 @@ fn serving(files: [Text]) -> State {
     entries: Map.of(files, path => (path, overlay.file_of(path))),
   })
 
-  activation.install(edit state, "north", tree.combine(stack, 100))
-  for other in ["nort", "north2"] {
-    activation.install(edit state, other, tree.tree_of(["p: a/other = 1"]))
+  _ = sheets.save(edit state, "north", "1", tree.combine(stack, 100))
+  for (realm, sheet) in [("nort", "1"), ("north2", "1"), ("north", ""), ("north", "10")] {
+    _ = sheets.save(edit state, realm, sheet, tree.tree_of(["p: a/other = 1"]))
   }
 
   state
@@ -39,9 +38,10 @@ test "the pages of any folder have each of its children once" {
 }
 
 fn all_pages(state: State, wanted: Wanted) -> List<Text> {
-  page = list(state, "north", wanted)
+  id = TreeId { realm: "north", base: "1" }
+  page = list(state, id, wanted)
   expect page.items.size <= wanted.limit
-  expect page.items.all(item => item.file == file_at(state, "north", item.path))
+  expect page.items.all(item => item.file == file_at(state, id, item.path))
   listed = page.items.map(item => item.path)
   if page.next is some(from) {
     listed + all_pages(state, Wanted { ..wanted, from })

@@ -20,6 +20,7 @@ import ./browse
 import ./preview
 import ./privacy
 import ./agreement
+import ./sweep
 
 const store_options = saved_state.Options {
   files: attachments.Options { max_bytes_per_owner: 200 << 30, max_files_per_owner: 500_000 },
@@ -36,6 +37,7 @@ fn add_routes(edit router: http.Router<Text>) {
   preview.add_routes(edit router)
   keys.add_routes(edit router)
   browse.add_routes(edit router)
+  sweep.add_job(edit router)
   router.health("/healthz", () => true)
 }
 

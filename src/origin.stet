@@ -2,8 +2,9 @@
 import json { Json }
 import ./browse { FileView }
 import ./entry { Kind }
-import ./listing
-import ./state { Realm, State }
+import ./history { Release }
+import ./sheets { hidden_row, served_row, TreeId }
+import ./state { State }
 import ./tree { Hidden, Hop }
 
 pub data HopView { pack: Text, alias: Text, from: Text, to: Text }
@@ -31,22 +32,22 @@ spec fn leads(path: Str, hops: [HopView], end: Str, via: fn(Str) -> Hop?) -> Boo
   }
 }
 
-// `hops` are all the aliases that the realm's files record, from `path` to its upload.
-pub spec fn is_whole_way(state: State, name: Str, path: Str, hops: [HopView]) -> Bool {
+// `hops` are all the aliases that the tree's files record, from `path` to its upload.
+pub spec fn is_whole_way(state: State, id: TreeId, path: Str, hops: [HopView]) -> Bool {
   end = hops.last()?.to else path
-  leads(path, hops, end, at => state.served.row((name, at))?.via)
-    and state.served.row((name, end))?.via is none
+  leads(path, hops, end, at => served_row(state, id, at)?.via)
+    and served_row(state, id, end)?.via is none
 }
 
-pub proof fn only_one_way(state: State, name: Str, path: Str, one: [HopView], other: [HopView]) {
-  require is_whole_way(state, name, path, one), is_whole_way(state, name, path, other)
+pub proof fn only_one_way(state: State, id: TreeId, path: Str, one: [HopView], other: [HopView]) {
+  require is_whole_way(state, id, path, one), is_whole_way(state, id, path, other)
   claim one == other
 }
 
-// The realm records just this of one of its packs.
-spec fn is_recorded(state: State, name: Str, realm: Realm, view: HiddenView) -> Bool {
-  realm.packs.has(view.pack)
-    and state.hidden.row((name, view.path, view.pack)) == Hidden {
+// The release records just this of one of its packs.
+spec fn is_recorded(state: State, id: TreeId, release: Release, view: HiddenView) -> Bool {
+  release.packs.has(view.pack)
+    and hidden_row(state, id, view.path, view.pack) == Hidden {
       kind: view.kind,
       by_pack: view.by.pack,
       by_path: view.by.path,
@@ -55,33 +56,33 @@ spec fn is_recorded(state: State, name: Str, realm: Realm, view: HiddenView) -> 
 }
 
 // Returns none if no pack in the stack offers anything at `path`.
-pub fn explain(state: State, name: Str, realm: Realm, path: Str) -> Origin? {
+pub fn explain(state: State, id: TreeId, release: Release, path: Str) -> Origin? {
   claim (result is none)
-    == (state.served.row((name, path)) is none
-      and every pack in realm.packs { state.hidden.row((name, path, pack)) is none })
+    == (served_row(state, id, path) is none
+      and every pack in release.packs { hidden_row(state, id, path, pack) is none })
 
   claim if result is some(origin) {
-    origin.file == state.served.row((name, path)).map(file => browse.file_view(path, file))
-      and origin.uploaded_at == state.served.row((name, path))?.asset.uploaded_at
-      and is_whole_way(state, name, path, origin.aliases)
+    origin.file == served_row(state, id, path).map(file => browse.file_view(path, file))
+      and origin.uploaded_at == served_row(state, id, path)?.asset.uploaded_at
+      and is_whole_way(state, id, path, origin.aliases)
   }
 
   claim if result is some(origin) {
     every view: HiddenView {
       origin.hidden.has(view)
-        == (is_recorded(state, name, realm, view)
+        == (is_recorded(state, id, release, view)
           and (view.path == path or any hop in origin.aliases { hop.to == view.path }))
     }
   }
 
-  served = listing.file_at(state, name, path)
-  aliases = hops_from(state, name, path)
-  hidden = hidden_at(state, name, realm, path)
-    + aliases.flat_map(hop => hidden_at(state, name, realm, hop.to))
+  served = sheets.file_at(state, id, path)
+  aliases = hops_from(state, id, path)
+  hidden = hidden_at(state, id, release, path)
+    + aliases.flat_map(hop => hidden_at(state, id, release, hop.to))
   if served is none and hidden.is_empty() { return none }
 
   Origin {
-    version: realm.version,
+    version: release.version,
     file: served.map(file => browse.file_view(path, file)),
     uploaded_at: served.map(file => file.asset.uploaded_at),
     aliases,
@@ -89,10 +90,10 @@ pub fn explain(state: State, name: Str, realm: Realm, path: Str) -> Origin? {
   }
 }
 
-pub fn hops_from(state: State, name: Str, path: Str) -> List<HopView> {
-  claim is_whole_way(state, name, path, result)
+pub fn hops_from(state: State, id: TreeId, path: Str) -> List<HopView> {
+  claim is_whole_way(state, id, path, result)
 
-  follow(path, at => listing.file_at(state, name, at)?.via)
+  follow(path, at => sheets.file_at(state, id, at)?.via)
 }
 
 pub fn follow(path: Str, via: fn(Str) -> Hop?) -> List<HopView> {
@@ -107,16 +108,16 @@ pub fn follow(path: Str, via: fn(Str) -> Hop?) -> List<HopView> {
   hops
 }
 
-fn hidden_at(state: State, name: Str, realm: Realm, path: Str) -> List<HiddenView> {
+fn hidden_at(state: State, id: TreeId, release: Release, path: Str) -> List<HiddenView> {
   claim every view: HiddenView {
-    result.has(view) == (view.path == path and is_recorded(state, name, realm, view))
+    result.has(view) == (view.path == path and is_recorded(state, id, release, view))
   }
 
   claim result.is_empty()
-    == every pack in realm.packs { state.hidden.row((name, path, pack)) is none }
+    == every pack in release.packs { hidden_row(state, id, path, pack) is none }
 
-  realm.packs.reversed().filter_map(pack => {
-    hidden = try state.hidden.get((name, path, pack))
+  release.packs.reversed().filter_map(pack => {
+    hidden = try sheets.hidden_at(state, id, path, pack)
     by = HiderView { pack: hidden.by_pack, path: hidden.by_path, kind: hidden.by_kind }
     HiddenView { pack, path, kind: hidden.kind, by }
   })

@@ -1,5 +1,4 @@
 // Shows a lead what activating a stack would change, without changing anything.
-import error
 import format { Flat }
 import json { Json }
 import server/http { Request, Response }
@@ -7,11 +6,13 @@ import server/verbs { Verbs }
 import ./accounts { Lead }
 import ./activation { Change }
 import ./browse { FileView }
+import ./history { Release }
 import ./origin { HopView, is_whole_way }
 import ./realms { Stack }
 import ./refusals
 import ./requests { PageSize }
-import ./state { database, Realm, State }
+import ./sheets { holds_just, served_row, TreeId }
+import ./state { database, State }
 import ./tree { Flaw, Served, Tree }
 
 pub fn add_routes(edit router: http.Router<Text>) {
@@ -58,20 +59,23 @@ fn preview(_: Lead, request: Request, realm: Str, proposal: Proposal) -> Respons
 
 pub fn preview_of(state: State, realm: Str, proposal: Proposal) -> Preview {
   claim if succeeds {
-    every change in result.changes { is_side_of(state, realm, change.path, change.before) }
+    state.realms.row(realm) is some(row) and every change in result.changes {
+      is_side_of(state, row.active().tree_in(realm), change.path, change.before)
+    }
   }
 
   claim if succeeds and activation.combine(state, proposal.packs) returns combined {
     every activated: State {
-      if activation.serves_just(activated, realm, combined.tree) {
-        came_true(activated, realm, result)
+      every saved: TreeId {
+        if holds_just(activated, saved, combined.tree) { came_true(activated, saved, result) }
       }
     }
   }
 
-  current = error.found(state.realms.get(realm))
+  current = history.active(state, realm)
+  id = current.tree_in(realm)
   next = activation.combine(state, proposal.packs)
-  changes = changes_to_show(state, realm, next.tree)
+  changes = changes_to_show(state, id, next.tree)
   totals = Map.of(
     ChangeKind.all,
     kind => (Text(kind.name), changes.count(change => kind_of(change) == kind)),
@@ -81,7 +85,7 @@ pub fn preview_of(state: State, realm: Str, proposal: Proposal) -> Preview {
   Preview {
     preview: activation.fingerprint(state, current, proposal.packs),
     totals,
-    changes: page.changes.map(change => view_of(state, realm, next.tree, change)),
+    changes: page.changes.map(change => view_of(state, id, next.tree, change)),
     next: page.next,
   }
 }
@@ -96,21 +100,21 @@ spec fn is_alias_of_listed(changes: [Change], file: Served?) -> Bool {
 
 // A stored file records only its first alias. Its origin also changes with that of the file that
 // the alias shows.
-fn changes_to_show(state: State, realm: Str, next: Tree) -> List<Change> {
+fn changes_to_show(state: State, id: TreeId, next: Tree) -> List<Change> {
   claim every change in result {
-    change.before == state.served.row((realm, change.path))
+    change.before == served_row(state, id, change.path)
       and change.after == next.served.get(change.path)
   }
 
   claim every path: Text {
     lists(result, path)
-      == (state.served.row((realm, path)) != next.served.get(path)
+      == (served_row(state, id, path) != next.served.get(path)
         or is_alias_of_listed(result, next.served.get(path)))
   }
 
   claim result.all_distinct(change => change.path)
 
-  var changes = activation.changes(state, realm, next)
+  var changes = activation.changes(state, id, next)
   var listed = Set.of(changes.map(change => change.path))
   loop {
     invariant every path: Text { listed.has(path) == lists(changes, path) }
@@ -148,26 +152,28 @@ fn page_of(take changes: List<Change>, from: Str, limit: PageSize) -> Page {
   Page { changes: remaining.first_items(limit), next: remaining.get(limit)?.path }
 }
 
-// `side` has the file that the realm serves at `path`, and each alias on the way to its upload.
-spec fn is_side_of(state: State, realm: Str, path: Str, side: Side?) -> Bool {
-  file = state.served.row((realm, path)) else return side is none
+// `side` has the file that the tree has at `path`, and each alias on the way to its upload.
+spec fn is_side_of(state: State, id: TreeId, path: Str, side: Side?) -> Bool {
+  file = served_row(state, id, path) else return side is none
   side is some(shown)
     and shown.file.value == browse.file_view(path, file)
     and shown.uploaded_at == file.asset.uploaded_at
-    and is_whole_way(state, realm, path, shown.aliases)
+    and is_whole_way(state, id, path, shown.aliases)
 }
 
-pub spec fn came_true(activated: State, realm: Str, seen: Preview) -> Bool {
-  every change in seen.changes { is_side_of(activated, realm, change.path, change.after) }
+pub spec fn came_true(activated: State, id: TreeId, seen: Preview) -> Bool {
+  every change in seen.changes { is_side_of(activated, id, change.path, change.after) }
 }
 
-fn view_of(state: State, realm: Str, next: Tree, change: Change) -> ChangeView {
-  proved require change.before == state.served.row((realm, change.path))
+fn view_of(state: State, id: TreeId, next: Tree, change: Change) -> ChangeView {
+  proved require change.before == served_row(state, id, change.path)
   proved require change.after == next.served.get(change.path)
-  claim result.path == change.path and is_side_of(state, realm, result.path, result.before)
+  claim result.path == change.path and is_side_of(state, id, result.path, result.before)
   claim every activated: State {
-    if activation.serves_just(activated, realm, next) {
-      is_side_of(activated, realm, result.path, result.after)
+    every saved: TreeId {
+      if holds_just(activated, saved, next) {
+        is_side_of(activated, saved, result.path, result.after)
+      }
     }
   }
 
@@ -175,7 +181,7 @@ fn view_of(state: State, realm: Str, next: Tree, change: Change) -> ChangeView {
   ChangeView {
     path,
     change: kind_of(change),
-    before: side_of(path, change.before, origin.hops_from(state, realm, path)),
+    before: side_of(path, change.before, origin.hops_from(state, id, path)),
     after: side_of(path, change.after, origin.follow(path, at => next.served.get(at)?.via)),
   }
 }
@@ -188,19 +194,19 @@ fn side_of(path: Str, served: Served?, take aliases: List<HopView>) -> Side? {
 // So each side says just what that path's origin does.
 pub proof fn side_agrees_with_origin(
   state: State,
-  name: Str,
-  realm: Realm,
+  id: TreeId,
+  release: Release,
   path: Str,
   side: Side?,
 ) {
-  require is_side_of(state, name, path, side)
-  claim if origin.explain(state, name, realm, path) returns told {
+  require is_side_of(state, id, path, side)
+  claim if origin.explain(state, id, release, path) returns told {
     side?.file.value == told?.file
       and side?.uploaded_at == told?.uploaded_at
       and (side is none or side?.aliases == told?.aliases)
   }
 
-  if side is some(shown) and origin.explain(state, name, realm, path) returns some(told) {
-    origin.only_one_way(state, name, path, shown.aliases, told.aliases)
+  if side is some(shown) and origin.explain(state, id, release, path) returns some(told) {
+    origin.only_one_way(state, id, path, shown.aliases, told.aliases)
   }
 }

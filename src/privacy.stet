@@ -53,7 +53,10 @@ pub proof fn other_realms_change_no_download(
   path: Text,
 ) {
   require one.realms.row(realm) == other.realms.row(realm)
-  require identical(one.served.row((realm, path)), other.served.row((realm, path)))
+  require every sheet: Text {
+    identical(one.served.row((realm, sheet, path)), other.served.row((realm, sheet, path)))
+  }
+
   claim identical(
     outcome_of(one, realm, version, :file(path)),
     outcome_of(other, realm, version, :file(path)),

@@ -6,10 +6,12 @@ import server/http { Created, Reply, Request, Response, SignedIn }
 import server/verbs { Verbs }
 import ./accounts { Lead }
 import ./activation { Combined }
+import ./history { Release }
 import ./names { Name }
 import ./refusals
 import ./requests { Paging }
-import ./state { database, Realm, State }
+import ./state { database, State }
+import ./sweep
 import ./tree { Flaw }
 
 pub fn add_routes(edit router: http.Router<Text>) {
@@ -25,12 +27,12 @@ pub fn add_routes(edit router: http.Router<Text>) {
 data RealmView is Json { name: Text, version: Text, packs: List<Text>, files: Int }
 data RealmPage is Json { realms: List<RealmView>, next: Text? }
 
-fn view_of(state: State, name: Str, realm: Realm) -> RealmView {
+fn view_of(state: State, name: Str, active: Release) -> RealmView {
   RealmView {
     name,
-    version: realm.version,
-    packs: realm.packs,
-    files: state.served.count_under(name),
+    version: active.version,
+    packs: active.packs,
+    files: state.served.count_under((name, active.base)),
   }
 }
 
@@ -39,27 +41,27 @@ data NewRealm is Json { name: Name }
 fn create(lead: Lead, request: Request, new: NewRealm) -> Response {
   database.write(request, lead, (state, tx) => {
     if state.realms.has(new.name) { fail error.conflict("That name is in use.", code: "taken") }
-    realm = {
+    first = {
       empty = activation.combine(state, [])
       activation.activate(edit state, new.name, [], empty, tx.new_id())
     } catch Flaw(_) {
       panic("an empty stack has no flaw")
     }
 
-    Created(view_of(state, new.name, realm)).respond()
+    Created(view_of(state, new.name, first)).respond()
   })
 }
 
 fn list(_: SignedIn<Text>, request: Request, paging: Paging) -> RealmPage {
   database.read(request, state => {
     page = state.realms.all()
-      .page(paging.from, paging.limit, (name, realm) => view_of(state, name, realm))
+      .page(paging.from, paging.limit, (name, realm) => view_of(state, name, realm.active()))
     RealmPage { realms: page.items, next: page.next }
   })
 }
 
 fn show(_: SignedIn<Text>, request: Request, realm: Str) -> RealmView {
-  database.read(request, state => view_of(state, realm, error.found(state.realms.get(realm))))
+  database.read(request, state => view_of(state, realm, history.active(state, realm)))
 }
 
 // The names of a stack's packs, from the bottom up.
@@ -88,7 +90,7 @@ fn activate(lead: Lead, request: Request, realm: Str, new: NewStack) -> Response
   // The slow part comes first, since the store drops a change that holds other writers up for 10 s.
   // Only the change refuses, so that a repeat with an idempotency key gets its first reply.
   attempt = database.read(request, state => try_stack(state, new.packs))
-  database.write(request, lead, (state, tx) => {
+  reply = database.write(request, lead, (state, tx) => {
     // Nothing is combined here, unless `activation.activate` finds that a pack has changed.
     claim try_stack never called
 
@@ -98,6 +100,9 @@ fn activate(lead: Lead, request: Request, realm: Str, new: NewStack) -> Response
 
     http.json_of(200, view_of(state, realm, active))
   })
+
+  sweep.finish(realm)
+  reply
 }
 
 pub fn change_stack(
@@ -106,8 +111,8 @@ pub fn change_stack(
   new: NewStack,
   attempt: Attempt,
   version: Str,
-) -> Realm {
-  current = error.found(state.realms.get(realm))
+) -> Release {
+  current = history.active(state, realm)
   if new.preview is some(seen) and seen != activation.fingerprint(state, current, new.packs) {
     fail error.conflict(
       "That preview is out of date, or is of another stack.",
@@ -123,12 +128,13 @@ pub fn change_stack(
 }
 
 fn delete(lead: Lead, request: Request, realm: Str) -> Response {
-  database.write(request, lead, (state, tx) => {
+  reply = database.write(request, lead, (state, tx) => {
     if not state.realms.has(realm) { fail error.not_found() }
-    state.realms.remove(realm)
-    _ = state.served.remove_range(:under(realm))
-    _ = state.hidden.remove_range(:under(realm))
+    history.delete_realm(edit state, realm)
     api_keys.revoke_team_keys(edit tx, realm)
     http.empty(204)
   })
+
+  sweep.finish(realm)
+  reply
 }

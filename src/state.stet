@@ -4,26 +4,28 @@ import server/store
 import ./accounts { lead_rank }
 import ./activation
 import ./entry { Entry }
+import ./history { Realm, Release }
 import ./paths
-import ./tree { Hidden, Served }
+import ./sheets
+import ./sweep
+import ./tree { Served }
 
 // `owner` is a member's id. Each edit of its entries gives a pack a new `version`.
 pub data Pack { owner: Text, version: Text }
-
-// `packs` is the active stack, from the bottom up. Each activation gives a realm a new `version`.
-pub data Realm { packs: List<Text>, version: Text }
-
-pub type HiddenRows = store.Table<(Text, Text, Text), Hidden>  // by realm, path and pack
 
 pub type State {
   pub packs: store.Table<Text, Pack> = store.Table(),             // by name
   pub entries: store.Table<(Text, Text), Entry> = store.Table(),  // by pack and path
   pub realms: store.Table<Text, Realm> = store.Table(),           // by name
-  pub served: store.Table<(Text, Text), Served> = store.Table(),  // by realm and path
-  pub hidden: HiddenRows = store.Table(),
+  pub served: sheets.Rows<Served> = store.Table(),
+  pub hidden: sheets.HiddenRows = store.Table(),
+  pub sweeps: sweep.Sweeps = store.Table(),
 }
 
-pub State is store.Tables
+pub State is store.Tables {
+  served as store.key_version(2, by: sheets.inherit_served)
+  hidden as store.key_version(2, by: sheets.inherit_hidden)
+}
 
 pub const database = saved_state.Database<State>.new()
 
@@ -36,9 +38,11 @@ pub fn State.is_owner(self, member_id: Str, pack: Str) -> Bool {
 
 pub fn State.is_in_use(self, pack: Str) -> Bool {
   // The same goes for this one.
-  claim result == any name: Text { @realms.row(name) is some(realm) and realm.packs.has(pack) }
+  claim result == any name: Text {
+    @realms.row(name) is some(realm) and realm.releases[0].packs.has(pack)
+  }
 
-  @realms.all().values().any(realm => realm.packs.has(pack))
+  @realms.all().values().any(realm => realm.active().packs.has(pack))
 }
 
 pub State is saved_state.Stored {
@@ -46,7 +50,7 @@ pub State is saved_state.Stored {
   keeps_files = true
 
   fn rules(before: State, after: State, edit tx: Tx) {
-    State { packs, entries, realms, served, hidden } = after
+    State { packs, entries, realms, served, hidden, sweeps } = after
     is_lead = tx.role >= lead_rank
 
     only_own_packs = packs.all_changes(before.packs, (_, old_pack, new_pack) => {
@@ -92,9 +96,10 @@ pub State is saved_state.Stored {
     )
     tx.guard_rule("an edited pack gets a later version", edits_are_noted)
 
+    // Anyone may sweep up the rows that no release reads. A later rule keeps the others.
     realms_are_untouched = realms.all_changes(before.realms, (_, _, _) => false)
-      and served.all_changes(before.served, (_, _, _) => false)
-      and hidden.all_changes(before.hidden, (_, _, _) => false)
+      and served.all_changes(before.served, (_, _, row) => row is none)
+      and hidden.all_changes(before.hidden, (_, _, row) => row is none)
     kept_only_leads = tx.keeps_rule("only a lead changes a realm", is_lead or realms_are_untouched)
     proved require kept_only_leads
 
@@ -107,50 +112,74 @@ pub State is saved_state.Stored {
     )
     proved require kept_apart
 
-    // `?version=` and stale previews depend on this.
-    stacks_are_noted =
-      realms.all_changes(before.realms, (name, _, _) => is_renewed(before, after, name))
-    trees_are_noted = served.all_changes(
-      before.served,
-      ((name, _), _, _) => is_renewed(before, after, name),
-    ) and hidden.all_changes(before.hidden, ((name, _, _), _, _) => is_renewed(before, after, name))
-    tx.guard_rule("a changed realm gets a later version", stacks_are_noted and trees_are_noted)
+    rows_are_fixed = served.all_changes(before.served, ((realm, sheet, _), _, row) => {
+      may_change_row(before, after, realm, sheet, is_removed: row is none)
+    })
+      and hidden.all_changes(before.hidden, ((realm, sheet, _, _), _, row) => {
+        may_change_row(before, after, realm, sheet, is_removed: row is none)
+      })
 
-    // Otherwise the next realm or pack of that name would start with them.
-    realms_go_whole = realms.all_changes(before.realms, (name, _, realm) => {
-      realm is not none or (served.count_under(name) == 0 and hidden.count_under(name) == 0)
+    kept_rows_are_fixed = tx.keeps_rule(
+      "a release's rows are written with it, and stay while it's kept",
+      rows_are_fixed,
+    )
+    proved require kept_rows_are_fixed
+
+    // `?version=` and stale previews depend on this.
+    stacks_are_noted = realms.all_changes(before.realms, (_, was, now) => {
+      was?.active() == now?.active() or is_later(was?.active().version, now?.active().version)
     })
 
+    tx.guard_rule("a changed realm gets a later version", stacks_are_noted)
+
+    // Otherwise its files would never be freed.
+    sweeps_start = realms.all_changes(before.realms, (name, _, _) => {
+      kept = history.releases_of(after, name)
+      history.releases_of(before, name)
+        .all(release => kept.has(release) or sweeps.has((name, release.base)))
+    })
+
+    sweeps_finish = sweeps.all_changes(before.sweeps, ((realm, sheet), _, due) => {
+      due is not none or sheets.is_used(after, realm, sheet) or sheets.is_blank(after, realm, sheet)
+    })
+
+    kept_swept =
+      tx.keeps_rule("a dropped release's rows are swept up", sweeps_start and sweeps_finish)
+    proved require kept_swept
+
+    // Otherwise the next pack of that name would start with them.
     packs_go_whole = packs.all_changes(
       before.packs,
       (name, _, pack) => pack is not none or entries.count_under(name) == 0,
     )
-    kept_no_rows_are_left = tx.keeps_rule(
-      "a deleted realm or pack leaves nothing behind",
-      realms_go_whole and packs_go_whole,
-    )
+    kept_no_rows_are_left = tx.keeps_rule("a deleted pack leaves nothing behind", packs_go_whole)
     proved require kept_no_rows_are_left
 
     // No route can change a realm in any other way than to make it serve just its stack's tree. So
     // none can make a stack active whose aliases loop or dangle. This is proved, and never runs.
     if not tx.skips_proof {
       proved require every name: Text {
-        if after.realms.row(name) is some(realm) {
-          is_untouched(before, after, name)
-            or activation.is_activated(before, after, name, realm.packs)
+        every release: Release {
+          if after.keeps(name, release) {
+            is_untouched(before, after, name, release)
+              or activation.is_activated(before, after, release.tree_in(name), release.packs)
+          }
         }
       }
     }
   }
 }
 
-spec fn is_untouched(before: State, after: State, realm: Str) -> Bool {
-  before.realms.row(realm) == after.realms.row(realm)
-    and activation.has_same_rows(before, after, realm)
+pub spec fn State.keeps(self, name: Str, release: Release) -> Bool {
+  @realms.row(name) is some(realm) and realm.releases.has(release)
 }
 
-fn is_renewed(before: State, after: State, realm: Str) -> Bool {
-  is_later(before.realms.get(realm)?.version, after.realms.get(realm)?.version)
+spec fn is_untouched(before: State, after: State, realm: Str, release: Release) -> Bool {
+  before.keeps(realm, release) and sheets.has_same_rows(before, after, release.tree_in(realm))
+}
+
+fn may_change_row(before: State, after: State, realm: Str, sheet: Str, is_removed: Bool) -> Bool {
+  not sheets.is_used(before, realm, sheet) and (is_removed or sheets.is_used(after, realm, sheet))
 }
 
 // Whether a pack or a realm was made, deleted or given a later version. Each id from `tx.new_id()`

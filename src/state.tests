@@ -3,6 +3,7 @@
 import server/attachments
 import ./accounts { Role }
 import ./entry { Asset }
+import ./tree { Hidden }
 
 fn asset() -> Asset {
   Asset { file: attachments.fake_file(), uploaded_at: Moment.epoch() }
@@ -14,20 +15,26 @@ fn hidden_file() -> Hidden {
   Hidden { kind: :file, by_pack: "fair", by_path: "sky", by_kind: :remove }
 }
 
+fn release_of(version: Str) -> Release { Release { version, packs: ["live"], base: version } }
+
 // Ann owns the packs "base" and "live", and the realm "north" serves the second.
 fn world() -> State {
   var state = State {}
   for pack in ["base", "live"] { state.packs.put(pack, Pack { owner: "ann", version: "1" }) }
   state.entries.put(("live", "sky"), :file(asset()))
-  state.realms.put("north", Realm { packs: ["live"], version: "1" })
-  state.served.put(("north", "sky"), served_file())
-  state.hidden.put(("north", "sea", "live"), hidden_file())
+  state.realms.put("north", Realm { releases: [release_of("1")] })
+  state.served.put(("north", "1", "sky"), served_file())
+  state.hidden.put(("north", "1", "sea", "live"), hidden_file())
   state
 }
 
 // The name of the first rule that the edit breaks, or "" if it's allowed.
-fn broken_by(user_id: Str, make_edit: fn(edit State), role: Role = :artist) -> Text {
-  before = world()
+fn broken_by(
+  user_id: Str,
+  make_edit: fn(edit State),
+  role: Role = :artist,
+  before: State = world(),
+) -> Text {
   var after = copy before, tx = saved_state.fake_tx(user_id, Moment.epoch(), role.rank)
   make_edit(edit after)
   saved_state.run_rules(before, after, edit tx)
@@ -76,39 +83,55 @@ type RealmEdit = add_file | swap_file | drop_file | add_note | drop_note | resta
 
 // Edits "north", and leaves it with `version`.
 fn edit_north(edit state: State, how: RealmEdit, version: Str) {
-  _ = state.realms.update("north", row => { row.version = version })
+  _ = state.realms.update("north", row => { row.releases[0].version = version })
   match how {
-    :add_file => state.served.put(("north", "sun"), served_file())
-    :swap_file => state.served.put(("north", "sky"), served_file("base"))
-    :drop_file => state.served.remove(("north", "sky"))
-    :add_note => state.hidden.put(("north", "sky", "live"), hidden_file())
-    :drop_note => state.hidden.remove(("north", "sea", "live"))
-    :restack => _ = state.realms.update("north", row => row.packs.push("base"))
+    :add_file => state.served.put(("north", "1", "sun"), served_file())
+    :swap_file => state.served.put(("north", "1", "sky"), served_file("base"))
+    :drop_file => state.served.remove(("north", "1", "sky"))
+    :add_note => state.hidden.put(("north", "1", "sky", "live"), hidden_file())
+    :drop_note => state.hidden.remove(("north", "1", "sea", "live"))
+    :restack => _ = state.realms.update("north", row => row.releases[0].packs.push("base"))
   }
+}
+
+fn release_north(edit state: State) {
+  state.served.put(("north", "2", "sun"), served_file())
+  history.add(edit state, "north", release_of("2"))
 }
 
 test "only a lead changes a realm" {
   (role, how) = (each(Role.all), each(RealmEdit.all))
   expected = if role == :lead { "" } else { "only a lead changes a realm" }
-  expect broken_by("ann", state => edit_north(edit state, how, "2"), role) == expected
+  expect broken_by("ann", state => edit_north(edit state, how, "2"))
+    == "only a lead changes a realm"
+  expect broken_by("ann", release_north, role) == expected
   expect broken_by(
     "ann",
-    state => state.realms.put("south", Realm { packs: [], version: "1" }),
+    state => state.realms.put("south", Realm { releases: [release_of("1")] }),
     role,
   ) == expected
 }
 
 test "a changed realm gets a later version" {
-  (how, version) = (each(RealmEdit.all), each("0", "1"))
-  expect broken_by("lea", state => edit_north(edit state, how, version), :lead)
+  version = each("0", "1")
+  expect broken_by("lea", state => edit_north(edit state, :restack, version), :lead)
     == "a changed realm gets a later version"
+}
+
+const fixed_rows = "a release's rows are written with it, and stay while it's kept"
+
+test "a kept release's rows don't change, whatever the realm's version" {
+  (how, version) = (each(RealmEdit.all.filter(kind => kind != :restack)), each("0", "1", "2"))
+  expect broken_by("lea", state => edit_north(edit state, how, version), :lead) == fixed_rows
+  expect not is_allowed("ann", state => state.served.remove(("north", "1", "sky")))
+  expect not is_allowed("ann", state => state.hidden.remove(("north", "1", "sea", "live")))
 }
 
 test "one realm's new version doesn't excuse a change under another name" {
   expect broken_by("lea", state => {
-    edit_north(edit state, :add_file, "2")
-    state.served.put(("south", "sky"), served_file())
-  }, :lead) == "a changed realm gets a later version"
+    release_north(edit state)
+    state.served.put(("south", "2", "sky"), served_file())
+  }, :lead) == fixed_rows
 }
 
 test "a lead's edit of their own pack can't change a realm" {
@@ -120,19 +143,27 @@ test "a lead's edit of their own pack can't change a realm" {
 }
 
 test "a deleted realm leaves nothing behind" {
+  expect broken_by("lea", state => state.realms.remove("north"), :lead)
+    == "a dropped release's rows are swept up"
+  expect is_allowed("lea", state => history.delete_realm(edit state, "north"), :lead)
+
+  var deleted = world()
+  history.delete_realm(edit deleted, "north")
   (drops_file, drops_note) = (each(true, false), each(true, false))
-  expect is_allowed("lea", state => {
-    state.realms.remove("north")
-    if drops_file { state.served.remove(("north", "sky")) }
-    if drops_note { state.hidden.remove(("north", "sea", "live")) }
-  }, :lead) == (drops_file and drops_note)
+  broken = broken_by("", state => {
+    state.sweeps.remove(("north", "1"))
+    if drops_file { state.served.remove(("north", "1", "sky")) }
+    if drops_note { state.hidden.remove(("north", "1", "sea", "live")) }
+  }, before: deleted)
+
+  expect (broken == "") == (drops_file and drops_note)
 }
 
 test "a deleted pack leaves nothing behind" {
   expect broken_by("ann", state => {
     state.entries.put(("base", "sky"), :remove)
     state.packs.remove("base")
-  }) == "a deleted realm or pack leaves nothing behind"
+  }) == "a deleted pack leaves nothing behind"
 }
 
 test "a lead may hand a pack over, but not delete it" {

@@ -1,0 +1,56 @@
+// A realm's releases. Each is a stack as it was when it was made active, and never changes.
+import error
+import server/store
+import ./sheets { TreeId }
+import ./state { State }
+import ./sweep
+
+// `packs` is the stack, from the bottom up. `base` is the sheet that holds its tree.
+pub data Release { version: Text, packs: List<Text>, base: Text }
+
+pub fn Release.tree_in(self, realm: Str) -> TreeId { TreeId { realm, base: @base } }
+
+// The newest comes first, and is the active one.
+pub data Realm { releases: List<Release> } where releases.size > 0
+
+pub fn Realm.active(self) -> read Release { @releases[0] }
+
+pub Realm is store.Row {
+  version = 2
+  fn upgrade(take old: RealmV1) -> Realm {
+    Realm { releases: [Release { version: old.version, packs: old.packs, base: sheets.inherited }] }
+  }
+}
+
+// A realm as it was saved before it had releases.
+data RealmV1 { packs: List<Text>, version: Text }
+pub RealmV1 is store.Row
+
+// Fails with 404 if there's no such realm.
+pub fn active(state: State, realm: Str) -> Release {
+  error.found(state.realms.read(realm, row => copy row.active()))
+}
+
+// Returns no releases if there's no such realm.
+pub fn releases_of(state: State, realm: Str) -> List<Release> {
+  state.realms.get(realm)?.releases else []
+}
+
+// Makes `release` the active one, and makes the realm if it's new.
+pub fn add(edit state: State, realm: Str, release: Release) {
+  keep_just(edit state, realm, [release])
+}
+
+pub fn delete_realm(edit state: State, realm: Str) { keep_just(edit state, realm, []) }
+
+fn keep_just(edit state: State, realm: Str, releases: [Release]) {
+  for earlier in releases_of(state, realm) {
+    if not releases.has(earlier) { sweep.schedule(edit state.sweeps, earlier.tree_in(realm)) }
+  }
+
+  if releases.is_empty() {
+    state.realms.remove(realm)
+  } else {
+    state.realms.put(realm, Realm { releases })
+  }
+}

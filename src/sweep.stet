@@ -1,0 +1,58 @@
+// Removes the rows that dropped releases leave, which frees their files. There can be too many for
+// one change, so the change that drops a release only schedules this.
+import server/http
+import server/jobs
+import server/rules
+import server/store
+import ./sheets { TreeId }
+import ./state { database, State }
+
+const batch_size = 10_000
+
+// When each sheet's next step is due, by realm and sheet.
+pub type Sweeps = store.Table<(Text, Text), Moment, store.InMemory, SweepIndexes>
+
+pub data SweepIndexes { due: store.Due }
+
+pub SweepIndexes is store.Indexes<(Text, Text), Moment> {
+  fn add_keys(edit self, _key: (Text, Text), due: Moment) { @due.add(due) }
+}
+
+// It's due at once, even if the clock is set back.
+pub fn schedule(edit sweeps: Sweeps, dropped: TreeId) {
+  sweeps.put((dropped.realm, dropped.base), Moment.epoch())
+}
+
+// A route that may drop a release calls this before it replies, so that the quota is free by then.
+pub fn finish(realm: Str) {
+  for key in database.state().sweeps.keys_in(:under(realm)) {
+    while database.state().sweeps.has(key) {
+      // The route's own change is saved whatever happens here, and the job will do the rest.
+      database.change(rules.no_caller(), (state, _) => step(edit state, key.0, key.1)) catch _ {
+        return
+      }
+    }
+  }
+}
+
+// Takes up what a request couldn't finish, as after a crash.
+pub fn add_job(edit router: http.Router<Text>) {
+  router.background(
+    () => jobs.when_due(
+      database,
+      state => state.sweeps.times(it => it.due),
+      (state, _, key) => step(edit state, key.0, key.1),
+    )
+  )
+}
+
+fn step(edit state: State, realm: Str, sheet: Str, limit: Int = batch_size) {
+  if sheets.is_used(state, realm, sheet) { return state.sweeps.remove((realm, sheet)) }
+  _ = state.served.remove_range(:under((realm, sheet)), limit)
+  _ = state.hidden.remove_range(:under((realm, sheet)), limit)
+  if sheets.is_blank(state, realm, sheet) {
+    state.sweeps.remove((realm, sheet))
+  } else {
+    _ = state.sweeps.update((realm, sheet), due => { due += 1ms })
+  }
+}
