@@ -97,8 +97,16 @@ pub fn activate(
 }
 
 fn install(edit state: State, realm: Str, packs: [Text], next: Tree, version: Str) -> Release {
-  saved = sheets.save(edit state, realm, version, next)
-  release = Release { version, packs, base: saved.base }
+  base = state.realms.get(realm)?.active().base else version
+  saved = sheets.save(edit state, realm, base, version, next)
+  release = Release {
+    version,
+    packs,
+    base: saved.base,
+    patch: saved.patch,
+    files: next.served.size,
+  }
+
   history.add(edit state, realm, release)
   release
 }

@@ -5,10 +5,21 @@ import ./sheets { TreeId }
 import ./state { State }
 import ./sweep
 
-// `packs` is the stack, from the bottom up. `base` is the sheet that holds its tree.
-pub data Release { version: Text, packs: List<Text>, base: Text }
+pub data Release {
+  version: Text,
+  packs: List<Text>,  // from the bottom up
+  base: Text,         // This and `patch` are the sheets that hold its tree.
+  patch: Text,
+  files: Int?,  // Older data has no count.
+}
 
-pub fn Release.tree_in(self, realm: Str) -> TreeId { TreeId { realm, base: @base } }
+pub fn Release.tree_in(self, realm: Str) -> TreeId { TreeId { realm, base: @base, patch: @patch } }
+
+pub fn Release.is_stored_in(self, sheet: Str) -> Bool { sheet == @base or sheet == @patch }
+
+pub fn count_files(state: State, realm: Str, release: Release) -> Int {
+  release.files else state.served.count_under((realm, sheets.inherited))
+}
 
 // The newest comes first, and is the active one.
 pub data Realm { releases: List<Release> } where releases.size > 0
@@ -18,7 +29,17 @@ pub fn Realm.active(self) -> read Release { @releases[0] }
 pub Realm is store.Row {
   version = 2
   fn upgrade(take old: RealmV1) -> Realm {
-    Realm { releases: [Release { version: old.version, packs: old.packs, base: sheets.inherited }] }
+    Realm {
+      releases: [
+        Release {
+          version: old.version,
+          packs: old.packs,
+          base: sheets.inherited,
+          patch: sheets.inherited,
+          files: none,
+        },
+      ],
+    }
   }
 }
 

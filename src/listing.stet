@@ -95,14 +95,7 @@ fn item_for(state: State, id: TreeId, wanted: Wanted, path: Str) -> (Item, Text)
 
   (name, deeper) = path[wanted.prefix.size..].cut('/')
   if deeper is none or wanted.recursive {
-    past = "{path}\0"  // No text sorts between the two.
-    prove every other: Text {
-      if path <= other { (other < past) == (other == path) }
-    } by {
-      nothing_between(path.bytes, other.bytes)
-    }
-
-    return (Item { path, file: file_at(state, id, path) }, past)
+    return (Item { path, file: file_at(state, id, path) }, paths.just_after(path))
   }
 
   // "0" sorts just after "/", so this skips the folder's files.

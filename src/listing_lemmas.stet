@@ -1,11 +1,6 @@
 // How paths sort, which is what lets a listing skip ahead.
 part of listing
 
-proof fn nothing_between(path: [u8], other: [u8]) {
-  require not other.less(path)
-  claim other.less(path + [0]) == (other == path)
-}
-
 // From any file in a folder, the rest of its files come next, and end just before "{folder}0".
 proof fn folder_is_together(folder: Str, path: Str, other: Str) {
   require is_inside(path, folder), path <= other

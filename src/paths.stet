@@ -76,6 +76,23 @@ pub fn places_of(path: Str) -> List<Str> {
   folders_of(path) + [path]
 }
 
+// No text sorts between `path` and this.
+pub fn just_after(path: Str) -> Text {
+  claim path < result
+  claim every other: Text {
+    if path <= other { (other < result) == (other == path) }
+  } by {
+    nothing_between(path.bytes, other.bytes)
+  }
+
+  "{path}\0"
+}
+
+proof fn nothing_between(path: [u8], other: [u8]) {
+  require not other.less(path)
+  claim other.less(path + [0]) == (other == path)
+}
+
 pub fn last_part(path: Str) -> Str { path.cut_last('/').1 else path }
 
 expect folders_of("é/b/c.png") == ["é", "é/b"] and folders_of("a").is_empty()

@@ -55,6 +55,7 @@ pub proof fn other_realms_change_no_download(
   require one.realms.row(realm) == other.realms.row(realm)
   require every sheet: Text {
     identical(one.served.row((realm, sheet, path)), other.served.row((realm, sheet, path)))
+      and one.patched.row((realm, sheet, path)) == other.patched.row((realm, sheet, path))
   }
 
   claim identical(

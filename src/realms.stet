@@ -32,7 +32,7 @@ fn view_of(state: State, name: Str, active: Release) -> RealmView {
     name,
     version: active.version,
     packs: active.packs,
-    files: state.served.count_under((name, active.base)),
+    files: history.count_files(state, name, active),
   }
 }
 

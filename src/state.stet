@@ -19,6 +19,7 @@ pub type State {
   pub realms: store.Table<Text, Realm> = store.Table(),           // by name
   pub served: sheets.Rows<Served> = store.Table(),
   pub hidden: sheets.HiddenRows = store.Table(),
+  pub patched: sheets.Rows<()> = store.Table(),  // the paths where a patch replaces its base
   pub sweeps: sweep.Sweeps = store.Table(),
 }
 
@@ -50,7 +51,7 @@ pub State is saved_state.Stored {
   keeps_files = true
 
   fn rules(before: State, after: State, edit tx: Tx) {
-    State { packs, entries, realms, served, hidden, sweeps } = after
+    State { packs, entries, realms, served, hidden, patched, sweeps } = after
     is_lead = tx.role >= lead_rank
 
     only_own_packs = packs.all_changes(before.packs, (_, old_pack, new_pack) => {
@@ -100,6 +101,7 @@ pub State is saved_state.Stored {
     realms_are_untouched = realms.all_changes(before.realms, (_, _, _) => false)
       and served.all_changes(before.served, (_, _, row) => row is none)
       and hidden.all_changes(before.hidden, (_, _, row) => row is none)
+      and patched.all_changes(before.patched, (_, _, row) => row is none)
     kept_only_leads = tx.keeps_rule("only a lead changes a realm", is_lead or realms_are_untouched)
     proved require kept_only_leads
 
@@ -112,10 +114,14 @@ pub State is saved_state.Stored {
     )
     proved require kept_apart
 
-    rows_are_fixed = served.all_changes(before.served, ((realm, sheet, _), _, row) => {
+    rows_are_fixed = served.all_changes(before.served, ((realm, sheet, path), _, row) => {
       may_change_row(before, after, realm, sheet, is_removed: row is none)
+        or (row is none and not sheets.is_read(before, realm, sheet, path))
     })
       and hidden.all_changes(before.hidden, ((realm, sheet, _, _), _, row) => {
+        may_change_row(before, after, realm, sheet, is_removed: row is none)
+      })
+      and patched.all_changes(before.patched, ((realm, sheet, _), _, row) => {
         may_change_row(before, after, realm, sheet, is_removed: row is none)
       })
 
@@ -135,8 +141,10 @@ pub State is saved_state.Stored {
     // Otherwise its files would never be freed.
     sweeps_start = realms.all_changes(before.realms, (name, _, _) => {
       kept = history.releases_of(after, name)
-      history.releases_of(before, name)
-        .all(release => kept.has(release) or sweeps.has((name, release.base)))
+      history.releases_of(before, name).all(release => {
+        kept.has(release)
+          or (sweeps.has((name, release.base)) and sweeps.has((name, release.patch)))
+      })
     })
 
     sweeps_finish = sweeps.all_changes(before.sweeps, ((realm, sheet), _, due) => {

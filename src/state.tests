@@ -15,7 +15,9 @@ fn hidden_file() -> Hidden {
   Hidden { kind: :file, by_pack: "fair", by_path: "sky", by_kind: :remove }
 }
 
-fn release_of(version: Str) -> Release { Release { version, packs: ["live"], base: version } }
+fn release_of(version: Str) -> Release {
+  Release { version, packs: ["live"], base: version, patch: version, files: 1 }
+}
 
 // Ann owns the packs "base" and "live", and the realm "north" serves the second.
 fn world() -> State {
@@ -79,7 +81,7 @@ test "only a marker is put where Windows can't save a file" {
   }) == (entry is :remove | :replace)
 }
 
-type RealmEdit = add_file | swap_file | drop_file | add_note | drop_note | restack
+type RealmEdit = add_file | swap_file | drop_file | add_note | drop_note | patch_over | restack
 
 // Edits "north", and leaves it with `version`.
 fn edit_north(edit state: State, how: RealmEdit, version: Str) {
@@ -90,6 +92,7 @@ fn edit_north(edit state: State, how: RealmEdit, version: Str) {
     :drop_file => state.served.remove(("north", "1", "sky"))
     :add_note => state.hidden.put(("north", "1", "sky", "live"), hidden_file())
     :drop_note => state.hidden.remove(("north", "1", "sea", "live"))
+    :patch_over => state.patched.put(("north", "1", "sky"), ())
     :restack => _ = state.realms.update("north", row => row.releases[0].packs.push("base"))
   }
 }
