@@ -4,7 +4,7 @@ import codec
 import error
 import sha256
 import ./entry { Entry }
-import ./history { Release }
+import ./history { Release, Stamp }
 import ./overlay { Layer, Overlay }
 import ./sheets { holds_just, served_row, TreeId }
 import ./state { State }
@@ -60,7 +60,7 @@ pub fn activate(
   realm: Str,
   packs: [Text],
   earlier: Combined,
-  version: Str,
+  stamp: Stamp,
 ) -> Release {
   claim if are_layers_of(old state, packs, earlier.layers) { tree.combine never called }
 
@@ -79,7 +79,7 @@ pub fn activate(
   claim if succeeds {
     state.realms.row(realm)?.active() == result
       and result.packs == packs
-      and result.version == version
+      and result.version == stamp.version
   }
 
   claim if succeeds { is_activated(old state, state, result.tree_in(realm), packs) }
@@ -90,21 +90,23 @@ pub fn activate(
   claim if fails { identical(state, old state) }
 
   if is_current(state, packs, earlier.layers) {
-    install(edit state, realm, packs, earlier.tree, version)
+    install(edit state, realm, packs, earlier.tree, stamp)
   } else {
-    install(edit state, realm, packs, combine(state, packs).tree, version)
+    install(edit state, realm, packs, combine(state, packs).tree, stamp)
   }
 }
 
-fn install(edit state: State, realm: Str, packs: [Text], next: Tree, version: Str) -> Release {
-  base = state.realms.get(realm)?.active().base else version
-  saved = sheets.save(edit state, realm, base, version, next)
+fn install(edit state: State, realm: Str, packs: [Text], next: Tree, stamp: Stamp) -> Release {
+  base = state.realms.get(realm)?.active().base else stamp.version
+  saved = sheets.save(edit state, realm, base, stamp.version, next)
   release = Release {
-    version,
+    version: stamp.version,
     packs,
     base: saved.base,
     patch: saved.patch,
     files: next.served.size,
+    made_at: stamp.made_at,
+    made_by: stamp.made_by,
   }
 
   history.add(edit state, realm, release)

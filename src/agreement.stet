@@ -1,7 +1,7 @@
 // Proves that an activation does just what its preview said. Nothing calls this code.
 import error
 import ./activation
-import ./history
+import ./history { Stamp }
 import ./preview { Preview, Proposal }
 import ./realms { NewStack }
 import ./sheets
@@ -27,7 +27,7 @@ fn activated(
   edit at_write: State,
   realm: Str,
   new: NewStack,
-  version: Str,
+  stamp: Stamp,
 ) -> Verdict {
   // No writer waits while unedited packs are combined.
   claim if activation.has_same_packs(at_read, old at_write, new.packs) {
@@ -35,7 +35,7 @@ fn activated(
   }
 
   attempt = realms.try_stack(at_read, new.packs)
-  _ = realms.change_stack(edit at_write, realm, new, attempt, version) catch e {
+  _ = realms.change_stack(edit at_write, realm, new, attempt, stamp) catch e {
     return match e {
       Flaw(flaw) => :flawed(flaw)
       error.Error(refusal) => :refused(refusal)
@@ -55,7 +55,7 @@ pub fn activation_agrees_with_preview(
   realm: Str,
   proposal: Proposal,
   sends_fingerprint: Bool,
-  version: Str,
+  stamp: Stamp,
 ) -> ProofOnly<Bool> fails nothing {
   require at_write.realms.get(realm) == at_preview.realms.get(realm)
   claim result
@@ -68,7 +68,7 @@ pub fn activation_agrees_with_preview(
     preview: if sends_fingerprint { copy seen?.preview } else { none },
   }
 
-  verdict = activated(at_read, edit at_write, realm, new, version)
+  verdict = activated(at_read, edit at_write, realm, new, stamp)
   shown = seen else return proof_only(identical(verdict, expected))
   combined = activation.combine(at_preview, new.packs) catch _ { return proof_only(false) }
   active = history.active(at_write, realm) catch _ { return proof_only(false) }

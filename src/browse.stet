@@ -23,15 +23,12 @@ pub fn add_routes(edit router: http.Router<Text>) {
   })
 }
 
-// A client that sends the `version` from its listing is told if the realm has changed since, and so
-// never mixes the files of two stacks.
+// A client that sends the `version` from its listing goes on reading that release, or is told that
+// it has been dropped, and so never mixes the files of two.
 fn release_to_read(state: State, realm: Str, version: Text?) -> Release {
-  release = history.active(state, realm)
-  if version is some(wanted) and wanted != release.version {
-    fail error.conflict("The realm has changed since that version.", code: "stale_version")
-  }
-
-  release
+  wanted = version else return history.active(state, realm)
+  history.find(state, realm, wanted)
+    else fail error.conflict("The realm doesn't keep that version.", code: "stale_version")
 }
 
 pub data FileView is Json { path: Text, pack: Text, source: Text, size: Int, sha256: Text }

@@ -62,7 +62,7 @@ test "a realm keeps serving what was activated, whatever the artist does next" {
   })
 }
 
-test "a download that races with an activation agrees with its listing, or says that it's stale" {
+test "a download that races with an activation agrees with its listing" {
   with_server(() => {
     lea = first_lead()
     add_pack(lea, "base", ["sky = blue"])
@@ -77,9 +77,10 @@ test "a download that races with an activation agrees with its listing, or says 
     }))
 
     for sent in replies[1..] {
-      expect sent.status() == 409 or (sent.header("x-pack") == "base" and sent.body == "blue")
+      expect sent.header("x-pack") == "base" and sent.body == "blue"
     }
 
+    expect lea.delete("/realms/north/releases/{listed.text_at("version")}").status() == 204
     expect lea.get(address).text_at("error") == "stale_version"
   })
 }

@@ -16,6 +16,7 @@ import ./state { database }
 import ./keys
 import ./pack_entries
 import ./realms
+import ./releases
 import ./browse
 import ./preview
 import ./privacy
@@ -34,6 +35,7 @@ fn add_routes(edit router: http.Router<Text>) {
   packs.add_routes(edit router)
   pack_entries.add_routes(edit router)
   realms.add_routes(edit router)
+  releases.add_routes(edit router)
   preview.add_routes(edit router)
   keys.add_routes(edit router)
   browse.add_routes(edit router)

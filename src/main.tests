@@ -10,9 +10,9 @@ const lead_settings: [Str] = ["LEAD_NAME=lea", "LEAD_PASSWORD=lea password"]
 
 pub fn with_server(scene: fn()) { scenarios.run(main, settings: lead_settings, scene) }
 
-// As `with_server`, but each member may keep only 10 bytes.
-pub fn with_small_quota(scene: fn()) {
-  files = attachments.Options { ..store_options.files, max_bytes_per_owner: 10 }
+// As `with_server`, but each member may keep only `quota` bytes.
+pub fn with_small_quota(quota: Size, scene: fn()) {
+  files = attachments.Options { ..store_options.files, max_bytes_per_owner: quota }
   options = saved_state.Options { ..store_options, files }
   scenarios.run(() => {
     serve(options)
@@ -135,6 +135,8 @@ fn set_up_team(name: Str) -> Customer {
     _ = lead.get("/realms/{name}/{route}?version={version}")
   }
 
+  oldest = lead.get("/realms/{name}/releases").text_at("releases.2.version")
+  _ = lead.delete("/realms/{name}/releases/{oldest}")
   shard = keys.game_server(lead, name)
   Customer {
     people: [lead, artist, shard],

@@ -106,8 +106,8 @@ test "a malformed marker is refused" {
   })
 }
 
-test "a file counts against its uploader's quota until no pack has it and no realm serves it" {
-  main.with_small_quota(() => {
+test "a file counts against its uploader's quota until no pack has it and no kept release serves it" {
+  main.with_small_quota(10, () => {
     (lea, ann) = (first_lead(), member("ann"))
     add_pack(ann, "base", ["sky = 123456", "roof -> sky"])
     for realm in ["north", "south"] { main.add_realm(lea, realm, ["base"]) }
@@ -118,12 +118,14 @@ test "a file counts against its uploader's quota until no pack has it and no rea
     expect put_entry(ann, "base", "sun = 1234").status() == 201
     add_pack(lea, "own", ["sea = 1234567890"])
 
-    expect main.set_stack(lea, "north", []).status() == 200
+    versions = ["north", "south"].map(realm => lea.get("/realms/{realm}").text_at("version"))
+    for realm in ["north", "south"] { expect main.set_stack(lea, realm, []).status() == 200 }
+    expect lea.delete("/realms/north/releases/{versions[0]}").status() == 204
     expect put_entry(ann, "base", "sea = 1").text_at("error") == "over_quota"
     released = if each(true, false) {
       lea.delete("/realms/south")
     } else {
-      main.set_stack(lea, "south", [])
+      lea.delete("/realms/south/releases/{versions[1]}")
     }
 
     expect released.status() < 300

@@ -6,7 +6,7 @@ import server/http { Created, Reply, Request, Response, SignedIn }
 import server/verbs { Verbs }
 import ./accounts { Lead }
 import ./activation { Combined }
-import ./history { Release }
+import ./history { Release, Stamp }
 import ./names { Name }
 import ./refusals
 import ./requests { Paging }
@@ -43,7 +43,7 @@ fn create(lead: Lead, request: Request, new: NewRealm) -> Response {
     if state.realms.has(new.name) { fail error.conflict("That name is in use.", code: "taken") }
     first = {
       empty = activation.combine(state, [])
-      activation.activate(edit state, new.name, [], empty, tx.new_id())
+      activation.activate(edit state, new.name, [], empty, history.new_stamp(edit tx))
     } catch Flaw(_) {
       panic("an empty stack has no flaw")
     }
@@ -94,7 +94,13 @@ fn activate(lead: Lead, request: Request, realm: Str, new: NewStack) -> Response
     // Nothing is combined here, unless `activation.activate` finds that a pack has changed.
     claim try_stack never called
 
-    active = change_stack(edit state, realm, new, attempt, tx.new_id()) catch Flaw(flaw) {
+    active = change_stack(
+      edit state,
+      realm,
+      new,
+      attempt,
+      history.new_stamp(edit tx),
+    ) catch Flaw(flaw) {
       return refusals.of_flaw(flaw)
     }
 
@@ -110,7 +116,7 @@ pub fn change_stack(
   realm: Str,
   new: NewStack,
   attempt: Attempt,
-  version: Str,
+  stamp: Stamp,
 ) -> Release {
   current = history.active(state, realm)
   if new.preview is some(seen) and seen != activation.fingerprint(state, current, new.packs) {
@@ -121,7 +127,7 @@ pub fn change_stack(
   }
 
   match attempt {
-    :sound(earlier) => activation.activate(edit state, realm, new.packs, earlier.value, version)
+    :sound(earlier) => activation.activate(edit state, realm, new.packs, earlier.value, stamp)
     :flawed(flaw) => fail flaw
     :refused(refusal) => fail refusal
   }

@@ -131,12 +131,21 @@ pub State is saved_state.Stored {
     )
     proved require kept_rows_are_fixed
 
+    releases_are_fixed = realms.all_changes(before.realms, (_, was, now) => {
+      realm = now else return true
+      realm.releases[1..].all(release => was?.releases.has(release) == true)
+    })
+
+    kept_releases_are_fixed =
+      tx.keeps_rule("only the active release can be new", releases_are_fixed)
+    proved require kept_releases_are_fixed
+
     // `?version=` and stale previews depend on this.
     stacks_are_noted = realms.all_changes(before.realms, (_, was, now) => {
       was?.active() == now?.active() or is_later(was?.active().version, now?.active().version)
     })
 
-    tx.guard_rule("a changed realm gets a later version", stacks_are_noted)
+    tx.guard_rule("a new release gets a later version", stacks_are_noted)
 
     // Otherwise its files would never be freed.
     sweeps_start = realms.all_changes(before.realms, (name, _, _) => {

@@ -115,10 +115,17 @@ test "only a lead changes a realm" {
   ) == expected
 }
 
-test "a changed realm gets a later version" {
+test "a new release gets a later version" {
   version = each("0", "1")
   expect broken_by("lea", state => edit_north(edit state, :restack, version), :lead)
-    == "a changed realm gets a later version"
+    == "a new release gets a later version"
+}
+
+test "an earlier release can't be edited" {
+  expect broken_by("lea", state => {
+    release_north(edit state)
+    _ = state.realms.update("north", row => row.releases[1].packs.push("base"))
+  }, :lead) == "only the active release can be new"
 }
 
 const fixed_rows = "a release's rows are written with it, and stay while it's kept"

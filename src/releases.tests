@@ -1,0 +1,104 @@
+import server/scenarios { TestClient }
+import ./keys
+import ./main { add_pack, first_lead, member, put_entry, set_stack, with_server }
+
+with scenarios
+
+// North's releases are `v0`, which is empty, `v1` of base, and `v2` of base and fair.
+pub data North { lea: TestClient, ann: TestClient, shard: TestClient, v0: Text, v1: Text, v2: Text }
+
+// What ann uploads in `set_up`.
+const uploaded_bytes = 15
+
+pub fn set_up() -> North {
+  (lea, ann) = (first_lead(), member("ann"))
+  add_pack(ann, "base", ["town/inn = oak", "town/well = dry", "sky = blue"])
+  add_pack(ann, "fair", ["town/inn = flags", "remove town/well", "camp -> town"])
+  v0 = lea.post("/realms", `{"name":"north"}`).text_at("version")
+  shard = keys.game_server(lea, "north")
+  v1 = set_stack(lea, "north", ["base"]).text_at("version")
+  v2 = set_stack(lea, "north", ["base", "fair"]).text_at("version")
+  North { lea, ann, shard, v0, v1, v2 }
+}
+
+fn listed(by: TestClient) -> List<ReleaseView> {
+  json.decode<ReleaseList>(by.get("/realms/north/releases").body).releases
+}
+
+pub fn versions(by: TestClient) -> List<Text> { listed(by).map(release => release.version) }
+
+test "members list a realm's releases, newest first" {
+  with_server(() => {
+    North { lea, ann, shard, v0, v1, v2 } = set_up()
+    expect versions(ann) == [v2, v1, v0] and listed(ann).map(release => release.files) == [3, 3, 0]
+    expect listed(ann).map(release => release.packs.join(" ")) == ["base fair", "base", ""]
+    expect listed(ann).all(release => release.made_by == "lea")
+    expect not ann.get("/realms/north/releases").contains("restored_from")
+    expect shard.get("/realms/north/releases").status() == 401
+    expect ann.get("/realms/south/releases").status() == 404
+    expect ann.delete("/realms/north/releases/{v1}").status() == 403
+
+    scenarios.wait(1h)
+    expect set_stack(member("lou", "lead"), "north", []).status() == 200
+    expect lea.delete("/members/lou").status() == 204
+    expect listed(ann)[0].made_by == "lou"
+    times = listed(ann).filter_map(release => release.made_at)
+    expect times.size == 4 and 1h <= times[0] - times[1] < 61m
+  })
+}
+
+test "a game server reads any release that its realm keeps, and no other" {
+  with_server(() => {
+    North { lea, shard, v1, .. } = set_up()
+    expect shard.get("/realms/north/files/town/well").status() == 404
+    sent = shard.get("/realms/north/files/town/well?version={v1}")
+    expect sent.body == "dry" and sent.header("x-realm-version") == v1
+    town = shard.get("/realms/north/tree/town?version={v1}")
+    expect town.int_at("files.size") == 2
+    for i, path in ["town/inn", "town/well"] {
+      expect town.text_at("files.{i}.path") == path and town.text_at("files.{i}.pack") == "base"
+    }
+
+    main.add_realm(lea, "south", ["base"])
+    foreign = lea.get("/realms/south").text_at("version")
+    for route in ["files/sky", "tree", "origin/sky"] {
+      refusal = shard.get("/realms/north/{route}?version={foreign}")
+      expect refusal.status() == 409 and refusal.text_at("error") == "stale_version"
+      expect refusal.body == shard.get("/realms/north/{route}?version=made-up").body
+    }
+
+    expect lea.delete("/realms/north/releases/{foreign}").status() == 404
+  })
+}
+
+test "dropping a release frees the files that only it served" {
+  main.with_small_quota(uploaded_bytes, () => {
+    North { lea, ann, shard, v0, v1, v2 } = set_up()
+    refusal = lea.delete("/realms/north/releases/{v2}")
+    expect refusal.status() == 409 and refusal.text_at("error") == "release_active"
+    expect ann.delete("/packs/base/entries/town/well").status() == 204
+    expect put_entry(ann, "base", "sea = 1").text_at("error") == "over_quota"
+
+    expect lea.delete("/realms/north/releases/{v1}").status() == 204
+    expect put_entry(ann, "base", "sea = 123").status() == 201
+    expect lea.get("/realms/north").text_at("version") == v2 and versions(lea) == [v2, v0]
+    expect shard.get("/realms/north/files/sky?version={v1}").text_at("error") == "stale_version"
+    expect lea.delete("/realms/north/releases/{v1}").status() == 404
+  })
+}
+
+test "an eleventh release takes the oldest one's place, and a refusal doesn't" {
+  main.with_small_quota(uploaded_bytes, () => {
+    North { lea, ann, v1, v2, .. } = set_up()
+    expect ann.delete("/packs/base/entries/town/well").status() == 204
+    for _ in 0..8 { expect set_stack(lea, "north", ["base"]).status() == 200 }
+    kept = versions(lea)
+    expect kept.size == 10 and kept[8..] == [v2, v1]
+    expect set_stack(lea, "north", ["typo"]).status() == 422 and versions(lea) == kept
+    expect put_entry(ann, "base", "sea = 1").text_at("error") == "over_quota"
+
+    newest = set_stack(lea, "north", ["base"]).text_at("version")
+    expect versions(lea) == [newest] + kept[..9]
+    expect put_entry(ann, "base", "sea = 123").status() == 201
+  })
+}
