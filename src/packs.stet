@@ -30,7 +30,10 @@ data NewPack is Json { name: Name }
 
 fn create(caller: SignedIn<Text>, request: Request, new: NewPack) -> Response {
   database.write(request, caller, (state, tx) => {
-    if state.packs.has(new.name) { fail error.conflict("That name is in use.", code: "taken") }
+    if state.packs.has(new.name) or state.is_released(new.name) {
+      fail error.conflict("That name is in use.", code: "taken")
+    }
+
     version = tx.new_id()
     pack = Pack { owner: tx.user_id, version }
     state.packs.insert(new.name, pack)

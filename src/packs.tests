@@ -31,16 +31,22 @@ test "a lead hands a dismissed artist's pack to another" {
   })
 }
 
-test "its owner can delete a pack, unless a realm uses it" {
+test "its owner can delete a pack, unless a realm uses it, and its name waits for its releases" {
   with_server(() => {
     (lea, ann) = (first_lead(), member("ann"))
     for pack in ["base", "base2"] { add_pack(ann, pack, ["sky = blue"]) }
     add_realm(lea, "north", ["base"])
     expect ann.delete("/packs/base").text_at("error") == "pack_in_use"
 
+    version = lea.get("/realms/north").text_at("version")
     expect set_stack(lea, "north", []).status() == 200
     expect lea.delete("/packs/base").status() == 403
     expect ann.delete("/packs/base").status() == 204
+    for caller in [ann, lea] {
+      expect caller.post("/packs", `{"name":"base"}`).text_at("error") == "taken"
+    }
+
+    expect lea.delete("/realms/north/releases/{version}").status() == 204
     expect lea.post("/packs", `{"name":"base"}`).int_at("entries") == 0
     expect ann.get("/packs/base2/files/sky").body == "blue"
   })

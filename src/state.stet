@@ -46,6 +46,15 @@ pub fn State.is_in_use(self, pack: Str) -> Bool {
   @realms.all().values().any(realm => realm.active().packs.has(pack))
 }
 
+// Whether any kept release has this name in its stack, even if the pack has been deleted.
+pub fn State.is_released(self, pack: Str) -> Bool {
+  claim result == any name: Text {
+    @realms.row(name) is some(realm) and any release in realm.releases { release.packs.has(pack) }
+  }
+
+  @realms.all().values().any(realm => realm.releases.any(release => release.packs.has(pack)))
+}
+
 pub State is saved_state.Stored {
   keeps_members = true
   keeps_files = true
@@ -67,13 +76,21 @@ pub State is saved_state.Stored {
       tx.keeps_rule("only its owner changes a pack, and only a lead hands it over", only_own_packs)
     proved require kept_only_own_packs
 
-    // Otherwise someone else could take its name, and so its place in the stack.
     used_packs_stay = packs.all_changes(
       before.packs,
       (name, _, pack) => pack is not none or not after.is_in_use(name),
     )
     kept_used_packs_stay = tx.keeps_rule("a pack in an active stack isn't deleted", used_packs_stay)
     proved require kept_used_packs_stay
+
+    // Otherwise it would pass for the pack that the release was made from.
+    names_are_fresh = packs.all_changes(
+      before.packs,
+      (name, old_pack, _) => old_pack is not none or not before.is_released(name),
+    )
+    kept_names_are_fresh =
+      tx.keeps_rule("no new pack has a name that a kept release lists", names_are_fresh)
+    proved require kept_names_are_fresh
 
     only_own_entries =
       entries.all_changes(before.entries, ((pack, _), _, _) => before.is_owner(tx.user_id, pack))

@@ -191,3 +191,13 @@ test "a pack in an active stack isn't deleted" {
     state.packs.remove("live")
   }) == "a pack in an active stack isn't deleted"
 }
+
+test "no new pack has a name that a kept release lists" {
+  var before = world()
+  before.packs.remove("live")
+  expect broken_by(
+    "bo",
+    state => state.packs.put("live", Pack { owner: "bo", version: "2" }),
+    before: before,
+  ) == "no new pack has a name that a kept release lists"
+}
