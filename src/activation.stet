@@ -8,7 +8,7 @@ import ./history { Release, Stamp }
 import ./overlay { Layer, Overlay }
 import ./sheets { holds_just, served_row, TreeId }
 import ./state { State }
-import ./tree { Flaw, Hidden, is_tree_of, Served, Tree }
+import ./tree { Files, Flaw, Hidden, is_tree_of, Served, Tree }
 
 // The most entries that a stack's packs may hold, and the most paths that they may come to.
 pub const max_paths = 200_000
@@ -171,26 +171,25 @@ pub fn fingerprint(state: State, active: Release, packs: [Text]) -> Text {
 pub data Change { path: Text, before: Served?, after: Served? }
 
 // How `next` differs from a stored tree.
-pub fn changes(state: State, id: TreeId, next: Tree) -> List<Change> {
+pub fn changes(state: State, id: TreeId, next: Files) -> List<Change> {
   claim every change in result {
     change.before != change.after
       and change.before == served_row(state, id, change.path)
-      and change.after == next.served.get(change.path)
+      and change.after == next.get(change.path)
   }
 
   claim every path: Text {
-    served_row(state, id, path) == next.served.get(path)
-      or any change in result { change.path == path }
+    served_row(state, id, path) == next.get(path) or any change in result { change.path == path }
   }
 
   claim result.all_distinct(change => change.path)
 
-  gone = sheets.served_paths(state, id).filter(path => not next.served.has(path))
-  candidates = next.served.keys() + gone
+  gone = sheets.served_paths(state, id).filter(path => not next.has(path))
+  candidates = next.keys() + gone
   var found = List<Change>()
   prove candidates.all_distinct(path => path)
   for path in candidates {
-    change = Change { path, before: sheets.file_at(state, id, path), after: next.served.get(path) }
+    change = Change { path, before: sheets.file_at(state, id, path), after: next.get(path) }
     if change.before != change.after { found.push(change) }
   }
 

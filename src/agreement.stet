@@ -2,16 +2,17 @@
 import error
 import ./activation
 import ./history { Stamp }
-import ./preview { Preview, Proposal }
-import ./realms { NewStack }
+import ./preview { Preview }
+import ./realms { NewStack, Stack }
+import ./requests { Paging }
 import ./sheets
 import ./state { State }
 import ./tree { Flaw }
 
 type Verdict = accepted | flawed(Flaw) | refused(error.Error)
 
-fn previewed(state: State, realm: Str, proposal: Proposal) -> (Verdict, Preview?) {
-  seen = preview.preview_of(state, realm, proposal) catch e {
+fn previewed(state: State, realm: Str, packs: Stack, paging: Paging) -> (Verdict, Preview?) {
+  seen = preview.of_stack(state, realm, packs, paging) catch e {
     return match e {
       Flaw(flaw) => (:flawed(flaw), none)
       error.Error(refusal) => (:refused(refusal), none)
@@ -53,7 +54,8 @@ pub fn activation_agrees_with_preview(
   edit at_read: State,
   edit at_write: State,
   realm: Str,
-  proposal: Proposal,
+  packs: Stack,
+  paging: Paging,
   sends_fingerprint: Bool,
   stamp: Stamp,
 ) -> ProofOnly<Bool> fails nothing {
@@ -62,11 +64,8 @@ pub fn activation_agrees_with_preview(
 
   (at_read.packs, at_read.entries) = (copy at_preview.packs, copy at_preview.entries)
   (at_write.packs, at_write.entries) = (copy at_preview.packs, copy at_preview.entries)
-  (expected, seen) = previewed(at_preview, realm, proposal)
-  new = NewStack {
-    packs: proposal.packs,
-    preview: if sends_fingerprint { copy seen?.preview } else { none },
-  }
+  (expected, seen) = previewed(at_preview, realm, packs, paging)
+  new = NewStack { packs, preview: if sends_fingerprint { copy seen?.preview } else { none } }
 
   verdict = activated(at_read, edit at_write, realm, new, stamp)
   shown = seen else return proof_only(identical(verdict, expected))

@@ -17,6 +17,7 @@ pub data Release {
   files: Int? = none,
   made_at: Moment? = none,
   made_by: Text? = none,  // the lead's name
+  restored_from: Text? = none,
 }
 
 // What a new release gets from the change that makes it.

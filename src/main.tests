@@ -66,6 +66,10 @@ pub fn set_stack(by: TestClient, realm: Str, packs: List<Text>) -> Reply {
   by.put("/realms/{realm}/stack", json.object().put("packs", packs).finish())
 }
 
+pub fn restore(by: TestClient, realm: Str, version: Str) -> Reply {
+  by.put("/realms/{realm}/stack", json.object().put("release", version).finish())
+}
+
 pub fn add_realm(lead: TestClient, realm: Str, packs: List<Text>) {
   expect lead.post("/realms", json.object().put("name", realm).finish()).status() == 201
   expect set_stack(lead, realm, packs).status() == 200
@@ -137,6 +141,8 @@ fn set_up_team(name: Str) -> Customer {
 
   oldest = lead.get("/realms/{name}/releases").text_at("releases.2.version")
   _ = lead.delete("/realms/{name}/releases/{oldest}")
+  _ = lead.post("/realms/{name}/preview", json.object().put("release", version).finish())
+  _ = restore(lead, name, version)
   shard = keys.game_server(lead, name)
   Customer {
     people: [lead, artist, shard],

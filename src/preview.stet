@@ -1,4 +1,5 @@
-// Shows a lead what activating a stack would change, without changing anything.
+// Shows a lead what activating a stack or restoring a release would change, without changing
+// anything.
 import format { Flat }
 import json { Json }
 import server/http { Request, Response }
@@ -10,10 +11,11 @@ import ./history { Release }
 import ./origin { HopView, is_whole_way }
 import ./realms { Stack }
 import ./refusals
-import ./requests { PageSize }
-import ./sheets { holds_just, served_row, TreeId }
+import ./requests { PageSize, Paging }
+import ./rollback
+import ./sheets { serves_just, served_row, TreeId }
 import ./state { database, State }
-import ./tree { Flaw, Served, Tree }
+import ./tree { Files, Flaw, Served }
 
 pub fn add_routes(edit router: http.Router<Text>) {
   router.with(requests.whole_tree, group => { group.read("POST /realms/:realm/preview", preview) })
@@ -32,8 +34,9 @@ fn kind_of(change: Change) -> ChangeKind {
   }
 }
 
-pub data Proposal is Json {
-  packs: Stack,
+data Proposal is Json {
+  packs: Stack?,
+  release: Text?,
   from: Text = "",
   limit: PageSize = requests.usual_page_size,
 }
@@ -49,43 +52,78 @@ pub data Preview is Json {
   next: Text?,
 }
 
-// Only `preview_of` may refuse a stack, since agreement.stet's proof is of it.
+// Only `of_stack` and `of_release` may refuse a choice, since agreement.stet's proofs are of them.
 fn preview(_: Lead, request: Request, realm: Str, proposal: Proposal) -> Response {
+  choice = realms.choice_of(proposal.packs, proposal.release)
+  paging = Paging { from: proposal.from, limit: proposal.limit }
   database.read(request, state => {
-    seen = preview_of(state, realm, proposal) catch Flaw(flaw) { return refusals.of_flaw(flaw) }
+    seen = {
+      match choice {
+        :stack(packs) => of_stack(state, realm, packs, paging)
+        :release(version) => of_release(state, realm, version, paging)
+      }
+    } catch Flaw(flaw) {
+      return refusals.of_flaw(flaw)
+    }
+
     http.json_of(200, seen)
   })
 }
 
-pub fn preview_of(state: State, realm: Str, proposal: Proposal) -> Preview {
-  claim if succeeds {
-    state.realms.row(realm) is some(row) and every change in result.changes {
-      is_side_of(state, row.active().tree_in(realm), change.path, change.before)
-    }
+pub fn of_stack(state: State, realm: Str, packs: [Text], paging: Paging) -> Preview {
+  claim if succeeds { starts_from_active(state, realm, result) }
+  claim if succeeds and activation.combine(state, packs) returns combined {
+    foretells(result, combined.tree.served)
   }
 
-  claim if succeeds and activation.combine(state, proposal.packs) returns combined {
-    every activated: State {
-      every saved: TreeId {
-        if holds_just(activated, saved, combined.tree) { came_true(activated, saved, result) }
-      }
-    }
+  active = history.active(state, realm)
+  next = activation.combine(state, packs)
+  fingerprint = activation.fingerprint(state, active, packs)
+  compare(state, active.tree_in(realm), next.tree.served, fingerprint, paging)
+}
+
+pub fn of_release(state: State, realm: Str, version: Str, paging: Paging) -> Preview {
+  claim if succeeds { starts_from_active(state, realm, result) }
+  claim if succeeds and rollback.restorable(state, realm, version) returns release {
+    came_true(state, release.tree_in(realm), result)
   }
 
-  current = history.active(state, realm)
-  id = current.tree_in(realm)
-  next = activation.combine(state, proposal.packs)
-  changes = changes_to_show(state, id, next.tree)
+  active = history.active(state, realm)
+  next = sheets.files_of(state, rollback.restorable(state, realm, version).tree_in(realm))
+  compare(state, active.tree_in(realm), next, rollback.fingerprint(active, version), paging)
+}
+
+spec fn starts_from(state: State, id: TreeId, seen: Preview) -> Bool {
+  every change in seen.changes { is_side_of(state, id, change.path, change.before) }
+}
+
+spec fn starts_from_active(state: State, realm: Str, seen: Preview) -> Bool {
+  state.realms.row(realm) is some(row) and starts_from(state, row.active().tree_in(realm), seen)
+}
+
+// `seen` comes true in any stored tree that serves just `next`.
+spec fn foretells(seen: Preview, next: Files) -> Bool {
+  every activated: State {
+    every saved: TreeId {
+      if serves_just(activated, saved, next) { came_true(activated, saved, seen) }
+    }
+  }
+}
+
+fn compare(state: State, id: TreeId, next: Files, fingerprint: Str, paging: Paging) -> Preview {
+  claim starts_from(state, id, result) and foretells(result, next)
+
+  changes = changes_to_show(state, id, next)
   totals = Map.of(
     ChangeKind.all,
     kind => (Text(kind.name), changes.count(change => kind_of(change) == kind)),
   )
 
-  page = page_of(changes, proposal.from, proposal.limit)
+  page = page_of(changes, paging.from, paging.limit)
   Preview {
-    preview: activation.fingerprint(state, current, proposal.packs),
+    preview: fingerprint,
     totals,
-    changes: page.changes.map(change => view_of(state, id, next.tree, change)),
+    changes: page.changes.map(change => view_of(state, id, next, change)),
     next: page.next,
   }
 }
@@ -100,16 +138,15 @@ spec fn is_alias_of_listed(changes: [Change], file: Served?) -> Bool {
 
 // A stored file records only its first alias. Its origin also changes with that of the file that
 // the alias shows.
-fn changes_to_show(state: State, id: TreeId, next: Tree) -> List<Change> {
+fn changes_to_show(state: State, id: TreeId, next: Files) -> List<Change> {
   claim every change in result {
-    change.before == served_row(state, id, change.path)
-      and change.after == next.served.get(change.path)
+    change.before == served_row(state, id, change.path) and change.after == next.get(change.path)
   }
 
   claim every path: Text {
     lists(result, path)
-      == (served_row(state, id, path) != next.served.get(path)
-        or is_alias_of_listed(result, next.served.get(path)))
+      == (served_row(state, id, path) != next.get(path)
+        or is_alias_of_listed(result, next.get(path)))
   }
 
   claim result.all_distinct(change => change.path)
@@ -122,7 +159,7 @@ fn changes_to_show(state: State, id: TreeId, next: Tree) -> List<Change> {
       change.before != change.after or (change.after?.via is some(hop) and listed.has(hop.to))
     }
 
-    further = next.served.filter((path, file) => {
+    further = next.filter((path, file) => {
       file.via is some(hop) and listed.has(hop.to) and not listed.has(path)
     })
 
@@ -165,13 +202,13 @@ pub spec fn came_true(activated: State, id: TreeId, seen: Preview) -> Bool {
   every change in seen.changes { is_side_of(activated, id, change.path, change.after) }
 }
 
-fn view_of(state: State, id: TreeId, next: Tree, change: Change) -> ChangeView {
+fn view_of(state: State, id: TreeId, next: Files, change: Change) -> ChangeView {
   proved require change.before == served_row(state, id, change.path)
-  proved require change.after == next.served.get(change.path)
+  proved require change.after == next.get(change.path)
   claim result.path == change.path and is_side_of(state, id, result.path, result.before)
   claim every activated: State {
     every saved: TreeId {
-      if holds_just(activated, saved, next) {
+      if serves_just(activated, saved, next) {
         is_side_of(activated, saved, result.path, result.after)
       }
     }
@@ -182,7 +219,7 @@ fn view_of(state: State, id: TreeId, next: Tree, change: Change) -> ChangeView {
     path,
     change: kind_of(change),
     before: side_of(path, change.before, origin.hops_from(state, id, path)),
-    after: side_of(path, change.after, origin.follow(path, at => next.served.get(at)?.via)),
+    after: side_of(path, change.after, origin.follow(path, at => next.get(at)?.via)),
   }
 }
 

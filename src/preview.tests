@@ -15,7 +15,7 @@ fn accept(by: TestClient, packs: List<Text>, seen: Reply) -> Reply {
   by.put("/realms/north/stack", body.finish())
 }
 
-fn summary(seen: Reply) -> Text {
+pub fn summary(seen: Reply) -> Text {
   List
     .filled_by(seen.int_at("changes.size"), i => {
       "{seen.text_at("changes.{i}.path")} {seen.text_at("changes.{i}.change")}"

@@ -10,6 +10,7 @@ import ./history { Release, Stamp }
 import ./names { Name }
 import ./refusals
 import ./requests { Paging }
+import ./rollback
 import ./state { database, State }
 import ./sweep
 import ./tree { Flaw }
@@ -19,7 +20,7 @@ pub fn add_routes(edit router: http.Router<Text>) {
   router.read("GET /realms", list)
   router.read("GET /realms/:realm", show)
   router.with(requests.whole_tree, group => {
-    group.write("PUT /realms/:realm/stack", activate)
+    group.write("PUT /realms/:realm/stack", make_active)
     group.write("DELETE /realms/:realm", delete)
   })
 }
@@ -67,8 +68,41 @@ fn show(_: SignedIn<Text>, request: Request, realm: Str) -> RealmView {
 // The names of a stack's packs, from the bottom up.
 pub type Stack = List<Text> where it.size <= 256, "can have up to 256 packs"
 
-// With a `preview`, the stack is made active only if that preview is still exact.
-pub data NewStack is Json { packs: Stack, preview: Text? }
+// What a lead wants to make active.
+pub type Choice = stack(Stack) | release(Text)
+
+pub fn choice_of(packs: Stack?, release: Text?) -> Choice {
+  version = release else return :stack(error.check_field("packs", packs, "is needed"))
+  if packs is not none {
+    fail error.bad_request("Send either packs or a release, and not both.")
+  }
+
+  :release(version)
+}
+
+// With a `preview`, it's made active only if that preview is still exact.
+data Activation is Json { packs: Stack?, release: Text?, preview: Text? }
+
+fn make_active(lead: Lead, request: Request, realm: Str, sent: Activation) -> Response {
+  reply = match choice_of(sent.packs, sent.release) {
+    :stack(packs) => activate(lead, request, realm, NewStack { packs, preview: sent.preview })
+    :release(version) => restore(lead, request, realm, version, sent.preview)
+  }
+
+  sweep.finish(realm)
+  reply
+}
+
+fn check_preview(preview: Text?, fingerprint: Str) {
+  if preview is some(seen) and seen != fingerprint {
+    fail error.conflict(
+      "That preview is out of date, or is of another stack.",
+      code: "stale_preview",
+    )
+  }
+}
+
+pub data NewStack { packs: Stack, preview: Text? }
 
 pub type Attempt = sound(Frozen<Combined>) | flawed(Flaw) | refused(error.Error)
 
@@ -90,25 +124,17 @@ fn activate(lead: Lead, request: Request, realm: Str, new: NewStack) -> Response
   // The slow part comes first, since the store drops a change that holds other writers up for 10 s.
   // Only the change refuses, so that a repeat with an idempotency key gets its first reply.
   attempt = database.read(request, state => try_stack(state, new.packs))
-  reply = database.write(request, lead, (state, tx) => {
+  database.write(request, lead, (state, tx) => {
     // Nothing is combined here, unless `activation.activate` finds that a pack has changed.
     claim try_stack never called
 
-    active = change_stack(
-      edit state,
-      realm,
-      new,
-      attempt,
-      history.new_stamp(edit tx),
-    ) catch Flaw(flaw) {
+    stamp = history.new_stamp(edit tx)
+    active = change_stack(edit state, realm, new, attempt, stamp) catch Flaw(flaw) {
       return refusals.of_flaw(flaw)
     }
 
     http.json_of(200, view_of(state, realm, active))
   })
-
-  sweep.finish(realm)
-  reply
 }
 
 pub fn change_stack(
@@ -119,18 +145,35 @@ pub fn change_stack(
   stamp: Stamp,
 ) -> Release {
   current = history.active(state, realm)
-  if new.preview is some(seen) and seen != activation.fingerprint(state, current, new.packs) {
-    fail error.conflict(
-      "That preview is out of date, or is of another stack.",
-      code: "stale_preview",
-    )
-  }
-
+  check_preview(new.preview, activation.fingerprint(state, current, new.packs))
   match attempt {
     :sound(earlier) => activation.activate(edit state, realm, new.packs, earlier.value, stamp)
     :flawed(flaw) => fail flaw
     :refused(refusal) => fail refusal
   }
+}
+
+// Only `go_back` may refuse a release, since agreement.stet's proof is of it.
+fn restore(lead: Lead, request: Request, realm: Str, version: Str, preview: Text?) -> Response {
+  database.write(request, lead, (state, tx) => {
+    stamp = history.new_stamp(edit tx)
+    active = go_back(edit state, realm, version, preview, stamp) catch Flaw(flaw) {
+      return refusals.of_flaw(flaw)
+    }
+
+    http.json_of(200, view_of(state, realm, active))
+  })
+}
+
+pub fn go_back(
+  edit state: State,
+  realm: Str,
+  version: Str,
+  preview: Text?,
+  stamp: Stamp,
+) -> Release {
+  check_preview(preview, rollback.fingerprint(history.active(state, realm), version))
+  rollback.restore(edit state, realm, version, stamp)
 }
 
 fn delete(lead: Lead, request: Request, realm: Str) -> Response {

@@ -16,7 +16,14 @@ pub fn add_routes(edit router: http.Router<Text>) {
   })
 }
 
-data ReleaseView { version: Text, packs: List<Text>, files: Int, made_at: Moment?, made_by: Text? }
+data ReleaseView {
+  version: Text,
+  packs: List<Text>,
+  files: Int,
+  made_at: Moment?,
+  made_by: Text?,
+  restored_from: Text?,
+}
 
 data ReleaseList is Json { releases: List<ReleaseView> }
 
@@ -27,6 +34,7 @@ fn view_of(state: State, realm: Str, release: Release) -> ReleaseView {
     files: history.count_files(state, realm, release),
     made_at: release.made_at,
     made_by: release.made_by,
+    restored_from: release.restored_from,
   }
 }
 

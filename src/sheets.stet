@@ -6,7 +6,7 @@
 import server/store
 import ./paths
 import ./state { State }
-import ./tree { Hidden, Served, Tree }
+import ./tree { Files, Hidden, Served, Tree }
 
 pub type Rows<V: Copy + Owned> = store.Table<(Text, Text, Text), V>  // by realm, sheet and path
 pub type HiddenRows = store.Table<(Text, Text, Text, Text), Hidden>  // by those, and then pack
@@ -44,9 +44,13 @@ pub spec fn hidden_row(state: State, id: TreeId, path: Str, pack: Str) -> Hidden
   }
 }
 
+pub spec fn serves_just(state: State, id: TreeId, files: Files) -> Bool {
+  every path: Text { served_row(state, id, path) == files.get(path) }
+}
+
 // The stored tree has the rows of `tree`, and no others.
 pub spec fn holds_just(state: State, id: TreeId, tree: Tree) -> Bool {
-  (every path: Text { served_row(state, id, path) == tree.served.get(path) }) and every path: Text {
+  serves_just(state, id, tree.served) and every path: Text {
     every pack: Text {
       hidden_row(state, id, path, pack) == tree.hidden.get((path, pack))
     }
@@ -72,6 +76,17 @@ pub fn hidden_at(state: State, id: TreeId, path: Str, pack: Str) -> Hidden? {
   claim result == hidden_row(state, id, path, pack)
 
   state.hidden.get((id.realm, sheet_at(state, id, path), path, pack))
+}
+
+pub fn files_of(state: State, id: TreeId) -> Files {
+  claim serves_just(state, id, result)
+
+  var files = Files()
+  for path in served_paths(state, id) {
+    files[path] = file_at(state, id, path) else panic("that path is served")
+  }
+
+  files
 }
 
 pub fn served_paths(state: State, id: TreeId) -> List<Text> {

@@ -18,8 +18,10 @@ pub data Hop { pack: Text, alias: Text, to: Text }
 // Something that a pack would have served, and the higher entry that's in its way.
 pub data Hidden { kind: Kind, by_pack: Text, by_path: Text, by_kind: Kind }
 
+pub type Files = Map<Text, Served>  // by path
+
 pub type Tree {
-  pub readonly served: Map<Text, Served> = Map(),          // by path
+  pub readonly served: Files = Map(),
   pub readonly hidden: Map<(Text, Text), Hidden> = Map(),  // by path and pack
 }
 
@@ -45,9 +47,13 @@ pub fn combine(stack: Overlay, max_paths: Int) -> Tree {
   broken = dangling(tree.served, in_effect)
   if not broken.is_empty() { fail Flaw.dangling(broken) }
 
-  clashing = clashes.among(tree.served.map((path, _) => path[..]))
-  if not clashing.is_empty() { fail Flaw.case_clash(clashing.keys().sorted()) }
+  check_names(tree.served.map((path, _) => path[..]))
   tree
+}
+
+pub fn check_names(files: [Str]) {
+  clashing = clashes.among(files)
+  if not clashing.is_empty() { fail Flaw.case_clash(clashing.keys().sorted()) }
 }
 
 fn place_files(stack: Overlay) -> Tree {
