@@ -170,6 +170,19 @@ pub fn fingerprint(state: State, active: Release, packs: [Text]) -> Text {
 
 pub data Change { path: Text, before: Served?, after: Served? }
 
+// With `origin_changed`, the bytes stay the same, but come from another pack, upload or alias.
+pub type ChangeKind = added | removed | contents_changed | origin_changed
+
+pub fn kind_of(change: Change) -> ChangeKind {
+  before = change.before else return :added
+  after = change.after else return :removed
+  if before.asset.file.sha256 == after.asset.file.sha256 {
+    :origin_changed
+  } else {
+    :contents_changed
+  }
+}
+
 // How `next` differs from a stored tree.
 pub fn changes(state: State, id: TreeId, next: Files) -> List<Change> {
   claim every change in result {

@@ -5,11 +5,13 @@ import error
 import json { Json }
 import server/http { Request }
 import server/verbs { Verbs }
+import ./activation { ChangeKind }
+import ./catch_up
 import ./history { Release }
 import ./keys { Reader }
 import ./listing
 import ./origin { Origin }
-import ./requests { PageSize }
+import ./requests { PageSize, Paging }
 import ./sheets
 import ./state { database, State }
 import ./tree { Served }
@@ -20,6 +22,9 @@ pub fn add_routes(edit router: http.Router<Text>) {
     group.read("GET /realms/:realm/tree/*", list)
     group.stream("GET /realms/:realm/files/*", download)
     group.read("GET /realms/:realm/origin/*", explain)
+    group.with(requests.whole_tree, slow => {
+      slow.read("GET /realms/:realm/changes", list_changes)
+    })
   })
 }
 
@@ -47,6 +52,11 @@ pub fn file_view(path: Str, served: Served) -> FileView {
   }
 }
 
+// A cursor is a path in hex, so that it can go in a URL as it is.
+fn path_in_cursor(from: Str) -> Text {
+  error.check_field("from", codec.from_hex(from)?.into_text(), "must be a page's next")
+}
+
 data ListQuery is http.Query {
   version: Text?,
   recursive: Bool = false,
@@ -72,8 +82,7 @@ fn list(reader: Reader, request: Request, rest: http.Rest, query: ListQuery) -> 
     "{requests.path_in(http.Rest { text: rest.text.trim_suffix("/") })}/"
   }
 
-  // A cursor is a path in hex, so that it can go in a URL as it is.
-  from = error.check_field("from", codec.from_hex(query.from)?.into_text(), "must be a page's next")
+  from = path_in_cursor(query.from)
   wanted = listing.Wanted { prefix, from, limit: query.limit, recursive: query.recursive }
   database.read(request, state => folder_reply(state, reader.realm, query.version, wanted))
 }
@@ -126,4 +135,42 @@ fn explain(reader: Reader, request: Request, rest: http.Rest, query: AtVersion) 
 pub fn origin_reply(state: State, realm: Str, version: Text?, path: Str) -> Origin {
   release = release_to_read(state, realm, version)
   error.found(origin.explain(state, release.tree_in(realm), release, path))
+}
+
+data ChangesQuery is http.Query {
+  since: Text?,
+  version: Text?,
+  from: Text = "",
+  limit: PageSize = requests.usual_page_size,
+}
+
+pub data ChangeView { path: Text, change: ChangeKind, file: FileView? }
+pub data ChangesView is Json { version: Text, changes: List<ChangeView>, next: Text? }
+
+fn list_changes(reader: Reader, request: Request, query: ChangesQuery) -> ChangesView {
+  since = error.check_field("since", query.since, "is needed")  // An empty one is none too.
+  paging = Paging { from: path_in_cursor(query.from), limit: query.limit }
+  database.read(request, state => changes_reply(state, reader.realm, query.version, since, paging))
+}
+
+pub fn changes_reply(
+  state: State,
+  realm: Str,
+  version: Text?,
+  since: Str,
+  paging: Paging,
+) -> ChangesView {
+  first = release_to_read(state, realm, Text(since))
+  second = release_to_read(state, realm, version)
+  page =
+    catch_up.page(state, first.tree_in(realm), second.tree_in(realm), paging.from, paging.limit)
+  ChangesView {
+    version: second.version,
+    changes: page.changes.map(change => ChangeView {
+      path: change.path,
+      change: activation.kind_of(change),
+      file: change.after.map(file => file_view(change.path, file)),
+    }),
+    next: page.next.map(path => codec.hex(path)),
+  }
 }

@@ -140,6 +140,7 @@ fn set_up_team(name: Str) -> Customer {
   }
 
   oldest = lead.get("/realms/{name}/releases").text_at("releases.2.version")
+  _ = lead.get("/realms/{name}/changes?since={version}&version={version}&limit=1&from=61")
   _ = lead.delete("/realms/{name}/releases/{oldest}")
   _ = lead.post("/realms/{name}/preview", json.object().put("release", version).finish())
   _ = restore(lead, name, version)
@@ -156,7 +157,7 @@ fn set_up_team(name: Str) -> Customer {
       (shard, "/members/*"),
       (
         shard,
-        "/realms/* except /realms/:realm/tree/* /realms/:realm/files/* /realms/:realm/origin/*",
+        "/realms/* except /realms/:realm/tree/* /realms/:realm/files/* /realms/:realm/origin/* /realms/:realm/changes",
       ),
     ],
   }

@@ -5,7 +5,7 @@ import json { Json }
 import server/http { Request, Response }
 import server/verbs { Verbs }
 import ./accounts { Lead }
-import ./activation { Change }
+import ./activation { Change, ChangeKind, kind_of }
 import ./browse { FileView }
 import ./history { Release }
 import ./origin { HopView, is_whole_way }
@@ -19,19 +19,6 @@ import ./tree { Files, Flaw, Served }
 
 pub fn add_routes(edit router: http.Router<Text>) {
   router.with(requests.whole_tree, group => { group.read("POST /realms/:realm/preview", preview) })
-}
-
-// With `origin_changed`, the bytes stay the same, but come from another pack, upload or alias.
-type ChangeKind = added | removed | contents_changed | origin_changed
-
-fn kind_of(change: Change) -> ChangeKind {
-  before = change.before else return :added
-  after = change.after else return :removed
-  if before.asset.file.sha256 == after.asset.file.sha256 {
-    :origin_changed
-  } else {
-    :contents_changed
-  }
 }
 
 data Proposal is Json {

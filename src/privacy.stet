@@ -1,16 +1,22 @@
 // Proves that unreleased work makes no difference to what a game server is sent. Nothing calls this
 // code.
 import error
-import ./browse { FolderView }
+import ./browse { ChangesView, FolderView }
 import ./listing { Wanted }
 import ./origin { Origin }
+import ./requests { Paging }
 import ./state { State }
 import ./tree { Served }
 
 // Each route that a key may use. Add a case for each new one.
-pub type Read = tree(Wanted) | file(Text) | origin(Text)
+pub type Read = tree(Wanted) | file(Text) | origin(Text) | changes(since: Text, paging: Paging)
 
-type Outcome = folder(FolderView) | file(Text, Served) | origin(Origin) | refused(error.Error)
+type Outcome =
+  | folder(FolderView)
+  | file(Text, Served)
+  | origin(Origin)
+  | changes(ChangesView)
+  | refused(error.Error)
 
 fn outcome_of(state: State, realm: Str, version: Text?, asked: Read) -> Outcome {
   reply_to(state, realm, version, asked) catch refusal { :refused(refusal) }
@@ -24,6 +30,7 @@ fn reply_to(state: State, realm: Str, version: Text?, asked: Read) -> Outcome {
       :file(current, served)
     }
     :origin(path) => :origin(browse.origin_reply(state, realm, version, path))
+    :changes(since, paging) => :changes(browse.changes_reply(state, realm, version, since, paging))
   }
 }
 

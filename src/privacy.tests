@@ -45,3 +45,33 @@ test "a game server can't tell what's being worked on, or what other realms serv
     look_around(shard)
   })
 }
+
+test "no version shows a game server a withdrawn release, or another realm's" {
+  with_server(() => {
+    lea = first_lead()
+
+    // With ten files, the leak is stored as a patch of a sheet that stays.
+    add_pack(lea, "base")
+    for n in 0..each(1, 10) { expect put_entry(lea, "base", "{n} = old").status() == 201 }
+    add_realm(lea, "north", ["base"])
+    safe = lea.get("/realms/north").text_at("version")
+    shard = keys.game_server(lea, "north")
+
+    expect put_entry(lea, "base", "dragon = dragon").status() == 201
+    add_realm(lea, "north2", ["base"])
+    leaked = set_stack(lea, "north", ["base"]).text_at("version")
+    restored = main.restore(lea, "north", safe).text_at("version")
+    expect shard.get("/realms/north/changes?since={leaked}").contains("dragon")
+    expect lea.delete("/realms/north/releases/{leaked}").status() == 204
+
+    versions = [safe, leaked, restored, lea.get("/realms/north2").text_at("version")]
+    for since in versions {
+      for version in versions {
+        for route in ["tree", "files/dragon", "origin/dragon", "changes"] {
+          reply = shard.get("/realms/north/{route}?since={since}&version={version}")
+          expect not reply.contains("dragon")
+        }
+      }
+    }
+  })
+}

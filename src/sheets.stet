@@ -123,6 +123,19 @@ pub fn first_served(state: State, id: TreeId, from: Str) -> Text? {
   }
 }
 
+// The first path that isn't before `from`, and where the two trees may serve different files.
+pub fn first_to_compare(state: State, one: TreeId, other: TreeId, from: Str) -> Text? {
+  if one == other { return none }
+  if one.realm == other.realm and one.base == other.base {
+    return first_in(state.patched, one.realm, one.patch, other.patch, from)
+  }
+
+  earlier(
+    first_in(state.served, one.realm, one.base, one.patch, from),
+    first_in(state.served, other.realm, other.base, other.patch, from),
+  )
+}
+
 // The first path that isn't before `from`, and has a row in `one` sheet or the `other`.
 fn first_in<V: Copy + Owned>(rows: Rows<V>, realm: Str, one: Str, other: Str, from: Str) -> Text? {
   found = seek(rows, realm, one, from)
