@@ -34,6 +34,15 @@ def clash_has_to_go_before_an_activation():
     call("PUT", "/realms/north/stack", {"packs": ["base"]})
 
 
+def clashing_release_is_kept_but_not_restored():
+    kept = call("GET", "/realms/north/releases")
+    refusal = call("PUT", "/realms/north/stack", {"release": VERSION}, 422)
+    assert (refusal["error"], refusal["paths"]) == ("case_clash", ["Town", "town"])
+    assert call("POST", "/realms/north/preview", {"release": VERSION}, 422) == refusal
+    assert call("GET", "/realms/north/releases") == kept
+    serves_what_it_did()
+
+
 def device_name_stays_until_deleted():
     assert call("PUT", "/packs/base/files/nul.png", b"new", 400)["error"] == "bad_path"
     assert call("GET", "/realms/north/files/nul.png") == b"nul.png"
@@ -49,7 +58,9 @@ try:
     headers["authorization"] = "Bearer " + call("POST", "/login", LOGIN)["token"]
     serves_what_it_did()
     keys_name_their_creators()
+    clashing_release_is_kept_but_not_restored()
     clash_has_to_go_before_an_activation()
+    clashing_release_is_kept_but_not_restored()
     device_name_stays_until_deleted()
 finally:
     server.kill()
