@@ -1,3 +1,4 @@
+import tasks
 import server/scenarios { TestClient }
 import ./keys
 import ./main { add_pack, first_lead, member, put_entry, set_stack, with_server }
@@ -100,5 +101,30 @@ test "an eleventh release takes the oldest one's place, and a refusal doesn't" {
     newest = set_stack(lea, "north", ["base"]).text_at("version")
     expect versions(lea) == [newest] + kept[..9]
     expect put_entry(ann, "base", "sea = 123").status() == 201
+  })
+}
+
+test "whatever fails, a release is kept whole, or is dropped and has its files freed" {
+  set_time_limit(5m)
+  with_server(() => {
+    North { lea, ann, shard, v0, v1, .. } = set_up()
+    expect ann.delete("/packs/base/entries/town/well").status() == 204
+    replies = simulate(() => tasks.map_index(2, i => {
+      if i == 0 {
+        lea.delete("/realms/north/releases/{v1}")
+      } else {
+        main.restore(lea, "north", v0)
+      }
+    }))
+
+    scenarios.wait(2m)  // A sweep that failed is tried again within a minute.
+    is_dropped = not versions(lea).has(v1)
+    if replies[0].end is :status(204) { expect is_dropped }
+    expect scenarios.count_files_containing("dry") == if is_dropped { 0 } else { 1 }
+    expect (shard.get("/realms/north/files/town/well?version={v1}").body == "dry") != is_dropped
+
+    is_restored = listed(lea)[0].restored_from == v0
+    if replies[1].end is :status(200) { expect is_restored }
+    expect shard.get("/realms/north/files/sky").status() == if is_restored { 404 } else { 200 }
   })
 }

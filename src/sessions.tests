@@ -6,8 +6,10 @@ import random
 import sha256
 import server/scenarios { Reply, TestClient }
 import ./entry { Entry, Kind }
+import ./keys
 import ./model
 import ./overlay { Layer }
+import ./releases
 import ./tree { Hidden, Hop }
 import ./main { add_pack, add_realm, first_lead, put_entry, set_stack, with_server }
 
@@ -253,5 +255,115 @@ test "a preview lists just the files that will come from elsewhere, or by other 
 
     // The test would say little if its chains were short.
     expect before.any((_, side) => side.aliases.size >= 3)
+  })
+}
+
+// What a release answered while it was active, with its version left out, and its files' bytes.
+data Snapshot { version: Text, answers: List<Text>, contents: Map<Text, Text> }
+
+data Update { path: Text, change: Text, file: File? }
+data Updates is Json { version: Text, changes: List<Update>, next: Text? }
+
+fn answers_of(client: TestClient, version: Str, query: Str) -> List<Text> {
+  var routes: List<Text> = ["tree?", "tree?recursive=true&"]
+  for path in some_paths {
+    for route in ["tree", "files", "origin"] { routes.push("{route}/{path}?") }
+  }
+
+  routes.map(route => client.get("/realms/north/{route}{query}").body.replace(version, ""))
+}
+
+fn snapshot(client: TestClient) -> Snapshot {
+  listed = client.get("/realms/north/tree?recursive=true")
+  (version, files) = (listed.text_at("version"), json.decode<Folder>(listed.body).files)
+  contents = Map.of(files, file => (file.path, client.get("/realms/north/files/{file.path}").body))
+  Snapshot { version, answers: answers_of(client, version, ""), contents }
+}
+
+// What a game server has once it has applied the changes to its copy of `first`.
+fn caught_up(shard: TestClient, first: Snapshot, version: Str, limit: Int) -> Map<Text, Text> {
+  var contents = first.contents, from: Text? = "", last = Text("")
+  while from is some(cursor) {
+    query = "since={first.version}&version={version}&limit={limit}&from={cursor}"
+    page = json.decode<Updates>(shard.get("/realms/north/changes?{query}").body)
+    expect page.version == version and (page.next is none or page.changes.size == limit)
+    for Update { path, change, file } in page.changes {
+      had = contents.swap_remove(path)
+      expect last < path and (had is none) == (change == "added")
+      expect (file is none) == (change == "removed")
+      if file is not none {
+        contents[path] = shard.get("/realms/north/files/{path}?version={version}").body
+      }
+
+      expect contents.get(path) != had
+      last = path
+    }
+
+    from = page.next
+  }
+
+  contents
+}
+
+fn check_restore(lead: TestClient, wanted: Snapshot, edit tally: Tally) {
+  body = json.object().put("release", wanted.version)
+  preview = json.decode<Preview>(lead.post("/realms/north/preview", body.finish()).body)
+  check_kinds(preview, edit tally)
+  var expected = served_sides(lead)
+  apply(preview, edit expected)
+
+  restored = lead.put("/realms/north/stack", body.put("preview", preview.preview).finish())
+  expect served_sides(lead) == expected and restored.int_at("files") == expected.size
+  expect answers_of(lead, restored.text_at("version"), "") == wanted.answers
+}
+
+test "through edits, restores and drops, releases answer as they did, and changes lead between them"
+    with scenarios {
+  set_time_limit(5m)
+
+  // With many files that never change, most releases are stored as patches.
+  still = each(0, 30)
+  with_server(() => {
+    lea = first_lead()
+    for pack in pack_names + ["still"] { add_pack(lea, pack) }
+    for n in 0..still {
+      expect put_entry(lea, "still", "{n} = still:{n}:").status() == 201
+    }
+
+    expect lea.post("/realms", `{"name":"north"}`).status() == 201
+    shard = keys.game_server(lea, "north")
+
+    var rng = random.new(1), kept: List<Snapshot> = [snapshot(shard)], tally = Tally()
+    var packs: Packs = Map.of(pack_names, pack => (pack, Map()))
+    for round in 0..100 {
+      for i in 0..3 { edit_a_pack(lea, edit rng, edit packs, "{round}.{i}") }
+      (action, chosen) = (rng.below(6), rng.below(kept.size))
+      if action == 0 and chosen > 0 {
+        expect lea.delete("/realms/north/releases/{kept.remove(chosen).version}").status() == 204
+        tally.increment("withdrawn")
+      } else if action <= 2 {
+        check_restore(lea, kept[chosen], edit tally)
+        kept.insert(0, snapshot(shard))
+      } else {
+        var stack = copy pack_names
+        rng.shuffle(edit stack)
+        stack.truncate(1 + rng.below(4))
+        expect put_entry(lea, "still", "c = still:c:{rng.below(2)}").status() < 300
+        status = set_stack(lea, "north", stack + ["still"]).status()
+        if status != 422 { kept.insert(0, snapshot(shard)) }
+      }
+
+      if kept.size > 10 { tally.increment("outlived") }
+      kept.truncate(10)
+      expect releases.versions(lea) == kept.map(release => release.version)
+      for release in kept {
+        expect answers_of(shard, release.version, "version={release.version}") == release.answers
+        first = kept[rng.below(kept.size)]
+        expect caught_up(shard, first, release.version, limit: 1 + round % 3) == release.contents
+      }
+    }
+
+    // There are four kinds of change, and two ways for a release to go.
+    expect tally.size == 6 and tally.all((_, count) => count >= 3)
   })
 }
