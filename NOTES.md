@@ -43,3 +43,4 @@
 - A deleted pack's name can't be used again, even by its last owner, while a kept release of any realm lists it.
 - A file counts once against its uploader's quota while a pack holds it or a kept release serves it. One that a release only hides doesn't count.
 - Only the first lead can dismiss another lead. A dismissed member's packs stay, and the keys that they made go on working.
+- A request that drops releases frees their quota before it replies. If that takes over 20 s, as it may when a realm of the largest releases is deleted, or if the server crashes, the rest is freed in the background.

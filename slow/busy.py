@@ -106,19 +106,20 @@ def nobody_waits_for_combining(packs):
             activate(stack, status)
 
 
-server = start()
-try:
-    headers["authorization"] = "Bearer " + call("POST", "/login", LOGIN)["token"]
-    for realm in ["north", "south"]:
-        call("POST", "/realms", {"name": realm}, 201)
-    call("POST", "/packs", {"name": "draft"}, 201)
-    call(*UPLOAD, 201)
-    call(*MARK, 201)
-    call(*RESTACK)
-    requests_outlast_activations()
-    with timed("fill four packs"), ProcessPoolExecutor(4, forks) as fillers:
-        full_packs = list(fillers.map(add_full_pack, range(4)))
-    nobody_waits_for_combining(full_packs)
-    activations_outlast_requests(full_packs)
-finally:
-    server.kill()
+if __name__ == "__main__":
+    server = start()
+    try:
+        headers["authorization"] = "Bearer " + call("POST", "/login", LOGIN)["token"]
+        for realm in ["north", "south"]:
+            call("POST", "/realms", {"name": realm}, 201)
+        call("POST", "/packs", {"name": "draft"}, 201)
+        call(*UPLOAD, 201)
+        call(*MARK, 201)
+        call(*RESTACK)
+        requests_outlast_activations()
+        with timed("fill four packs"), ProcessPoolExecutor(4, forks) as fillers:
+            full_packs = list(fillers.map(add_full_pack, range(4)))
+        nobody_waits_for_combining(full_packs)
+        activations_outlast_requests(full_packs)
+    finally:
+        server.kill()

@@ -104,6 +104,22 @@ test "an eleventh release takes the oldest one's place, and a refusal doesn't" {
   })
 }
 
+test "a deletion succeeds even if its sweep outlasts the request, and the job finishes that" {
+  with_server(() => {
+    North { lea, ann, .. } = set_up()
+    expect ann.delete("/packs/base/entries/town/well").status() == 204
+    for _ in 0..7 { expect set_stack(lea, "north", ["base"]).status() == 200 }
+    scenarios.set_disk_fault(:slow(8s))
+    expect lea.delete("/realms/north").status() == 204
+    expect not scenarios.stored_rows("sweeps").is_empty()
+
+    scenarios.set_disk_fault(:ok)
+    scenarios.wait(2m)
+    expect scenarios.stored_rows("sweeps").is_empty()
+      and scenarios.count_files_containing("dry") == 0
+  })
+}
+
 test "whatever fails, a release is kept whole, or is dropped and has its files freed" {
   set_time_limit(5m)
   with_server(() => {

@@ -1,5 +1,6 @@
 // Removes the rows that dropped releases leave, which frees their files. There can be too many for
 // one change, so the change that drops a release only schedules this.
+import tasks
 import server/http
 import server/jobs
 import server/rules
@@ -8,7 +9,11 @@ import ./history
 import ./sheets { TreeId }
 import ./state { database, State }
 
-const batch_size = 10_000
+// A step takes this many rows from each of three tables, so that other writers hardly wait.
+const batch_size = 2_000
+
+// Ten of the largest trees take longer than a client may wait.
+const max_reply_delay = 20s
 
 // When each sheet's next step is due, by realm and sheet.
 pub type Sweeps = store.Table<(Text, Text), Moment, store.InMemory, SweepIndexes>
@@ -27,12 +32,14 @@ pub fn schedule(edit sweeps: Sweeps, dropped: TreeId) {
 
 // A route that may drop a release calls this before it replies, so that the quota is free by then.
 pub fn finish(realm: Str) {
+  // The route's own change is saved whatever happens here, and the job will do the rest.
+  tasks.limit_waits(max_reply_delay, () => sweep_realm(realm)) catch _ {}
+}
+
+fn sweep_realm(realm: Str) {
   for key in database.state().sweeps.keys_in(:under(realm)) {
     while database.state().sweeps.has(key) {
-      // The route's own change is saved whatever happens here, and the job will do the rest.
-      database.change(rules.no_caller(), (state, _) => step(edit state, key.0, key.1)) catch _ {
-        return
-      }
+      database.change(rules.no_caller(), (state, _) => step(edit state, key.0, key.1))
     }
   }
 }
