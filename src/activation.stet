@@ -77,16 +77,14 @@ pub fn activate(
   }
 
   claim if succeeds {
-    state.realms.row(realm)?.active() == result
+    history.is_added(old state, state, realm, result)
       and result.packs == packs
       and result.version == stamp.version
   }
 
   claim if succeeds { is_activated(old state, state, result.tree_in(realm), packs) }
-  claim every other: TreeId {
-    other.realm == realm or sheets.has_same_rows(old state, state, other)
-  }
-
+  claim sheets.spares_releases(old state, state)
+  claim if succeeds { not sheets.is_used(old state, stamp.version) }
   claim if fails { identical(state, old state) }
 
   if is_current(state, packs, earlier.layers) {
@@ -97,13 +95,12 @@ pub fn activate(
 }
 
 fn install(edit state: State, realm: Str, packs: [Text], next: Tree, stamp: Stamp) -> Release {
-  base = state.realms.get(realm)?.active().base else stamp.version
-  saved = sheets.save(edit state, realm, base, stamp.version, next)
+  base = state.realms.get(realm)?.active().tree_in(realm).base else stamp.version
+  saved = sheets.save(edit state, base, stamp.version, next)
   release = Release {
     version: stamp.version,
     packs,
-    base: saved.base,
-    patch: saved.patch,
+    tree: saved,
     files: next.served.size,
     made_at: stamp.made_at,
     made_by: stamp.made_by,

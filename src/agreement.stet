@@ -1,4 +1,4 @@
-// Proves that an activation does just what its preview said. Nothing calls this code.
+// Proves that an activation or a restore does just what its preview said. Nothing calls this code.
 import error
 import ./activation
 import ./history { Stamp }
@@ -76,4 +76,58 @@ pub fn activation_agrees_with_preview(
       and sheets.holds_just(at_write, active.tree_in(realm), combined.tree)
       and preview.came_true(at_write, active.tree_in(realm), shown)
   )
+}
+
+// The same for a restore, whatever has happened to the packs since its preview.
+pub fn restore_agrees_with_preview(
+  edit state: State,
+  later: State,
+  realm: Str,
+  version: Str,
+  paging: Paging,
+  sends_fingerprint: Bool,
+  stamp: Stamp,
+) -> ProofOnly<Bool> fails nothing {
+  claim result
+
+  (expected, seen) = previewed_release(state, realm, version, paging)
+  (state.packs, state.entries) = (copy later.packs, copy later.entries)
+  fingerprint = if sends_fingerprint { copy seen?.preview } else { none }
+  verdict = restored(edit state, realm, version, fingerprint, stamp)
+  shown = seen else return proof_only(identical(verdict, expected))
+  active = history.active(state, realm) catch _ { return proof_only(false) }
+  proof_only(verdict is :accepted and preview.came_true(state, active.tree_in(realm), shown))
+}
+
+fn previewed_release(
+  state: State,
+  realm: Str,
+  version: Str,
+  paging: Paging,
+) -> (Verdict, Preview?) {
+  seen = preview.of_release(state, realm, version, paging) catch e {
+    return match e {
+      Flaw(flaw) => (:flawed(flaw), none)
+      error.Error(refusal) => (:refused(refusal), none)
+    }
+  }
+
+  (:accepted, seen)
+}
+
+fn restored(
+  edit state: State,
+  realm: Str,
+  version: Str,
+  fingerprint: Text?,
+  stamp: Stamp,
+) -> Verdict {
+  _ = realms.go_back(edit state, realm, version, fingerprint, stamp) catch e {
+    return match e {
+      Flaw(flaw) => :flawed(flaw)
+      error.Error(refusal) => :refused(refusal)
+    }
+  }
+
+  :accepted
 }

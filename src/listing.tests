@@ -17,10 +17,10 @@ fn tree_with(files: [Text]) -> tree.Tree {
 
 fn serving(files: [Text], base: [Text]) -> (State, TreeId) {
   var state = State {}
-  _ = sheets.save(edit state, "north", "0", "0", tree_with(base))
-  id = sheets.save(edit state, "north", "0", "1", tree_with(files))
-  for (realm, sheet) in [("nort", "1"), ("north2", "1"), ("north", ""), ("north", "10")] {
-    _ = sheets.save(edit state, realm, sheet, sheet, tree.tree_of(["p: a/other = 1"]))
+  _ = sheets.save(edit state, "0", "0", tree_with(base))
+  id = sheets.save(edit state, "0", "1", tree_with(files))
+  for sheet in ["", "00", "10", "2"] {
+    _ = sheets.save(edit state, sheet, sheet, tree.tree_of(["p: a/other = 1"]))
   }
 
   (state, id)

@@ -2,9 +2,11 @@
 // code.
 import error
 import ./browse { ChangesView, FolderView }
+import ./history
 import ./listing { Wanted }
 import ./origin { Origin }
 import ./requests { Paging }
+import ./sheets { served_row }
 import ./state { State }
 import ./tree { Served }
 
@@ -60,9 +62,11 @@ pub proof fn other_realms_change_no_download(
   path: Text,
 ) {
   require one.realms.row(realm) == other.realms.row(realm)
-  require every sheet: Text {
-    identical(one.served.row((realm, sheet, path)), other.served.row((realm, sheet, path)))
-      and one.patched.row((realm, sheet, path)) == other.patched.row((realm, sheet, path))
+  require every release in history.releases_of(one, realm) {
+    identical(
+      served_row(one, release.tree_in(realm), path),
+      served_row(other, release.tree_in(realm), path),
+    )
   }
 
   claim identical(

@@ -4,8 +4,9 @@ import server/store
 import ./accounts { lead_rank }
 import ./activation
 import ./entry { Entry }
-import ./history { Realm, Release }
+import ./history { Realm, RealmIndexes, Release }
 import ./paths
+import ./rollback
 import ./sheets
 import ./sweep
 import ./tree { Served }
@@ -14,19 +15,16 @@ import ./tree { Served }
 pub data Pack { owner: Text, version: Text }
 
 pub type State {
-  pub packs: store.Table<Text, Pack> = store.Table(),             // by name
+  pub packs: store.Table<Text, Pack> = store.Table(),  // by name
   pub entries: store.Table<(Text, Text), Entry> = store.Table(),  // by pack and path
-  pub realms: store.Table<Text, Realm> = store.Table(),           // by name
+  pub realms: store.Table<Text, Realm, store.InMemory, RealmIndexes> = store.Table(),  // by name
   pub served: sheets.Rows<Served> = store.Table(),
   pub hidden: sheets.HiddenRows = store.Table(),
   pub patched: sheets.Rows<()> = store.Table(),  // the paths where a patch replaces its base
   pub sweeps: sweep.Sweeps = store.Table(),
 }
 
-pub State is store.Tables {
-  served as store.key_version(2, by: sheets.inherit_served)
-  hidden as store.key_version(2, by: sheets.inherit_hidden)
-}
+pub State is store.Tables
 
 pub const database = saved_state.Database<State>.new()
 
@@ -131,15 +129,15 @@ pub State is saved_state.Stored {
     )
     proved require kept_apart
 
-    rows_are_fixed = served.all_changes(before.served, ((realm, sheet, path), _, row) => {
-      may_change_row(before, after, realm, sheet, is_removed: row is none)
-        or (row is none and not sheets.is_read(before, realm, sheet, path))
+    rows_are_fixed = served.all_changes(before.served, ((sheet, path), _, row) => {
+      may_change_row(before, after, sheet, is_removed: row is none)
+        or (row is none and not sheets.is_read(before, sheet, path))
     })
-      and hidden.all_changes(before.hidden, ((realm, sheet, _, _), _, row) => {
-        may_change_row(before, after, realm, sheet, is_removed: row is none)
+      and hidden.all_changes(before.hidden, ((sheet, _, _), _, row) => {
+        may_change_row(before, after, sheet, is_removed: row is none)
       })
-      and patched.all_changes(before.patched, ((realm, sheet, _), _, row) => {
-        may_change_row(before, after, realm, sheet, is_removed: row is none)
+      and patched.all_changes(before.patched, ((sheet, _), _, row) => {
+        may_change_row(before, after, sheet, is_removed: row is none)
       })
 
     kept_rows_are_fixed = tx.keeps_rule(
@@ -168,13 +166,13 @@ pub State is saved_state.Stored {
     sweeps_start = realms.all_changes(before.realms, (name, _, _) => {
       kept = history.releases_of(after, name)
       history.releases_of(before, name).all(release => {
-        kept.has(release)
-          or (sweeps.has((name, release.base)) and sweeps.has((name, release.patch)))
+        id = release.tree_in(name)
+        kept.has(release) or (sweeps.has((name, id.base)) and sweeps.has((name, id.patch)))
       })
     })
 
-    sweeps_finish = sweeps.all_changes(before.sweeps, ((realm, sheet), _, due) => {
-      due is not none or sheets.is_used(after, realm, sheet) or sheets.is_blank(after, realm, sheet)
+    sweeps_finish = sweeps.all_changes(before.sweeps, ((_, sheet), _, due) => {
+      due is not none or sheets.is_used(after, sheet) or sheets.is_blank(after, sheet)
     })
 
     kept_swept =
@@ -189,14 +187,18 @@ pub State is saved_state.Stored {
     kept_no_rows_are_left = tx.keeps_rule("a deleted pack leaves nothing behind", packs_go_whole)
     proved require kept_no_rows_are_left
 
-    // No route can change a realm in any other way than to make it serve just its stack's tree. So
-    // none can make a stack active whose aliases loop or dangle. This is proved, and never runs.
+    // These two are proved, and never run.
     if not tx.skips_proof {
+      // No route changes what a kept release serves or hides.
+      proved require sheets.spares_releases(before, after)
+
+      // No route makes a release but from its stack's tree, or from a kept release. So none can
+      // make a stack active whose aliases loop or dangle, or whose names clash.
       proved require every name: Text {
         every release: Release {
-          if after.keeps(name, release) {
-            is_untouched(before, after, name, release)
-              or activation.is_activated(before, after, release.tree_in(name), release.packs)
+          if after.keeps(name, release) and not before.keeps(name, release) {
+            activation.is_activated(before, after, release.tree_in(name), release.packs)
+              or rollback.is_restored(before, name, release)
           }
         }
       }
@@ -208,12 +210,8 @@ pub spec fn State.keeps(self, name: Str, release: Release) -> Bool {
   @realms.row(name) is some(realm) and realm.releases.has(release)
 }
 
-spec fn is_untouched(before: State, after: State, realm: Str, release: Release) -> Bool {
-  before.keeps(realm, release) and sheets.has_same_rows(before, after, release.tree_in(realm))
-}
-
-fn may_change_row(before: State, after: State, realm: Str, sheet: Str, is_removed: Bool) -> Bool {
-  not sheets.is_used(before, realm, sheet) and (is_removed or sheets.is_used(after, realm, sheet))
+fn may_change_row(before: State, after: State, sheet: Str, is_removed: Bool) -> Bool {
+  not sheets.is_used(before, sheet) and (is_removed or sheets.is_used(after, sheet))
 }
 
 // Whether a pack or a realm was made, deleted or given a later version. Each id from `tx.new_id()`

@@ -16,7 +16,7 @@ fn hidden_file() -> Hidden {
 }
 
 fn release_of(version: Str) -> Release {
-  Release { version, packs: ["live"], base: version, patch: version, files: 1 }
+  Release { version, packs: ["live"], tree: sheets.TreeId { base: version, patch: version } }
 }
 
 // Ann owns the packs "base" and "live", and the realm "north" serves the second.
@@ -25,8 +25,8 @@ fn world() -> State {
   for pack in ["base", "live"] { state.packs.put(pack, Pack { owner: "ann", version: "1" }) }
   state.entries.put(("live", "sky"), :file(asset()))
   state.realms.put("north", Realm { releases: [release_of("1")] })
-  state.served.put(("north", "1", "sky"), served_file())
-  state.hidden.put(("north", "1", "sea", "live"), hidden_file())
+  state.served.put(("1", "sky"), served_file())
+  state.hidden.put(("1", "sea", "live"), hidden_file())
   state
 }
 
@@ -87,18 +87,18 @@ type RealmEdit = add_file | swap_file | drop_file | add_note | drop_note | patch
 fn edit_north(edit state: State, how: RealmEdit, version: Str) {
   _ = state.realms.update("north", row => { row.releases[0].version = version })
   match how {
-    :add_file => state.served.put(("north", "1", "sun"), served_file())
-    :swap_file => state.served.put(("north", "1", "sky"), served_file("base"))
-    :drop_file => state.served.remove(("north", "1", "sky"))
-    :add_note => state.hidden.put(("north", "1", "sky", "live"), hidden_file())
-    :drop_note => state.hidden.remove(("north", "1", "sea", "live"))
-    :patch_over => state.patched.put(("north", "1", "sky"), ())
+    :add_file => state.served.put(("1", "sun"), served_file())
+    :swap_file => state.served.put(("1", "sky"), served_file("base"))
+    :drop_file => state.served.remove(("1", "sky"))
+    :add_note => state.hidden.put(("1", "sky", "live"), hidden_file())
+    :drop_note => state.hidden.remove(("1", "sea", "live"))
+    :patch_over => state.patched.put(("1", "sky"), ())
     :restack => _ = state.realms.update("north", row => row.releases[0].packs.push("base"))
   }
 }
 
 fn release_north(edit state: State) {
-  state.served.put(("north", "2", "sun"), served_file())
+  state.served.put(("2", "sun"), served_file())
   history.add(edit state, "north", release_of("2"))
 }
 
@@ -133,14 +133,14 @@ const fixed_rows = "a release's rows are written with it, and stay while it's ke
 test "a kept release's rows don't change, whatever the realm's version" {
   (how, version) = (each(RealmEdit.all.filter(kind => kind != :restack)), each("0", "1", "2"))
   expect broken_by("lea", state => edit_north(edit state, how, version), :lead) == fixed_rows
-  expect not is_allowed("ann", state => state.served.remove(("north", "1", "sky")))
-  expect not is_allowed("ann", state => state.hidden.remove(("north", "1", "sea", "live")))
+  expect not is_allowed("ann", state => state.served.remove(("1", "sky")))
+  expect not is_allowed("ann", state => state.hidden.remove(("1", "sea", "live")))
 }
 
 test "one realm's new version doesn't excuse a change under another name" {
   expect broken_by("lea", state => {
     release_north(edit state)
-    state.served.put(("south", "2", "sky"), served_file())
+    state.served.put(("south", "sky"), served_file())
   }, :lead) == fixed_rows
 }
 
@@ -162,8 +162,8 @@ test "a deleted realm leaves nothing behind" {
   (drops_file, drops_note) = (each(true, false), each(true, false))
   broken = broken_by("", state => {
     state.sweeps.remove(("north", "1"))
-    if drops_file { state.served.remove(("north", "1", "sky")) }
-    if drops_note { state.hidden.remove(("north", "1", "sea", "live")) }
+    if drops_file { state.served.remove(("1", "sky")) }
+    if drops_note { state.hidden.remove(("1", "sea", "live")) }
   }, before: deleted)
 
   expect (broken == "") == (drops_file and drops_note)

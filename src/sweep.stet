@@ -5,7 +5,6 @@ import server/http
 import server/jobs
 import server/rules
 import server/store
-import ./history
 import ./sheets { TreeId }
 import ./state { database, State }
 
@@ -25,9 +24,9 @@ pub SweepIndexes is store.Indexes<(Text, Text), Moment> {
 }
 
 // It's due at once, even if the clock is set back.
-pub fn schedule(edit sweeps: Sweeps, dropped: TreeId) {
-  sweeps.put((dropped.realm, dropped.base), Moment.epoch())
-  sweeps.put((dropped.realm, dropped.patch), Moment.epoch())
+pub fn schedule(edit sweeps: Sweeps, realm: Str, dropped: TreeId) {
+  sweeps.put((realm, dropped.base), Moment.epoch())
+  sweeps.put((realm, dropped.patch), Moment.epoch())
 }
 
 // A route that may drop a release calls this before it replies, so that the quota is free by then.
@@ -56,16 +55,16 @@ pub fn add_job(edit router: http.Router<Text>) {
 }
 
 fn step(edit state: State, realm: Str, sheet: Str, limit: Int = batch_size) {
-  if sheets.is_used(state, realm, sheet) {
-    free_patched_files(edit state, realm, sheet)
+  if sheets.is_used(state, sheet) {
+    free_patched_files(edit state, sheet)
     state.sweeps.remove((realm, sheet))
     return
   }
 
-  _ = state.served.remove_range(:under((realm, sheet)), limit)
-  _ = state.hidden.remove_range(:under((realm, sheet)), limit)
-  _ = state.patched.remove_range(:under((realm, sheet)), limit)
-  if sheets.is_blank(state, realm, sheet) {
+  _ = state.served.remove_range(:under(sheet), limit)
+  _ = state.hidden.remove_range(:under(sheet), limit)
+  _ = state.patched.remove_range(:under(sheet), limit)
+  if sheets.is_blank(state, sheet) {
     state.sweeps.remove((realm, sheet))
   } else {
     _ = state.sweeps.update((realm, sheet), due => { due += 1ms })
@@ -74,10 +73,10 @@ fn step(edit state: State, realm: Str, sheet: Str, limit: Int = batch_size) {
 
 // A base mustn't keep a file that all of its releases have patched over. Any one of their patches
 // has all such paths.
-fn free_patched_files(edit state: State, realm: Str, base: Str) {
-  kept = history.releases_of(state, realm)
-  sharer = kept.last_where(release => release.base == base) else return
-  for path in sheets.paths_in(state.patched, realm, sharer.patch) {
-    if not sheets.is_read(state, realm, base, path) { state.served.remove((realm, base, path)) }
+fn free_patched_files(edit state: State, base: Str) {
+  sharers = sheets.trees_in(state, base)
+  oldest = sharers.last_where(id => id.base == base) else return
+  for path in sheets.paths_in(state.patched, oldest.patch) {
+    if not sheets.is_read(state, base, path) { state.served.remove((base, path)) }
   }
 }

@@ -3,17 +3,17 @@ import ./history { Release }
 import ./tree { Tree }
 
 fn add_release(edit state: State, realm: Str, version: Str, next: Tree) -> TreeId {
-  base = state.realms.get(realm)?.active().base else version
-  id = sheets.save(edit state, realm, base, version, next)
-  release = Release { version, packs: [], base: id.base, patch: id.patch, files: next.served.size }
+  base = state.realms.get(realm)?.active().tree_in(realm).base else version
+  id = sheets.save(edit state, base, version, next)
+  release = Release { version, packs: [], tree: id }
   history.add(edit state, realm, release)
   id
 }
 
 test "a sheet is swept a batch at a time, and no other with it" {
   var state = State {}
-  for realm in ["north", "north2"] {
-    _ = add_release(edit state, realm, "1", tree.tree_of([
+  for (realm, version) in [("north", "1"), ("south", "10")] {
+    _ = add_release(edit state, realm, version, tree.tree_of([
       "base: a = 1, b = 1, c = 1",
       "fair: a = 2",
     ]))
@@ -21,7 +21,7 @@ test "a sheet is swept a batch at a time, and no other with it" {
 
   history.delete_realm(edit state, "north")
   step(edit state, "north", "1", limit: 2)
-  expect state.served.count_under("north") == 1
+  expect state.served.count_under("1") == 1
   expect state.sweeps.get(("north", "1")) == Moment.epoch() + 1ms
 
   step(edit state, "north", "1", limit: 2)
@@ -64,7 +64,7 @@ test "however late sweeps come, each release has its tree, and they leave just t
     kept = history.releases_of(state, "north")
     if rng.below(2) == 0 {
       sweep_all(edit state)
-      for ((_, _, path), file) in state.served.all().to_list() {
+      for ((_, path), file) in state.served.all().to_list() {
         expect kept.any(release => trees[release.version].served.get(path) == file)
       }
     }

@@ -52,6 +52,8 @@ pub fn combine(stack: Overlay, max_paths: Int) -> Tree {
 }
 
 pub fn check_names(files: [Str]) {
+  claim fails == any place: Text { clashes.is_clashing(files, place) }
+
   clashing = clashes.among(files)
   if not clashing.is_empty() { fail Flaw.case_clash(clashing.keys().sorted()) }
 }
