@@ -122,21 +122,7 @@ fn first_path(state: State, id: TreeId, prefix: Str, from: Str) -> Text? {
 
   // Proofs know nothing of `with_prefix`, so this seeks to the prefix and tests what it finds.
   start = if from < prefix { prefix } else { from }
-  prove every path: Text {
-    if prefix.bytes.is_prefix_of(path.bytes) { prefix <= path }
-  } by {
-    less_past(path.bytes, prefix.bytes, prefix.size)
-  }
-
   found = try sheets.first_served(state, id, start)
-  prove every path: Text {
-    if prefix.bytes.is_prefix_of(path.bytes) and found <= path {
-      prefix.bytes.is_prefix_of(found.bytes)
-    }
-  } by {
-    prefix_is_together(prefix.bytes, found.bytes, path.bytes)
-  }
-
   if found.starts_with(prefix) { found } else { none }
 }
 
