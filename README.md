@@ -1,6 +1,6 @@
 # Layered World Asset Packs
 
-An HTTP service that stacks game asset packs into one folder tree for each realm, and explains where each file came from. Artists fill their own packs, a world lead previews and activates a stack, and game servers browse and download the result.
+An HTTP service that stacks game asset packs into one folder tree for each realm, and explains where each file came from. Artists fill their own packs, a world lead previews and activates a stack, and game servers browse and download the result. A realm keeps its last ten releases, so a lead can go back and a game server can catch up.
 
 ## Run it
 
@@ -31,6 +31,39 @@ api GET /realms/north/files/camp/inn.txt    # hung with flags
 api GET /realms/north/origin/camp/inn.txt
 ```
 
+## Going back, and catching up
+Making a realm, and each activation or restore, makes a *release*, named by its version. A realm keeps its newest ten. Carrying on from above, this takes the fair down again, whatever has been done to the packs since:
+
+```sh
+release() { api GET /realms/north/releases | grep -o '"version":"[^"]*' | cut -d '"' -f 4 | sed -n "$1p"; }
+fair=$(release 1) plain=$(release 2)
+
+api POST /realms/north/preview --json "{\"release\": \"$plain\"}"
+api PUT /realms/north/stack --json "{\"release\": \"$plain\"}"
+```
+
+A game server that has a copy of `$fair` then syncs like this, with its own key:
+
+```sh
+api GET "/realms/north/changes?since=$fair"
+# camp/inn.txt is removed, town/inn.txt has its contents_changed, and town/well.txt is added.
+now=$(release 1)    # A game server takes this from that reply's `version`.
+api GET "/realms/north/files/town/inn.txt?version=$now"     # plain oak
+api GET "/realms/north/files/town/well.txt?version=$now"    # dry
+```
+
+1. Read all the pages of changes. Pass the first one's `version` with each later page and each download, so that an activation meanwhile doesn't matter.
+2. Delete the `removed` paths, and the folders that they leave empty. That comes first, since a new file may have an old folder's name.
+3. Download the other paths, and keep `version` for the next `since`.
+
+If any step gets 409 `stale_version`, one of the two releases has been dropped. List the whole tree with `?recursive=true`, and compare its hashes with the copy's.
+
+Game servers can read every kept release of their realm. So if one leaked a surprise, withdraw it once it's no longer active, along with any other that has the same files:
+
+```sh
+api DELETE "/realms/north/releases/$fair"
+```
+
 ## How packs stack
 A stack is listed from the bottom up, so later packs win. Folders are merged, and exist while a file is served in them. Each entry hides what lower packs have at its path or inside it.
 
@@ -57,20 +90,41 @@ Send a member's token or a game server's key as `Authorization: Bearer …`. Bod
 | `PUT /packs/P/markers/PATH` | owner | `{kind}`, and a `target` for an alias |
 | `DELETE /packs/P/entries/PATH`, `DELETE /packs/P` | owner | Deletes a file or a marker, or the pack |
 | `PUT /packs/P/owner` | lead | `{owner}` hands the pack over |
-| `POST /realms`, `DELETE /realms/R` | lead | Makes `{name}`, or deletes a realm and its keys |
+| `POST /realms`, `DELETE /realms/R` | lead | Makes `{name}`, or deletes a realm, its releases and its keys |
 | `GET /realms`, `/realms/R` | member | Shows active stacks |
-| `POST /realms/R/preview` | lead | `{packs}` returns each path that would be `added` or `removed`, or have its `contents_changed` or just its `origin_changed`. Its `before` and `after` have the file, with its origin's `uploaded_at` and `aliases` |
-| `PUT /realms/R/stack` | lead | Activates `{packs}`. Add the preview's `preview` field to get 409 if the realm or a pack has changed since |
+| `POST /realms/R/preview` | lead | `{packs}` or `{release}` returns each path that would be `added` or `removed`, or have its `contents_changed` or just its `origin_changed`. Its `before` and `after` have the file, with its origin's `uploaded_at` and `aliases` |
+| `PUT /realms/R/stack` | lead | Activates `{packs}`, or restores `{release}`. Add the preview's `preview` field to get 409 if the realm has a new version since, or one of those `packs` has changed |
+| `GET /realms/R/releases` | member | Newest first, with each one's `version`, `packs`, `files`, `made_at`, `made_by` and any `restored_from` |
+| `DELETE /realms/R/releases/VERSION` | lead | Drops a release, unless it's the active one |
 | `POST`, `GET /realms/R/keys`, `DELETE /realms/R/keys/ID` | lead | `{label, password}` returns a game server's `key`, once. The list has each one's `creator_name` and `creator_dismissed` |
+| `GET /realms/R/changes?since=VERSION` | member, R's key | Each path that's been `added` or `removed`, or had its `contents_changed`, with its `file` unless it's removed |
 | `GET /realms/R/tree`, `/realms/R/tree/FOLDER` | member, R's key | Lists folders, and files with their pack, size and hash. `?recursive=true` lists every file inside |
 | `GET /realms/R/files/PATH` | member, R's key | Downloads, with the headers `x-pack`, `x-sha256` and `x-realm-version` |
 | `GET /realms/R/origin/PATH` | member, R's key | The supplying pack, the aliases on the way, and what's hidden there and by what |
 
-The last three take a listing's `?version=`, and answer 409 if the realm has changed since. Lists and previews come in pages: pass `next` back as `from`, with a `limit` of up to 10,000. A preview takes those in its body. A stack that can't be made active gets 422, with up to 100 of the `aliases` to blame. If one of its folders has names that differ only in the case of A to Z, the code is `case_clash`, and `paths` has the first 100 of those files and folders, in byte order.
+The last four read the active release, or the one in `?version=`, and answer 409 if that isn't kept. Lists, changes and previews come in pages: pass `next` back as `from`, with a `limit` of up to 10,000. A preview takes those in its body. A stack that can't be made active gets 422, with up to 100 of the `aliases` to blame. If one of its folders has names that differ only in the case of A to Z, the code is `case_clash`, and `paths` has the first 100 of those files and folders, in byte order.
 
 A download's `Range` is honored only with a matching `If-Range`, which is the file's `ETag`. Otherwise the whole file is sent.
 
-A file may have 1 GiB, a pack 100,000 entries, and a member 200 GiB in 500,000 files. A stack may have 256 packs and 200,000 entries, and come to 200,000 paths, served or hidden. At those limits, with the longest paths, an activation took 4 to 19 s and about 3 GB of memory on a busy server, and other writes waited for about half of that time. If it has no `preview` and one of its packs is edited meanwhile, they also wait while it combines the packs again. One that keeps them waiting for 10 s is refused and changes nothing, so send it again once the edits stop. Swapping two full packs for two others can reach that limit when every core is busy. The largest page of a preview, with 10,000 of the longest paths behind 40 aliases each, is 700 MB, so ask for a lower `limit` if chains are long.
+A file may have 1 GiB, a pack 100,000 entries, and a member 200 GiB in 500,000 files. A stack may have 256 packs and 200,000 entries, and come to 200,000 paths, served or hidden. At those limits, with the longest paths, an activation that changes every path takes about 6 s and up to 3 GB of memory, and other writes wait for 3 to 5 s of that. With full packs, a full history and every core busy, it took up to 29 s. If it has no `preview` and one of its packs is edited meanwhile, they also wait while it combines the packs again. One that keeps them waiting for 10 s is refused and changes nothing, so send it again once the edits stop. The largest page of a preview, with 10,000 of the longest paths behind 40 aliases each, is 700 MB, so ask for a lower `limit` if chains are long.
+
+## What a full history costs
+Trees are kept in memory. A release shares the rows of the last tree that was stored whole, until a tenth of its paths differ from that, and a restore copies no rows (src/sheets.stet). These figures are for one realm of 200,000 of the longest paths, on four cores.
+
+| Ten releases that | differ in a few files | share nothing |
+|-|-|-|
+| The server's memory | 1.1 GB | 4 GB |
+| Its journal | 0.3 GB | 3 to 5 GB, and 8 GB while it's rewritten |
+| A restart | 4 s | 20 to 30 s |
+| Another activation | 2 to 3 s | 11 to 18 s, with others writing |
+| A restore, and its preview | 0.3 s and 2 s | 0.3 s and 4 s |
+| All the changes between two | under 1 s | 1 to 5 s |
+| Dropping one | under 1 s | 4 s |
+| Deleting the realm | 4 s | 20 s, and 10 s more in the background |
+
+Dropped rows are removed in small batches, so other writers don't wait for that (src/sweep.stet). Each upload is stored once, and counts against its uploader's quota until no pack holds it and no kept release serves it. So ten releases that each replace every file need ten times the storage and the quota.
+
+Data from before there were releases opens as it is. Take a backup first, since the earlier build can't open it afterward.
 
 ## What's proved, and what's tested
 The proofs trust the library's store and its sign-in. They're about calls that return, so they don't rule out a request that panics or runs out of time. They stop short of HTTP: that a route passes on what it was sent, and sends what it was given, is only tested.
@@ -83,29 +137,35 @@ The proofs trust the library's store and its sign-in. They're about calls that r
 - The tree notes every hidden file, every alias that's out of effect and every path where an alias loses, and nothing else. Each note blames a higher entry that does hide it.
 
 **Proved of every route,** including any that's added later (src/state.stet):
-- A realm that's made or changed serves just the combined tree of its stack's packs, as they were stored then and in the stack's order.
+- A new release serves just the combined tree of its stack's packs, as they were stored then and in the stack's order. Or else it's a restore, with the stack and the very rows of a kept release, in which no names clash.
+- Nothing changes the files that a kept release serves, or the entries that it notes as hidden.
 - Only a lead changes a realm, and no change to a pack touches one, even a lead's.
-- Only its owner edits a pack, and only a lead hands one over. A pack in use isn't deleted, and a deleted pack or realm leaves no rows behind.
+- Only its owner edits a pack, and only a lead hands one over. A pack in use isn't deleted, a deleted pack leaves no rows behind, and no new pack has a name that a kept release lists.
+- A dropped release's rows are scheduled to be swept, and stay so until they're gone, unless a kept release shares their sheet. That the sweep runs, and frees just the right files from a shared sheet, is only tested.
 - No file or alias is put at a path that `paths.why_unsavable` objects to. That it objects to just the names that NOTES.md lists is only tested.
 
-The last three are also checked on every change as the server runs.
+All but the first are also checked on every change as the server runs.
 
 **Proved of the functions that routes get their answers from:**
 - A preview lists just the paths whose upload or first alias would change, and those that an alias takes to a listed path. Its pages have each one once (src/activation.stet, src/preview.stet).
 - If neither the stored packs nor the realm has changed, an activation accepts just the stacks that its preview does, and gives the same refusal for the others. It installs the tree that was previewed (src/agreement.stet).
+- A restore agrees with its preview in the same way, if nothing but packs has changed in between (src/agreement.stet). A kept release is fit to restore unless its names clash (src/rollback.stet).
+- A new release drops no other but the oldest of ten. A withdrawal drops just the one that it names, and never the active one (src/history.stet).
+- A page of changes has, in order, just the paths in its range whose hashes differ between the two releases. So applying it to the first gives the second's paths and hashes in that range (src/catch_up.stet).
 - An activation's write, which other writers wait for, combines nothing unless one of the stack's packs has changed since it was tried (src/realms.stet, src/agreement.stet).
 - A change's `before` has the file, the upload time and the aliases that its path's origin gives now, and its `after` has those that it gives once the realm serves the previewed tree (src/preview.stet).
 - A listing's pages show every served file once, as the row that a download looks up or as the folder that holds it, and show nothing else (src/listing.stet).
-- An origin gives the aliases that its realm records from the path to the upload, and just the hidden entries that it records on the way (src/origin.stet).
-- No listing, download, origin or refusal from src/browse.stet depends on the packs as they are now, and no download depends on another realm (src/privacy.stet).
+- An origin gives the aliases that its release records from the path to the upload, and just the hidden entries that it records on the way (src/origin.stet).
+- No listing, download, origin, page of changes or refusal from src/browse.stet depends on the packs as they are now, and no download depends on another realm (src/privacy.stet).
 
 **Proved of the settings:** the server starts with a CPU limit of at least 5 s a request (src/main.stet). That this lets a small write succeed during the largest activation is only tested, by slow/busy.py.
 
-**Checked on every change, but not proved:** a pack whose entries change, and a realm that changes at all, get a later version (src/state.stet).
+**Checked on every change, but not proved:** a pack whose entries change, and a realm whose active release changes, get a later version (src/state.stet).
 
 **Only tested:**
 - That a sound stack is accepted, that no path is both a file and a folder, which aliases a refusal blames, which refusal comes first, the order and the limit of a clash's `paths`, the limit of 40 on a chain, and which entry an origin blames if several hide a path. src/model.tests compares random stacks with a slow model.
-- A preview's kinds of change and totals, the order of hidden entries, and that an out-of-date preview or `?version=` is refused. src/sessions.tests checks previews, listings, downloads and origins against each other and that model.
-- That a game server learns nothing of other realms from a listing or an origin, and nothing unreleased from any other route. src/privacy.tests compares all that it's sent with a secret and without. Neither that nor the proof covers how long the server takes, which also shows in a version and in `uploaded_at`.
-- That older data opens and is served as it was, even with names that would now be refused (test/old_data.py).
-- Who may read what, who made each key, quotas, the limit of 256 packs, races, and recovery from crashes. test/largest.py and slow/full_packs.sh try the size limits on the built server, and slow/busy.py tries them while others use it.
+- A preview's kinds of change and totals, the order of hidden entries, and that an out-of-date preview or a dropped version is refused. src/sessions.tests checks previews, listings, downloads and origins against each other and that model.
+- That `?version=` and `?since=` lead to the right releases, the kinds in a page of changes, and what the list of releases says. src/sessions.tests edits, restores and drops at random, and checks that each kept release answers as it did, and that a game server can catch up to it.
+- That a game server learns nothing of other realms from a listing, an origin or a page of changes, and nothing unreleased or withdrawn from any other route. src/privacy.tests compares all that it's sent with a secret and without. Neither that nor the proof covers how long the server takes, which also shows in a version and in `uploaded_at`.
+- That older data opens and is served as it was, even with names that would now be refused (test/old_data.py, test/before_releases.py).
+- Who may read what, who made each key, quotas, the limit of 256 packs, races, and recovery from crashes. test/largest.py and slow/full_packs.sh try the size limits on the built server, slow/busy.py tries them while others use it, and slow/full_history.py with ten releases that share nothing.
