@@ -168,4 +168,4 @@ All but the first are also checked on every change as the server runs.
 - That `?version=` and `?since=` lead to the right releases, the kinds in a page of changes, and what the list of releases says. src/sessions.tests edits, restores and drops at random, and checks that each kept release answers as it did, and that a game server can catch up to it.
 - That a game server learns nothing of other realms from a listing, an origin or a page of changes, and nothing unreleased or withdrawn from any other route. src/privacy.tests compares all that it's sent with a secret and without. Neither that nor the proof covers how long the server takes, which also shows in a version and in `uploaded_at`.
 - That older data opens and is served as it was, even with names that would now be refused (test/old_data.py, test/before_releases.py).
-- Who may read what, who made each key, quotas, the limit of 256 packs, races, and recovery from crashes. test/largest.py and slow/full_packs.sh try the size limits on the built server, slow/busy.py tries them while others use it, and slow/full_history.py with ten releases that share nothing.
+- Who may read what, who made each key, quotas, the limit of 256 packs, races, and recovery from crashes. test/largest.py, test/largest_history.py and slow/full_packs.sh try the size limits on the built server, slow/busy.py tries them while others use it, and slow/full_history.py with ten releases that share nothing.

@@ -6,7 +6,8 @@ import time
 from pathlib import Path
 
 from busy import DOWNLOAD, MARK, RESTACK, UPLOAD, add_largest_tree, meanwhile
-from largest import LOGIN, MAX_PATHS, call, count_changes, file_path, folder, headers, start, timed, versions
+from largest import LOGIN, MAX_PATHS, call, file_path, folder, headers, start, timed
+from largest_history import count_changes, versions
 
 REALM = "r" * 64
 PACKS = [f"{n:064}" for n in range(2)]
