@@ -1,7 +1,7 @@
 # Notes
 
 ## Open questions
-- **Should a withdrawal reach a release's copies?** Here dropping a release drops just that version. A restore of it, or another activation of the same files, is a release of its own, which game servers can read until it's dropped too. The alternative is to drop its restores with it.
+- **Should a game server get `x-waiting-in` too?** The ticket that added it names no caller, but the header tells of an upload that's in no release, which rule 7 keeps from game servers. So only members get it. Sending it to a key would mean relaxing that rule, since a game server could then test any path for unreleased work.
 
 ## Rules that must always hold
 1. A listing and a download always agree about which pack supplies a path.
@@ -16,9 +16,13 @@
 10. Data that an earlier build saved still opens, and each realm serves what it did, at the same version.
 11. A kept release always gives the same listings, bytes and origins, whatever happens to packs, members or other releases, and restoring it serves just those.
 12. Applying the changes between two releases to a copy of the first gives exactly the paths and bytes of the second.
+13. The header `x-waiting-in` never changes which bytes a download gets.
+14. Once a lead has activated a stack of packs, no download from that realm has `x-waiting-in` until one of those packs is edited or a release is restored.
 
 ## Other rules
 - An edit goes live only when a lead activates a stack with its pack.
+- A pack is waiting at a path if it's in the active stack and now holds a file at exactly that path, unless the realm serves those bytes there from any pack, or the path's origin shows any entry of that pack as hidden at that path. Markers and deleted entries never count, and aliases aren't followed.
+- A member's download names the highest waiting pack in `x-waiting-in`, unless it asks for a version, even the active one. An empty `?version=` asks for none.
 - Every member may read every pack. Game servers may not.
 - A lead may hand any pack to any member, themselves included.
 - Artists are trusted not to exhaust the server, so there's no quota on a member's packs or markers. If they fill the memory, artists' edits get 507. A preview or an activation whose aliases keep it busy for a minute gets 503.
@@ -38,6 +42,7 @@
 - Names clash only in the combined tree, so a pack may hold both. Files and folders count, including those that aliases show, and hidden ones don't. Any other refusal comes before `case_clash`.
 - A pack can be in a stack only once, and can't be deleted while it's in an active one. An empty stack is allowed.
 - Making a realm, and each activation or restore, makes a release, even if no file changes. A realm keeps its newest 10, counting the active one. A refusal makes and drops nothing.
+- Dropping a release drops just that version. A restore of it, or another activation of the same files, can be read until it's dropped too.
 - A restore's preview goes stale only when the realm gets a new version. `stale_preview` comes before `unknown_release`, and a preview of packs isn't accepted for a release, or the other way round.
 - `restored_from` is the version that the lead asked for, even if that was itself a restore, or has since been dropped.
 - A deleted pack's name can't be used again, even by its last owner, while a kept release of any realm lists it.
