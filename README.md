@@ -76,6 +76,8 @@ A stack is listed from the bottom up, so later packs win. Folders are merged, an
 
 A realm serves its packs **as they were when its stack was made active**. To ship later edits, a lead previews and activates the same stack again.
 
+Until then, a member who downloads a path with a newer upload gets the header `x-waiting-in`, along with the old file, a part of it or the 404. It names the highest pack in the active stack that now holds a file at exactly that path, leaving out any whose bytes are already served there, or whose entry the origin shows as hidden there. It doesn't promise that the next activation will serve that file, which is what a preview is for. A download with `?version=` never has it. Nor does a game server's, since it tells of unreleased work.
+
 ## Routes
 Send a member's token or a game server's key as `Authorization: Bearer …`. Bodies are JSON, apart from files. An error has a code in `error`, and a `message`.
 
@@ -99,7 +101,7 @@ Send a member's token or a game server's key as `Authorization: Bearer …`. Bod
 | `POST`, `GET /realms/R/keys`, `DELETE /realms/R/keys/ID` | lead | `{label, password}` returns a game server's `key`, once. The list has each one's `creator_name` and `creator_dismissed` |
 | `GET /realms/R/changes?since=VERSION` | member, R's key | Each path that's been `added` or `removed`, or had its `contents_changed`, with its `file` unless it's removed |
 | `GET /realms/R/tree`, `/realms/R/tree/FOLDER` | member, R's key | Lists folders, and files with their pack, size and hash. `?recursive=true` lists every file inside |
-| `GET /realms/R/files/PATH` | member, R's key | Downloads, with the headers `x-pack`, `x-sha256` and `x-realm-version` |
+| `GET /realms/R/files/PATH` | member, R's key | Downloads, with the headers `x-pack`, `x-sha256` and `x-realm-version`. A member may also get `x-waiting-in` |
 | `GET /realms/R/origin/PATH` | member, R's key | The supplying pack, the aliases on the way, and what's hidden there and by what |
 
 The last four read the active release, or the one in `?version=`, and answer 409 if that isn't kept. Lists, changes and previews come in pages: pass `next` back as `from`, with a `limit` of up to 10,000. A preview takes those in its body. A stack that can't be made active gets 422, with up to 100 of the `aliases` to blame. If one of its folders has names that differ only in the case of A to Z, the code is `case_clash`, and `paths` has the first 100 of those files and folders, in byte order.

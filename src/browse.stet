@@ -15,6 +15,7 @@ import ./requests { PageSize, Paging }
 import ./sheets
 import ./state { database, State }
 import ./tree { Served }
+import ./waiting
 
 pub fn add_routes(edit router: http.Router<Text>) {
   router.with(keys.open_to_keys, group => {
@@ -115,16 +116,35 @@ fn download(
   query: AtVersion,
 ) {
   path = requests.path_in(rest)
-  (version, served) =
-    database.read(request, state => file_reply(state, reader.realm, query.version, path))
-  http.add_response_header("x-realm-version", version)
+  reply = database.read(request, state => {
+    file_reply(state, reader.realm, query.version, path, reader.is_member)
+  })
+
+  // This comes first, since a 404 has it too.
+  if reply.waiting_in is some(pack) { http.add_response_header("x-waiting-in", pack) }
+  served = error.found(reply.file)
+  http.add_response_header("x-realm-version", reply.version)
   requests.send_asset(request, edit out, path, served.pack, served.asset)
 }
 
-// Returns the release's version too.
-pub fn file_reply(state: State, realm: Str, version: Text?, path: Str) -> (Text, Served) {
+pub data Download { version: Text, file: Served?, waiting_in: Text? }
+
+pub fn file_reply(
+  state: State,
+  realm: Str,
+  version: Text?,
+  path: Str,
+  is_member: Bool,
+) -> Download {
   release = release_to_read(state, realm, version)
-  (release.version, error.found(sheets.file_at(state, release.tree_in(realm), path)))
+
+  // A waiting upload is unreleased work, which a game server is never told about.
+  may_tell = is_member and version is none
+  Download {
+    version: release.version,
+    file: sheets.file_at(state, release.tree_in(realm), path),
+    waiting_in: if may_tell { waiting.pack_at(state, realm, release, path) } else { none },
+  }
 }
 
 fn explain(reader: Reader, request: Request, rest: http.Rest, query: AtVersion) -> Origin {

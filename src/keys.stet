@@ -21,7 +21,7 @@ pub fn add_routes(edit router: http.Router<Text>) {
 pub const open_to_keys = http.Options { caller_kinds: ["_", "team_key"] }
 
 // Someone who may read the realm in the path: any member, or a game server with that realm's key.
-pub check Reader { pub readonly realm: Text }
+pub check Reader { pub readonly realm: Text, pub readonly is_member: Bool }
 
 pub data InRealm { realm: Text }
 
@@ -35,7 +35,7 @@ pub Reader is verbs.Caller<Text> {
       fail error.not_found()
     }
 
-    Reader { realm: given.realm }
+    Reader { realm: given.realm, is_member }
   }
 }
 

@@ -1,21 +1,20 @@
 // Proves that unreleased work makes no difference to what a game server is sent. Nothing calls this
 // code.
 import error
-import ./browse { ChangesView, FolderView }
+import ./browse { ChangesView, Download, FolderView }
 import ./history
 import ./listing { Wanted }
 import ./origin { Origin }
 import ./requests { Paging }
 import ./sheets { served_row }
 import ./state { State }
-import ./tree { Served }
 
 // Each route that a key may use. Add a case for each new one.
 pub type Read = tree(Wanted) | file(Text) | origin(Text) | changes(since: Text, paging: Paging)
 
 type Outcome =
   | folder(FolderView)
-  | file(Text, Served)
+  | file(Download)
   | origin(Origin)
   | changes(ChangesView)
   | refused(error.Error)
@@ -27,10 +26,7 @@ fn outcome_of(state: State, realm: Str, version: Text?, asked: Read) -> Outcome 
 fn reply_to(state: State, realm: Str, version: Text?, asked: Read) -> Outcome {
   match asked {
     :tree(wanted) => :folder(browse.folder_reply(state, realm, version, wanted))
-    :file(path) => {
-      (current, served) = browse.file_reply(state, realm, version, path)
-      :file(current, served)
-    }
+    :file(path) => :file(browse.file_reply(state, realm, version, path, is_member: false))
     :origin(path) => :origin(browse.origin_reply(state, realm, version, path))
     :changes(since, paging) => :changes(browse.changes_reply(state, realm, version, since, paging))
   }

@@ -66,6 +66,11 @@ test "a stack may have 256 packs with the longest names, and no more" {
     add_realm(lea, "north", packs[..256])
     expect lea.get("/realms/north/files/sky").header("x-pack") == packs[255]
     expect lea.get("/realms/north/origin/sky").int_at("hidden.size") == 255
+    for pack in [packs[0], packs[256]] {
+      expect main.put_entry(lea, pack, "moon = full").status() == 201
+    }
+
+    expect lea.get("/realms/north/files/moon").header("x-waiting-in") == packs[0]
 
     for (count, status) in [(256, 200), (257, 400)] {
       body = json.object().put("packs", packs[..count]).finish()
