@@ -11,6 +11,7 @@ import ./model
 import ./overlay { Layer }
 import ./releases
 import ./tree { Hidden, Hop }
+import ./waiting
 import ./main { add_pack, add_realm, first_lead, put_entry, set_stack, with_server }
 
 const pack_names: List<Text> = ["base", "snow", "fair"]
@@ -364,6 +365,87 @@ test "through edits, restores and drops, releases answer as they did, and change
     }
 
     // There are four kinds of change, and two ways for a release to go.
+    expect tally.size == 6 and tally.all((_, count) => count >= 3)
+  })
+}
+
+// The highest waiting pack, worked out from what the other routes say.
+fn expected_waiting(member: TestClient, stack: [Text], path: Str, edit tally: Tally) -> Text? {
+  served = member.get("/realms/north/files/{path}")
+  origin = member.get("/realms/north/origin/{path}")
+  hidden: List<Loser> = if origin.status() == 404 {
+    []
+  } else {
+    json.decode<Origin>(origin.body).hidden
+  }
+
+  for pack in reverse stack {
+    held = member.get("/packs/{pack}/files/{path}")
+    if held.status() == 404 { continue }
+    if served.status() == 200 and served.body == held.body {
+      tally.increment(
+        if served.header("x-pack") == pack { "live" } else { "live from another pack" }
+      )
+    } else if hidden.first_where(loser => loser.pack == pack and loser.path == path) is some(lost) {
+      tally.increment("hidden {lost.kind.name}")
+    } else {
+      tally.increment("waiting at a {served.status()}")
+      return pack
+    }
+  }
+
+  none
+}
+
+test "through edits, activations and restores, a member is told of just the waiting uploads"
+    with scenarios {
+  set_time_limit(120s)
+  with_server(() => {
+    lea = first_lead()
+    for pack in pack_names { add_pack(lea, pack) }
+    add_realm(lea, "north", [])
+    shard = keys.game_server(lea, "north")
+
+    var rng = random.new(1), tally = Tally()
+    var packs: Packs = Map.of(pack_names, pack => (pack, Map()))
+    for round in 0..300 {
+      edit_a_pack(lea, edit rng, edit packs, "{round}")
+
+      // Unlike that edit's, these bytes may be in several packs.
+      (pack, at) = (pack_names[rng.below(3)], some_paths[rng.below(some_paths.size)])
+      uploaded = put_entry(lea, pack, "{at} = {rng.below(2)}")
+      if uploaded.status() < 300 {
+        packs[pack][at] = overlay.file_of("{round}.shared")
+      } else {
+        expect uploaded.text_at("error") == "path_conflict"
+      }
+
+      var is_fresh = false
+      action = rng.below(6)
+      if action == 0 {
+        kept = releases.versions(lea)
+        expect main.restore(lea, "north", kept[rng.below(kept.size)]).status() == 200
+      } else if action <= 2 {
+        var stack = copy pack_names
+        rng.shuffle(edit stack)
+        stack.truncate(2 + rng.below(3))
+        is_fresh = set_stack(lea, "north", stack).status() == 200
+      }
+
+      realm = lea.get("/realms/north")
+      active = json.decode<List<Text>>(realm.json_at("packs"))
+      for path in some_paths {
+        address = "/realms/north/files/{path}"
+        sent = lea.get(address)
+        expect waiting.waiting_in(sent) == expected_waiting(lea, active, path, edit tally)
+        if is_fresh { expect waiting.waiting_in(sent) is none }
+        for plain in [shard.get(address), lea.get("{address}?version={realm.text_at("version")}")] {
+          expect waiting.waiting_in(plain) is none and plain.body == sent.body
+        }
+      }
+    }
+
+    // A pack's file may be live, hidden or waiting, each in two ways.
     expect tally.size == 6 and tally.all((_, count) => count >= 3)
   })
 }

@@ -1,3 +1,4 @@
+import tasks
 import server/scenarios { Reply, TestClient, kill, start }
 import ./main { add_pack, put_entry, restore, set_stack, with_server }
 import ./releases { North, set_up }
@@ -109,6 +110,22 @@ test "a deleted pack in a restored stack isn't waiting" {
     expect ann.delete("/packs/fair").status() == 204
     expect restore(lea, "north", v2).status() == 200
     expect fetch(ann, "town/inn") == "flags"
+  })
+}
+
+test "a download that races with an activation gets its file and its header from one moment" {
+  with_server(() => {
+    North { lea, ann, .. } = set_up()
+    put(ann, "base", "sky = grey")
+    _ = simulate(only: [], () => tasks.map_index(3, i => {
+      if i == 0 {
+        expect set_stack(lea, "north", ["base", "fair"]).status() == 200
+      } else {
+        expect fetch(ann, "sky") is "blue, waiting in base" | "grey"
+      }
+    }))
+
+    expect fetch(ann, "sky") == "grey"
   })
 }
 
