@@ -158,7 +158,9 @@ All but the first are also checked on every change as the server runs.
 - A change's `before` has the file, the upload time and the aliases that its path's origin gives now, and its `after` has those that it gives once the realm serves the previewed tree (src/preview.stet).
 - A listing's pages show every served file once, as the row that a download looks up or as the folder that holds it, and show nothing else (src/listing.stet).
 - An origin gives the aliases that its release records from the path to the upload, and just the hidden entries that it records on the way (src/origin.stet).
-- No listing, download, origin, page of changes or refusal from src/browse.stet depends on the packs as they are now, and no download depends on another realm (src/privacy.stet).
+- A member's download with no version names the highest waiting pack, if there is one, and no other download names any (src/browse.stet, src/waiting.stet). That a key isn't taken for a member is only tested.
+- Nothing is waiting in the tree that an activation stored, while its packs hold what they did then (src/waiting.stet).
+- Apart from `x-waiting-in`, a member's download is the same as a game server's. That header aside, no listing, download, origin, page of changes or refusal from src/browse.stet depends on the packs as they are now, and no download depends on another realm (src/privacy.stet).
 
 **Proved of the settings:** the server starts with a CPU limit of at least 5 s a request (src/main.stet). That this lets a small write succeed during the largest activation is only tested, by slow/busy.py.
 

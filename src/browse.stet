@@ -136,6 +136,15 @@ pub fn file_reply(
   path: Str,
   is_member: Bool,
 ) -> Download {
+  claim if succeeds {
+    if is_member and version is none {
+      state.realms.row(realm)?.active() is some(active)
+        and waiting.is_highest(state, active.tree_in(realm), active.packs, path, result.waiting_in)
+    } else {
+      result.waiting_in is none
+    }
+  }
+
   release = release_to_read(state, realm, version)
 
   // A waiting upload is unreleased work, which a game server is never told about.

@@ -70,3 +70,20 @@ pub proof fn other_realms_change_no_download(
     outcome_of(other, realm, version, :file(path)),
   )
 }
+
+// Apart from `waiting_in`, a member's download is a game server's, so the claims above cover it
+// too.
+pub proof fn header_changes_no_download(state: State, realm: Str, version: Text?, path: Text) {
+  claim identical(
+    members_without_header(state, realm, version, path),
+    outcome_of(state, realm, version, :file(path)),
+  )
+}
+
+fn members_without_header(state: State, realm: Str, version: Text?, path: Str) -> Outcome {
+  reply = browse.file_reply(state, realm, version, path, is_member: true) catch refusal {
+    return :refused(refusal)
+  }
+
+  :file(Download { ..reply, waiting_in: none })
+}
