@@ -93,6 +93,13 @@ def write_while_combining():
     assert any(share_of_combining_that_a_marker_waits() < 0.5 for _ in range(5))
 
 
+def status_and_waiting_pack(path):
+    connection = connect()
+    connection.request("GET", f"/realms/north/files/{path}", headers=headers)
+    reply = connection.getresponse()
+    return reply.status, reply.getheader("x-waiting-in")
+
+
 def read_largest_tree():
     with timed("list"):
         assert len(call("GET", "/realms/north/tree")["folders"]) == 500
@@ -102,6 +109,10 @@ def read_largest_tree():
             count, cursor = count + len(page["files"]), page.get("next")
     assert count == MAX_PATHS
     assert call("GET", f"/realms/north/files/{folder(499)}/{file_path(7)}") == b"7"
+    call("PUT", f"/packs/base/files/{folder(0)}/{file_path(7)}", b"newer")
+    assert status_and_waiting_pack(f"{folder(0)}/{file_path(7)}") == (200, "base")
+    call("PUT", "/packs/base/files/moon", b"full", 201)
+    assert status_and_waiting_pack("moon") == (404, "base")
     with timed("delete the realm"):
         call("DELETE", "/realms/north", status=204)
 
