@@ -139,28 +139,33 @@ The proofs trust the library's store and its sign-in. They're about calls that r
 - The tree notes every hidden file, every alias that's out of effect and every path where an alias loses, and nothing else. Each note blames a higher entry that does hide it.
 
 **Proved of every route,** including any that's added later (src/state.stet):
-- A new release serves just the combined tree of its stack's packs, as they were stored then and in the stack's order. Or else it's a restore, with the stack and the very rows of a kept release, in which no names clash.
+- A new release serves just the combined tree of its stack's packs, as they were stored then and in the stack's order. Or else it's a restore, with the stack and the tree of a kept release in which no names clash.
 - Nothing changes the files that a kept release serves, or the entries that it notes as hidden.
-- Only a lead changes a realm, and no change to a pack touches one, even a lead's.
-- Only its owner edits a pack, and only a lead hands one over. A pack in use isn't deleted, a deleted pack leaves no rows behind, and no new pack has a name that a kept release lists.
-- A dropped release's rows are scheduled to be swept, and stay so until they're gone, unless a kept release shares their sheet. That the sweep runs, and frees just the right files from a shared sheet, is only tested.
-- No file or alias is put at a path that `paths.why_unsavable` objects to. That it objects to just the names that NOTES.md lists is only tested.
+- Only a lead makes or deletes a realm, or changes its releases. No edit of a pack changes a realm, even if a lead makes it.
+- Only its owner edits or deletes a pack, and only a lead hands one over. A pack in an active stack isn't deleted, a deleted pack leaves no entries behind, and no new pack has a name that a kept release lists.
+- A dropped release's tree stays queued for cleanup until it's gone, unless a kept release shares it. That the cleanup runs, and frees every file that's no longer needed, is only tested.
+- Every new file or alias passes the check for names that Windows can't save. That the check refuses just the names in NOTES.md is only tested.
 
 All but the first are also checked on every change as the server runs.
 
-**Proved of the functions that routes get their answers from:**
-- A preview lists just the paths whose upload or first alias would change, and those that an alias takes to a listed path. Its pages have each one once (src/activation.stet, src/preview.stet).
+**Proved of the searches behind previews, listings and changes.** That a reply then includes all that its search found is only tested.
+- A preview's search finds just the paths whose upload or alias would change, and those that an alias leads to such a path. Paging skips and repeats none (src/activation.stet, src/preview.stet).
+- A listing's search finds every served file in the folder once, either with its pack or as the subfolder that holds it, and finds nothing else (src/listing.stet). That a download then sends the listed file is only tested.
+- The search for a page of changes finds, in order, just the paths in its range whose hashes differ between the two releases. So applying those to the first gives the second's paths and hashes in that range (src/catch_up.stet).
+
+**Proved of activations and restores:**
 - If neither the stored packs nor the realm has changed, an activation accepts just the stacks that its preview does, and gives the same refusal for the others. It installs the tree that was previewed (src/agreement.stet).
 - A restore agrees with its preview in the same way, if nothing but packs has changed in between (src/agreement.stet). A kept release is fit to restore unless its names clash (src/rollback.stet).
-- A new release drops no other but the oldest of ten. A withdrawal drops just the one that it names, and never the active one (src/history.stet).
-- A page of changes has, in order, just the paths in its range whose hashes differ between the two releases. So applying it to the first gives the second's paths and hashes in that range (src/catch_up.stet).
-- An activation's write, which other writers wait for, combines nothing unless one of the stack's packs has changed since it was tried (src/realms.stet, src/agreement.stet).
-- A change's `before` has the file, the upload time and the aliases that its path's origin gives now, and its `after` has those that it gives once the realm serves the previewed tree (src/preview.stet).
-- A listing's pages show every served file once, as the row that a download looks up or as the folder that holds it, and show nothing else (src/listing.stet).
+- For each path that a preview lists, `before` has the file, the upload time and the aliases that the path's origin gives now, and `after` has those that it gives once the realm serves the previewed tree (src/preview.stet).
+- An activation drops no release but the oldest of ten. That a restore does the same is only tested. A withdrawal drops just the release that it names, and never the active one (src/history.stet).
+- Other writers never wait while a stack is combined, unless one of its packs changes during the activation (src/realms.stet, src/agreement.stet).
+
+**Proved of what a realm's readers are told:**
 - An origin gives the aliases that its release records from the path to the upload, and just the hidden entries that it records on the way (src/origin.stet).
 - A member's download with no version names the highest waiting pack, if there is one, and no other download names any (src/browse.stet, src/waiting.stet). That a key isn't taken for a member is only tested.
-- Nothing is waiting in the tree that an activation stored, while its packs hold what they did then (src/waiting.stet).
-- Apart from `x-waiting-in`, a member's download is the same as a game server's. That header aside, no listing, download, origin, page of changes or refusal from src/browse.stet depends on the packs as they are now, and no download depends on another realm (src/privacy.stet).
+- After an activation, nothing is waiting until one of its packs is edited or a release is restored (src/waiting.stet).
+- Apart from `x-waiting-in`, a member's download is the same as a game server's (src/privacy.stet).
+- That header aside, unreleased edits make no difference to a realm's listings, downloads, origins or changes, or to whether a path or a version is found. No download depends on another realm (src/privacy.stet).
 
 **Proved of the settings:** the server starts with a CPU limit of at least 5 s a request (src/main.stet). That this lets a small write succeed during the largest activation is only tested, by slow/busy.py.
 
@@ -172,4 +177,4 @@ All but the first are also checked on every change as the server runs.
 - That `?version=` and `?since=` lead to the right releases, the kinds in a page of changes, and what the list of releases says. src/sessions.tests edits, restores and drops at random, and checks that each kept release answers as it did, and that a game server can catch up to it.
 - That a game server learns nothing of other realms from a listing, an origin or a page of changes, and nothing unreleased or withdrawn from any other route. src/privacy.tests compares all that it's sent with a secret and without. Neither that nor the proof covers how long the server takes, which also shows in a version and in `uploaded_at`.
 - That older data opens and is served as it was, even with names that would now be refused (test/old_data.py, test/before_releases.py).
-- Who may read what, who made each key, quotas, the limit of 256 packs, races, and recovery from crashes. test/largest.py, test/largest_history.py and slow/full_packs.sh try the size limits on the built server, slow/busy.py tries them while others use it, and slow/full_history.py with ten releases that share nothing.
+- Who may read what, who may manage members and keys, who made each key, quotas, the limit of 256 packs, races, and recovery from crashes. test/largest.py, test/largest_history.py and slow/full_packs.sh try the size limits on the built server, slow/busy.py tries them while others use it, and slow/full_history.py with ten releases that share nothing.
