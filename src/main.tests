@@ -85,6 +85,19 @@ pub fn set_up_town() -> TestClient {
   lea
 }
 
+// Ann's pack "base" has the files a, b and c. North's releases are `v0`, which is empty, and `v1`
+// of base.
+pub data Studio { lea: TestClient, ann: TestClient, shard: TestClient, v0: Text, v1: Text }
+
+pub fn set_up_studio() -> Studio {
+  (lea, ann) = (first_lead(), member("ann"))
+  add_pack(ann, "base", ["a = one", "b = two", "c = three"])
+  v0 = lea.post("/realms", `{"name":"north"}`).text_at("version")
+  shard = keys.game_server(lea, "north")
+  v1 = set_stack(lea, "north", ["base"]).text_at("version")
+  Studio { lea, ann, shard, v0, v1 }
+}
+
 test "whatever fails, a realm serves the whole of one stack, and what was acknowledged is kept"
     with scenarios {
   set_time_limit(5m)

@@ -1,12 +1,17 @@
 import sim
 import tasks
 import server/scenarios { Reply, TestClient }
-import ./main { add_pack, add_realm, first_lead, member, put_entry, set_stack, with_server }
+import ./main { Studio, add_pack, add_realm, first_lead, member, put_entry, set_stack, with_server }
 
 with scenarios
 
 pub fn ask(by: TestClient, packs: List<Text>, from: Str = "", limit: Int = 100) -> Reply {
   body = json.object().put("packs", packs).put("from", from).put("limit", limit)
+  by.post("/realms/north/preview", body.finish())
+}
+
+fn ask_release(by: TestClient, version: Str, from: Str = "", limit: Int = 100) -> Reply {
+  body = json.object().put("release", version).put("from", from).put("limit", limit)
   by.post("/realms/north/preview", body.finish())
 }
 
@@ -64,6 +69,67 @@ test "a preview comes in pages, and each has the totals" {
     expect summary(second) == "sky contents_changed, well removed" and not second.contains("next")
     expect second.json_at("totals")
       == `{"added":1,"removed":1,"contents_changed":2,"origin_changed":1}`
+  })
+}
+
+// Uploads new bytes at b and c, and returns a first page that lists just b.
+fn first_of_two_pages(studio: Studio) -> Reply {
+  for line in ["b = new", "c = new"] { expect put_entry(studio.ann, "base", line).status() == 200 }
+  first = ask(studio.lea, ["base"], limit: 1)
+  expect summary(first) == "b contents_changed"
+  first
+}
+
+fn is_stale(reply: Reply) -> Bool {
+  reply.status() == 409 and reply.text_at("error") == "stale_preview"
+}
+
+test "a page's next is refused for another choice or realm, or once its preview is out of date" {
+  with_server(() => {
+    studio = main.set_up_studio()
+    Studio { lea, ann, v0, .. } = studio
+    next = first_of_two_pages(studio).text_at("next")
+    expect is_stale(ask(lea, [], from: next)) and is_stale(ask_release(lea, v0, from: next))
+    add_realm(lea, "south", ["base"])
+    body = json.object().put("packs", ["base"]).put("from", next).finish()
+    expect is_stale(lea.post("/realms/south/preview", body))
+
+    expect ann.delete("/packs/base/entries/a").status() == 204
+    expect is_stale(ask(lea, ["base"], from: next))
+    expect summary(ask(lea, ["base"])) == "a removed, b contents_changed, c contents_changed"
+  })
+}
+
+test "a from that hasn't the form of a next is refused" {
+  with_server(() => {
+    studio = main.set_up_studio()
+    first = first_of_two_pages(studio)
+    next = first.text_at("next")
+    for from in ["c", "63", first.text_at("preview"), "{next}x", "x{next}", "{next} ", next[1..]] {
+      expect ask(studio.lea, ["base"], from).status() == 400
+    }
+  })
+}
+
+test "a page's next outlasts a restart, and whatever leaves its preview exact" {
+  with_server(() => {
+    studio = main.set_up_studio()
+    Studio { lea, ann, v1, .. } = studio
+    first = first_of_two_pages(studio)
+    add_pack(ann, "draft", ["a = other"])
+    scenarios.kill()
+    scenarios.start([])
+    second = ask(lea, ["base"], from: first.text_at("next"), limit: 5)
+    expect summary(second) == "c contents_changed" and not second.contains("next")
+    for field in ["preview", "totals"] { expect second.json_at(field) == first.json_at(field) }
+    expect accept(lea, ["base"], second).status() == 200
+
+    back = ask_release(lea, v1, limit: 1)
+    expect summary(back) == "b contents_changed"
+    expect ann.delete("/packs/base/entries/a").status() == 204
+    expect summary(ask_release(lea, v1, from: back.text_at("next"))) == "c contents_changed"
+    expect set_stack(lea, "north", ["base"]).status() == 200
+    expect is_stale(ask_release(lea, v1, from: back.text_at("next")))
   })
 }
 
