@@ -222,6 +222,79 @@ fn apply(preview: Preview, edit files: Map<Text, Side>) {
   }
 }
 
+// The body of a request for some of the packs, or for a kept release.
+fn random_choice(lead: TestClient, edit rng: random.Rng) -> json.Writer {
+  if rng.below(3) == 0 {
+    kept = releases.versions(lead)
+    return json.object().put("release", kept[rng.below(kept.size)])
+  }
+
+  var stack = copy pack_names
+  rng.shuffle(edit stack)
+  stack.truncate(1 + rng.below(3))
+  json.object().put("packs", stack)
+}
+
+// Does one of the things that others may do while a lead reads a preview, or nothing.
+fn interfere(lead: TestClient, edit rng: random.Rng, edit packs: Packs, upload_id: Str) {
+  match rng.below(8) {
+    0 | 1 => edit_a_pack(lead, edit rng, edit packs, upload_id)
+    2 => _ = lead.put("/realms/north/stack", random_choice(lead, edit rng).finish())
+    3 => {
+      kept = releases.versions(lead)
+      _ = lead.delete("/realms/north/releases/{kept[rng.below(kept.size)]}")
+    }
+    else => {}
+  }
+}
+
+test "whatever happens between a preview's pages, accepting any makes just their changes, or none"
+    with scenarios {
+  set_time_limit(120s)
+  with_server(() => {
+    lea = first_lead()
+    for pack in pack_names { add_pack(lea, pack) }
+    add_realm(lea, "north", [])
+
+    var rng = random.new(1), tally = Tally()
+    var packs: Packs = Map.of(pack_names, pack => (pack, Map()))
+    for round in 0..400 {
+      for i in 0..2 { edit_a_pack(lea, edit rng, edit packs, "{round}.{i}") }
+      choice = random_choice(lea, edit rng)
+      var pages = List<Preview>(), from: Text? = ""
+      while from is some(cursor) {
+        body = choice.put("from", cursor).put("limit", 1 + rng.below(2))
+        reply = lea.post("/realms/north/preview", body.finish())
+        if reply.status() != 200 {
+          first = pages.first() else break
+          refusal = lea.put("/realms/north/stack", choice.put("preview", first.preview).finish())
+          expect refusal.status() == reply.status() and refusal.body == reply.body
+          tally.increment("a later page got {reply.status()}")
+          break
+        }
+
+        pages.push(json.decode<Preview>(reply.body))
+        from = pages[pages.size - 1].next
+        interfere(lea, edit rng, edit packs, "{round}.page{pages.size}")
+      }
+
+      if from is not none { continue }
+      var expected = served_sides(lea)
+      seen = pages[rng.below(pages.size)].preview
+      status = lea.put("/realms/north/stack", choice.put("preview", seen).finish()).status()
+      if status == 200 {
+        for page in pages { apply(page, edit expected) }
+      }
+
+      expect served_sides(lea) == expected
+      if pages.size > 1 and status != 422 { tally.increment("an activation got {status}") }
+    }
+
+    // A later page may be stale or of a dropped release, and an activation may be stale or not.
+    expect tally.size == 4 and tally.all((_, count) => count >= 3)
+  })
+}
+
 // The sessions above seldom make a chain. Here each folder is an alias of one with a lower number.
 test "a preview lists just the files that will come from elsewhere, or by other aliases"
     with scenarios {
