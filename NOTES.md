@@ -18,6 +18,7 @@
 12. Applying the changes between two releases to a copy of the first gives exactly the paths and bytes of the second.
 13. The header `x-waiting-in` never changes which bytes a download gets.
 14. Once a lead has activated a stack of packs, no download from that realm has `x-waiting-in` until one of those packs is edited or a release is restored.
+15. If a lead reads all of a preview's pages, and activates with any one's `preview`, then just the changes on those pages are made, or the activation is refused.
 
 ## Other rules
 - An edit goes live only when a lead activates a stack with its pack.
@@ -43,7 +44,7 @@
 - A pack can be in a stack only once, and can't be deleted while it's in an active one. An empty stack is allowed.
 - Making a realm, and each activation or restore, makes a release, even if no file changes. A realm keeps its newest 10, counting the active one. A refusal makes and drops nothing.
 - Dropping a release drops just that version. A restore of it, or another activation of the same files, can be read until it's dropped too.
-- A restore's preview goes stale only when the realm gets a new version. `stale_preview` comes before `unknown_release`, and a preview of packs isn't accepted for a release, or the other way round.
+- A restore's preview goes stale only when the realm gets a new version. For an activation and for a later page, `stale_preview` comes before `unknown_release` and any refusal of the stack, and a preview of packs isn't accepted for a release, or the other way round.
 - `restored_from` is the version that the lead asked for, even if that was itself a restore, or has since been dropped.
 - A deleted pack's name can't be used again, even by its last owner, while a kept release of any realm lists it.
 - A file counts once against its uploader's quota while a pack holds it or a kept release serves it. One that a release only hides doesn't count.

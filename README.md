@@ -104,7 +104,7 @@ Send a member's token or a game server's key as `Authorization: Bearer …`. Bod
 | `GET /realms/R/files/PATH` | member, R's key | Downloads, with the headers `x-pack`, `x-sha256` and `x-realm-version`. A member may also get `x-waiting-in` |
 | `GET /realms/R/origin/PATH` | member, R's key | The supplying pack, the aliases on the way, and what's hidden there and by what |
 
-The last four read the active release, or the one in `?version=`, and answer 409 if that isn't kept. Lists, changes and previews come in pages: pass `next` back as `from`, with a `limit` of up to 10,000. A preview takes those in its body. A stack that can't be made active gets 422, with up to 100 of the `aliases` to blame. If one of its folders has names that differ only in the case of A to Z, the code is `case_clash`, and `paths` has the first 100 of those files and folders, in byte order.
+The last four read the active release, or the one in `?version=`, and answer 409 if that isn't kept. Lists, changes and previews come in pages: pass `next` back as `from`, with a `limit` of up to 10,000. A preview takes those in its body. Its `next` belongs to it, and gets 409 `stale_preview` whenever activating with the first page's `preview` would, so start again from the first page. A stack that can't be made active gets 422, with up to 100 of the `aliases` to blame. If one of its folders has names that differ only in the case of A to Z, the code is `case_clash`, and `paths` has the first 100 of those files and folders, in byte order.
 
 A download's `Range` is honored only with a matching `If-Range`, which is the file's `ETag`. Otherwise the whole file is sent.
 

@@ -2,9 +2,8 @@
 import error
 import ./activation
 import ./history { Stamp }
-import ./preview { Preview }
+import ./preview { Paging, Preview }
 import ./realms { NewStack, Stack }
-import ./requests { Paging }
 import ./sheets
 import ./state { State }
 import ./tree { Flaw }
@@ -20,6 +19,13 @@ fn previewed(state: State, realm: Str, packs: Stack, paging: Paging) -> (Verdict
   }
 
   (:accepted, seen)
+}
+
+// The `preview` that a lead sends. For a later page it's the first page's, which its `from` has, so
+// that page is refused just when activating with the first one's would be.
+fn fingerprint_sent(paging: Paging, seen: Preview?, sends_fingerprint: Bool) -> Text? {
+  if paging.from is some(from) { return from.preview }
+  if sends_fingerprint { copy seen?.preview } else { none }
 }
 
 // Makes the route's two calls, each with the state that it would be given.
@@ -65,7 +71,7 @@ pub fn activation_agrees_with_preview(
   (at_read.packs, at_read.entries) = (copy at_preview.packs, copy at_preview.entries)
   (at_write.packs, at_write.entries) = (copy at_preview.packs, copy at_preview.entries)
   (expected, seen) = previewed(at_preview, realm, packs, paging)
-  new = NewStack { packs, preview: if sends_fingerprint { copy seen?.preview } else { none } }
+  new = NewStack { packs, preview: fingerprint_sent(paging, seen, sends_fingerprint) }
 
   verdict = activated(at_read, edit at_write, realm, new, stamp)
   shown = seen else return proof_only(identical(verdict, expected))
@@ -92,7 +98,7 @@ pub fn restore_agrees_with_preview(
 
   (expected, seen) = previewed_release(state, realm, version, paging)
   (state.packs, state.entries) = (copy later.packs, copy later.entries)
-  fingerprint = if sends_fingerprint { copy seen?.preview } else { none }
+  fingerprint = fingerprint_sent(paging, seen, sends_fingerprint)
   verdict = restored(edit state, realm, version, fingerprint, stamp)
   shown = seen else return proof_only(identical(verdict, expected))
   active = history.active(state, realm) catch _ { return proof_only(false) }

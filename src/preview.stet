@@ -1,5 +1,7 @@
 // Shows a lead what activating a stack or restoring a release would change, without changing
 // anything.
+import codec
+import error
 import format { Flat }
 import json { Json }
 import server/http { Request, Response }
@@ -9,9 +11,10 @@ import ./activation { Change, ChangeKind, kind_of }
 import ./browse { FileView }
 import ./history { Release }
 import ./origin { HopView, is_whole_way }
+import ./paths { AssetPath }
 import ./realms { Stack }
 import ./refusals
-import ./requests { PageSize, Paging }
+import ./requests { PageSize }
 import ./rollback
 import ./sheets { serves_just, served_row, TreeId }
 import ./state { database, State }
@@ -28,6 +31,28 @@ data Proposal is Json {
   limit: PageSize = requests.usual_page_size,
 }
 
+// A page's `next`. It has the path that the following page starts from, and the preview that both
+// belong to.
+pub data Cursor { preview: Text, path: Text }
+
+pub Cursor is Shown, FromText {
+  fn text(self) -> Text { "{@preview}.{codec.hex(@path)}" }
+
+  fn read(text: Str) -> Cursor? {
+    (fingerprint, path) = text.cut('.')
+    if codec.from_hex(fingerprint)?.size != sha256_bytes { return none }
+    Cursor {
+      preview: fingerprint,
+      path: try AssetPath.of(try codec.from_hex(try path)?.into_text()),
+    }
+  }
+}
+
+const sha256_bytes = 32
+
+// `from` is none for the first page.
+pub data Paging { from: Cursor?, limit: PageSize }
+
 data ChangeView { path: Text, change: ChangeKind, before: Side?, after: Side? }
 pub data Side { file: Flat<FileView>, uploaded_at: Moment, aliases: List<HopView> }
 
@@ -36,13 +61,19 @@ pub data Preview is Json {
   preview: Text,
   totals: Map<Text, Int>,
   changes: List<ChangeView>,
-  next: Text?,
+  next: Cursor?,
 }
 
 // Only `of_stack` and `of_release` may refuse a choice, since agreement.stet's proofs are of them.
 fn preview(_: Lead, request: Request, realm: Str, proposal: Proposal) -> Response {
   choice = realms.choice_of(proposal.packs, proposal.release)
-  paging = Paging { from: proposal.from, limit: proposal.limit }
+  from: Cursor? = if proposal.from == "" {
+    none
+  } else {
+    error.check_field("from", Cursor.read(proposal.from), "must be a page's next")
+  }
+
+  paging = Paging { from, limit: proposal.limit }
   database.read(request, state => {
     seen = {
       match choice {
@@ -58,26 +89,41 @@ fn preview(_: Lead, request: Request, realm: Str, proposal: Proposal) -> Respons
 }
 
 pub fn of_stack(state: State, realm: Str, packs: [Text], paging: Paging) -> Preview {
-  claim if succeeds { starts_from_active(state, realm, result) }
+  claim if succeeds {
+    starts_from_active(state, realm, result) and is_in_series(paging, result)
+  }
+
   claim if succeeds and activation.combine(state, packs) returns combined {
     foretells(result, combined.tree.served)
   }
 
   active = history.active(state, realm)
-  next = activation.combine(state, packs)
   fingerprint = activation.fingerprint(state, active, packs)
+  realms.check_preview(paging.from?.preview, fingerprint)
+  next = activation.combine(state, packs)
   compare(state, active.tree_in(realm), next.tree.served, fingerprint, paging)
 }
 
 pub fn of_release(state: State, realm: Str, version: Str, paging: Paging) -> Preview {
-  claim if succeeds { starts_from_active(state, realm, result) }
+  claim if succeeds {
+    starts_from_active(state, realm, result) and is_in_series(paging, result)
+  }
+
   claim if succeeds and rollback.restorable(state, realm, version) returns release {
     came_true(state, release.tree_in(realm), result)
   }
 
   active = history.active(state, realm)
+  fingerprint = rollback.fingerprint(active, version)
+  realms.check_preview(paging.from?.preview, fingerprint)
   next = sheets.files_of(state, rollback.restorable(state, realm, version).tree_in(realm))
-  compare(state, active.tree_in(realm), next, rollback.fingerprint(active, version), paging)
+  compare(state, active.tree_in(realm), next, fingerprint, paging)
+}
+
+// `page` has the same `preview` as the page that led to it, and as the one that it leads to.
+spec fn is_in_series(paging: Paging, page: Preview) -> Bool {
+  (if paging.from is some(from) { from.preview == page.preview })
+    and if page.next is some(next) { next.preview == page.preview }
 }
 
 spec fn starts_from(state: State, id: TreeId, seen: Preview) -> Bool {
@@ -106,12 +152,12 @@ fn compare(state: State, id: TreeId, next: Files, fingerprint: Str, paging: Pagi
     kind => (Text(kind.name), changes.count(change => kind_of(change) == kind)),
   )
 
-  page = page_of(changes, paging.from, paging.limit)
+  page = page_of(changes, paging.from?.path else "", paging.limit)
   Preview {
     preview: fingerprint,
     totals,
     changes: page.changes.map(change => view_of(state, id, next, change)),
-    next: page.next,
+    next: page.next.map(path => Cursor { preview: fingerprint, path }),
   }
 }
 

@@ -93,7 +93,7 @@ fn make_active(lead: Lead, request: Request, realm: Str, sent: Activation) -> Re
   reply
 }
 
-fn check_preview(preview: Text?, fingerprint: Str) {
+pub fn check_preview(preview: Text?, fingerprint: Str) {
   if preview is some(seen) and seen != fingerprint {
     fail error.conflict(
       "That preview is out of date, or is of another stack.",
