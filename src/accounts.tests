@@ -1,5 +1,5 @@
 import server/scenarios { anonymous }
-import ./main { first_lead, member, try_login, with_server }
+import ./main { Studio, first_lead, member, try_login, with_server }
 
 with scenarios
 
@@ -21,6 +21,32 @@ test "a dismissed member is shut out, and only the first lead can dismiss a lead
     expect ann.post("/packs", `{"name":"base"}`).status() == 401
     expect try_login("ann", "ann password").status() == 403
     expect first_lead().delete("/members/lou").status() == 204
+  })
+}
+
+test "a lead sees every member, and who added them" {
+  with_server(() => {
+    Studio { lea, ann, shard, .. } = main.set_up_studio()
+    expect main.add_member(member("max", "lead"), "spare", "lead").status() == 201
+    expect lea.delete("/members/max").status() == 204
+    if each(false, true) {
+      scenarios.power_loss()
+      scenarios.start([])
+    }
+
+    everyone = [
+      `{"name":"ann","role":"artist","dismissed":false,"added_by":"lea"}`,
+      `{"name":"lea","role":"lead","dismissed":false}`,
+      `{"name":"max","role":"lead","dismissed":true,"added_by":"lea"}`,
+      `{"name":"spare","role":"lead","dismissed":false,"added_by":"max"}`,
+    ]
+
+    expect lea.get("/members").body == "\{\"members\":[{everyone.join(",")}]}"
+    first = lea.get("/members?limit=3")
+    expect first.json_at("members") == "[{everyone[..3].join(",")}]"
+    second = lea.get("/members?limit=3&from={first.text_at("next")}")
+    expect second.json_at("members") == "[{everyone[3]}]" and not second.contains("next")
+    expect ann.get("/members").status() == 403 and shard.get("/members").status() == 401
   })
 }
 
