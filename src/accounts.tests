@@ -1,4 +1,6 @@
-import server/scenarios { anonymous }
+import random
+import tasks
+import server/scenarios { TestClient, anonymous }
 import ./main { Studio, first_lead, member, try_login, with_server }
 
 with scenarios
@@ -47,6 +49,69 @@ test "a lead sees every member, and who added them" {
     second = lea.get("/members?limit=3&from={first.text_at("next")}")
     expect second.json_at("members") == "[{everyone[3]}]" and not second.contains("next")
     expect ann.get("/members").status() == 403 and shard.get("/members").status() == 401
+  })
+}
+
+data Listed { name: Text, role: Text, dismissed: Bool = false, added_by: Text? }
+data ListedPage is Json { members: List<Listed>, next: Text? }
+
+fn all_listed(lead: TestClient, limit: Int) -> List<Listed> {
+  var listed = List<Listed>(), from: Text? = ""
+  while from is some(cursor) {
+    page = json.decode<ListedPage>(lead.get("/members?limit={limit}&from={cursor}").body)
+    expect page.next is none or page.members.size == limit
+    listed += page.members
+    from = page.next
+  }
+
+  listed
+}
+
+const few_names: [Str] = ["a", "a-b", "a_", "ab", "b", "z", "0", "9", "10", "lee"]
+
+test "whoever adds or dismisses whom, the list has just the accounts, as they were added" {
+  set_time_limit(120s)
+  seed = each(1, 2, 3)
+  with_server(() => {
+    lea = main.set_up_studio().lea
+    var rng = random.new(seed), clients: List<(Text, TestClient)> = [("lea", lea)]
+    var expected = Map<Text, Listed>()
+    expected["lea"] = Listed { name: "lea", role: "lead", added_by: none }
+    expected["ann"] = Listed { name: "ann", role: "artist", added_by: "lea" }
+    for round in 0..40 {
+      (by, client) = copy clients[rng.below(clients.size)]
+      name = few_names[rng.below(few_names.size)]
+      role = ["artist", "lead", "lead"][rng.below(3)]
+      if rng.below(4) == 0 {
+        if client.delete("/members/{name}").status() == 204 { expected[name].dismissed = true }
+      } else if main.add_member(client, name, role).status() == 201 {
+        expected[name] = Listed { name, role, added_by: by }
+        clients.push((name, main.log_in(name)))
+      }
+
+      if round % 10 == 9 {
+        scenarios.power_loss()
+        scenarios.start([])
+      }
+
+      expect all_listed(lea, limit: 1 + round % 4)
+        == expected.values().sorted_by(listed => listed.name[..])
+    }
+
+    // The test would say little if only the first lead had added anyone.
+    expect expected.any((_, listed) => listed.added_by is some(by) and by != "lea")
+  })
+}
+
+test "of two leads who add one name at once, the one who succeeded is listed" {
+  with_server(() => {
+    leads = [first_lead(), member("lou", "lead")]
+    statuses = simulate(
+      only: [],
+      () => tasks.map_index(2, i => main.add_member(leads[i], "eve", "artist").status()),
+    )
+    expect statuses.sorted() == [201, 409]
+    expect all_listed(leads[0], 9)[0].added_by == if statuses[0] == 201 { "lea" } else { "lou" }
   })
 }
 
