@@ -48,5 +48,5 @@
 - `restored_from` is the version that the lead asked for, even if that was itself a restore, or has since been dropped.
 - A deleted pack's name can't be used again, even by its last owner, while a kept release of any realm lists it.
 - A file counts once against its uploader's quota while a pack holds it or a kept release serves it. One that a release only hides doesn't count.
-- Only the first lead can dismiss another lead. A dismissed member's packs stay, and the keys that they made go on working.
+- Only the first lead can dismiss another lead. A dismissed member's packs stay, and the keys and the members that they added go on working.
 - A request that drops releases frees their quota before it replies. If that takes over 20 s, as it may when a realm of the largest releases is deleted, or if the server crashes, the rest is freed in the background.

@@ -86,6 +86,7 @@ Send a member's token or a game server's key as `Authorization: Bearer …`. Bod
 | `POST /login` | anyone | `{name, password}` returns a `token` |
 | `POST /logout`, `PUT /me/password` | member | The second takes `{password, new_password}` |
 | `POST /members`, `DELETE /members/NAME` | lead | Adds `{name, password, role}` as an `artist` or a `lead`, or dismisses one |
+| `GET /members` | lead | In byte order of name, with each one's `name`, `role`, `dismissed` and `added_by`. A lead from the settings has no `added_by`, nor has a member from older data |
 | `POST /packs` | member | `{name}` makes a pack that they own |
 | `GET /packs`, `/packs/P`, `/packs/P/entries`, `/packs/P/files/PATH` | member | Reads packs as they are now |
 | `PUT /packs/P/files/PATH` | owner | Uploads the body. Neither a file nor an alias can be put at a path that Windows can't save, such as `nul.png` |

@@ -3,10 +3,12 @@ import error
 import json { Json }
 import server/account
 import server/http { Anyone, Created, NoLimit, Reply, Request, Response, SignedIn }
-import server/members
+import server/members { Member, Members }
+import server/store
 import server/verbs { Verbs }
 import ./names { Name }
-import ./state { database }
+import ./requests { Paging }
+import ./state { database, State }
 
 pub const lead_rank = 1
 
@@ -24,6 +26,7 @@ pub type Lead = http.Staff<Text>
 
 pub fn add_routes(edit router: http.Router<Text>) {
   router.write("POST /logout", log_out)
+  router.read("GET /members", list)
   router.write("DELETE /members/:name", dismiss)
 
   // These hash a password, so they get a longer time limit.
@@ -48,10 +51,44 @@ data MemberView is Json { name: Text }
 
 fn add_member(lead: Lead, request: Request, new: NewMember) -> Response {
   hash = members.hash_password(new.password, database)
-  database.write(request, lead, (_, tx) => {
+  database.write(request, lead, (state, tx) => {
     member = members.add_account(edit tx, new.name, hash, database)
     members.set_role(edit tx, member.id, new.role.rank, members.as_staff(lead), database)
+    state.added_by.insert(member.id, tx.user_id)
     Created(MemberView { name: member.name }).respond()
+  })
+}
+
+data ListedMember { name: Text, role: Role, dismissed: Bool, added_by: Text? }
+data MemberPage is Json { members: List<ListedMember>, next: Text? }
+
+fn view_of(state: State, everyone: Members, member: Member) -> ListedMember {
+  adder = state.added_by.get(member.id)
+    .map(id => everyone.get(id) else panic("members are never removed"))
+  ListedMember {
+    name: member.name,
+    role: if member.role >= lead_rank { :lead } else { :artist },
+    dismissed: member.disabled,
+    added_by: adder?.name,
+  }
+}
+
+// The library lists them as they joined. A table sorts them, and has the cursors that packs do.
+fn by_name(everyone: Members) -> store.Table<Text, Member> {
+  var sorted = store.Table<Text, Member>()
+  for member in everyone.list().items { sorted.insert(member.name, member) }
+
+  sorted
+}
+
+// Members are read before the state, so that it says who added each of them.
+fn list(_: Lead, request: Request, paging: Paging) -> MemberPage {
+  (everyone, state) = (database.members(), database.state())
+  request.compute(() => {
+    page = by_name(everyone.value)
+      .all()
+      .page(paging.from, paging.limit, (_, member) => view_of(state.value, everyone.value, member))
+    MemberPage { members: page.items, next: page.next }
   })
 }
 

@@ -74,10 +74,12 @@ test "whoever adds or dismisses whom, the list has just the accounts, as they we
   seed = each(1, 2, 3)
   with_server(() => {
     lea = main.set_up_studio().lea
-    var rng = random.new(seed), clients: List<(Text, TestClient)> = [("lea", lea)]
+    var rng = random.new(seed)
+    var clients: List<(Text, TestClient)> = [("lea", lea), ("lou", member("lou", "lead"))]
     var expected = Map<Text, Listed>()
     expected["lea"] = Listed { name: "lea", role: "lead", added_by: none }
     expected["ann"] = Listed { name: "ann", role: "artist", added_by: "lea" }
+    expected["lou"] = Listed { name: "lou", role: "lead", added_by: "lea" }
     for round in 0..40 {
       (by, client) = copy clients[rng.below(clients.size)]
       name = few_names[rng.below(few_names.size)]

@@ -132,6 +132,10 @@ fn set_up_team(name: Str) -> Customer {
   (lead, artist, leaver) =
     (member("{name}-lead", "lead"), member("{name}-artist"), member("{name}-leaver"))
 
+  // Without a dismissal to copy, the tests would try one on the others whom they find in the list.
+  expect add_member(lead, "{name}-temp", "artist").status() == 201
+  expect lead.delete("/members/{name}-temp").status() == 204
+
   // These two are in no stack. One is to hand over, which would spoil it for the other routes, and
   // the other is for the tests to delete.
   for pack in ["spare", "draft"] { add_pack(lead, "{name}-{pack}") }

@@ -22,6 +22,7 @@ pub type State {
   pub hidden: sheets.HiddenRows = store.Table(),
   pub patched: sheets.Rows<()> = store.Table(),  // the paths where a patch replaces its base
   pub sweeps: sweep.Sweeps = store.Table(),
+  pub added_by: store.Table<Text, Text> = store.Table(),  // a lead's id, by the member's
 }
 
 pub State is store.Tables
@@ -58,7 +59,7 @@ pub State is saved_state.Stored {
   keeps_files = true
 
   fn rules(before: State, after: State, edit tx: Tx) {
-    State { packs, entries, realms, served, hidden, patched, sweeps } = after
+    State { packs, entries, realms, served, hidden, patched, sweeps, added_by } = after
     is_lead = tx.role >= lead_rank
 
     only_own_packs = packs.all_changes(before.packs, (_, old_pack, new_pack) => {
@@ -186,6 +187,13 @@ pub State is saved_state.Stored {
     )
     kept_no_rows_are_left = tx.keeps_rule("a deleted pack leaves nothing behind", packs_go_whole)
     proved require kept_no_rows_are_left
+
+    // Otherwise a lead could cover up an account that they made.
+    adders_are_fixed = added_by.all_changes(
+      before.added_by,
+      (_, was, now) => is_lead and was is none and now == tx.user_id,
+    )
+    tx.guard_rule("who added a member is noted by that lead, and never changes", adders_are_fixed)
 
     // These two are proved, and never run.
     if not tx.skips_proof {

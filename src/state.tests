@@ -201,3 +201,14 @@ test "no new pack has a name that a kept release lists" {
     before: before,
   ) == "no new pack has a name that a kept release lists"
 }
+
+test "who added a member is noted by that lead, and never changes" {
+  var before = world()
+  before.added_by.put("spare", "max")
+  rule = "who added a member is noted by that lead, and never changes"
+  expect is_allowed("max", state => state.added_by.put("bo", "max"), :lead)
+  expect broken_by("max", state => state.added_by.put("bo", "lea"), :lead) == rule
+  expect broken_by("ann", state => state.added_by.put("bo", "ann")) == rule
+  expect broken_by("lea", state => state.added_by.put("spare", "lea"), :lead, before) == rule
+  expect broken_by("max", state => state.added_by.remove("spare"), :lead, before) == rule
+}
