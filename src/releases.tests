@@ -1,7 +1,9 @@
 import tasks
 import server/scenarios { TestClient }
 import ./keys
-import ./main { add_pack, first_lead, member, put_entry, set_stack, with_server }
+import ./main { Studio, add_pack, first_lead, member, put_entry, set_stack, with_server }
+import ./preview
+import ./waiting
 
 with scenarios
 
@@ -101,6 +103,70 @@ test "an eleventh release takes the oldest one's place, and a refusal doesn't" {
     newest = set_stack(lea, "north", ["base"]).text_at("version")
     expect versions(lea) == [newest] + kept[..9]
     expect put_entry(ann, "base", "sea = 123").status() == 201
+  })
+}
+
+test "activations that change nothing don't push out the last good release" {
+  with_server(() => {
+    Studio { lea, ann, shard, v0, v1 } = main.set_up_studio()
+    expect ann.delete("/packs/base/entries/a").status() == 204
+    v2 = set_stack(lea, "north", ["base"]).text_at("version")
+    realm = lea.get("/realms/north").body
+    for _ in 0..10 {
+      repeat = set_stack(lea, "north", ["base"])
+      expect repeat.status() == 200 and repeat.body == realm
+    }
+
+    expect put_entry(ann, "base", "remove moon").status() == 201
+    expect set_stack(lea, "north", ["base"]).body == realm and versions(lea) == [v2, v1, v0]
+    stale = lea.put("/realms/north/stack", `{"packs":["base"],"preview":"zz"}`)
+    expect stale.status() == 409 and stale.text_at("error") == "stale_preview"
+    expect main.restore(lea, "north", v1).status() == 200
+    expect shard.get("/realms/north/files/a").body == "one"
+  })
+}
+
+fn makes_release(lead: TestClient, packs: List<Text>) -> Bool {
+  kept = versions(lead)
+  version = set_stack(lead, "north", packs).text_at("version")
+  expect versions(lead) == if version == kept[0] { kept } else { [version] + kept }
+  version != kept[0]
+}
+
+test "a restore makes a release, and so does a change of just an origin or the stack" {
+  with_server(() => {
+    Studio { lea, ann, .. } = main.set_up_studio()
+    expect put_entry(ann, "base", "a = one").status() == 200 and makes_release(lea, ["base"])
+    kept = versions(lea)
+    restored = main.restore(lea, "north", kept[0]).text_at("version")
+    expect versions(lea) == [restored] + kept and not makes_release(lea, ["base"])
+    add_pack(ann, "veil", ["remove moon"])
+    expect makes_release(lea, ["veil", "base"]) and makes_release(lea, ["base", "veil"])
+
+    expect put_entry(ann, "base", "moon = full").status() == 201
+    expect preview.summary(preview.ask(lea, ["base", "veil"])) == ""
+    expect makes_release(lea, ["base", "veil"])
+    hidden = lea.get("/realms/north/origin/moon")
+    expect hidden.text_at("hidden.0.pack") == "base" and hidden.text_at("hidden.0.kind") == "file"
+
+    expect put_entry(ann, "base", "moon = new").status() == 200
+    expect not makes_release(lea, ["base", "veil"])
+    for path in ["a", "b", "c", "moon"] {
+      expect waiting.waiting_in(ann.get("/realms/north/files/{path}")) is none
+    }
+  })
+}
+
+test "of two leads who activate one edit at once, just one makes a release" {
+  with_server(() => {
+    Studio { lea, ann, v0, v1, .. } = main.set_up_studio()
+    leads = [lea, member("lou", "lead")]
+    expect put_entry(ann, "base", "a = new").status() == 200
+    told = simulate(
+      only: [],
+      () => tasks.map_index(2, i => set_stack(leads[i], "north", ["base"]).text_at("version")),
+    )
+    expect told[0] == told[1] and versions(lea) == [told[0], v1, v0]
   })
 }
 
