@@ -40,6 +40,13 @@ pub spec fn is_activated(before: State, after: State, id: TreeId, packs: [Text])
   }
 }
 
+// `release` has the stack that was active `before`, and serves and hides just what that did.
+pub spec fn changes_nothing(before: State, after: State, realm: Str, release: Release) -> Bool {
+  before.realms.row(realm)?.active() is some(active)
+    and active.packs == release.packs
+    and sheets.has_same_rows(before, active.tree_in(realm), after, release.tree_in(realm))
+}
+
 // Each of `packs` is stored alike in both, whatever the other packs hold.
 pub spec fn has_same_packs(one: State, other: State, packs: [Text]) -> Bool {
   every pack in packs {

@@ -51,10 +51,10 @@ pub spec fn holds_just(state: State, id: TreeId, tree: Tree) -> Bool {
   }
 }
 
-spec fn has_same_rows(before: State, after: State, id: TreeId) -> Bool {
+pub spec fn has_same_rows(before: State, was: TreeId, after: State, now: TreeId) -> Bool {
   every path: Text {
-    served_row(before, id, path) == served_row(after, id, path) and every pack: Text {
-      hidden_row(before, id, path, pack) == hidden_row(after, id, path, pack)
+    served_row(before, was, path) == served_row(after, now, path) and every pack: Text {
+      hidden_row(before, was, path, pack) == hidden_row(after, now, path, pack)
     }
   }
 }
@@ -63,7 +63,9 @@ spec fn has_same_rows(before: State, after: State, id: TreeId) -> Bool {
 pub spec fn spares_releases(before: State, after: State) -> Bool {
   every name: Text {
     every release: Release {
-      if before.keeps(name, release) { has_same_rows(before, after, release.tree_in(name)) }
+      if before.keeps(name, release) {
+        has_same_rows(before, release.tree_in(name), after, release.tree_in(name))
+      }
     }
   }
 }

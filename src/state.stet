@@ -195,7 +195,7 @@ pub State is saved_state.Stored {
     )
     tx.guard_rule("who added a member is noted by that lead, and never changes", adders_are_fixed)
 
-    // These two are proved, and never run.
+    // These three are proved, and never run.
     if not tx.skips_proof {
       // No route changes what a kept release serves or hides.
       proved require sheets.spares_releases(before, after)
@@ -207,6 +207,16 @@ pub State is saved_state.Stored {
           if after.keeps(name, release) and not before.keeps(name, release) {
             activation.is_activated(before, after, release.tree_in(name), release.packs)
               or rollback.is_restored(before, name, release)
+          }
+        }
+      }
+
+      // No route but a restore uses up a realm's history on a release that changes nothing.
+      proved require every name: Text {
+        every release: Release {
+          if after.keeps(name, release) and not before.keeps(name, release) {
+            release.restored_from is not none
+              or not activation.changes_nothing(before, after, name, release)
           }
         }
       }
