@@ -19,6 +19,7 @@
 13. The header `x-waiting-in` never changes which bytes a download gets.
 14. Once a lead has activated a stack of packs, no download from that realm has `x-waiting-in` until one of those packs is edited or a release is restored.
 15. If a lead reads all of a preview's pages, and activates with any one's `preview`, then just the changes on those pages are made, or the activation is refused.
+16. An activation that changes nothing costs the realm no release.
 
 ## Other rules
 - An edit goes live only when a lead activates a stack with its pack.
@@ -42,7 +43,7 @@
 - A stack is refused if an alias would give a file a path that's too long or too deep.
 - Names clash only in the combined tree, so a pack may hold both. Files and folders count, including those that aliases show, and hidden ones don't. Any other refusal comes before `case_clash`.
 - A pack can be in a stack only once, and can't be deleted while it's in an active one. An empty stack is allowed.
-- Making a realm, and each activation or restore, makes a release, even if no file changes. A realm keeps its newest 10, counting the active one. A refusal makes and drops nothing.
+- Making a realm and each restore make a release, even if no file changes. So does an activation, unless it has the active stack's packs in the same order, and would serve and hide just what the active release does. Uploading the same bytes again is a change, and new bytes in a hidden file aren't. A realm keeps its newest 10, counting the active one. A refusal makes and drops nothing.
 - Dropping a release drops just that version. A restore of it, or another activation of the same files, can be read until it's dropped too.
 - A restore's preview goes stale only when the realm gets a new version. For an activation and for a later page, `stale_preview` comes before `unknown_release` and any refusal of the stack, and a preview of packs isn't accepted for a release, or the other way round.
 - `restored_from` is the version that the lead asked for, even if that was itself a restore, or has since been dropped.

@@ -32,7 +32,7 @@ api GET /realms/north/origin/camp/inn.txt
 ```
 
 ## Going back, and catching up
-Making a realm, and each activation or restore, makes a *release*, named by its version. A realm keeps its newest ten. Carrying on from above, this takes the fair down again, whatever has been done to the packs since:
+Making a realm, and each activation or restore, makes a *release*, named by its version. A realm keeps its newest ten. Activating the active stack again makes none if no file and no origin would change, and answers with the realm at the same version. Carrying on from above, this takes the fair down again, whatever has been done to the packs since:
 
 ```sh
 release() { api GET /realms/north/releases | grep -o '"version":"[^"]*' | cut -d '"' -f 4 | sed -n "$1p"; }

@@ -1,6 +1,7 @@
 #!/usr/bin/env python3
 """Activates the largest stacks while others use the server. Run it in an empty folder, with the
 built server's path in PROGRAM and a free port in PORT."""
+import itertools
 import multiprocessing
 import sys
 import time
@@ -14,7 +15,8 @@ from largest import LOGIN, MAX_ENTRIES, call, connect, file_path, folder, header
 UPLOAD = ("PUT", "/packs/draft/files/sky", b"blue")
 MARK = ("PUT", "/packs/draft/markers/sea", {"kind": "remove"})
 HAND_OVER = ("PUT", "/packs/draft/owner", {"owner": "lea"})
-RESTACK = ("PUT", "/realms/south/stack", {"packs": ["draft"]})
+# Its bodies take turns, since activating the active stack again would save nothing.
+RESTACK = ("PUT", "/realms/south/stack", {"packs": ["draft"]}, {"packs": ["draft", "bare"]})
 DOWNLOAD = ("GET", "/realms/south/files/sky")
 LIST = ("GET", "/realms/south/tree")
 
@@ -23,12 +25,13 @@ is_over = forks.Event()
 
 
 def repeat(request, patience):
-    connection, deadline = connect(), time.time() + 600
+    method, path, *bodies = request
+    connection, deadline, turns = connect(), time.time() + 600, itertools.cycle(bodies or [None])
     while not is_over.is_set() and time.time() < deadline:
         began = time.time()
-        call(*request, connection=connection)
+        call(method, path, next(turns), connection=connection)
         waited = time.time() - began
-        assert waited < patience, f"{request[1]} waited {waited:.1f} s, and may wait {patience:.1f}"
+        assert waited < patience, f"{path} waited {waited:.1f} s, and may wait {patience:.1f}"
 
 
 @contextmanager
@@ -47,6 +50,15 @@ def meanwhile(requests, patience=30):
 
 def activate(packs, status=200):
     call("PUT", "/realms/north/stack", {"packs": packs}, status)
+
+
+def set_up_south():
+    call("POST", "/realms", {"name": "south"}, 201)
+    for pack in ["draft", "bare"]:
+        call("POST", "/packs", {"name": pack}, 201)
+    call(*UPLOAD, 201)
+    call(*MARK, 201)
+    call("PUT", "/realms/south/stack", {"packs": ["draft"]})
 
 
 def add_largest_tree(pack, first_folder):
@@ -110,12 +122,8 @@ if __name__ == "__main__":
     server = start()
     try:
         headers["authorization"] = "Bearer " + call("POST", "/login", LOGIN)["token"]
-        for realm in ["north", "south"]:
-            call("POST", "/realms", {"name": realm}, 201)
-        call("POST", "/packs", {"name": "draft"}, 201)
-        call(*UPLOAD, 201)
-        call(*MARK, 201)
-        call(*RESTACK)
+        call("POST", "/realms", {"name": "north"}, 201)
+        set_up_south()
         requests_outlast_activations()
         with timed("fill four packs"), ProcessPoolExecutor(4, forks) as fillers:
             full_packs = list(fillers.map(add_full_pack, range(4)))

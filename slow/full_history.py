@@ -5,7 +5,7 @@ import re
 import time
 from pathlib import Path
 
-from busy import DOWNLOAD, MARK, RESTACK, UPLOAD, add_largest_tree, meanwhile
+from busy import DOWNLOAD, MARK, RESTACK, add_largest_tree, meanwhile, set_up_south
 from largest import LOGIN, MAX_PATHS, call, file_path, folder, headers, start, timed
 from largest_history import count_changes, versions
 
@@ -68,12 +68,8 @@ def delete_realm():
 server = start()
 try:
     headers["authorization"] = "Bearer " + call("POST", "/login", LOGIN)["token"]
-    for realm in [REALM, "south"]:
-        call("POST", "/realms", {"name": realm}, 201)
-    call("POST", "/packs", {"name": "draft"}, 201)
-    call(*UPLOAD, 201)
-    call(*MARK, 201)
-    call(*RESTACK)
+    call("POST", "/realms", {"name": REALM}, 201)
+    set_up_south()
     for n, pack in enumerate(PACKS):
         add_largest_tree(pack, 500 * n)
     with meanwhile([MARK, RESTACK, DOWNLOAD]):

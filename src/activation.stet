@@ -60,8 +60,9 @@ pub spec fn has_same_packs(one: State, other: State, packs: [Text]) -> Bool {
 pub type Combined { layers: List<Layer>, pub readonly tree: Tree }
   claim is_tree_of(@layers, @tree)
 
-// Makes `packs` the realm's active stack. Other writers wait for this, so it takes a tree that was
-// combined `earlier`, and only combines the packs again if they've changed since.
+// Makes `packs` the realm's active stack, and returns its release. Other writers wait for this, so
+// it takes a tree that was combined `earlier`, and only combines the packs again if they've changed
+// since.
 pub fn activate(
   edit state: State,
   realm: Str,
@@ -83,15 +84,20 @@ pub fn activate(
       }
   }
 
+  // It makes a release just if that changes something.
   claim if succeeds {
-    history.is_added(old state, state, realm, result)
-      and result.packs == packs
-      and result.version == stamp.version
+    if changes_nothing(old state, state, realm, result) {
+      identical(state, old state) and state.realms.row(realm)?.active() == result
+    } else {
+      history.is_added(old state, state, realm, result)
+        and result.version == stamp.version
+        and not sheets.is_used(old state, stamp.version)
+    }
   }
 
+  claim if succeeds { result.packs == packs }
   claim if succeeds { is_activated(old state, state, result.tree_in(realm), packs) }
   claim sheets.spares_releases(old state, state)
-  claim if succeeds { not sheets.is_used(old state, stamp.version) }
   claim if fails { identical(state, old state) }
 
   if is_current(state, packs, earlier.layers) {
@@ -102,7 +108,14 @@ pub fn activate(
 }
 
 fn install(edit state: State, realm: Str, packs: [Text], next: Tree, stamp: Stamp) -> Release {
-  base = state.realms.get(realm)?.active().tree_in(realm).base else stamp.version
+  current = copy state.realms.get(realm)?.active()
+  if current is some(active)
+      and active.packs == packs
+      and sheets.holds(state, active.tree_in(realm), next) {
+    return active
+  }
+
+  base = current?.tree_in(realm).base else stamp.version
   saved = sheets.save(edit state, base, stamp.version, next)
   release = Release {
     version: stamp.version,

@@ -146,7 +146,7 @@ fn set_up_team(name: Str) -> Customer {
   add_pack(artist, packs[1], ["replace town", "town/inn = {name}-flags", "remove sky"])
   _ = lead.delete("/packs/{packs[0]}/entries/sky")
   _ = put_entry(lead, packs[0], "sky = {name}-blue")
-  add_realm(lead, name, packs)
+  add_realm(lead, name, packs[..1])
   stack = json.object().put("packs", packs)
   seen = lead.post("/realms/{name}/preview", stack.finish()).text_at("preview")
   version = lead.put("/realms/{name}/stack", stack.put("preview", seen).finish()).text_at("version")

@@ -30,6 +30,21 @@ fn listed(by: TestClient) -> List<ReleaseView> {
 
 pub fn versions(by: TestClient) -> List<Text> { listed(by).map(release => release.version) }
 
+// Each activation differs from the one before, since it would make no release otherwise.
+pub fn add_releases(lead: TestClient, count: Int) {
+  for n in 0..count {
+    packs: List<Text> = if n % 2 == 0 { ["base"] } else { ["base", "fair"] }
+    expect makes_release(lead, packs)
+  }
+}
+
+fn makes_release(lead: TestClient, packs: List<Text>) -> Bool {
+  kept = versions(lead)
+  version = set_stack(lead, "north", packs).text_at("version")
+  expect versions(lead) == if version == kept[0] { kept } else { [version] + kept.first_items(9) }
+  version != kept[0]
+}
+
 test "members list a realm's releases, newest first" {
   with_server(() => {
     North { lea, ann, shard, v0, v1, v2 } = set_up()
@@ -94,13 +109,13 @@ test "an eleventh release takes the oldest one's place, and a refusal doesn't" {
   main.with_small_quota(uploaded_bytes, () => {
     North { lea, ann, v1, v2, .. } = set_up()
     expect ann.delete("/packs/base/entries/town/well").status() == 204
-    for _ in 0..8 { expect set_stack(lea, "north", ["base"]).status() == 200 }
+    add_releases(lea, 8)
     kept = versions(lea)
     expect kept.size == 10 and kept[8..] == [v2, v1]
     expect set_stack(lea, "north", ["typo"]).status() == 422 and versions(lea) == kept
     expect put_entry(ann, "base", "sea = 1").text_at("error") == "over_quota"
 
-    newest = set_stack(lea, "north", ["base"]).text_at("version")
+    newest = set_stack(lea, "north", []).text_at("version")
     expect versions(lea) == [newest] + kept[..9]
     expect put_entry(ann, "base", "sea = 123").status() == 201
   })
@@ -124,13 +139,6 @@ test "activations that change nothing don't push out the last good release" {
     expect main.restore(lea, "north", v1).status() == 200
     expect shard.get("/realms/north/files/a").body == "one"
   })
-}
-
-fn makes_release(lead: TestClient, packs: List<Text>) -> Bool {
-  kept = versions(lead)
-  version = set_stack(lead, "north", packs).text_at("version")
-  expect versions(lead) == if version == kept[0] { kept } else { [version] + kept }
-  version != kept[0]
 }
 
 test "a restore makes a release, and so does a change of just an origin or the stack" {
@@ -174,7 +182,7 @@ test "a deletion succeeds even if its sweep outlasts the request, and the job fi
   with_server(() => {
     North { lea, ann, .. } = set_up()
     expect ann.delete("/packs/base/entries/town/well").status() == 204
-    for _ in 0..7 { expect set_stack(lea, "north", ["base"]).status() == 200 }
+    add_releases(lea, 7)
     scenarios.set_disk_fault(:slow(8s))
     expect lea.delete("/realms/north").status() == 204
     expect not scenarios.stored_rows("sweeps").is_empty()

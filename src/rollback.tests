@@ -107,7 +107,7 @@ test "the oldest release can be restored, though that drops it" {
   with_server(() => {
     North { lea, ann, shard, v1, v2, .. } = set_up()
     expect ann.delete("/packs/base/entries/town/well").status() == 204
-    for _ in 0..8 { expect set_stack(lea, "north", ["base"]).status() == 200 }
+    releases.add_releases(lea, 8)
     expect versions(lea)[9] == v1 and main.restore(lea, "north", v1).status() == 200
     expect versions(lea)[9..] == [v2]
     expect shard.get("/realms/north/files/town/well").body == "dry"

@@ -83,6 +83,33 @@ pub fn hidden_at(state: State, id: TreeId, path: Str, pack: Str) -> Hidden? {
   state.hidden.get((sheet_at(state, id, path), path, pack))
 }
 
+pub fn holds(state: State, id: TreeId, tree: Tree) -> Bool {
+  claim result == holds_just(state, id, tree)
+
+  serves(state, id, tree.served) and hides(state, id, tree.hidden)
+}
+
+fn serves(state: State, id: TreeId, files: Files) -> Bool {
+  claim result == serves_just(state, id, files)
+
+  files.all((path, file) => file_at(state, id, path) == file)
+    and served_paths(state, id).all(path => files.has(path))
+}
+
+fn hides(state: State, id: TreeId, hidden: Map<(Text, Text), Hidden>) -> Bool {
+  claim result == every path: Text {
+    every pack: Text {
+      hidden_row(state, id, path, pack) == hidden.get((path, pack))
+    }
+  }
+
+  stored = state.hidden.keys_in(:under(id.base)) + state.hidden.keys_in(:under(id.patch))
+  hidden.all(((path, pack), note) => hidden_at(state, id, path, pack) == note)
+    and stored.all(
+      ((_, path, pack)) => hidden_at(state, id, path, pack) == hidden.get((path, pack))
+    )
+}
+
 pub fn files_of(state: State, id: TreeId) -> Files {
   claim serves_just(state, id, result)
 

@@ -24,6 +24,7 @@ def answers_as_it_did(version):
 def starts_with_its_active_release():
     answers_as_it_did(old["version"])
     only = {"version": old["version"], "packs": ["base", "fair"], "files": 3}
+    assert call("PUT", "/realms/north/stack", {"packs": ["base", "fair"]})["version"] == old["version"]
     assert call("GET", "/realms/north/releases") == {"releases": [only]}
 
 

@@ -28,6 +28,9 @@ def fill_history_and_go_back():
 
     kept = versions("north")
     assert len(kept) == 10 and count_changes("north", kept[-1]) == 9 * 500
+    with timed("change nothing"):
+        assert call("PUT", "/realms/north/stack", {"packs": ["base"]})["version"] == kept[0]
+    assert versions("north") == kept
     with timed("preview and restore the oldest"):
         preview = call("POST", "/realms/north/preview", {"release": kept[-1], "limit": 10_000})
         restored = call("PUT", "/realms/north/stack", {"release": kept[-1], "preview": preview["preview"]})
