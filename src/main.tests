@@ -126,6 +126,37 @@ test "whatever fails, a realm serves the whole of one stack, and what was acknow
   })
 }
 
+fn is_bad_request(reply: Reply) -> Bool {
+  reply.status() == 400 and reply.text_at("error") == "bad_request"
+}
+
+test "a query that its route doesn't take is refused, and changes nothing" with scenarios {
+  with_server(() => {
+    Studio { lea, ann, shard, v1, .. } = set_up_studio()
+    expect is_bad_request(upload(ann, "base", "b?.png", "four"))
+    expect is_bad_request(ann.delete("/packs/base/entries/b?.png"))
+    expect ann.get("/packs/base/files/b").body == "two"
+    expect is_bad_request(lea.put("/realms/north/stack?preview=zz", `{"packs":[]}`))
+    expect lea.get("/realms/north").text_at("version") == v1
+
+    for query in ["verison={v1}", "version={v1}&limit=5", "Version={v1}", "=", "%ff"] {
+      expect is_bad_request(shard.get("/realms/north/files/b?{query}"))
+    }
+
+    for query in ["version={v1}", "version=", "%76ersion={v1}", ""] {
+      expect shard.get("/realms/north/files/b?{query}").body == "two"
+    }
+
+    expect anonymous().get("/healthz?x=1").status() == 200
+    expect anonymous().post("/login?x=1", `{"name":"ann","password":"ann password"}`).status()
+      == 200
+    for stranger in [anonymous(), shard] { expect stranger.get("/packs?x=1").status() == 401 }
+
+    expect is_bad_request(ann.get("/members?x=1"))
+    expect ann.get("/nowhere?x=1").status() == 404 and ann.delete("/packs?x=1").status() == 405
+  })
+}
+
 // A lead, an artist and a game server, with a realm and its packs. The next three tests find each
 // route by themselves. If one of them can't make a request work, send that route one here.
 fn set_up_team(name: Str) -> Customer {
