@@ -157,6 +157,34 @@ test "a query that its route doesn't take is refused, and changes nothing" with 
   })
 }
 
+// A route that reads a parameter refuses it if it's sent twice. So one that doesn't blame such a
+// query has ignored it.
+test "no route ignores a query parameter, or tells a stranger about one" with scenarios {
+  set_time_limit(120s)
+  with_server(() => {
+    lea = set_up_town()
+    before = scenarios.stored_rows()
+    for (method, pattern) in scenarios.served_routes() {
+      if pattern is "/healthz" | "/login" { continue }
+      for path in scenarios.fill_in_path(pattern, ["north", "base", "sky"]) {
+        for name in ["from", "limit", "version", "since", "recursive", "preview", "x"] {
+          for query in ["{name}=1&{name}=1", "{name}&{name}"] {
+            reply = lea.call(method, "{path}?{query}", "")
+            expect reply.status() == 400
+            if method == "HEAD" { continue }
+            expect is_bad_request(reply)
+              and ["query", "more than once"].any(why => reply.contains(why))
+          }
+        }
+
+        expect anonymous().call(method, "{path}?x=1", "").status() == 401
+      }
+    }
+
+    expect scenarios.stored_rows() == before
+  })
+}
+
 // A lead, an artist and a game server, with a realm and its packs. The next three tests find each
 // route by themselves. If one of them can't make a request work, send that route one here.
 fn set_up_team(name: Str) -> Customer {
