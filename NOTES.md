@@ -20,11 +20,13 @@
 14. Once a lead has activated a stack of packs, no download from that realm has `x-waiting-in` until one of those packs is edited or a release is restored.
 15. If a lead reads all of a preview's pages, and activates with any one's `preview`, then just the changes on those pages are made, or the activation is refused.
 16. An activation that changes nothing costs the realm no release.
+17. A request with an unknown query parameter changes nothing.
 
 ## Other rules
 - An edit goes live only when a lead activates a stack with its pack.
 - A pack is waiting at a path if it's in the active stack and now holds a file at exactly that path, unless the realm serves those bytes there from any pack, or the path's origin shows any entry of that pack as hidden at that path. Markers and deleted entries never count, and aliases aren't followed.
 - A member's download names the highest waiting pack in `x-waiting-in`, unless it asks for a version, even the active one. An empty `?version=` asks for none.
+- The 400 for an unknown query parameter comes after a 401, and after the 404 or 405 of a route that doesn't exist, but before a 403 and a route's own refusals.
 - Every member may read every pack. Game servers may not.
 - A lead may hand any pack to any member, themselves included.
 - Artists are trusted not to exhaust the server, so there's no quota on a member's packs or markers. If they fill the memory, artists' edits get 507. A preview or an activation whose aliases keep it busy for a minute gets 503.

@@ -79,7 +79,7 @@ A realm serves its packs **as they were when its stack was made active**. To shi
 Until then, a member who downloads a path with a newer upload gets the header `x-waiting-in`, along with the old file, a part of it or the 404. It names the highest pack in the active stack that now holds a file at exactly that path, leaving out any whose bytes are already served there, or whose entry the origin shows as hidden there. It doesn't promise that the next activation will serve that file, which is what a preview is for. A download with `?version=` never has it. Nor does a game server's, since it tells of unreleased work.
 
 ## Routes
-Send a member's token or a game server's key as `Authorization: Bearer …`. Bodies are JSON, apart from files. An error has a code in `error`, and a `message`.
+Send a member's token or a game server's key as `Authorization: Bearer …`. Bodies are JSON, apart from files. An error has a code in `error`, and a `message`. A query parameter that its route doesn't take gets 400 `bad_request`, except at `/login` and `/healthz`, so write a path's `?` as `%3F`.
 
 | Route | Who | What |
 |-|-|-|

@@ -20,6 +20,7 @@ import ./releases
 import ./browse
 import ./preview
 import ./privacy
+import ./queries
 import ./agreement
 import ./sweep
 
@@ -73,6 +74,7 @@ fn serve(options: saved_state.Options) {
         http.coded_errors,
         add_routes,
         store: database.upkeep(),
+        order: queries.KnownOnly {},
       )
     })
   }

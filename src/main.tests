@@ -157,6 +157,28 @@ test "a query that its route doesn't take is refused, and changes nothing" with 
   })
 }
 
+test "each route takes all of its own parameters" with scenarios {
+  with_server(() => {
+    Studio { lea, ann, v1, .. } = set_up_studio()
+    expect put_entry(ann, "base", "d/e = four").status() == 201
+    v2 = set_stack(lea, "north", ["base"]).text_at("version")
+    paging = "from=&limit=1"
+    for address in [
+      "/members?{paging}",
+      "/packs?{paging}",
+      "/packs/base/entries?{paging}",
+      "/realms?{paging}",
+      "/realms/north/tree?version={v2}&recursive=true&{paging}",
+      "/realms/north/tree/d?version={v2}&recursive=true&{paging}",
+      "/realms/north/files/a?version={v2}",
+      "/realms/north/origin/a?version={v2}",
+      "/realms/north/changes?since={v1}&version={v2}&{paging}",
+    ] {
+      for method in ["GET", "HEAD"] { expect lea.call(method, address, "").status() == 200 }
+    }
+  })
+}
+
 // A route that reads a parameter refuses it if it's sent twice. So one that doesn't blame such a
 // query has ignored it.
 test "no route ignores a query parameter, or tells a stranger about one" with scenarios {
@@ -164,17 +186,17 @@ test "no route ignores a query parameter, or tells a stranger about one" with sc
   with_server(() => {
     lea = set_up_town()
     before = scenarios.stored_rows()
+    names: List<Text> = ["from", "limit", "version", "since", "recursive", "preview", "x"]
+    repeated = names.map(name => "{name}=1&{name}=1")
     for (method, pattern) in scenarios.served_routes() {
       if pattern is "/healthz" | "/login" { continue }
       for path in scenarios.fill_in_path(pattern, ["north", "base", "sky"]) {
-        for name in ["from", "limit", "version", "since", "recursive", "preview", "x"] {
-          for query in ["{name}=1&{name}=1", "{name}&{name}"] {
-            reply = lea.call(method, "{path}?{query}", "")
-            expect reply.status() == 400
-            if method == "HEAD" { continue }
-            expect is_bad_request(reply)
-              and ["query", "more than once"].any(why => reply.contains(why))
-          }
+        for query in repeated + ["x", "x="] {
+          reply = lea.call(method, "{path}?{query}", "")
+          expect reply.status() == 400
+          if method == "HEAD" { continue }
+          expect is_bad_request(reply)
+            and ["query", "more than once"].any(why => reply.contains(why))
         }
 
         expect anonymous().call(method, "{path}?x=1", "").status() == 401

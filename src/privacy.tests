@@ -67,9 +67,9 @@ test "no version shows a game server a withdrawn release, or another realm's" {
     versions = [safe, leaked, restored, lea.get("/realms/north2").text_at("version")]
     for since in versions {
       for version in versions {
-        for route in ["tree", "files/dragon", "origin/dragon", "changes"] {
-          reply = shard.get("/realms/north/{route}?since={since}&version={version}")
-          expect not reply.contains("dragon")
+        for route in ["tree?", "files/dragon?", "origin/dragon?", "changes?since={since}&"] {
+          reply = shard.get("/realms/north/{route}version={version}")
+          expect reply.status() != 400 and not reply.contains("dragon")
         }
       }
     }
