@@ -1,8 +1,9 @@
 import codec
 import sha256
 import tasks
-import server/scenarios { anonymous, power_loss, start }
-import ./main { add_pack, first_lead, member, put_entry, with_server }
+import server/scenarios { Reply, anonymous, power_loss, start }
+import ./main { Studio, add_pack, first_lead, member, put_entry, with_server }
+import ./preview
 
 with scenarios
 
@@ -155,5 +156,75 @@ test "a file or an alias is refused at a path that Windows can't save, and is to
     expect lea.get("/packs/base").int_at("entries") == 5
     add_pack(lea, "near", ["console.png = x", "com10 = x", "a.nul = x", ".hidden = x"])
     add_pack(lea, "markers", ["remove CON", "replace x.", "old -> nul.png"])
+  })
+}
+
+fn is_failed_condition(reply: Reply) -> Bool {
+  reply.status() == 412 and reply.text_at("error") == "precondition_failed"
+}
+
+test "an edit with If-None-Match: * overwrites nothing" {
+  with_server(() => {
+    Studio { lea, ann, .. } = main.set_up_studio()
+    seen = preview.ask(lea, ["base"]).text_at("preview")
+    careful = ann.with_header("if-none-match", "*")
+    for line in ["b = four", "remove b"] {
+      expect is_failed_condition(put_entry(careful, "base", line))
+    }
+
+    expect ann.get("/packs/base/files/b").body == "two"
+    accepted = json.object().put("packs", ["base"]).put("preview", seen).finish()
+    expect lea.put("/realms/north/stack", accepted).status() == 200
+  })
+}
+
+test "an edit with If-Match needs an entry, and is refused if it names an ETag" {
+  with_server(() => {
+    ann = main.set_up_studio().ann
+    expect is_failed_condition(put_entry(ann.with_header("if-match", "*"), "base", "e = five"))
+    tagged = ann.with_header("if-match", ann.get("/packs/base/files/b").header("etag"))
+    expect put_entry(tagged, "base", "b = four").status() == 400
+    expect tagged.delete("/packs/base/entries/b").status() == 400
+    expect ann.get("/packs/base/files/b").body == "two"
+  })
+}
+
+test "of two uploads that race with If-None-Match: *, only one is saved" {
+  with_server(() => {
+    ann = main.set_up_studio().ann
+    careful = ann.with_header("if-none-match", "*")
+    statuses = simulate(
+      only: [],
+      () => tasks.map_index(2, i => main.upload(careful, "base", "d", "{i}").status()),
+    )
+    expect statuses.sorted() == [201, 412]
+    expect ann.get("/packs/base/files/d").body == if statuses[0] == 201 { "0" } else { "1" }
+  })
+}
+
+test "an edit's other refusals come before its condition" {
+  with_server(() => {
+    Studio { lea, ann, .. } = main.set_up_studio()
+    condition = each("*", `"other"`)
+    expect put_entry(lea.with_header("if-none-match", condition), "base", "b = four").status()
+      == 403
+    careful = ann.with_header("if-match", condition)
+    expect careful.delete("/packs/base/entries/e").status() == 404
+    expect put_entry(careful, "nowhere", "e = five").status() == 404
+    for line in ["b/c = x", "remove b/c"] {
+      expect put_entry(careful, "base", line).status() == 409
+    }
+
+    expect put_entry(careful, "base", "nul.png = x").text_at("error") == "bad_path"
+  })
+}
+
+test "a repeated upload gets its first reply, though its condition no longer holds" {
+  with_server(() => {
+    ann = main.set_up_studio().ann
+    careful = ann.with_header("if-none-match", "*").with_header("idempotency-key", "once")
+    for _ in 0..2 {
+      expect put_entry(careful, "base", "d = four").status() == 201
+    }
   })
 }
