@@ -1,7 +1,7 @@
 import codec
 import sha256
 import tasks
-import server/scenarios { Reply, anonymous, power_loss, start }
+import server/scenarios { Reply, TestClient, anonymous, power_loss, start }
 import ./main { Studio, add_pack, first_lead, member, put_entry, with_server }
 import ./preview
 
@@ -225,6 +225,52 @@ test "a repeated upload gets its first reply, though its condition no longer hol
     careful = ann.with_header("if-none-match", "*").with_header("idempotency-key", "once")
     for _ in 0..2 {
       expect put_entry(careful, "base", "d = four").status() == 201
+    }
+  })
+}
+
+// TAG stands for the file's ETag, and "none" for leaving the header out.
+const conditions: [Str] = ["none", "*", "TAG", "W/TAG", `"a,*,b"`, "*, TAG", "unquoted", ""]
+
+fn with_condition(client: TestClient, header: Str, condition: Str, etag: Str) -> TestClient {
+  if condition == "none" { return client }
+  client.with_header(header, condition.replace("TAG", etag))
+}
+
+test "no edit of any kind of entry goes ahead unless all of its conditions are known to hold" {
+  set_time_limit(120s)
+  held = each("", "a = one", "remove a", "replace a", "a -> b")
+  line = each("a = two", "remove a", "replace a", "a -> c", "delete")
+  with_server(() => {
+    ann = member("ann")
+    add_pack(ann, "other", ["a = one"])
+    add_pack(ann, "base", ["a = one", "ab = one"])
+    var etag = ann.get("/packs/base/files/a").header("etag")
+    (exists, deletes) = (held != "", line == "delete")
+    for if_match in conditions {
+      for if_none_match in conditions {
+        _ = if exists { put_entry(ann, "base", held) } else { ann.delete("/packs/base/entries/a") }
+        if held == "a = one" { etag = ann.get("/packs/base/files/a").header("etag") }
+        before = scenarios.stored_rows()
+
+        careful = with_condition(ann, "if-match", if_match, etag)
+        sender = with_condition(careful, "if-none-match", if_none_match, etag)
+        reply = if deletes {
+          sender.delete("/packs/base/entries/a")
+        } else {
+          put_entry(sender, "base", line)
+        }
+
+        expect reply.status() == match (if_match, if_none_match, exists) {
+          (_, _, false) if deletes => 404
+          ("none" | "*", "none", true) => if deletes { 204 } else { 200 }
+          ("none", "none" | "*", false) => 201
+          ("none" | "*", "none" | "*", _) => 412
+          else => 400
+        }
+
+        if reply.status() >= 400 { expect scenarios.stored_rows() == before }
+      }
     }
   })
 }
