@@ -1,7 +1,8 @@
 # Notes
 
 ## Open questions
-- **Should a game server get `x-waiting-in` too?** The ticket that added it names no caller, but the header tells of an upload that's in no release, which rule 7 keeps from game servers. So only members get it. Sending it to a key would mean relaxing that rule, since a game server could then test any path for unreleased work.
+- **Should an edit be able to name the file that it replaces?** It can't know a file's ETag, so `If-Match` with one gets the ticket's 400. Two uploads to an existing path can therefore still overwrite each other. A condition on the file's `sha256`, in a header of its own, would stop that.
+- **Should a full quota come before a failed condition?** The ticket puts every other refusal first. But an upload's condition is checked before its body is read, as HTTP asks, and the library only finds a full quota or disk, or too long a chunked body, as it stores the file. So an upload that fails both ways is refused for its condition. Nothing changes either way.
 
 ## Rules that must always hold
 1. A listing and a download always agree about which pack supplies a path.
@@ -20,13 +21,14 @@
 14. Once a lead has activated a stack of packs, no download from that realm has `x-waiting-in` until one of those packs is edited or a release is restored.
 15. If a lead reads all of a preview's pages, and activates with any one's `preview`, then just the changes on those pages are made, or the activation is refused.
 16. An activation that changes nothing costs the realm no release.
-17. A request with an unknown query parameter changes nothing.
+17. A request with an unknown query parameter or a failed condition changes nothing.
 
 ## Other rules
 - An edit goes live only when a lead activates a stack with its pack.
 - A pack is waiting at a path if it's in the active stack and now holds a file at exactly that path, unless the realm serves those bytes there from any pack, or the path's origin shows any entry of that pack as hidden at that path. Markers and deleted entries never count, and aliases aren't followed.
 - A member's download names the highest waiting pack in `x-waiting-in`, unless it asks for a version, even the active one. An empty `?version=` asks for none.
 - The 400 for an unknown query parameter comes after a 401, and after the 404 or 405 of a route that doesn't exist, but before a 403 and a route's own refusals.
+- An edit's 400 for a condition other than `*` comes after its other refusals, and before a 412. Other writes, such as deleting a pack, ignore `If-Match` and `If-None-Match`.
 - Every member may read every pack. Game servers may not.
 - A lead may hand any pack to any member, themselves included.
 - Artists are trusted not to exhaust the server, so there's no quota on a member's packs or markers. If they fill the memory, artists' edits get 507. A preview or an activation whose aliases keep it busy for a minute gets 503.

@@ -34,7 +34,7 @@ pub fn check_owner(state: State, tx: Tx, pack: Str) {
 }
 
 // Fails unless the caller may put an entry at `path`, in place of any that's there.
-fn check_put(state: State, tx: Tx, pack: Str, path: Str, kind: Kind) {
+fn check_put(state: State, tx: Tx, request: Request, pack: Str, path: Str, kind: Kind) {
   if kind is :file | :alias and paths.why_unsavable(path) is some(reason) {
     fail error.bad_request(explain(reason), code: "bad_path")
   }
@@ -49,6 +49,25 @@ fn check_put(state: State, tx: Tx, pack: Str, path: Str, kind: Kind) {
 
   if not state.entries.has((pack, path)) and state.entries.count_under(pack) >= max_entries {
     fail error.conflict("A pack holds up to {max_entries} entries.", code: "pack_full")
+  }
+
+  check_conditions(request, exists: state.entries.has((pack, path)))
+}
+
+// Call this in the change that makes the edit. The library makes a download's ETag and doesn't say
+// what it is, so * is the only condition that an edit can check.
+fn check_conditions(request: Request, exists: Bool) {
+  (if_match, if_none_match) = (request.header("if-match"), request.header("if-none-match"))
+  if [if_match, if_none_match].any(condition => condition is some(tags) and tags != "*") {
+    fail error.bad_request("An edit's If-Match or If-None-Match can only be *.")
+  }
+
+  if (if_match is not none and not exists) or (if_none_match is not none and exists) {
+    fail error.new(
+      412,
+      "The request's condition doesn't hold at that path.",
+      code: "precondition_failed",
+    )
   }
 }
 
@@ -66,8 +85,15 @@ fn contradicts_pack(state: State, pack: Str, path: Str, kind: Kind) -> Bool {
   })
 }
 
-fn put(edit state: State, edit tx: Tx, pack: Str, path: AssetPath, entry: Entry) -> Response {
-  check_put(state, tx, pack, path, entry.kind())
+fn put(
+  edit state: State,
+  edit tx: Tx,
+  request: Request,
+  pack: Str,
+  path: AssetPath,
+  entry: Entry,
+) -> Response {
+  check_put(state, tx, request, pack, path, entry.kind())
   status: u16 = if state.entries.has((pack, path)) { 200 } else { 201 }
   state.entries.put((pack, path), entry)
   note_edit(edit state, edit tx, pack)
@@ -127,10 +153,10 @@ fn upload(
     database,
     // This refuses an upload before its body is read, and says whose quota it counts against.
     (state, tx) => {
-      check_put(state, tx, pack, path, :file)
+      check_put(state, tx, request, pack, path, :file)
       tx.user_id
     },
-    (state, tx, file) => put(edit state, edit tx, pack, path, :file(Asset {
+    (state, tx, file) => put(edit state, edit tx, request, pack, path, :file(Asset {
       file,
       uploaded_at: tx.now,
     })),
@@ -155,7 +181,11 @@ fn add_marker(
     else => fail error.bad_request("An alias needs a target, and other markers can't have one.")
   }
 
-  database.write(request, caller, (state, tx) => put(edit state, edit tx, pack, path, marker))
+  database.write(
+    request,
+    caller,
+    (state, tx) => put(edit state, edit tx, request, pack, path, marker),
+  )
 }
 
 fn download(
@@ -175,6 +205,7 @@ fn delete(caller: SignedIn<Text>, request: Request, pack: Str, rest: http.Rest) 
   database.write(request, caller, (state, tx) => {
     check_owner(state, tx, pack)
     if not state.entries.has((pack, path)) { fail error.not_found() }
+    check_conditions(request, exists: true)
     state.entries.remove((pack, path))
     note_edit(edit state, edit tx, pack)
     http.empty(204)

@@ -230,7 +230,7 @@ test "a repeated upload gets its first reply, though its condition no longer hol
 }
 
 // TAG stands for the file's ETag, and "none" for leaving the header out.
-const conditions: [Str] = ["none", "*", "TAG", "W/TAG", `"a,*,b"`, "*, TAG", "unquoted", ""]
+const conditions: [Str] = ["none", "*", "TAG", "W/TAG", `"a,*,b"`, "*, TAG", "unquoted", " "]
 
 fn with_condition(client: TestClient, header: Str, condition: Str, etag: Str) -> TestClient {
   if condition == "none" { return client }
