@@ -32,7 +32,7 @@ api GET /realms/north/origin/camp/inn.txt
 ```
 
 ## Going back, and catching up
-Making a realm, and each activation or restore, makes a *release*, named by its version. A realm keeps its newest ten. Activating the active stack again makes none if no file and no origin would change, and answers with the realm at the same version. Carrying on from above, this takes the fair down again, whatever has been done to the packs since:
+Making a realm, activating a stack or restoring a release makes a *release*, named by its version. A realm keeps its newest ten. But activating the active stack again makes none unless a file or an origin would change, and answers with the realm at the same version. Carrying on from above, this takes the fair down again, whatever has been done to the packs since:
 
 ```sh
 release() { api GET /realms/north/releases | grep -o '"version":"[^"]*' | cut -d '"' -f 4 | sed -n "$1p"; }
@@ -107,7 +107,7 @@ Send a member's token or a game server's key as `Authorization: Bearer …`. Bod
 
 The last four read the active release, or the one in `?version=`, and answer 409 if that isn't kept. Lists, changes and previews come in pages: pass `next` back as `from`, with a `limit` of up to 10,000. A preview takes those in its body. Its `next` belongs to it, and gets 409 `stale_preview` whenever activating with the first page's `preview` would, so start again from the first page. A stack that can't be made active gets 422, with up to 100 of the `aliases` to blame. If one of its folders has names that differ only in the case of A to Z, the code is `case_clash`, and `paths` has the first 100 of those files and folders, in byte order.
 
-A download's `Range` is honored only with a matching `If-Range`, which is the file's `ETag`. Otherwise the whole file is sent.
+A download's `Range` is honored only with an `If-Range` or an `If-Match` that has the file's `ETag`. Otherwise the whole file is sent.
 
 An upload, a marker and the deletion of an entry obey `If-None-Match: *` and `If-Match: *`, and get 412 `precondition_failed` if one fails. The first asks that the pack has no entry at exactly that path, not even a marker, and the second that it has one. Any other value gets 400, even the file's own `ETag`, since the server library makes that tag and an edit has no way to know it.
 
@@ -129,7 +129,7 @@ Trees are kept in memory. A release shares the rows of the last tree that was st
 
 Dropped rows are removed in small batches, so other writers don't wait for that (src/sweep.stet). Each upload is stored once, and counts against its uploader's quota until no pack holds it and no kept release serves it. So ten releases that each replace every file need ten times the storage and the quota.
 
-Data from before there were releases opens as it is. Take a backup first, since the earlier build can't open it afterward.
+Data from any earlier build opens as it is. Take a backup first, since that build can't open it afterward.
 
 ## What's proved, and what's tested
 The proofs trust the library's store and its sign-in. They're about calls that return, so they don't rule out a request that panics or runs out of time. They stop short of HTTP: that a route passes on what it was sent, and sends what it was given, is only tested.
@@ -142,7 +142,7 @@ The proofs trust the library's store and its sign-in. They're about calls that r
 - The tree notes every hidden file, every alias that's out of effect and every path where an alias loses, and nothing else. Each note blames a higher entry that does hide it.
 
 **Proved of every route,** including any that's added later (src/state.stet):
-- A new release serves just the combined tree of its stack's packs, as they were stored then and in the stack's order. Or else it's a restore, with the stack and the tree of a kept release in which no names clash.
+- A new release serves just the combined tree of its stack's packs, as they were stored then and in the stack's order. Or else it's a restore, with the stack and the tree of a kept release in which no names clash. Unless it's a restore, it differs from the release that was active, in its stack or in what it serves or hides.
 - Nothing changes the files that a kept release serves, or the entries that it notes as hidden.
 - Only a lead makes or deletes a realm, or changes its releases. No edit of a pack changes a realm, even if a lead makes it.
 - Only its owner edits or deletes a pack, and only a lead hands one over. A pack in an active stack isn't deleted, a deleted pack leaves no entries behind, and no new pack has a name that a kept release lists.
@@ -158,9 +158,10 @@ All but the first are also checked on every change as the server runs.
 
 **Proved of activations and restores:**
 - If neither the stored packs nor the realm has changed, an activation accepts just the stacks that its preview does, and gives the same refusal for the others. It installs the tree that was previewed (src/agreement.stet).
-- A restore agrees with its preview in the same way, if nothing but packs has changed in between (src/agreement.stet). A kept release is fit to restore unless its names clash (src/rollback.stet).
+- A later page has the `preview` that its `from` holds, and so does its `next` (src/preview.stet). It's refused just when activating or restoring with that `preview` would be, and in the same way (src/agreement.stet). That a `next` reads back as it was sent is only tested.
+- A restore agrees with its preview in the same way as an activation, if nothing but packs has changed in between (src/agreement.stet). A kept release is fit to restore unless its names clash (src/rollback.stet).
 - For each path that a preview lists, `before` has the file, the upload time and the aliases that the path's origin gives now, and `after` has those that it gives once the realm serves the previewed tree (src/preview.stet).
-- An activation drops no release but the oldest of ten. That a restore does the same is only tested. A withdrawal drops just the release that it names, and never the active one (src/history.stet).
+- An activation with the active stack's packs, whose tree serves and hides just what the active release does, changes no realm, pack or tree. Any other makes a release, and drops none but the oldest of ten (src/activation.stet). That a restore drops no other is only tested. A withdrawal drops just the release that it names, and never the active one (src/history.stet).
 - Other writers never wait while a stack is combined, unless one of its packs changes during the activation (src/realms.stet, src/agreement.stet).
 
 **Proved of what a realm's readers are told:**
@@ -172,12 +173,13 @@ All but the first are also checked on every change as the server runs.
 
 **Proved of the settings:** the server starts with a CPU limit of at least 5 s a request (src/main.stet). That this lets a small write succeed during the largest activation is only tested, by slow/busy.py.
 
-**Checked on every change, but not proved:** a pack whose entries change, and a realm whose active release changes, get a later version (src/state.stet).
+**Checked on every change, but not proved:** a pack whose entries change, and a realm whose active release changes, get a later version. A note of who added a member names the lead who made it, and never changes (src/state.stet).
 
 **Only tested:**
 - That a sound stack is accepted, that no path is both a file and a folder, which aliases a refusal blames, which refusal comes first, the order and the limit of a clash's `paths`, the limit of 40 on a chain, and which entry an origin blames if several hide a path. src/model.tests compares random stacks with a slow model.
-- A preview's kinds of change and totals, the order of hidden entries, and that an out-of-date preview or a dropped version is refused. src/sessions.tests checks previews, listings, downloads and origins against each other and that model.
+- A preview's kinds of change and totals, the order of hidden entries, and that an out-of-date preview or a dropped version is refused. src/sessions.tests checks previews, listings, downloads and origins against each other and that model. It also reads previews in pages while others edit, and checks that accepting any page makes just the changes that were listed, or none.
 - That `?version=` and `?since=` lead to the right releases, the kinds in a page of changes, and what the list of releases says. src/sessions.tests edits, restores and drops at random, and checks that each kept release answers as it did, and that a game server can catch up to it.
 - That a game server learns nothing of other realms from a listing, an origin or a page of changes, and nothing unreleased or withdrawn from any other route. src/privacy.tests compares all that it's sent with a secret and without. Neither that nor the proof covers how long the server takes, which also shows in a version and in `uploaded_at`.
-- That older data opens and is served as it was, even with names that would now be refused (test/old_data.py, test/before_releases.py).
-- Who may read what, who may manage members and keys, who made each key, quotas, the limit of 256 packs, races, and recovery from crashes. test/largest.py, test/largest_history.py and slow/full_packs.sh try the size limits on the built server, slow/busy.py tries them while others use it, and slow/full_history.py with ten releases that share nothing.
+- That older data opens and is served as it was, even with names that would now be refused (test/old_data.py, test/before_releases.py, test/before_added_by.py).
+- That an unknown query parameter or a failed condition is refused, and changes nothing. One check covers every route's query, so list a new parameter in src/queries.stet. src/main.tests tries each route, and src/pack_entries.tests tries each edit under each pair of conditions.
+- Who may read what, who may manage members and keys, who made each key, that the list of members is complete and says who added each, quotas, the limit of 256 packs, races, and recovery from crashes. test/largest.py, test/largest_history.py and slow/full_packs.sh try the size limits on the built server, slow/busy.py tries them while others use it, and slow/full_history.py with ten releases that share nothing.

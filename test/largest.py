@@ -66,8 +66,10 @@ def activate_largest_tree():
     with timed("preview"):
         preview = call("POST", "/realms/north/preview", {"packs": ["base"], "limit": 10_000})
     assert preview["totals"]["added"] == MAX_PATHS
+    later = call("POST", "/realms/north/preview", {"packs": ["base"], "limit": 10_000, "from": preview["next"]})
+    assert later["changes"][0]["path"] == f"{folder(25)}/{file_path(0)}"
     with timed("activate"):
-        call("PUT", "/realms/north/stack", {"packs": ["base"], "preview": preview["preview"]})
+        call("PUT", "/realms/north/stack", {"packs": ["base"], "preview": later["preview"]})
 
     call("PUT", "/packs/base/files/one-more", b"", 201)
     assert call("PUT", "/realms/north/stack", {"packs": ["base"]}, 422)["error"] == "stack_too_large"
@@ -162,7 +164,7 @@ def use_fullest_packs():
 
 def send_largest_file():
     chunk, connection = os.urandom(1 << 20), connect()
-    sized = {**headers, "content-length": MAX_FILE_MIB << 20}
+    sized = {**headers, "content-length": MAX_FILE_MIB << 20, "if-none-match": "*"}
     with timed("upload and download"):
         connection.request("PUT", "/packs/base/files/terrain", [chunk] * MAX_FILE_MIB, sized)
         saved = json.load(connection.getresponse())
