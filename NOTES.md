@@ -1,9 +1,5 @@
 # Notes
 
-## Open questions
-- **Should an edit be able to name the file that it replaces?** It can't know a file's ETag, so `If-Match` with one gets the ticket's 400. Two uploads to an existing path can therefore still overwrite each other. A condition on the file's `sha256`, in a header of its own, would stop that.
-- **Should a full quota come before a failed condition?** The ticket puts every other refusal first. But an upload's condition is checked before its body is read, as HTTP asks, and the library only finds a full quota or disk, or too long a chunked body, as it stores the file. So an upload that fails both ways is refused for its condition. Nothing changes either way.
-
 ## Rules that must always hold
 1. A listing and a download always agree about which pack supplies a path.
 2. A removal marker hides only what lies below it in the stack.
@@ -28,7 +24,7 @@
 - A pack is waiting at a path if it's in the active stack and now holds a file at exactly that path, unless the realm serves those bytes there from any pack, or the path's origin shows any entry of that pack as hidden at that path. Markers and deleted entries never count, and aliases aren't followed.
 - A member's download names the highest waiting pack in `x-waiting-in`, unless it asks for a version, even the active one. An empty `?version=` asks for none.
 - The 400 for an unknown query parameter comes after a 401, and after the 404 or 405 of a route that doesn't exist, but before a 403 and a route's own refusals.
-- An edit's 400 for a condition other than `*` comes after its other refusals, and before a 412. Other writes, such as deleting a pack, ignore `If-Match` and `If-None-Match`.
+- An edit's 400 for a condition other than `*` comes after its other refusals, and before a 412. Both come before a full quota or disk, or too long a chunked body, which are only found as the file is stored. Other writes, such as deleting a pack, ignore `If-Match` and `If-None-Match`.
 - Every member may read every pack. Game servers may not.
 - A lead may hand any pack to any member, themselves included.
 - Artists are trusted not to exhaust the server, so there's no quota on a member's packs or markers. If they fill the memory, artists' edits get 507. A preview or an activation whose aliases keep it busy for a minute gets 503.

@@ -109,7 +109,7 @@ The last four read the active release, or the one in `?version=`, and answer 409
 
 A download's `Range` is honored only with an `If-Range` or an `If-Match` that has the file's `ETag`. Otherwise the whole file is sent.
 
-An upload, a marker and the deletion of an entry obey `If-None-Match: *` and `If-Match: *`, and get 412 `precondition_failed` if one fails. The first asks that the pack has no entry at exactly that path, not even a marker, and the second that it has one. Any other value gets 400, even the file's own `ETag`, since the server library makes that tag and an edit has no way to know it.
+An upload, a marker and the deletion of an entry obey `If-None-Match: *` and `If-Match: *`, and get 412 `precondition_failed` if one fails. The first asks that the pack has no entry at exactly that path, not even a marker, and the second that it has one. Any other value gets 400, even the file's own `ETag`, since the server library makes that tag and an edit has no way to know it. So two uploads to an existing path can overwrite each other.
 
 A file may have 1 GiB, a pack 100,000 entries, and a member 200 GiB in 500,000 files. A stack may have 256 packs and 200,000 entries, and come to 200,000 paths, served or hidden. At those limits, with the longest paths, an activation that changes every path takes about 6 s and up to 3 GB of memory, and other writes wait for 3 to 5 s of that. With full packs, a full history and every core busy, it took up to 29 s. If it has no `preview` and one of its packs is edited meanwhile, they also wait while it combines the packs again. One that keeps them waiting for 10 s is refused and changes nothing, so send it again once the edits stop. The largest page of a preview, with 10,000 of the longest paths behind 40 aliases each, is 700 MB, so ask for a lower `limit` if chains are long.
 
