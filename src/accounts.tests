@@ -144,3 +144,40 @@ test "no route shows a member's id without their name" {
     }
   })
 }
+
+test "logging out ends just that session, and a key can't log out" {
+  with_server(() => {
+    Studio { ann, shard, .. } = main.set_up_studio()
+    second = main.log_in("ann")
+    expect ann.post("/logout", "").status() == 204
+    expect ann.get("/packs").status() == 401 and second.get("/packs").status() == 200
+    expect shard.post("/logout", "").status() == 401
+    expect shard.get("/realms/north/files/a").body == "one"
+  })
+}
+
+test "a member's 21st session ends the one that they used least recently" {
+  with_server(() => {
+    first = member("ann")
+    later = List.filled_by(19, _ => {
+      scenarios.wait(1h)
+      main.log_in("ann")
+    })
+
+    expect first.get("/packs").status() == 200
+    newest = main.log_in("ann")
+    expect later[0].get("/packs").status() == 401
+    for session in [first, newest] + later[1..] { expect session.get("/packs").status() == 200 }
+  })
+}
+
+test "a dismissed member's name stays taken, and the first lead can't be dismissed" {
+  with_server(() => {
+    lea = main.set_up_studio().lea
+    expect main.add_member(lea, "bob", "artist").status() == 201
+    expect lea.delete("/members/bob").status() == 204
+    expect main.is_error(main.add_member(lea, "bob", "artist"), 409, "taken")
+    expect lea.delete("/members/lea").status() == 403
+    expect lea.delete("/members/nobody").status() == 404
+  })
+}

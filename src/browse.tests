@@ -2,7 +2,7 @@ import codec
 import sha256
 import tasks
 import server/scenarios { Reply, anonymous, day, power_loss, start, wait }
-import ./main { add_pack, add_realm, first_lead, member, put_entry, set_stack, with_server }
+import ./main { Studio, add_pack, add_realm, first_lead, member, put_entry, set_stack, with_server }
 
 with scenarios
 
@@ -85,7 +85,7 @@ test "a download that races with an activation agrees with its listing" {
   })
 }
 
-test "a range is sent only with a matching If-Range" {
+test "a range is sent with a matching If-Range, but not alone or with another tag" {
   with_server(() => {
     lea = first_lead()
     add_pack(lea, "base", ["sky = blue"])
@@ -96,6 +96,19 @@ test "a range is sent only with a matching If-Range" {
       expect ranged.with_header("if-range", `"other"`).get(address).body == "blue"
       rest = ranged.with_header("if-range", lea.get(address).header("etag")).get(address)
       expect rest.status() == 206 and rest.body == "ue"
+    }
+  })
+}
+
+test "a download obeys If-Match and If-None-Match, and a matching If-Match allows a range" {
+  with_server(() => {
+    Studio { ann, shard, .. } = main.set_up_studio()
+    for (client, address) in [(shard, "/realms/north/files/c"), (ann, "/packs/base/files/c")] {
+      etag = client.get(address).header("etag")
+      rest = client.with_header("range", "bytes=2-").with_header("if-match", etag).get(address)
+      expect rest.status() == 206 and rest.body == "ree"
+      expect client.with_header("if-none-match", etag).get(address).status() == 304
+      expect client.with_header("if-match", `"other"`).get(address).status() == 412
     }
   })
 }

@@ -79,3 +79,18 @@ test "the list of keys says who made each, and whether they've been dismissed" {
     }
   })
 }
+
+test "a realm may have 100 keys" {
+  with_server(() => {
+    lea = main.set_up_studio().lea
+    label = `{"label":"another"}`
+    for _ in 0..99 { expect lea.post("/realms/north/keys", label).status() == 201 }
+    expect main.is_error(lea.post("/realms/north/keys", label), 409, "too_many_keys")
+    add_realm(lea, "south", [])
+    expect lea.post("/realms/south/keys", label).status() == 201
+
+    id = lea.get("/realms/north/keys").text_at("keys.0.id")
+    expect lea.delete("/realms/north/keys/{id}").status() == 204
+    expect lea.post("/realms/north/keys", label).status() == 201
+  })
+}

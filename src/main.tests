@@ -20,6 +20,10 @@ pub fn with_small_quota(quota: Size, scene: fn()) {
   }, settings: lead_settings, scene)
 }
 
+pub fn is_error(reply: Reply, status: Int, code: Str) -> Bool {
+  reply.status() == status and reply.text_at("error") == code
+}
+
 pub fn try_login(name: Str, password: Str) -> Reply {
   anonymous().post("/login", json.object().put("name", name).put("password", password).finish())
 }

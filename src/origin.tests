@@ -1,5 +1,5 @@
 import server/scenarios
-import ./main { add_pack, add_realm, first_lead, set_stack, with_server }
+import ./main { Studio, add_pack, add_realm, first_lead, set_stack, with_server }
 
 with scenarios
 
@@ -35,5 +35,22 @@ test "a missing file's origin names the marker that hides it, for as long as it 
 
     expect set_stack(lea, "north", ["ruin", "base"]).status() == 200
     expect lea.get("/realms/north/origin/town/inn").json_at("hidden") == "[]"
+  })
+}
+
+test "a file that's removed from an alias's target is explained only at its own path" {
+  with_server(() => {
+    Studio { lea, ann, shard, .. } = main.set_up_studio()
+    add_pack(ann, "link", ["town/inn = oak", "town/well = dry", "camp -> town"])
+    add_pack(ann, "cut", ["remove town/well"])
+    expect set_stack(lea, "north", ["link", "cut"]).status() == 200
+    expect shard.get("/realms/north/files/town/well").status() == 404
+    origin = shard.get("/realms/north/origin/town/well")
+    expect origin.status() == 200 and origin.int_at("hidden.size") == 1
+    expect origin.text_at("hidden.0.pack") == "link" and origin.text_at("hidden.0.kind") == "file"
+    expect origin.json_at("hidden.0.by") == `{"pack":"cut","path":"town/well","kind":"remove"}`
+    for path in ["camp/well", "camp"] {
+      expect shard.get("/realms/north/origin/{path}").status() == 404
+    }
   })
 }

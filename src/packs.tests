@@ -1,5 +1,5 @@
 import server/scenarios { anonymous, kill, start }
-import ./main { add_pack, add_realm, first_lead, member, put_entry, set_stack, with_server }
+import ./main { Studio, add_pack, add_realm, first_lead, member, put_entry, set_stack, with_server }
 
 with scenarios
 
@@ -49,5 +49,25 @@ test "its owner can delete a pack, unless a realm uses it, and its name waits fo
     expect lea.delete("/realms/north/releases/{version}").status() == 204
     expect lea.post("/packs", `{"name":"base"}`).int_at("entries") == 0
     expect ann.get("/packs/base2/files/sky").body == "blue"
+  })
+}
+
+test "a pack can be handed to a dismissed member, and back again" {
+  with_server(() => {
+    Studio { lea, ann, .. } = main.set_up_studio()
+    expect main.add_member(lea, "bob", "artist").status() == 201
+    expect lea.delete("/members/bob").status() == 204
+    expect lea.put("/packs/base/owner", `{"owner":"bob"}`).status() == 200
+    expect main.is_error(put_entry(ann, "base", "a = new"), 403, "not_owner")
+    expect lea.put("/packs/base/owner", `{"owner":"ann"}`).status() == 200
+    expect put_entry(ann, "base", "a = new").status() == 200
+  })
+}
+
+test "deleting a pack ignores If-Match" {
+  with_server(() => {
+    ann = main.set_up_studio().ann
+    add_pack(ann, "spare")
+    expect ann.with_header("if-match", `"other"`).delete("/packs/spare").status() == 204
   })
 }

@@ -1,7 +1,8 @@
 import server/scenarios { TestClient }
 import ./keys
-import ./main { add_pack, add_realm, first_lead, member, set_stack, with_server }
+import ./main { Studio, add_pack, add_realm, first_lead, member, set_stack, with_server }
 import ./preview
+import ./releases
 
 with scenarios
 
@@ -154,5 +155,57 @@ test "a refusal has the first 100 clashing paths, in byte order" {
     add_pack(lea, "twins")
     for path in paths { expect main.upload(lea, "twins", path, "x").status() == 201 }
     expect refusal_of(lea, ["twins"]).json_at("paths") == json.encode(copy paths.sorted()[..100])
+  })
+}
+
+test "a missing realm is refused first, then a stale preview, and then the choice itself" {
+  with_server(() => {
+    Studio { lea, ann, v0, v1, .. } = main.set_up_studio()
+    expect lea.delete("/realms/north/releases/{v0}").status() == 204
+    add_pack(ann, "bad", ["x -> nowhere"])
+    for (choice, status, code) in [
+      (json.object().put("release", v0), 422, "unknown_release"),
+      (json.object().put("packs", ["typo"]), 422, "unknown_pack"),
+      (json.object().put("packs", ["base", "base"]), 400, "repeated_pack"),
+      (json.object().put("packs", ["base", "bad"]), 422, "dangling_alias"),
+    ] {
+      expect main.is_error(lea.post("/realms/north/preview", choice.finish()), status, code)
+      expect main.is_error(lea.put("/realms/north/stack", choice.finish()), status, code)
+      stale = choice.put("preview", "zz").finish()
+      expect main.is_error(lea.put("/realms/north/stack", stale), 409, "stale_preview")
+      expect lea.put("/realms/nowhere/stack", stale).status() == 404
+    }
+
+    expect releases.versions(lea) == [v1]
+  })
+}
+
+test "a refusal blames the alias that makes too long a path, or the first 100 that dangle" {
+  with_server(() => {
+    Studio { lea, ann, .. } = main.set_up_studio()
+    name = "x".repeat(254)
+    add_pack(ann, "long", ["t/f = x", "{name} -> t"])
+    too_long = refusal_of(lea, ["base", "long"])
+    expect too_long.text_at("error") == "path_too_long" and too_long.int_at("aliases.size") == 1
+    expect too_long.text_at("aliases.0.path") == name
+
+    add_pack(ann, "many")
+    for n in 0..=100 {
+      expect main.put_entry(ann, "many", "n{n.zero_pad(3)} -> nowhere").status() == 201
+    }
+
+    dangling = refusal_of(lea, ["base", "many"])
+    expect dangling.text_at("error") == "dangling_alias" and dangling.int_at("aliases.size") == 100
+    expect dangling.text_at("aliases.0.path") == "n000"
+    expect dangling.text_at("message").contains("101 aliases")
+  })
+}
+
+test "names that differ only in Unicode form don't clash, and ..;x is refused" {
+  with_server(() => {
+    Studio { lea, ann, .. } = main.set_up_studio()
+    add_pack(ann, "forms", ["caf%C3%A9 = composed", "cafe%CC%81 = combining"])
+    expect set_stack(lea, "north", ["forms"]).int_at("files") == 2
+    expect main.is_error(main.put_entry(ann, "forms", "..;x = odd"), 400, "odd_path")
   })
 }
