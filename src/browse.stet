@@ -5,7 +5,6 @@ import error
 import json { Json }
 import server/http { Request }
 import server/verbs { Verbs }
-import ./activation { ChangeKind }
 import ./catch_up
 import ./history { Release }
 import ./keys { Reader }
@@ -15,6 +14,7 @@ import ./requests { PageSize, Paging }
 import ./sheets
 import ./state { database, State }
 import ./tree { Served }
+import ./tree_changes { ChangeKind, kind_of }
 import ./waiting
 
 pub fn add_routes(edit router: http.Router<Text>) {
@@ -197,7 +197,7 @@ pub fn changes_reply(
     version: second.version,
     changes: page.changes.map(change => ChangeView {
       path: change.path,
-      change: activation.kind_of(change),
+      change: kind_of(change),
       file: change.after.map(file => file_view(change.path, file)),
     }),
     next: page.next.map(path => codec.hex(path)),

@@ -1,8 +1,8 @@
 // Finds the paths that a game server has to fetch or delete to get from one release to another.
-import ./activation { Change }
 import ./paths
 import ./sheets { served_row, TreeId }
 import ./state { State }
+import ./tree_changes { Change }
 
 // `next` is the path that the following page starts from.
 pub data Page { changes: List<Change>, next: Text? }

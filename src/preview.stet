@@ -7,7 +7,7 @@ import json { Json }
 import server/http { Request, Response }
 import server/verbs { Verbs }
 import ./accounts { Lead }
-import ./activation { Change, ChangeKind, kind_of }
+import ./activation
 import ./browse { FileView }
 import ./history { Release }
 import ./origin { HopView, is_whole_way }
@@ -19,6 +19,7 @@ import ./rollback
 import ./sheets { serves_just, served_row, TreeId }
 import ./state { database, State }
 import ./tree { Files, Flaw, Served }
+import ./tree_changes { Change, ChangeKind, kind_of }
 
 pub fn add_routes(edit router: http.Router<Text>) {
   router.with(requests.whole_tree, group => { group.read("POST /realms/:realm/preview", preview) })
@@ -184,7 +185,7 @@ fn changes_to_show(state: State, id: TreeId, next: Files) -> List<Change> {
 
   claim result.all_distinct(change => change.path)
 
-  var changes = activation.changes(state, id, next)
+  var changes = tree_changes.between(state, id, next)
   var listed = Set.of(changes.map(change => change.path))
   loop {
     invariant every path: Text { listed.has(path) == lists(changes, path) }
