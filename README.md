@@ -159,7 +159,7 @@ All but the first are also checked on every change as the server runs.
 **Proved of activations and restores:**
 - If neither the stored packs nor the realm has changed, an activation accepts just the stacks that its preview does, and gives the same refusal for the others. It installs the tree that was previewed (src/agreement.stet).
 - A later page has the `preview` that its `from` holds, and so does its `next` (src/preview.stet). It's refused just when activating or restoring with that `preview` would be, and in the same way (src/agreement.stet). That a `next` reads back as it was sent is only tested.
-- A restore agrees with its preview in the same way as an activation, if nothing but packs has changed in between (src/agreement.stet). A kept release is fit to restore unless its names clash (src/rollback.stet).
+- A restore agrees with its preview in the same way as an activation, if nothing but packs has changed in between (src/agreement.stet). A kept release is fit to restore unless its names clash (src/restoration.stet).
 - For each path that a preview lists, `before` has the file, the upload time and the aliases that the path's origin gives now, and `after` has those that it gives once the realm serves the previewed tree (src/preview.stet).
 - An activation with the active stack's packs, whose tree serves and hides just what the active release does, changes no realm, pack or tree. Any other makes a release, and drops none but the oldest of ten (src/activation.stet). That a restore drops no other is only tested. A withdrawal drops just the release that it names, and never the active one (src/history.stet).
 - Other writers never wait while a stack is combined, unless one of its packs changes during the activation (src/realms.stet, src/agreement.stet).

@@ -1,8 +1,6 @@
 // Makes a stack active. A realm stores its whole combined tree, so later edits to its packs don't
 // reach it, and every read of a path gets its answer from one row.
-import codec
 import error
-import sha256
 import ./entry { Entry }
 import ./history { Release, Stamp }
 import ./overlay { Layer, Overlay }
@@ -176,11 +174,4 @@ fn layer_of(state: State, pack: Str) -> Layer {
   }
 
   Layer { pack, entries }
-}
-
-// Identifies all that a preview of `packs` depends on. No version is ever used twice, so it stands
-// for its pack or realm too.
-pub fn fingerprint(state: State, active: Release, packs: [Text]) -> Text {
-  versions = packs.map(pack => state.packs.get(pack)?.version else "missing")
-  codec.hex(sha256.sha256("{active.version} {versions.join(" ")}"))
 }

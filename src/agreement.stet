@@ -21,11 +21,11 @@ fn previewed(state: State, realm: Str, packs: Stack, paging: Paging) -> (Verdict
   (:accepted, seen)
 }
 
-// The `preview` that a lead sends. For a later page it's the first page's, which its `from` has, so
-// that page is refused just when activating with the first one's would be.
+// The fingerprint that a lead sends. For a later page it's the first page's, which its `from` has,
+// so that page is refused just when activating with the first one's would be.
 fn fingerprint_sent(paging: Paging, seen: Preview?, sends_fingerprint: Bool) -> Text? {
-  if paging.from is some(from) { return from.preview }
-  if sends_fingerprint { copy seen?.preview } else { none }
+  if paging.from is some(from) { return from.fingerprint }
+  if sends_fingerprint { copy seen?.fingerprint } else { none }
 }
 
 // Makes the route's two calls, each with the state that it would be given.
@@ -71,7 +71,7 @@ pub fn activation_agrees_with_preview(
   (at_read.packs, at_read.entries) = (copy at_preview.packs, copy at_preview.entries)
   (at_write.packs, at_write.entries) = (copy at_preview.packs, copy at_preview.entries)
   (expected, seen) = previewed(at_preview, realm, packs, paging)
-  new = NewStack { packs, preview: fingerprint_sent(paging, seen, sends_fingerprint) }
+  new = NewStack { packs, fingerprint: fingerprint_sent(paging, seen, sends_fingerprint) }
 
   verdict = activated(at_read, edit at_write, realm, new, stamp)
   shown = seen else return proof_only(identical(verdict, expected))

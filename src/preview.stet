@@ -9,13 +9,14 @@ import server/verbs { Verbs }
 import ./accounts { Lead }
 import ./activation
 import ./browse { FileView }
+import ./fingerprints
 import ./history { Release }
 import ./origin { HopView, is_whole_way }
 import ./paths { AssetPath }
 import ./realms { Stack }
 import ./refusals
 import ./requests { PageSize }
-import ./rollback
+import ./restoration
 import ./sheets { serves_just, served_row, TreeId }
 import ./state { database, State }
 import ./tree { Files, Flaw, Served }
@@ -32,24 +33,19 @@ data Proposal is Json {
   limit: PageSize = requests.usual_page_size,
 }
 
-// A page's `next`. It has the path that the following page starts from, and the preview that both
-// belong to.
-pub data Cursor { preview: Text, path: Text }
+// A page's `next`. It has the path that the following page starts from, and the fingerprint of the
+// preview that both belong to.
+pub data Cursor { fingerprint: Text, path: Text }
 
 pub Cursor is Shown, FromText {
-  fn text(self) -> Text { "{@preview}.{codec.hex(@path)}" }
+  fn text(self) -> Text { "{@fingerprint}.{codec.hex(@path)}" }
 
   fn read(text: Str) -> Cursor? {
     (fingerprint, path) = text.cut('.')
-    if codec.from_hex(fingerprint)?.size != sha256_bytes { return none }
-    Cursor {
-      preview: fingerprint,
-      path: try AssetPath.of(try codec.from_hex(try path)?.into_text()),
-    }
+    if not fingerprints.is_well_formed(fingerprint) { return none }
+    Cursor { fingerprint, path: try AssetPath.of(try codec.from_hex(try path)?.into_text()) }
   }
 }
-
-const sha256_bytes = 32
 
 // `from` is none for the first page.
 pub data Paging { from: Cursor?, limit: PageSize }
@@ -58,12 +54,14 @@ data ChangeView { path: Text, change: ChangeKind, before: Side?, after: Side? }
 pub data Side { file: Flat<FileView>, uploaded_at: Moment, aliases: List<HopView> }
 
 // `totals` counts the changes on every page, by kind.
-pub data Preview is Json {
-  preview: Text,
+pub data Preview {
+  fingerprint: Text,
   totals: Map<Text, Int>,
   changes: List<ChangeView>,
   next: Cursor?,
 }
+
+pub Preview is Json { fingerprint as "preview" }
 
 // Only `of_stack` and `of_release` may refuse a choice, since agreement.stet's proofs are of them.
 fn preview(_: Lead, request: Request, realm: Str, proposal: Proposal) -> Response {
@@ -99,8 +97,8 @@ pub fn of_stack(state: State, realm: Str, packs: [Text], paging: Paging) -> Prev
   }
 
   active = history.active(state, realm)
-  fingerprint = activation.fingerprint(state, active, packs)
-  realms.check_preview(paging.from?.preview, fingerprint)
+  fingerprint = fingerprints.of_stack(state, active, packs)
+  fingerprints.check(paging.from?.fingerprint, fingerprint)
   next = activation.combine(state, packs)
   compare(state, active.tree_in(realm), next.tree.served, fingerprint, paging)
 }
@@ -110,21 +108,21 @@ pub fn of_release(state: State, realm: Str, version: Str, paging: Paging) -> Pre
     starts_from_active(state, realm, result) and is_in_series(paging, result)
   }
 
-  claim if succeeds and rollback.restorable(state, realm, version) returns release {
+  claim if succeeds and restoration.restorable(state, realm, version) returns release {
     came_true(state, release.tree_in(realm), result)
   }
 
   active = history.active(state, realm)
-  fingerprint = rollback.fingerprint(active, version)
-  realms.check_preview(paging.from?.preview, fingerprint)
-  next = sheets.files_of(state, rollback.restorable(state, realm, version).tree_in(realm))
+  fingerprint = fingerprints.of_release(active, version)
+  fingerprints.check(paging.from?.fingerprint, fingerprint)
+  next = sheets.files_of(state, restoration.restorable(state, realm, version).tree_in(realm))
   compare(state, active.tree_in(realm), next, fingerprint, paging)
 }
 
-// `page` has the same `preview` as the page that led to it, and as the one that it leads to.
+// `page` has the same fingerprint as the page that led to it, and as the one that it leads to.
 spec fn is_in_series(paging: Paging, page: Preview) -> Bool {
-  (if paging.from is some(from) { from.preview == page.preview })
-    and if page.next is some(next) { next.preview == page.preview }
+  (if paging.from is some(from) { from.fingerprint == page.fingerprint })
+    and if page.next is some(next) { next.fingerprint == page.fingerprint }
 }
 
 spec fn starts_from(state: State, id: TreeId, seen: Preview) -> Bool {
@@ -155,10 +153,10 @@ fn compare(state: State, id: TreeId, next: Files, fingerprint: Str, paging: Pagi
 
   page = page_of(changes, paging.from?.path else "", paging.limit)
   Preview {
-    preview: fingerprint,
+    fingerprint,
     totals,
     changes: page.changes.map(change => view_of(state, id, next, change)),
-    next: page.next.map(path => Cursor { preview: fingerprint, path }),
+    next: page.next.map(path => Cursor { fingerprint, path }),
   }
 }
 

@@ -6,11 +6,12 @@ import server/http { Created, Reply, Request, Response, SignedIn }
 import server/verbs { Verbs }
 import ./accounts { Lead }
 import ./activation { Combined }
+import ./fingerprints
 import ./history { Release, Stamp }
 import ./names { Name }
 import ./refusals
 import ./requests { Paging }
-import ./rollback
+import ./restoration
 import ./state { database, State }
 import ./sweep
 import ./tree { Flaw }
@@ -80,29 +81,22 @@ pub fn choice_of(packs: Stack?, release: Text?) -> Choice {
   :release(version)
 }
 
-// With a `preview`, it's made active only if that preview is still exact.
-data Activation is Json { packs: Stack?, release: Text?, preview: Text? }
+// With a `fingerprint`, it's made active only if its preview is still exact.
+data Activation { packs: Stack?, release: Text?, fingerprint: Text? }
+Activation is Json { fingerprint as "preview" }
 
 fn make_active(lead: Lead, request: Request, realm: Str, sent: Activation) -> Response {
   reply = match choice_of(sent.packs, sent.release) {
-    :stack(packs) => activate(lead, request, realm, NewStack { packs, preview: sent.preview })
-    :release(version) => restore(lead, request, realm, version, sent.preview)
+    :stack(packs) =>
+      activate(lead, request, realm, NewStack { packs, fingerprint: sent.fingerprint })
+    :release(version) => restore(lead, request, realm, version, sent.fingerprint)
   }
 
   sweep.finish(realm)
   reply
 }
 
-pub fn check_preview(preview: Text?, fingerprint: Str) {
-  if preview is some(seen) and seen != fingerprint {
-    fail error.conflict(
-      "That preview is out of date, or is of another stack.",
-      code: "stale_preview",
-    )
-  }
-}
-
-pub data NewStack { packs: Stack, preview: Text? }
+pub data NewStack { packs: Stack, fingerprint: Text? }
 
 pub type Attempt = sound(Frozen<Combined>) | flawed(Flaw) | refused(error.Error)
 
@@ -145,7 +139,7 @@ pub fn change_stack(
   stamp: Stamp,
 ) -> Release {
   current = history.active(state, realm)
-  check_preview(new.preview, activation.fingerprint(state, current, new.packs))
+  fingerprints.check(new.fingerprint, fingerprints.of_stack(state, current, new.packs))
   match attempt {
     :sound(earlier) => activation.activate(edit state, realm, new.packs, earlier.value, stamp)
     :flawed(flaw) => fail flaw
@@ -154,10 +148,10 @@ pub fn change_stack(
 }
 
 // Only `go_back` may refuse a release, since agreement.stet's proof is of it.
-fn restore(lead: Lead, request: Request, realm: Str, version: Str, preview: Text?) -> Response {
+fn restore(lead: Lead, request: Request, realm: Str, version: Str, fingerprint: Text?) -> Response {
   database.write(request, lead, (state, tx) => {
     stamp = history.new_stamp(edit tx)
-    active = go_back(edit state, realm, version, preview, stamp) catch Flaw(flaw) {
+    active = go_back(edit state, realm, version, fingerprint, stamp) catch Flaw(flaw) {
       return refusals.of_flaw(flaw)
     }
 
@@ -169,11 +163,11 @@ pub fn go_back(
   edit state: State,
   realm: Str,
   version: Str,
-  preview: Text?,
+  fingerprint: Text?,
   stamp: Stamp,
 ) -> Release {
-  check_preview(preview, rollback.fingerprint(history.active(state, realm), version))
-  rollback.restore(edit state, realm, version, stamp)
+  fingerprints.check(fingerprint, fingerprints.of_release(history.active(state, realm), version))
+  restoration.restore(edit state, realm, version, stamp)
 }
 
 fn delete(lead: Lead, request: Request, realm: Str) -> Response {

@@ -6,7 +6,7 @@ import ./activation
 import ./entry { Entry }
 import ./history { Realm, RealmIndexes, Release }
 import ./paths
-import ./rollback
+import ./restoration
 import ./sheets
 import ./sweep
 import ./tree { Served }
@@ -206,7 +206,7 @@ pub State is saved_state.Stored {
         every release: Release {
           if after.keeps(name, release) and not before.keeps(name, release) {
             activation.is_activated(before, after, release.tree_in(name), release.packs)
-              or rollback.is_restored(before, name, release)
+              or restoration.is_restored(before, name, release)
           }
         }
       }

@@ -1,7 +1,5 @@
 // Makes a kept release active again. The new release shares its sheets, so no row is copied.
-import codec
 import error
-import sha256
 import ./history { Release, Stamp }
 import ./paths
 import ./sheets { TreeId }
@@ -74,9 +72,4 @@ pub fn restore(edit state: State, realm: Str, version: Str, stamp: Stamp) -> Rel
 
   history.add(edit state, realm, restored)
   restored
-}
-
-// Identifies all that a restore's preview depends on. The word keeps it apart from any stack's.
-pub fn fingerprint(active: Release, version: Str) -> Text {
-  codec.hex(sha256.sha256("restore {active.version} {version}"))
 }
