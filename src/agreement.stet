@@ -1,24 +1,27 @@
 // Proves that an activation or a restore does just what its preview said. Nothing calls this code.
 import error
 import ./activation
-import ./history { Stamp }
+import ./choices { Stack }
+import ./history { Release, Stamp }
+import ./plans
 import ./preview { Paging, Preview }
-import ./realms { NewStack, Stack }
 import ./sheets
 import ./state { State }
 import ./tree { Flaw }
 
 type Verdict = accepted | flawed(Flaw) | refused(error.Error)
 
-fn previewed(state: State, realm: Str, packs: Stack, paging: Paging) -> (Verdict, Preview?) {
-  seen = preview.of_stack(state, realm, packs, paging) catch e {
+// How a step ended, and its result if it was accepted. It's inline so that a proof can follow what
+// the step edits.
+inline fn verdict_of<T: Copy + Owned>(step: fn() -> T fails Flaw | error.Error) -> (Verdict, T?) {
+  made = step() catch e {
     return match e {
       Flaw(flaw) => (:flawed(flaw), none)
       error.Error(refusal) => (:refused(refusal), none)
     }
   }
 
-  (:accepted, seen)
+  (:accepted, made)
 }
 
 // The fingerprint that a lead sends. For a later page it's the first page's, which its `from` has,
@@ -29,27 +32,21 @@ fn fingerprint_sent(paging: Paging, seen: Preview?, sends_fingerprint: Bool) -> 
 }
 
 // Makes the route's two calls, each with the state that it would be given.
-fn activated(
+fn plan_and_carry_out(
   at_read: State,
   edit at_write: State,
   realm: Str,
-  new: NewStack,
+  packs: Stack,
+  fingerprint: Text?,
   stamp: Stamp,
-) -> Verdict {
+) -> Release {
   // No writer waits while unedited packs are combined.
-  claim if activation.has_same_packs(at_read, old at_write, new.packs) {
-    after realms.try_stack returned _ { tree.combine never called }
+  claim if activation.has_same_packs(at_read, old at_write, packs) {
+    after plans.for_stack returned _ { tree.combine never called }
   }
 
-  attempt = realms.try_stack(at_read, new.packs)
-  _ = realms.change_stack(edit at_write, realm, new, attempt, stamp) catch e {
-    return match e {
-      Flaw(flaw) => :flawed(flaw)
-      error.Error(refusal) => :refused(refusal)
-    }
-  }
-
-  :accepted
+  plan = plans.for_stack(at_read, packs)
+  plans.carry_out(edit at_write, realm, plan, fingerprint, stamp)
 }
 
 // Both give the same refusal, or both accept and the realm then serves what was previewed. That's
@@ -70,12 +67,12 @@ pub fn activation_agrees_with_preview(
 
   (at_read.packs, at_read.entries) = (copy at_preview.packs, copy at_preview.entries)
   (at_write.packs, at_write.entries) = (copy at_preview.packs, copy at_preview.entries)
-  (expected, seen) = previewed(at_preview, realm, packs, paging)
-  new = NewStack { packs, fingerprint: fingerprint_sent(paging, seen, sends_fingerprint) }
-
-  verdict = activated(at_read, edit at_write, realm, new, stamp)
+  (expected, seen) = verdict_of(() => preview.of_stack(at_preview, realm, packs, paging))
+  fingerprint = fingerprint_sent(paging, seen, sends_fingerprint)
+  (verdict, _) =
+    verdict_of(() => plan_and_carry_out(at_read, edit at_write, realm, packs, fingerprint, stamp))
   shown = seen else return proof_only(identical(verdict, expected))
-  combined = activation.combine(at_preview, new.packs) catch _ { return proof_only(false) }
+  combined = activation.combine(at_preview, packs) catch _ { return proof_only(false) }
   active = history.active(at_write, realm) catch _ { return proof_only(false) }
   proof_only(
     verdict is :accepted
@@ -96,44 +93,12 @@ pub fn restore_agrees_with_preview(
 ) -> ProofOnly<Bool> fails nothing {
   claim result
 
-  (expected, seen) = previewed_release(state, realm, version, paging)
+  (expected, seen) = verdict_of(() => preview.of_release(state, realm, version, paging))
   (state.packs, state.entries) = (copy later.packs, copy later.entries)
   fingerprint = fingerprint_sent(paging, seen, sends_fingerprint)
-  verdict = restored(edit state, realm, version, fingerprint, stamp)
+  (verdict, _) =
+    verdict_of(() => plans.carry_out(edit state, realm, :restore(version), fingerprint, stamp))
   shown = seen else return proof_only(identical(verdict, expected))
   active = history.active(state, realm) catch _ { return proof_only(false) }
   proof_only(verdict is :accepted and preview.came_true(state, active.tree_in(realm), shown))
-}
-
-fn previewed_release(
-  state: State,
-  realm: Str,
-  version: Str,
-  paging: Paging,
-) -> (Verdict, Preview?) {
-  seen = preview.of_release(state, realm, version, paging) catch e {
-    return match e {
-      Flaw(flaw) => (:flawed(flaw), none)
-      error.Error(refusal) => (:refused(refusal), none)
-    }
-  }
-
-  (:accepted, seen)
-}
-
-fn restored(
-  edit state: State,
-  realm: Str,
-  version: Str,
-  fingerprint: Text?,
-  stamp: Stamp,
-) -> Verdict {
-  _ = realms.go_back(edit state, realm, version, fingerprint, stamp) catch e {
-    return match e {
-      Flaw(flaw) => :flawed(flaw)
-      error.Error(refusal) => :refused(refusal)
-    }
-  }
-
-  :accepted
 }

@@ -9,11 +9,11 @@ import server/verbs { Verbs }
 import ./accounts { Lead }
 import ./activation
 import ./browse { FileView }
+import ./choices { Stack }
 import ./fingerprints
 import ./history { Release }
 import ./origin { HopView, is_whole_way }
 import ./paths { AssetPath }
-import ./realms { Stack }
 import ./refusals
 import ./requests { PageSize }
 import ./restoration
@@ -65,7 +65,7 @@ pub Preview is Json { fingerprint as "preview" }
 
 // Only `of_stack` and `of_release` may refuse a choice, since agreement.stet's proofs are of them.
 fn preview(_: Lead, request: Request, realm: Str, proposal: Proposal) -> Response {
-  choice = realms.choice_of(proposal.packs, proposal.release)
+  choice = choices.from_fields(proposal.packs, proposal.release)
   from: Cursor? = if proposal.from == "" {
     none
   } else {
