@@ -141,7 +141,7 @@ The proofs trust the library's store and its sign-in. They're about calls that r
 - No folder, nor the top, holds two files or folders whose names differ only in the case of A to Z. This check also runs on every activation, and the proof is that it finds all such names and no others (src/clashes.stet).
 - The tree notes every hidden file, every alias that's out of effect and every path where an alias loses, and nothing else. Each note blames a higher entry that does hide it.
 
-**Proved of every route,** including any that's added later (src/state.stet):
+**Proved of every route,** including any that's added later (src/pack_rules.stet, src/realm_rules.stet):
 - A new release serves just the combined tree of its stack's packs, as they were stored then and in the stack's order. Or else it's a restore, with the stack and the tree of a kept release in which no names clash. Unless it's a restore, it differs from the release that was active, in its stack or in what it serves or hides.
 - Nothing changes the files that a kept release serves, or the entries that it notes as hidden.
 - Only a lead makes or deletes a realm, or changes its releases. No edit of a pack changes a realm, even if a lead makes it.
@@ -173,7 +173,7 @@ All but the first are also checked on every change as the server runs.
 
 **Proved of the settings:** the server starts with a CPU limit of at least 5 s a request (src/main.stet). That this lets a small write succeed during the largest activation is only tested, by slow/busy.py.
 
-**Checked on every change, but not proved:** a pack whose entries change, and a realm whose active release changes, get a later version. A note of who added a member names the lead who made it, and never changes (src/state.stet).
+**Checked on every change, but not proved:** a pack whose entries change, and a realm whose active release changes, get a later version. A note of who added a member names the lead who made it, and never changes (src/member_rules.stet).
 
 **Only tested:**
 - That a sound stack is accepted, that no path is both a file and a folder, which aliases a refusal blames, which refusal comes first, the order and the limit of a clash's `paths`, the limit of 40 on a chain, and which entry an origin blames if several hide a path. src/model.tests compares random stacks with a slow model.

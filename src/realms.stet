@@ -44,8 +44,8 @@ fn create(lead: Lead, request: Request, new: NewRealm) -> Response {
   database.write(request, lead, (state, tx) => {
     if state.realms.has(new.name) { fail error.conflict("That name is in use.", code: "taken") }
 
-    // A realm always has an active release, and `State.rules` lets only an activation or a restore
-    // make one. So a new realm starts by activating the empty stack.
+    // A realm always has an active release, and realm_rules.stet lets only an activation or a
+    // restore make one. So a new realm starts by activating the empty stack.
     first = {
       empty = activation.combine(state, [])
       activation.activate(edit state, new.name, [], empty, history.new_stamp(edit tx))

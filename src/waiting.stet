@@ -41,7 +41,7 @@ pub fn pack_at(state: State, realm: Str, active: Release, path: Str) -> Text? {
 
 // An activation leaves nothing waiting, for as long as its packs hold what they did `before` it.
 // `activation.activate` gives `is_activated` even if it makes no release, and the rules in
-// state.stet keep the tree's rows.
+// realm_rules.stet keep the tree's rows.
 pub proof fn none_after_activation(
   before: State,
   now: State,
