@@ -7,7 +7,7 @@ import server/members { Member, Members }
 import server/store
 import server/verbs { Verbs }
 import ./names { Name }
-import ./requests { Paging }
+import ./paging { PageQuery }
 import ./state { database, State }
 
 pub const lead_rank = 1
@@ -26,7 +26,7 @@ pub type Lead = http.Staff<Text>
 
 pub fn add_routes(edit router: http.Router<Text>) {
   router.write("POST /logout", log_out)
-  router.read("GET /members", list)
+  router.read("GET /members", list)  // queries.stet lists its query.
   router.write("DELETE /members/:name", dismiss)
 
   // These hash a password, so they get a longer time limit.
@@ -82,12 +82,12 @@ fn by_name(everyone: Members) -> store.Table<Text, Member> {
 }
 
 // Members are read before the state, so that it says who added each of them.
-fn list(_: Lead, request: Request, paging: Paging) -> MemberPage {
+fn list(_: Lead, request: Request, query: PageQuery) -> MemberPage {
   (everyone, state) = (database.members(), database.state())
   request.compute(() => {
     page = by_name(everyone.value)
       .all()
-      .page(paging.from, paging.limit, (_, member) => view_of(state.value, everyone.value, member))
+      .page(query.from, query.limit, (_, member) => view_of(state.value, everyone.value, member))
     MemberPage { members: page.items, next: page.next }
   })
 }

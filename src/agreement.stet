@@ -3,8 +3,9 @@ import error
 import ./activation
 import ./choices { Stack }
 import ./history { Release, Stamp }
+import ./paging { PageSize }
 import ./plans
-import ./preview { Paging, Preview }
+import ./preview { Cursor, Preview }
 import ./sheets
 import ./state { State }
 import ./tree { Flaw }
@@ -26,8 +27,8 @@ inline fn verdict_of<T: Copy + Owned>(step: fn() -> T fails Flaw | error.Error) 
 
 // The fingerprint that a lead sends. For a later page it's the first page's, which its `from` has,
 // so that page is refused just when activating with the first one's would be.
-fn fingerprint_sent(paging: Paging, seen: Preview?, sends_fingerprint: Bool) -> Text? {
-  if paging.from is some(from) { return from.fingerprint }
+fn fingerprint_sent(from: Cursor?, seen: Preview?, sends_fingerprint: Bool) -> Text? {
+  if from is some(cursor) { return cursor.fingerprint }
   if sends_fingerprint { copy seen?.fingerprint } else { none }
 }
 
@@ -58,7 +59,8 @@ pub fn activation_agrees_with_preview(
   edit at_write: State,
   realm: Str,
   packs: Stack,
-  paging: Paging,
+  from: Cursor?,
+  limit: PageSize,
   sends_fingerprint: Bool,
   stamp: Stamp,
 ) -> ProofOnly<Bool> fails nothing {
@@ -67,8 +69,8 @@ pub fn activation_agrees_with_preview(
 
   (at_read.packs, at_read.entries) = (copy at_preview.packs, copy at_preview.entries)
   (at_write.packs, at_write.entries) = (copy at_preview.packs, copy at_preview.entries)
-  (expected, seen) = verdict_of(() => preview.of_stack(at_preview, realm, packs, paging))
-  fingerprint = fingerprint_sent(paging, seen, sends_fingerprint)
+  (expected, seen) = verdict_of(() => preview.of_stack(at_preview, realm, packs, from, limit))
+  fingerprint = fingerprint_sent(from, seen, sends_fingerprint)
   (verdict, _) =
     verdict_of(() => plan_and_carry_out(at_read, edit at_write, realm, packs, fingerprint, stamp))
   shown = seen else return proof_only(identical(verdict, expected))
@@ -87,15 +89,16 @@ pub fn restore_agrees_with_preview(
   later: State,
   realm: Str,
   version: Str,
-  paging: Paging,
+  from: Cursor?,
+  limit: PageSize,
   sends_fingerprint: Bool,
   stamp: Stamp,
 ) -> ProofOnly<Bool> fails nothing {
   claim result
 
-  (expected, seen) = verdict_of(() => preview.of_release(state, realm, version, paging))
+  (expected, seen) = verdict_of(() => preview.of_release(state, realm, version, from, limit))
   (state.packs, state.entries) = (copy later.packs, copy later.entries)
-  fingerprint = fingerprint_sent(paging, seen, sends_fingerprint)
+  fingerprint = fingerprint_sent(from, seen, sends_fingerprint)
   (verdict, _) =
     verdict_of(() => plans.carry_out(edit state, realm, :restore(version), fingerprint, stamp))
   shown = seen else return proof_only(identical(verdict, expected))

@@ -1,6 +1,5 @@
 // The routes that read a realm's combined tree. Each gets its answer from a `_reply` function,
 // which privacy.stet's proof covers, so read the stored data only there.
-import codec
 import error
 import json { Json }
 import server/http { Request }
@@ -10,13 +9,15 @@ import ./history { Release }
 import ./keys { Reader }
 import ./listing
 import ./origin { Origin }
-import ./requests { PageSize, Paging }
+import ./paging { PageSize }
+import ./requests
 import ./sheets
 import ./state { database, State }
 import ./tree { Served }
 import ./tree_changes { ChangeKind, kind_of }
 import ./waiting
 
+// queries.stet repeats these patterns, with the fields of each one's query, and refuses any others.
 pub fn add_routes(edit router: http.Router<Text>) {
   router.with(keys.open_to_keys, group => {
     group.read("GET /realms/:realm/tree", list_root)
@@ -53,16 +54,13 @@ pub fn file_view(path: Str, served: Served) -> FileView {
   }
 }
 
-// A cursor is a path in hex, so that it can go in a URL as it is.
-fn path_in_cursor(from: Str) -> Text {
-  error.check_field("from", codec.from_hex(from)?.into_text(), "must be a page's next")
-}
+fn start_of_page(from: Str) -> Text { paging.check_from(paging.path_in(from)) }
 
 data ListQuery is http.Query {
   version: Text?,
   recursive: Bool = false,
   from: Text = "",
-  limit: PageSize = requests.usual_page_size,
+  limit: PageSize = paging.usual_page_size,
 }
 
 pub data FolderView is Json {
@@ -83,7 +81,7 @@ fn list(reader: Reader, request: Request, rest: http.Rest, query: ListQuery) -> 
     "{requests.path_in(http.Rest { text: rest.text.trim_suffix("/") })}/"
   }
 
-  from = path_in_cursor(query.from)
+  from = start_of_page(query.from)
   wanted = listing.Wanted { prefix, from, limit: query.limit, recursive: query.recursive }
   database.read(request, state => folder_reply(state, reader.realm, query.version, wanted))
 }
@@ -102,7 +100,7 @@ pub fn folder_reply(
     version: release.version,
     folders: page.items.filter(item => item.file is none).map(item => item.path),
     files: page.items.filter_map(item => file_view(item.path, try item.file)),
-    next: page.next.map(path => codec.hex(path)),
+    next: page.next_path.map(path => paging.cursor_at(path)),
   }
 }
 
@@ -170,7 +168,7 @@ data ChangesQuery is http.Query {
   since: Text?,
   version: Text?,
   from: Text = "",
-  limit: PageSize = requests.usual_page_size,
+  limit: PageSize = paging.usual_page_size,
 }
 
 pub data ChangeView { path: Text, change: ChangeKind, file: FileView? }
@@ -178,8 +176,10 @@ pub data ChangesView is Json { version: Text, changes: List<ChangeView>, next: T
 
 fn list_changes(reader: Reader, request: Request, query: ChangesQuery) -> ChangesView {
   since = error.check_field("since", query.since, "is needed")  // An empty one is none too.
-  paging = Paging { from: path_in_cursor(query.from), limit: query.limit }
-  database.read(request, state => changes_reply(state, reader.realm, query.version, since, paging))
+  from_path = start_of_page(query.from)
+  database.read(request, state => {
+    changes_reply(state, reader.realm, query.version, since, from_path, query.limit)
+  })
 }
 
 pub fn changes_reply(
@@ -187,19 +187,19 @@ pub fn changes_reply(
   realm: Str,
   version: Text?,
   since: Str,
-  paging: Paging,
+  from_path: Str,
+  limit: PageSize,
 ) -> ChangesView {
   first = release_to_read(state, realm, Text(since))
   second = release_to_read(state, realm, version)
-  page =
-    catch_up.page(state, first.tree_in(realm), second.tree_in(realm), paging.from, paging.limit)
+  page = catch_up.page(state, first.tree_in(realm), second.tree_in(realm), from_path, limit)
   ChangesView {
     version: second.version,
-    changes: page.changes.map(change => ChangeView {
+    changes: page.items.map(change => ChangeView {
       path: change.path,
       change: kind_of(change),
       file: change.after.map(file => file_view(change.path, file)),
     }),
-    next: page.next.map(path => codec.hex(path)),
+    next: page.next_path.map(path => paging.cursor_at(path)),
   }
 }

@@ -1,11 +1,9 @@
 // Finds the paths that a game server has to fetch or delete to get from one release to another.
+import ./paging { Page }
 import ./paths
 import ./sheets { served_row, TreeId }
 import ./state { State }
 import ./tree_changes { Change }
-
-// `next` is the path that the following page starts from.
-pub data Page { changes: List<Change>, next: Text? }
 
 spec fn hash_at(state: State, id: TreeId, path: Str) -> Text? {
   served_row(state, id, path)?.asset.file.sha256
@@ -28,15 +26,15 @@ spec fn lists_until(
   }
 }
 
-pub fn page(state: State, first: TreeId, second: TreeId, from: Str, limit: Size) -> Page {
-  claim lists_until(state, first, second, from, result.changes, result.next)
-  claim every change in result.changes {
+pub fn page(state: State, first: TreeId, second: TreeId, from: Str, limit: Size) -> Page<Change> {
+  claim lists_until(state, first, second, from, result.items, result.next_path)
+  claim every change in result.items {
     change.before == served_row(state, first, change.path)
       and change.after == served_row(state, second, change.path)
   }
 
-  claim every i in 1..result.changes.size { result.changes[i - 1].path < result.changes[i].path }
-  claim result.changes.size <= limit and (result.next is none or result.changes.size == limit)
+  claim every i in 1..result.items.size { result.items[i - 1].path < result.items[i].path }
+  claim result.items.size <= limit and (result.next_path is none or result.items.size == limit)
 
   var changes = List<Change>(), start = Text(from)
   while sheets.first_to_compare(state, first, second, start) is some(path) {
@@ -46,14 +44,14 @@ pub fn page(state: State, first: TreeId, second: TreeId, from: Str, limit: Size)
     before = sheets.file_at(state, first, path)
     after = sheets.file_at(state, second, path)
     if before?.asset.file.sha256 != after?.asset.file.sha256 {
-      if changes.size == limit { return Page { changes, next: path } }
+      if changes.size == limit { return Page { items: changes, next_path: path } }
       changes.push(Change { path, before, after })
     }
 
     start = paths.just_after(path)
   }
 
-  Page { changes, next: none }
+  Page { items: changes, next_path: none }
 }
 
 // Applying a page to a copy of the first tree gives the second's bytes, at each path that it
@@ -67,12 +65,11 @@ pub proof fn page_catches_up(
   path: Str,
 ) {
   claim if page(state, first, second, from, limit) returns told {
-    if from <= path and not (told.next is some(next) and next <= path) {
-      hash_at(state, second, path)
-        == match told.changes.first_where(change => change.path == path) {
-          some(change) => change.after?.asset.file.sha256
-          none => hash_at(state, first, path)
-        }
+    if from <= path and not (told.next_path is some(next) and next <= path) {
+      hash_at(state, second, path) == match told.items.first_where(change => change.path == path) {
+        some(change) => change.after?.asset.file.sha256
+        none => hash_at(state, first, path)
+      }
     }
   }
 }

@@ -1,6 +1,7 @@
 // Reads the tree that a realm serves.
 part listing_lemmas
 
+import ./paging { Page }
 import ./paths { is_inside }
 import ./sheets { file_at, served_row, TreeId }
 import ./state { State }
@@ -8,9 +9,6 @@ import ./tree { Served }
 
 // `file` is none for a folder.
 pub data Item { path: Text, file: Served? }
-
-// `next` is the path that the following page starts from.
-pub data Page { items: List<Item>, next: Text? }
 
 // `prefix` is a folder's path and a slash, or "" for the root. A recursive listing has every file
 // inside the folder, and no folders.
@@ -45,7 +43,7 @@ spec fn lists_until(state: State, id: TreeId, wanted: Wanted, items: [Item], end
   }
 }
 
-pub fn list(state: State, id: TreeId, wanted: Wanted) -> Page {
+pub fn list(state: State, id: TreeId, wanted: Wanted) -> Page<Item> {
   // A listing and a download agree.
   claim every item in result.items {
     item.file is none or item.file == file_at(state, id, item.path)
@@ -58,12 +56,12 @@ pub fn list(state: State, id: TreeId, wanted: Wanted) -> Page {
     }
   }
 
-  claim lists_until(state, id, wanted, result.items, result.next)
+  claim lists_until(state, id, wanted, result.items, result.next_path)
   claim result.items.all_distinct(item => item)
 
   // Only a full page has another after it.
   claim result.items.size <= wanted.limit
-  claim if result.next is some(next) {
+  claim if result.next_path is some(next) {
     result.items.size == wanted.limit and is_served_under(state, id, wanted.prefix, next)
   }
 
@@ -74,13 +72,13 @@ pub fn list(state: State, id: TreeId, wanted: Wanted) -> Page {
     // Each file before `from` has been shown, and no later one has.
     invariant lists_until(state, id, wanted, items, from)
 
-    if items.size == wanted.limit { return Page { items, next: path } }
+    if items.size == wanted.limit { return Page { items, next_path: path } }
     (item, past) = item_for(state, id, wanted, path)
     items.push(item)
     from = past
   }
 
-  Page { items, next: none }
+  Page { items, next_path: none }
 }
 
 // Returns the item that shows `path`, and the first path that could follow all that it stands for.

@@ -53,7 +53,7 @@ fn all_pages(state: State, id: TreeId, wanted: Wanted) -> List<Text> {
   expect page.items.size <= wanted.limit
   expect page.items.all(item => item.file == file_at(state, id, item.path))
   listed = page.items.map(item => item.path)
-  if page.next is some(from) {
+  if page.next_path is some(from) {
     listed + all_pages(state, id, Wanted { ..wanted, from })
   } else {
     listed

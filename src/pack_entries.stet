@@ -7,15 +7,16 @@ import server/rules
 import server/saved_state { Tx }
 import server/verbs { Verbs }
 import ./entry { Asset, Entry, Kind }
+import ./paging { PageQuery }
 import ./paths { AssetPath, Unsavable }
-import ./requests { Paging }
+import ./requests
 import ./state { database, State }
 
 const max_file_bytes = 1 << 30
 const max_entries = 100_000
 
 pub fn add_routes(edit router: http.Router<Text>) {
-  router.read("GET /packs/:pack/entries", list)
+  router.read("GET /packs/:pack/entries", list)  // queries.stet lists its query.
   router.write("PUT /packs/:pack/markers/*", add_marker)
   router.write("DELETE /packs/:pack/entries/*", delete)
   router.stream("GET /packs/:pack/files/*", download)
@@ -126,12 +127,12 @@ fn view_of(path: Str, entry: Entry) -> EntryView {
   }
 }
 
-fn list(_: SignedIn<Text>, request: Request, pack: Str, paging: Paging) -> EntryPage {
+fn list(_: SignedIn<Text>, request: Request, pack: Str, query: PageQuery) -> EntryPage {
   database.read(request, state => {
     if not state.packs.has(pack) { fail error.not_found() }
     page = state.entries.all()
       .under(pack)
-      .page(paging.from, paging.limit, ((_, path), entry) => view_of(path, entry))
+      .page(query.from, query.limit, ((_, path), entry) => view_of(path, entry))
     EntryPage { entries: page.items, next: page.next }
   })
 }

@@ -7,12 +7,13 @@ import server/verbs { Verbs }
 import ./accounts { Lead }
 import ./names { Name }
 import ./pack_entries
-import ./requests { Paging }
+import ./paging { PageQuery }
+import ./requests
 import ./state { database, Pack, State }
 
 pub fn add_routes(edit router: http.Router<Text>) {
   router.write("POST /packs", create)
-  router.read("GET /packs", list)
+  router.read("GET /packs", list)  // queries.stet lists its query.
   router.read("GET /packs/:pack", show)
   router.write("PUT /packs/:pack/owner", hand_over)
   router.with(requests.whole_tree, group => { group.write("DELETE /packs/:pack", delete) })
@@ -42,12 +43,12 @@ fn create(caller: SignedIn<Text>, request: Request, new: NewPack) -> Response {
 }
 
 // Members are read after the packs, so that every owner is among them.
-fn list(_: SignedIn<Text>, request: Request, paging: Paging) -> PackPage {
+fn list(_: SignedIn<Text>, request: Request, query: PageQuery) -> PackPage {
   (state, members) = (database.state(), database.members())
   request.compute(() => {
     page = state.packs.all().page(
-      paging.from,
-      paging.limit,
+      query.from,
+      query.limit,
       (name, pack) => view_of(state.value, members.value, name, pack),
     )
     PackPage { packs: page.items, next: page.next }

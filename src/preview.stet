@@ -1,7 +1,5 @@
 // Shows a lead what activating a stack or restoring a release would change, without changing
 // anything.
-import codec
-import error
 import format { Flat }
 import json { Json }
 import server/http { Request, Response }
@@ -13,9 +11,10 @@ import ./choices { Stack }
 import ./fingerprints
 import ./history { Release }
 import ./origin { HopView, is_whole_way }
+import ./paging { Page, PageSize }
 import ./paths { AssetPath }
 import ./refusals
-import ./requests { PageSize }
+import ./requests
 import ./restoration
 import ./sheets { serves_just, served_row, TreeId }
 import ./state { database, State }
@@ -30,7 +29,7 @@ data Proposal is Json {
   packs: Stack?,
   release: Text?,
   from: Text = "",
-  limit: PageSize = requests.usual_page_size,
+  limit: PageSize = paging.usual_page_size,
 }
 
 // A page's `next`. It has the path that the following page starts from, and the fingerprint of the
@@ -38,17 +37,14 @@ data Proposal is Json {
 pub data Cursor { fingerprint: Text, path: Text }
 
 pub Cursor is Shown, FromText {
-  fn text(self) -> Text { "{@fingerprint}.{codec.hex(@path)}" }
+  fn text(self) -> Text { "{@fingerprint}.{paging.cursor_at(@path)}" }
 
   fn read(text: Str) -> Cursor? {
-    (fingerprint, path) = text.cut('.')
+    (fingerprint, rest) = text.cut('.')
     if not fingerprints.is_well_formed(fingerprint) { return none }
-    Cursor { fingerprint, path: try AssetPath.of(try codec.from_hex(try path)?.into_text()) }
+    Cursor { fingerprint, path: try AssetPath.of(try paging.path_in(try rest)) }
   }
 }
-
-// `from` is none for the first page.
-pub data Paging { from: Cursor?, limit: PageSize }
 
 data ChangeView { path: Text, change: ChangeKind, before: Side?, after: Side? }
 pub data Side { file: Flat<FileView>, uploaded_at: Moment, aliases: List<HopView> }
@@ -69,15 +65,14 @@ fn preview(_: Lead, request: Request, realm: Str, proposal: Proposal) -> Respons
   from: Cursor? = if proposal.from == "" {
     none
   } else {
-    error.check_field("from", Cursor.read(proposal.from), "must be a page's next")
+    paging.check_from(Cursor.read(proposal.from))
   }
 
-  paging = Paging { from, limit: proposal.limit }
   database.read(request, state => {
     seen = {
       match choice {
-        :stack(packs) => of_stack(state, realm, packs, paging)
-        :release(version) => of_release(state, realm, version, paging)
+        :stack(packs) => of_stack(state, realm, packs, from, proposal.limit)
+        :release(version) => of_release(state, realm, version, from, proposal.limit)
       }
     } catch Flaw(flaw) {
       return refusals.of_flaw(flaw)
@@ -87,9 +82,16 @@ fn preview(_: Lead, request: Request, realm: Str, proposal: Proposal) -> Respons
   })
 }
 
-pub fn of_stack(state: State, realm: Str, packs: [Text], paging: Paging) -> Preview {
+// `from` is none for the first page.
+pub fn of_stack(
+  state: State,
+  realm: Str,
+  packs: [Text],
+  from: Cursor?,
+  limit: PageSize,
+) -> Preview {
   claim if succeeds {
-    starts_from_active(state, realm, result) and is_in_series(paging, result)
+    starts_from_active(state, realm, result) and is_in_series(from, result)
   }
 
   claim if succeeds and activation.combine(state, packs) returns combined {
@@ -98,14 +100,20 @@ pub fn of_stack(state: State, realm: Str, packs: [Text], paging: Paging) -> Prev
 
   active = history.active(state, realm)
   fingerprint = fingerprints.of_stack(state, active, packs)
-  fingerprints.check(paging.from?.fingerprint, fingerprint)
+  fingerprints.check(from?.fingerprint, fingerprint)
   next = activation.combine(state, packs)
-  compare(state, active.tree_in(realm), next.tree.served, fingerprint, paging)
+  compare(state, active.tree_in(realm), next.tree.served, fingerprint, from, limit)
 }
 
-pub fn of_release(state: State, realm: Str, version: Str, paging: Paging) -> Preview {
+pub fn of_release(
+  state: State,
+  realm: Str,
+  version: Str,
+  from: Cursor?,
+  limit: PageSize,
+) -> Preview {
   claim if succeeds {
-    starts_from_active(state, realm, result) and is_in_series(paging, result)
+    starts_from_active(state, realm, result) and is_in_series(from, result)
   }
 
   claim if succeeds and restoration.restorable(state, realm, version) returns release {
@@ -114,14 +122,14 @@ pub fn of_release(state: State, realm: Str, version: Str, paging: Paging) -> Pre
 
   active = history.active(state, realm)
   fingerprint = fingerprints.of_release(active, version)
-  fingerprints.check(paging.from?.fingerprint, fingerprint)
+  fingerprints.check(from?.fingerprint, fingerprint)
   next = sheets.files_of(state, restoration.restorable(state, realm, version).tree_in(realm))
-  compare(state, active.tree_in(realm), next, fingerprint, paging)
+  compare(state, active.tree_in(realm), next, fingerprint, from, limit)
 }
 
 // `page` has the same fingerprint as the page that led to it, and as the one that it leads to.
-spec fn is_in_series(paging: Paging, page: Preview) -> Bool {
-  (if paging.from is some(from) { from.fingerprint == page.fingerprint })
+spec fn is_in_series(from: Cursor?, page: Preview) -> Bool {
+  (if from is some(cursor) { cursor.fingerprint == page.fingerprint })
     and if page.next is some(next) { next.fingerprint == page.fingerprint }
 }
 
@@ -142,7 +150,14 @@ spec fn foretells(seen: Preview, next: Files) -> Bool {
   }
 }
 
-fn compare(state: State, id: TreeId, next: Files, fingerprint: Str, paging: Paging) -> Preview {
+fn compare(
+  state: State,
+  id: TreeId,
+  next: Files,
+  fingerprint: Str,
+  from: Cursor?,
+  limit: PageSize,
+) -> Preview {
   claim starts_from(state, id, result) and foretells(result, next)
 
   changes = changes_to_show(state, id, next)
@@ -151,12 +166,12 @@ fn compare(state: State, id: TreeId, next: Files, fingerprint: Str, paging: Pagi
     kind => (Text(kind.name), changes.count(change => kind_of(change) == kind)),
   )
 
-  page = page_of(changes, paging.from?.path else "", paging.limit)
+  page = page_of(changes, from?.path else "", limit)
   Preview {
     fingerprint,
     totals,
-    changes: page.changes.map(change => view_of(state, id, next, change)),
-    next: page.next.map(path => Cursor { fingerprint, path }),
+    changes: page.items.map(change => view_of(state, id, next, change)),
+    next: page.next_path.map(path => Cursor { fingerprint, path }),
   }
 }
 
@@ -201,24 +216,22 @@ fn changes_to_show(state: State, id: TreeId, next: Files) -> List<Change> {
   }
 }
 
-data Page { changes: List<Change>, next: Text? }
-
-fn page_of(take changes: List<Change>, from: Str, limit: PageSize) -> Page {
+fn page_of(take changes: List<Change>, from: Str, limit: PageSize) -> Page<Change> {
   proved require changes.all_distinct(change => change.path)
 
   // It has just the changes from `from` until the next page, and is full if there is one.
   claim every change: Change {
-    result.changes.has(change)
+    result.items.has(change)
       == ((old changes).has(change)
         and from <= change.path
-        and not (result.next is some(next) and next <= change.path))
+        and not (result.next_path is some(next) and next <= change.path))
   }
 
-  claim result.changes.size <= limit and (result.next is none or result.changes.size == limit)
+  claim result.items.size <= limit and (result.next_path is none or result.items.size == limit)
 
   changes.sort_by(change => change.path[..])
   remaining = changes[changes.partition_point(change => change.path < from)..]
-  Page { changes: remaining.first_items(limit), next: remaining.get(limit)?.path }
+  Page { items: remaining.first_items(limit), next_path: remaining.get(limit)?.path }
 }
 
 // `side` has the file that the tree has at `path`, and each alias on the way to its upload.

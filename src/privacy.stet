@@ -5,12 +5,16 @@ import ./browse { ChangesView, Download, FolderView }
 import ./history
 import ./listing { Wanted }
 import ./origin { Origin }
-import ./requests { Paging }
+import ./paging { PageSize }
 import ./sheets { served_row }
 import ./state { State }
 
 // Each route that a key may use. Add a case for each new one.
-pub type Read = tree(Wanted) | file(Text) | origin(Text) | changes(since: Text, paging: Paging)
+pub type Read =
+  | tree(Wanted)
+  | file(Text)
+  | origin(Text)
+  | changes(since: Text, from_path: Text, limit: PageSize)
 
 type Outcome =
   | folder(FolderView)
@@ -28,7 +32,8 @@ fn reply_to(state: State, realm: Str, version: Text?, asked: Read) -> Outcome {
     :tree(wanted) => :folder(browse.folder_reply(state, realm, version, wanted))
     :file(path) => :file(browse.file_reply(state, realm, version, path, is_member: false))
     :origin(path) => :origin(browse.origin_reply(state, realm, version, path))
-    :changes(since, paging) => :changes(browse.changes_reply(state, realm, version, since, paging))
+    :changes(since, from_path, limit) =>
+      :changes(browse.changes_reply(state, realm, version, since, from_path, limit))
   }
 }
 

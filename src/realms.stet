@@ -9,16 +9,17 @@ import ./activation
 import ./choices { Stack }
 import ./history { Release }
 import ./names { Name }
+import ./paging { PageQuery }
 import ./plans { Plan }
 import ./refusals
-import ./requests { Paging }
+import ./requests
 import ./state { database, State }
 import ./sweep
 import ./tree { Flaw }
 
 pub fn add_routes(edit router: http.Router<Text>) {
   router.write("POST /realms", create)
-  router.read("GET /realms", list)
+  router.read("GET /realms", list)  // queries.stet lists its query.
   router.read("GET /realms/:realm", show)
   router.with(requests.whole_tree, group => {
     group.write("PUT /realms/:realm/stack", make_active)
@@ -57,10 +58,10 @@ fn create(lead: Lead, request: Request, new: NewRealm) -> Response {
   })
 }
 
-fn list(_: SignedIn<Text>, request: Request, paging: Paging) -> RealmPage {
+fn list(_: SignedIn<Text>, request: Request, query: PageQuery) -> RealmPage {
   database.read(request, state => {
     page = state.realms.all()
-      .page(paging.from, paging.limit, (name, realm) => view_of(state, name, realm.active()))
+      .page(query.from, query.limit, (name, realm) => view_of(state, name, realm.active()))
     RealmPage { realms: page.items, next: page.next }
   })
 }

@@ -9,12 +9,6 @@ import ./state { database }
 // For routes that may work through the whole of a large tree or pack.
 pub const whole_tree = http.Options { time_limit: 60s, memory: 3 << 30 }
 
-pub type PageSize = Int where 1 <= it <= 10_000
-pub const usual_page_size = 1_000
-
-// `from` is the previous page's `next`.
-pub data Paging is http.Query { from: Text = "", limit: PageSize = usual_page_size }
-
 pub fn path_in(rest: http.Rest) -> AssetPath {
   AssetPath.of(rest.text) else fail error.bad_request(
     "A path looks like town/props/barrel.png, with up to {paths.max_bytes} bytes and {paths.max_parts} parts.",
