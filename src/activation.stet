@@ -105,6 +105,7 @@ pub fn activate(
   }
 }
 
+// Stores `next` as a new release, unless the active one already has just that stack and tree.
 fn install(edit state: State, realm: Str, packs: [Text], next: Tree, stamp: Stamp) -> Release {
   current = copy state.realms.get(realm)?.active()
   if current is some(active)
@@ -113,6 +114,8 @@ fn install(edit state: State, realm: Str, packs: [Text], next: Tree, stamp: Stam
     return active
   }
 
+  // A new realm has no sheet to share. The one that's about to be written is still blank, so with
+  // that as its base, the tree is stored whole.
   base = current?.tree_in(realm).base else stamp.version
   saved = sheets.save(edit state, base, stamp.version, next)
   release = Release {

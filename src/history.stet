@@ -8,15 +8,19 @@ import ./sweep
 
 const max_kept = 10
 
-// A release from older data has just a version and packs. Its sheet is named by its realm.
+// Before there were releases, a realm saved just its version and its packs, and kept its rows under
+// its own name. When such data is opened, that becomes the realm's one release, and the rows stay
+// where they are. `Realm.upgrade` sees neither the realm's name nor its rows, so it leaves `tree`
+// and `files` as none, and nobody had noted `made_at` or `made_by`. Any other release has all four,
+// except that a restore takes `tree` and `files` from its source, even if they're none.
 pub data Release {
   version: Text,
-  packs: List<Text>,  // from the bottom up
-  tree: TreeId? = none,
-  files: Int? = none,
+  packs: List<Text>,     // from the bottom up
+  tree: TreeId? = none,  // Read this by `tree_in`.
+  files: Int? = none,    // Read this by `count_files`.
   made_at: Moment? = none,
-  made_by: Text? = none,  // the lead's name
-  restored_from: Text? = none,
+  made_by: Text? = none,        // the lead's name
+  restored_from: Text? = none,  // the source's version, for a restore
 }
 
 // What a new release gets from the change that makes it.
@@ -27,10 +31,13 @@ pub fn new_stamp(edit tx: Tx) -> Stamp {
   Stamp { version: tx.new_id(), made_at: tx.now, made_by: lead.name }
 }
 
+// Where the release's rows are. It takes the realm just for a release from older data, whose sheet
+// has the realm's name.
 pub fn Release.tree_in(self, realm: Str) -> TreeId {
   @tree else TreeId { base: realm, patch: realm }
 }
 
+// A release from older data has no count, so this counts the rows of its sheet.
 pub fn count_files(state: State, realm: Str, release: Release) -> Int {
   release.files else state.served.count_under(realm)
 }

@@ -1,4 +1,5 @@
-// The name of a pack or a realm. It has one spelling, and is safe in a URL or a header.
+// The name of a pack, a realm or a member whom a lead adds. It has one spelling, and is safe in a
+// URL or a header.
 pub type Name = Text
   where is_name(it), "must be 1 to 64 lower-case letters, digits, hyphens or underscores"
 

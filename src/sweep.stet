@@ -67,6 +67,8 @@ fn step(edit state: State, realm: Str, sheet: Str, limit: Int = batch_size) {
   if sheets.is_blank(state, sheet) {
     state.sweeps.remove((realm, sheet))
   } else {
+    // `jobs.when_due` saves a step only if it removes its row or gives it another time. This one is
+    // still long past, so the next step is due at once.
     _ = state.sweeps.update((realm, sheet), due => { due += 1ms })
   }
 }
