@@ -1,16 +1,19 @@
 import random
 import tasks
 import server/scenarios { TestClient, anonymous }
-import ./main { Studio, first_lead, member, try_login, with_server }
+import ./helpers {
+  Studio, add_pack, first_lead, is_error, member, set_stack, set_up_studio, set_up_town, try_login,
+  with_server,
+}
 
 with scenarios
 
 test "only a lead adds a member" {
   with_server(() => {
-    expect main.add_member(anonymous(), "eve", "artist").status() == 401
-    expect main.add_member(member("ann"), "eve", "artist").status() == 403
-    expect main.add_member(member("lou", "lead"), "eve", "lead").status() == 201
-    expect main.add_member(first_lead(), "eve", "artist").status() == 409
+    expect helpers.add_member(anonymous(), "eve", "artist").status() == 401
+    expect helpers.add_member(member("ann"), "eve", "artist").status() == 403
+    expect helpers.add_member(member("lou", "lead"), "eve", "lead").status() == 201
+    expect helpers.add_member(first_lead(), "eve", "artist").status() == 409
   })
 }
 
@@ -28,8 +31,8 @@ test "a dismissed member is shut out, and only the first lead can dismiss a lead
 
 test "a lead sees every member, and who added them" {
   with_server(() => {
-    Studio { lea, ann, shard, .. } = main.set_up_studio()
-    expect main.add_member(member("max", "lead"), "spare", "lead").status() == 201
+    Studio { lea, ann, shard, .. } = set_up_studio()
+    expect helpers.add_member(member("max", "lead"), "spare", "lead").status() == 201
     expect lea.delete("/members/max").status() == 204
     if each(false, true) {
       scenarios.power_loss()
@@ -73,7 +76,7 @@ test "whoever adds or dismisses whom, the list has just the accounts, as they we
   set_time_limit(120s)
   seed = each(1, 2, 3)
   with_server(() => {
-    lea = main.set_up_studio().lea
+    lea = set_up_studio().lea
     var rng = random.new(seed)
     var clients: List<(Text, TestClient)> = [("lea", lea), ("lou", member("lou", "lead"))]
     var expected = Map<Text, Listed>()
@@ -86,9 +89,9 @@ test "whoever adds or dismisses whom, the list has just the accounts, as they we
       role = ["artist", "lead", "lead"][rng.below(3)]
       if rng.below(4) == 0 {
         if client.delete("/members/{name}").status() == 204 { expected[name].dismissed = true }
-      } else if main.add_member(client, name, role).status() == 201 {
+      } else if helpers.add_member(client, name, role).status() == 201 {
         expected[name] = Listed { name, role, added_by: by }
-        clients.push((name, main.log_in(name)))
+        clients.push((name, helpers.log_in(name)))
       }
 
       if round % 10 == 9 {
@@ -110,7 +113,7 @@ test "of two leads who add one name at once, the one who succeeded is listed" {
     leads = [first_lead(), member("lou", "lead")]
     statuses = simulate(
       only: [],
-      () => tasks.map_index(2, i => main.add_member(leads[i], "eve", "artist").status()),
+      () => tasks.map_index(2, i => helpers.add_member(leads[i], "eve", "artist").status()),
     )
     expect statuses.sorted() == [201, 409]
     expect all_listed(leads[0], 9)[0].added_by == if statuses[0] == 201 { "lea" } else { "lou" }
@@ -128,10 +131,10 @@ test "a member replaces the password that the lead gave them" {
 
 test "no route shows a member's id without their name" {
   with_server(() => {
-    lea = main.set_up_town()
+    lea = set_up_town()
     maxine = member("maxine", "lead")
-    main.add_pack(maxine, "fair", ["sky = gold"])
-    expect main.set_stack(maxine, "north", ["base", "fair"]).status() == 200
+    add_pack(maxine, "fair", ["sky = gold"])
+    expect set_stack(maxine, "north", ["base", "fair"]).status() == 200
     id = maxine.post("/realms/north/keys", `{"label":"shard"}`).text_at("creator")
     if each(false, true) { expect lea.delete("/members/maxine").status() == 204 }
 
@@ -147,8 +150,8 @@ test "no route shows a member's id without their name" {
 
 test "logging out ends just that session, and a key can't log out" {
   with_server(() => {
-    Studio { ann, shard, .. } = main.set_up_studio()
-    second = main.log_in("ann")
+    Studio { ann, shard, .. } = set_up_studio()
+    second = helpers.log_in("ann")
     expect ann.post("/logout", "").status() == 204
     expect ann.get("/packs").status() == 401 and second.get("/packs").status() == 200
     expect shard.post("/logout", "").status() == 401
@@ -161,11 +164,11 @@ test "a member's 21st session ends the one that they used least recently" {
     first = member("ann")
     later = List.filled_by(19, _ => {
       scenarios.wait(1h)
-      main.log_in("ann")
+      helpers.log_in("ann")
     })
 
     expect first.get("/packs").status() == 200
-    newest = main.log_in("ann")
+    newest = helpers.log_in("ann")
     expect later[0].get("/packs").status() == 401
     for session in [first, newest] + later[1..] { expect session.get("/packs").status() == 200 }
   })
@@ -173,10 +176,10 @@ test "a member's 21st session ends the one that they used least recently" {
 
 test "a dismissed member's name stays taken, and the first lead can't be dismissed" {
   with_server(() => {
-    lea = main.set_up_studio().lea
-    expect main.add_member(lea, "bob", "artist").status() == 201
+    lea = set_up_studio().lea
+    expect helpers.add_member(lea, "bob", "artist").status() == 201
     expect lea.delete("/members/bob").status() == 204
-    expect main.is_error(main.add_member(lea, "bob", "artist"), 409, "taken")
+    expect is_error(helpers.add_member(lea, "bob", "artist"), 409, "taken")
     expect lea.delete("/members/lea").status() == 403
     expect lea.delete("/members/nobody").status() == 404
   })

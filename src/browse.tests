@@ -2,7 +2,9 @@ import codec
 import sha256
 import tasks
 import server/scenarios { Reply, anonymous, day, power_loss, start, wait }
-import ./main { Studio, add_pack, add_realm, first_lead, member, put_entry, set_stack, with_server }
+import ./helpers {
+  Studio, add_pack, add_realm, first_lead, member, put_entry, set_stack, set_up_studio, with_server,
+}
 
 with scenarios
 
@@ -102,7 +104,7 @@ test "a range is sent with a matching If-Range, but not alone or with another ta
 
 test "a download obeys If-Match and If-None-Match, and a matching If-Match allows a range" {
   with_server(() => {
-    Studio { ann, shard, .. } = main.set_up_studio()
+    Studio { ann, shard, .. } = set_up_studio()
     for (client, address) in [(shard, "/realms/north/files/c"), (ann, "/packs/base/files/c")] {
       etag = client.get(address).header("etag")
       rest = client.with_header("range", "bytes=2-").with_header("if-match", etag).get(address)

@@ -1,7 +1,5 @@
 import server/scenarios
-import ./main { put_entry, set_stack, with_server }
-import ./preview { summary }
-import ./releases { North, set_up }
+import ./helpers { North, add_realm, put_entry, set_stack, set_up_north, summary, with_server }
 
 with scenarios
 
@@ -9,7 +7,7 @@ const to_the_fair = "camp/inn added, town/inn contents_changed, town/well remove
 
 test "a game server is told what has changed since its release, with each file as it's listed" {
   with_server(() => {
-    North { ann, shard, v0, v1, v2, .. } = set_up()
+    North { ann, shard, v0, v1, v2, .. } = set_up_north()
     told = shard.get("/realms/north/changes?since={v1}")
     expect summary(told) == to_the_fair and told.text_at("version") == v2
     expect told.json_at("changes.0.file") == shard.get("/realms/north/tree/camp").json_at("files.0")
@@ -25,7 +23,7 @@ test "a game server is told what has changed since its release, with each file a
 
 test "any two releases are compared by their bytes alone, in either order and in pages" {
   with_server(() => {
-    North { lea, ann, shard, v1, v2, .. } = set_up()
+    North { lea, ann, shard, v1, v2, .. } = set_up_north()
     expect put_entry(ann, "base", "sky = blue").status() == 200
     expect set_stack(lea, "north", ["base"]).status() == 200
     expect summary(shard.get("/realms/north/changes?since={v1}")) == ""
@@ -44,12 +42,12 @@ test "any two releases are compared by their bytes alone, in either order and in
 
 test "changes need two kept releases of the caller's own realm" {
   with_server(() => {
-    North { lea, shard, v1, v2, .. } = set_up()
+    North { lea, shard, v1, v2, .. } = set_up_north()
     for query in ["version={v2}", "since=", "since={v1}&from=zz", "since={v1}&limit=10001"] {
       expect shard.get("/realms/north/changes?{query}").status() == 400
     }
 
-    main.add_realm(lea, "south", ["base"])
+    add_realm(lea, "south", ["base"])
     foreign = lea.get("/realms/south").text_at("version")
     expect shard.get("/realms/south/changes?since={foreign}").status() == 404
     expect lea.delete("/realms/north/releases/{v1}").status() == 204

@@ -1,12 +1,10 @@
 import server/scenarios { TestClient, as_user }
-import ./main { add_pack, add_realm, first_lead, member, set_stack, with_server }
+import ./helpers {
+  add_pack, add_realm, first_lead, game_server, is_error, member, set_stack, set_up_studio,
+  set_up_town, with_server,
+}
 
 with scenarios
-
-pub fn game_server(lead: TestClient, realm: Str) -> TestClient {
-  key = lead.post("/realms/{realm}/keys", `{"label":"shard 1"}`).text_at("key")
-  as_user("{realm}-server").with_header("authorization", "Bearer {key}")
-}
 
 test "a game server reads its own realm's tree, and nothing else" {
   with_server(() => {
@@ -63,7 +61,7 @@ test "a dismissed lead's keys go on working, until another lead revokes them" {
 
 test "the list of keys says who made each, and whether they've been dismissed" {
   with_server(() => {
-    lea = main.set_up_town()
+    lea = set_up_town()
     shards = [game_server(lea, "north"), game_server(member("max", "lead"), "north")]
     expect lea.delete("/members/max").status() == 204
     if each(false, true) {
@@ -82,10 +80,10 @@ test "the list of keys says who made each, and whether they've been dismissed" {
 
 test "a realm may have 100 keys" {
   with_server(() => {
-    lea = main.set_up_studio().lea
+    lea = set_up_studio().lea
     label = `{"label":"another"}`
     for _ in 0..99 { expect lea.post("/realms/north/keys", label).status() == 201 }
-    expect main.is_error(lea.post("/realms/north/keys", label), 409, "too_many_keys")
+    expect is_error(lea.post("/realms/north/keys", label), 409, "too_many_keys")
     add_realm(lea, "south", [])
     expect lea.post("/realms/south/keys", label).status() == 201
 

@@ -24,7 +24,7 @@ import ./queries
 import ./agreement
 import ./sweep
 
-const store_options = saved_state.Options {
+pub const store_options = saved_state.Options {
   files: attachments.Options { max_bytes_per_owner: 200 << 30, max_files_per_owner: 500_000 },
 
   // An activation is one change, so that nobody sees half of it. The largest writes about 400 MB.
@@ -48,9 +48,9 @@ fn sign_in(request: http.SignInRequest) -> auth.SignIn<Text> {
   members.identify_caller(request, database.members())
 }
 
-fn main() { serve(store_options) }
+pub fn main() { serve(store_options) }
 
-fn serve(options: saved_state.Options) {
+pub fn serve(options: saved_state.Options) {
   // Saving a large activation takes steps of over a second, and the store may have any request that
   // writes do one of them. So every route needs more than the usual `cpu`, as slow/busy.py shows.
   claim before http.serve(config: used) { used.cpu >= 5s }

@@ -1,105 +1,12 @@
-// Helpers for the scenes that run the real server on a simulated network, disk and clock, and the
-// tests that cover every route.
+// The tests that cover the whole server, or every route.
 import json
 import tasks
 import server/access_test { Customer }
 import server/request_search
 import server/scenarios { Reply, TestClient, anonymous, as_user }
-
-const lead_settings: [Str] = ["LEAD_NAME=lea", "LEAD_PASSWORD=lea password"]
-
-pub fn with_server(scene: fn()) { scenarios.run(main, settings: lead_settings, scene) }
-
-// As `with_server`, but each member may keep only `quota` bytes.
-pub fn with_small_quota(quota: Size, scene: fn()) {
-  files = attachments.Options { ..store_options.files, max_bytes_per_owner: quota }
-  options = saved_state.Options { ..store_options, files }
-  scenarios.run(() => {
-    serve(options)
-    0
-  }, settings: lead_settings, scene)
-}
-
-pub fn is_error(reply: Reply, status: Int, code: Str) -> Bool {
-  reply.status() == status and reply.text_at("error") == code
-}
-
-pub fn try_login(name: Str, password: Str) -> Reply {
-  anonymous().post("/login", json.object().put("name", name).put("password", password).finish())
-}
-
-pub fn log_in(name: Str) -> TestClient {
-  as_user(name).with_login(try_login(name, "{name} password"))
-}
-
-pub fn first_lead() -> TestClient { log_in("lea") }
-
-pub fn add_member(by: TestClient, name: Str, role: Str) -> Reply {
-  body = json.object().put("name", name).put("password", "{name} password").put("role", role)
-  by.post("/members", body.finish())
-}
-
-pub fn member(name: Str, role: Str = "artist") -> TestClient {
-  expect add_member(first_lead(), name, role).status() == 201
-  log_in(name)
-}
-
-pub fn add_pack(owner: TestClient, pack: Str, lines: [Str] = []) {
-  expect owner.post("/packs", json.object().put("name", pack).finish()).status() == 201
-  for line in lines { expect put_entry(owner, pack, line).status() == 201 }
-}
-
-pub fn upload(by: TestClient, pack: Str, path: Str, contents: [u8]) -> Reply {
-  by.call_with_bytes("PUT", "/packs/{pack}/files/{path}", contents)
-}
-
-// Puts one entry in a pack. It's written as "sky = blue" for a file, "old -> new" for an alias,
-// "remove sky" or "replace town".
-pub fn put_entry(by: TestClient, pack: Str, line: Str) -> Reply {
-  (path, marker) = match line.words().list() {
-    [at, "=", contents] => return upload(by, pack, at, contents)
-    [at, "->", target] => (at, json.object().put("kind", "alias").put("target", target).finish())
-    [kind, at] => (at, json.object().put("kind", kind).finish())
-    else => panic("that isn't an entry")
-  }
-
-  by.put("/packs/{pack}/markers/{path}", marker)
-}
-
-pub fn set_stack(by: TestClient, realm: Str, packs: List<Text>) -> Reply {
-  by.put("/realms/{realm}/stack", json.object().put("packs", packs).finish())
-}
-
-pub fn restore(by: TestClient, realm: Str, version: Str) -> Reply {
-  by.put("/realms/{realm}/stack", json.object().put("release", version).finish())
-}
-
-pub fn add_realm(lead: TestClient, realm: Str, packs: List<Text>) {
-  expect lead.post("/realms", json.object().put("name", realm).finish()).status() == 201
-  expect set_stack(lead, realm, packs).status() == 200
-}
-
-// Returns the lead who owns the pack "base", which is all that the realm "north" serves.
-pub fn set_up_town() -> TestClient {
-  lea = first_lead()
-  add_pack(lea, "base", [
-    "town/inn = oak", "town/well = dry", "sky = blue", "roof -> sky", "attic -> roof",
-  ])
-  add_realm(lea, "north", ["base"])
-  lea
-}
-
-// Ann's pack "base" has the files a, b and c. North's releases are `v0`, which is empty, and `v1`
-// of base.
-pub data Studio { lea: TestClient, ann: TestClient, shard: TestClient, v0: Text, v1: Text }
-
-pub fn set_up_studio() -> Studio {
-  (lea, ann) = (first_lead(), member("ann"))
-  add_pack(ann, "base", ["a = one", "b = two", "c = three"])
-  v0 = lea.post("/realms", `{"name":"north"}`).text_at("version")
-  shard = keys.game_server(lea, "north")
-  v1 = set_stack(lea, "north", ["base"]).text_at("version")
-  Studio { lea, ann, shard, v0, v1 }
+import ./helpers {
+  Studio, add_member, add_pack, add_realm, first_lead, game_server, member, put_entry, restore,
+  set_stack, set_up_studio, set_up_town, upload, with_server,
 }
 
 test "whatever fails, a realm serves the whole of one stack, and what was acknowledged is kept"
@@ -246,7 +153,7 @@ fn set_up_team(name: Str) -> Customer {
   _ = lead.delete("/realms/{name}/releases/{oldest}")
   _ = lead.post("/realms/{name}/preview", json.object().put("release", version).finish())
   _ = restore(lead, name, version)
-  shard = keys.game_server(lead, name)
+  shard = game_server(lead, name)
   Customer {
     people: [lead, artist, shard],
     leavers: [(leaver, lead.new_request("DELETE", "/members/{name}-leaver", ""))],

@@ -1,5 +1,5 @@
 import server/scenarios
-import ./main { Studio, add_pack, add_realm, first_lead, set_stack, with_server }
+import ./helpers { Studio, add_pack, add_realm, first_lead, set_stack, set_up_studio, with_server }
 
 with scenarios
 
@@ -40,7 +40,7 @@ test "a missing file's origin names the marker that hides it, for as long as it 
 
 test "a file that's removed from an alias's target is explained only at its own path" {
   with_server(() => {
-    Studio { lea, ann, shard, .. } = main.set_up_studio()
+    Studio { lea, ann, shard, .. } = set_up_studio()
     add_pack(ann, "link", ["town/inn = oak", "town/well = dry", "camp -> town"])
     add_pack(ann, "cut", ["remove town/well"])
     expect set_stack(lea, "north", ["link", "cut"]).status() == 200

@@ -2,8 +2,10 @@ import codec
 import sha256
 import tasks
 import server/scenarios { Reply, TestClient, anonymous, power_loss, start }
-import ./main { Studio, add_pack, first_lead, member, put_entry, with_server }
-import ./preview
+import ./helpers {
+  Studio, add_pack, add_realm, ask, first_lead, member, put_entry, set_stack, set_up_studio,
+  set_up_town, with_server, with_small_quota,
+}
 
 with scenarios
 
@@ -12,8 +14,8 @@ test "a file comes back byte for byte, even after a power loss" {
     ann = member("ann")
     add_pack(ann, "base")
     contents: List<u8> = each([], [0, 255, 10, 13])
-    expect main.upload(ann, "base", "caf%C3%A9/old%20sign.png", "draft").status() == 201
-    saved = main.upload(ann, "base", "caf%C3%A9/old%20sign.png", contents)
+    expect helpers.upload(ann, "base", "caf%C3%A9/old%20sign.png", "draft").status() == 201
+    saved = helpers.upload(ann, "base", "caf%C3%A9/old%20sign.png", contents)
     expect saved.status() == 200 and saved.text_at("path") == "café/old sign.png"
     expect saved.text_at("sha256") == codec.hex(sha256.sha256(contents))
 
@@ -29,17 +31,17 @@ test "members may read a pack, but not even a lead may edit another's" {
   with_server(() => {
     ann = member("ann")
     add_pack(ann, "base")
-    expect main.upload(ann, "base", "sky", "blue").status() == 201
+    expect helpers.upload(ann, "base", "sky", "blue").status() == 201
     for other in [member("bo"), first_lead()] {
-      expect main.upload(other, "base", "sky", "red").status() == 403
+      expect helpers.upload(other, "base", "sky", "red").status() == 403
       expect put_entry(other, "base", "remove sky").status() == 403
       expect other.delete("/packs/base/entries/sky").status() == 403
       expect other.get("/packs/base/files/sky").body == "blue"
     }
 
     expect anonymous().get("/packs/base/files/sky").status() == 401
-    expect main.upload(ann, "nowhere", "sky", "blue").status() == 404
-    expect main.upload(ann, "base", "c:/sky", "blue").text_at("error") == "bad_path"
+    expect helpers.upload(ann, "nowhere", "sky", "blue").status() == 404
+    expect helpers.upload(ann, "base", "c:/sky", "blue").text_at("error") == "bad_path"
   })
 }
 
@@ -49,10 +51,10 @@ test "of a file and a folder that race for one path, only one is saved" {
     add_pack(ann, "base")
     statuses = simulate(
       only: [],
-      () => tasks.map_index(2, i => main.upload(ann, "base", ["a", "a/b/c"][i], "x").status()),
+      () => tasks.map_index(2, i => helpers.upload(ann, "base", ["a", "a/b/c"][i], "x").status()),
     )
     expect statuses.sorted() == [201, 409]
-    expect main.upload(ann, "base", "ab", "x").status() == 201
+    expect helpers.upload(ann, "base", "ab", "x").status() == 201
   })
 }
 
@@ -60,7 +62,7 @@ test "a pack's entries come in pages" {
   with_server(() => {
     ann = member("ann")
     add_pack(ann, "base")
-    for path in ["c", "a/x", "b"] { _ = main.upload(ann, "base", path, "x") }
+    for path in ["c", "a/x", "b"] { _ = helpers.upload(ann, "base", path, "x") }
     first = ann.get("/packs/base/entries?limit=2")
     expect first.text_at("entries.0.path") == "a/x" and first.int_at("entries.size") == 2
     expect ann.get("/packs/base/entries?from={first.text_at("next")}").text_at("entries.0.path")
@@ -108,10 +110,10 @@ test "a malformed marker is refused" {
 }
 
 test "a file counts against its uploader's quota until no pack has it and no kept release serves it" {
-  main.with_small_quota(10, () => {
+  with_small_quota(10, () => {
     (lea, ann) = (first_lead(), member("ann"))
     add_pack(ann, "base", ["sky = 123456", "roof -> sky"])
-    for realm in ["north", "south"] { main.add_realm(lea, realm, ["base"]) }
+    for realm in ["north", "south"] { add_realm(lea, realm, ["base"]) }
     expect ann.delete("/packs/base/entries/sky").status() == 204
 
     // It counts once, however many paths and realms serve it, and against nobody else.
@@ -120,7 +122,7 @@ test "a file counts against its uploader's quota until no pack has it and no kep
     add_pack(lea, "own", ["sea = 1234567890"])
 
     versions = ["north", "south"].map(realm => lea.get("/realms/{realm}").text_at("version"))
-    for realm in ["north", "south"] { expect main.set_stack(lea, realm, []).status() == 200 }
+    for realm in ["north", "south"] { expect set_stack(lea, realm, []).status() == 200 }
     expect lea.delete("/realms/north/releases/{versions[0]}").status() == 204
     expect put_entry(ann, "base", "sea = 1").text_at("error") == "over_quota"
     released = if each(true, false) {
@@ -136,7 +138,7 @@ test "a file counts against its uploader's quota until no pack has it and no kep
 
 test "a file or an alias is refused at a path that Windows can't save, and is told why" {
   with_server(() => {
-    lea = main.set_up_town()
+    lea = set_up_town()
     for (path, why) in [
       ("nul.png", "device"),
       ("props/Com1/a", "device"),
@@ -165,8 +167,8 @@ fn is_failed_condition(reply: Reply) -> Bool {
 
 test "an edit with If-None-Match: * overwrites nothing" {
   with_server(() => {
-    Studio { lea, ann, .. } = main.set_up_studio()
-    seen = preview.ask(lea, ["base"]).text_at("preview")
+    Studio { lea, ann, .. } = set_up_studio()
+    seen = ask(lea, ["base"]).text_at("preview")
     careful = ann.with_header("if-none-match", "*")
     for line in ["b = four", "remove b"] {
       expect is_failed_condition(put_entry(careful, "base", line))
@@ -180,7 +182,7 @@ test "an edit with If-None-Match: * overwrites nothing" {
 
 test "an edit with If-Match needs an entry, and is refused if it names an ETag" {
   with_server(() => {
-    ann = main.set_up_studio().ann
+    ann = set_up_studio().ann
     expect is_failed_condition(put_entry(ann.with_header("if-match", "*"), "base", "e = five"))
     tagged = ann.with_header("if-match", ann.get("/packs/base/files/b").header("etag"))
     expect put_entry(tagged, "base", "b = four").status() == 400
@@ -191,11 +193,11 @@ test "an edit with If-Match needs an entry, and is refused if it names an ETag" 
 
 test "of two uploads that race with If-None-Match: *, only one is saved" {
   with_server(() => {
-    ann = main.set_up_studio().ann
+    ann = set_up_studio().ann
     careful = ann.with_header("if-none-match", "*")
     statuses = simulate(
       only: [],
-      () => tasks.map_index(2, i => main.upload(careful, "base", "d", "{i}").status()),
+      () => tasks.map_index(2, i => helpers.upload(careful, "base", "d", "{i}").status()),
     )
     expect statuses.sorted() == [201, 412]
     expect ann.get("/packs/base/files/d").body == if statuses[0] == 201 { "0" } else { "1" }
@@ -204,7 +206,7 @@ test "of two uploads that race with If-None-Match: *, only one is saved" {
 
 test "an edit's other refusals come before its condition" {
   with_server(() => {
-    Studio { lea, ann, .. } = main.set_up_studio()
+    Studio { lea, ann, .. } = set_up_studio()
     condition = each("*", `"other"`)
     expect put_entry(lea.with_header("if-none-match", condition), "base", "b = four").status()
       == 403
@@ -221,7 +223,7 @@ test "an edit's other refusals come before its condition" {
 
 test "a repeated upload gets its first reply, though its condition no longer holds" {
   with_server(() => {
-    ann = main.set_up_studio().ann
+    ann = set_up_studio().ann
     careful = ann.with_header("if-none-match", "*").with_header("idempotency-key", "once")
     for _ in 0..2 {
       expect put_entry(careful, "base", "d = four").status() == 201

@@ -1,5 +1,8 @@
 import server/scenarios { anonymous, kill, start }
-import ./main { Studio, add_pack, add_realm, first_lead, member, put_entry, set_stack, with_server }
+import ./helpers {
+  Studio, add_member, add_pack, add_realm, first_lead, is_error, member, put_entry, set_stack,
+  set_up_studio, with_server,
+}
 
 with scenarios
 
@@ -54,11 +57,11 @@ test "its owner can delete a pack, unless a realm uses it, and its name waits fo
 
 test "a pack can be handed to a dismissed member, and back again" {
   with_server(() => {
-    Studio { lea, ann, .. } = main.set_up_studio()
-    expect main.add_member(lea, "bob", "artist").status() == 201
+    Studio { lea, ann, .. } = set_up_studio()
+    expect add_member(lea, "bob", "artist").status() == 201
     expect lea.delete("/members/bob").status() == 204
     expect lea.put("/packs/base/owner", `{"owner":"bob"}`).status() == 200
-    expect main.is_error(put_entry(ann, "base", "a = new"), 403, "not_owner")
+    expect is_error(put_entry(ann, "base", "a = new"), 403, "not_owner")
     expect lea.put("/packs/base/owner", `{"owner":"ann"}`).status() == 200
     expect put_entry(ann, "base", "a = new").status() == 200
   })
@@ -66,7 +69,7 @@ test "a pack can be handed to a dismissed member, and back again" {
 
 test "deleting a pack ignores If-Match" {
   with_server(() => {
-    ann = main.set_up_studio().ann
+    ann = set_up_studio().ann
     add_pack(ann, "spare")
     expect ann.with_header("if-match", `"other"`).delete("/packs/spare").status() == 204
   })

@@ -1,6 +1,5 @@
 import server/scenarios
-import ./main { Studio, add_pack, add_realm, set_up_studio, with_server }
-import ./preview
+import ./helpers { Studio, add_pack, add_realm, ask, set_up_studio, with_server }
 
 with scenarios
 
@@ -27,7 +26,7 @@ test "every list takes a limit from 1 to 10,000" {
       }
 
       expect lea.get("/realms/north/changes?since={v0}&limit={limit}").status() == status
-      expect preview.ask(lea, ["base"], limit: limit).status() == status
+      expect ask(lea, ["base"], limit: limit).status() == status
     }
   })
 }

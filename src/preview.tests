@@ -1,14 +1,12 @@
 import sim
 import tasks
 import server/scenarios { Reply, TestClient }
-import ./main { Studio, add_pack, add_realm, first_lead, member, put_entry, set_stack, with_server }
+import ./helpers {
+  Studio, add_pack, add_realm, ask, first_lead, member, put_entry, set_stack, set_up_studio,
+  set_up_town, summary, with_server,
+}
 
 with scenarios
-
-pub fn ask(by: TestClient, packs: List<Text>, from: Str = "", limit: Int = 100) -> Reply {
-  body = json.object().put("packs", packs).put("from", from).put("limit", limit)
-  by.post("/realms/north/preview", body.finish())
-}
 
 fn ask_release(by: TestClient, version: Str, from: Str = "", limit: Int = 100) -> Reply {
   body = json.object().put("release", version).put("from", from).put("limit", limit)
@@ -18,14 +16,6 @@ fn ask_release(by: TestClient, version: Str, from: Str = "", limit: Int = 100) -
 fn accept(by: TestClient, packs: List<Text>, seen: Reply) -> Reply {
   body = json.object().put("packs", packs).put("preview", seen.text_at("preview"))
   by.put("/realms/north/stack", body.finish())
-}
-
-pub fn summary(seen: Reply) -> Text {
-  List
-    .filled_by(seen.int_at("changes.size"), i => {
-      "{seen.text_at("changes.{i}.path")} {seen.text_at("changes.{i}.change")}"
-    })
-    .join(", ")
 }
 
 // The JSON of an origin's `file`, with its `uploaded_at` and `aliases` added.
@@ -86,7 +76,7 @@ fn is_stale(reply: Reply) -> Bool {
 
 test "a page's next is refused for another choice or realm, or once its preview is out of date" {
   with_server(() => {
-    studio = main.set_up_studio()
+    studio = set_up_studio()
     Studio { lea, ann, v0, .. } = studio
     next = first_of_two_pages(studio).text_at("next")
     expect is_stale(ask(lea, [], from: next)) and is_stale(ask_release(lea, v0, from: next))
@@ -102,7 +92,7 @@ test "a page's next is refused for another choice or realm, or once its preview 
 
 test "a from that hasn't the form of a next is refused" {
   with_server(() => {
-    studio = main.set_up_studio()
+    studio = set_up_studio()
     first = first_of_two_pages(studio)
     next = first.text_at("next")
     for from in ["c", "63", first.text_at("preview"), "{next}x", "x{next}", "{next} ", next[1..]] {
@@ -113,7 +103,7 @@ test "a from that hasn't the form of a next is refused" {
 
 test "a page's next outlasts a restart, and whatever leaves its preview exact" {
   with_server(() => {
-    studio = main.set_up_studio()
+    studio = set_up_studio()
     Studio { lea, ann, v1, .. } = studio
     first = first_of_two_pages(studio)
     add_pack(ann, "draft", ["a = other"])
@@ -221,7 +211,7 @@ test "a preview shows a file whose origin changes beyond its first alias" {
 
 test "a preview shows the aliases that a file comes through, before and after" {
   with_server(() => {
-    lea = main.set_up_town()
+    lea = set_up_town()
     add_pack(lea, "re", ["roof -> tiles", "tiles -> sky"])
     seen = ask(lea, ["base", "re"])
     expect summary(seen) == "attic origin_changed, roof origin_changed, tiles added"
@@ -241,7 +231,7 @@ test "a preview shows the aliases that a file comes through, before and after" {
 
 test "a preview shows when the same bytes were uploaded again" {
   with_server(() => {
-    lea = main.set_up_town()
+    lea = set_up_town()
     scenarios.wait(1s)
     expect put_entry(lea, "base", "town/inn = oak").status() == 200
     seen = ask(lea, ["base"])
@@ -255,7 +245,7 @@ test "a preview shows when the same bytes were uploaded again" {
 test "a stack that hides over a thousand files is accepted, as its preview is" {
   set_time_limit(120s)
   with_server(() => {
-    lea = main.set_up_town()
+    lea = set_up_town()
     add_pack(lea, "forest")
     for n in 0..1_001 {
       expect put_entry(lea, "forest", "trees/{n} = oak").status() == 201

@@ -1,7 +1,8 @@
 import server/scenarios { TestClient }
 import server/two_worlds
-import ./keys
-import ./main { add_pack, add_realm, first_lead, put_entry, set_stack, with_server }
+import ./helpers {
+  add_pack, add_realm, first_lead, game_server, put_entry, restore, set_stack, with_server,
+}
 
 with scenarios
 
@@ -27,7 +28,7 @@ test "a game server can't tell what's being worked on, or what other realms serv
     add_pack(lea, "b", ["a/a = b"])
     add_realm(lea, "north", ["a", "b"])
     add_realm(lea, "north2", [])
-    shard = keys.game_server(lea, "north")
+    shard = game_server(lea, "north")
     _ = worlds.secretly(owner: lea, outsiders: [shard], () => {
       for line in ["a/a = c", "c/a = c", "remove b"] {
         expect put_entry(lea, "b", line).status() < 300
@@ -55,12 +56,12 @@ test "no version shows a game server a withdrawn release, or another realm's" {
     for n in 0..each(1, 10) { expect put_entry(lea, "base", "{n} = old").status() == 201 }
     add_realm(lea, "north", ["base"])
     safe = lea.get("/realms/north").text_at("version")
-    shard = keys.game_server(lea, "north")
+    shard = game_server(lea, "north")
 
     expect put_entry(lea, "base", "dragon = dragon").status() == 201
     add_realm(lea, "north2", ["base"])
     leaked = set_stack(lea, "north", ["base"]).text_at("version")
-    restored = main.restore(lea, "north", safe).text_at("version")
+    restored = restore(lea, "north", safe).text_at("version")
     expect shard.get("/realms/north/changes?since={leaked}").contains("dragon")
     expect lea.delete("/realms/north/releases/{leaked}").status() == 204
 

@@ -1,8 +1,8 @@
 import server/scenarios { TestClient }
-import ./keys
-import ./main { Studio, add_pack, add_realm, first_lead, member, set_stack, with_server }
-import ./preview
-import ./releases
+import ./helpers {
+  Studio, add_pack, add_realm, ask, first_lead, game_server, is_error, member, put_entry, set_stack,
+  set_up_studio, set_up_town, upload, versions, with_server,
+}
 
 with scenarios
 
@@ -49,7 +49,7 @@ test "a deleted realm leaves no files or keys for the next one of its name" {
     lea = first_lead()
     for pack in ["base", "fair"] { add_pack(lea, pack, ["sky = blue"]) }
     add_realm(lea, "north", ["base", "fair"])
-    shard = keys.game_server(lea, "north")
+    shard = game_server(lea, "north")
     expect member("ann").delete("/realms/north").status() == 403
     expect lea.delete("/realms/north").status() == 204
     expect lea.get("/realms/north/files/sky").status() == 404
@@ -68,7 +68,7 @@ test "a stack may have 256 packs with the longest names, and no more" {
     expect lea.get("/realms/north/files/sky").header("x-pack") == packs[255]
     expect lea.get("/realms/north/origin/sky").int_at("hidden.size") == 255
     for pack in [packs[0], packs[256]] {
-      expect main.put_entry(lea, pack, "moon = full").status() == 201
+      expect put_entry(lea, pack, "moon = full").status() == 201
     }
 
     expect lea.get("/realms/north/files/moon").header("x-waiting-in") == packs[0]
@@ -91,7 +91,7 @@ test "edits and activations go on after the clock is set back, even across a res
     if restarts { scenarios.power_loss() }
     scenarios.move_clock(-24h)
     if restarts { scenarios.start([]) }
-    expect main.put_entry(lea, "base", "sky = red").status() == 200
+    expect put_entry(lea, "base", "sky = red").status() == 200
     expect set_stack(lea, "north", ["base"]).status() == 200
     expect lea.get("/realms/north/files/sky").body == "red"
   })
@@ -104,7 +104,7 @@ test "a repeated activation gets its first reply, even if its stack has been bro
     add_realm(lea, "north", [])
     careful = lea.with_header("idempotency-key", "once")
     first = set_stack(careful, "north", ["base"])
-    expect first.status() == 200 and main.put_entry(lea, "base", "roof -> nowhere").status() == 201
+    expect first.status() == 200 and put_entry(lea, "base", "roof -> nowhere").status() == 201
     expect set_stack(careful, "north", ["base"]).body == first.body
   })
 }
@@ -112,7 +112,7 @@ test "a repeated activation gets its first reply, even if its stack has been bro
 // The 422 that both a preview and an activation of `packs` get. It leaves "north" as it was.
 fn refusal_of(lead: TestClient, packs: List<Text>) -> scenarios.Reply {
   before = lead.get("/realms/north").body
-  (seen, refusal) = (preview.ask(lead, packs), set_stack(lead, "north", packs))
+  (seen, refusal) = (ask(lead, packs), set_stack(lead, "north", packs))
   expect seen.status() == 422 and refusal.status() == 422 and seen.body == refusal.body
   expect lead.get("/realms/north").body == before
   refusal
@@ -120,7 +120,7 @@ fn refusal_of(lead: TestClient, packs: List<Text>) -> scenarios.Reply {
 
 test "a stack is refused if two names in a folder differ only in case, unless one is hidden" {
   with_server(() => {
-    lea = main.set_up_town()
+    lea = set_up_town()
     add_pack(lea, "fair", ["Town/inn = flags"])
     refusal = refusal_of(lea, ["base", "fair"])
     expect refusal.text_at("error") == "case_clash"
@@ -136,7 +136,7 @@ test "a stack is refused if two names in a folder differ only in case, unless on
 
 test "names that an alias shows can clash, and letters other than A to Z can't" {
   with_server(() => {
-    lea = main.set_up_town()
+    lea = set_up_town()
     add_pack(lea, "link", ["camp -> town"])
     add_pack(lea, "tent", ["camp/Inn = canvas"])
     refusal = refusal_of(lea, ["base", "link", "tent"])
@@ -150,17 +150,17 @@ test "names that an alias shows can clash, and letters other than A to Z can't" 
 
 test "a refusal has the first 100 clashing paths, in byte order" {
   with_server(() => {
-    lea = main.set_up_town()
+    lea = set_up_town()
     paths = List.filled_by(60, n => n).flat_map(n => List.filled_by(2, i => "{n}/{["a", "A"][i]}"))
     add_pack(lea, "twins")
-    for path in paths { expect main.upload(lea, "twins", path, "x").status() == 201 }
+    for path in paths { expect upload(lea, "twins", path, "x").status() == 201 }
     expect refusal_of(lea, ["twins"]).json_at("paths") == json.encode(copy paths.sorted()[..100])
   })
 }
 
 test "a missing realm is refused first, then a stale preview, and then the choice itself" {
   with_server(() => {
-    Studio { lea, ann, v0, v1, .. } = main.set_up_studio()
+    Studio { lea, ann, v0, v1, .. } = set_up_studio()
     expect lea.delete("/realms/north/releases/{v0}").status() == 204
     add_pack(ann, "bad", ["x -> nowhere"])
     for (choice, status, code) in [
@@ -169,20 +169,20 @@ test "a missing realm is refused first, then a stale preview, and then the choic
       (json.object().put("packs", ["base", "base"]), 400, "repeated_pack"),
       (json.object().put("packs", ["base", "bad"]), 422, "dangling_alias"),
     ] {
-      expect main.is_error(lea.post("/realms/north/preview", choice.finish()), status, code)
-      expect main.is_error(lea.put("/realms/north/stack", choice.finish()), status, code)
+      expect is_error(lea.post("/realms/north/preview", choice.finish()), status, code)
+      expect is_error(lea.put("/realms/north/stack", choice.finish()), status, code)
       stale = choice.put("preview", "zz").finish()
-      expect main.is_error(lea.put("/realms/north/stack", stale), 409, "stale_preview")
+      expect is_error(lea.put("/realms/north/stack", stale), 409, "stale_preview")
       expect lea.put("/realms/nowhere/stack", stale).status() == 404
     }
 
-    expect releases.versions(lea) == [v1]
+    expect versions(lea) == [v1]
   })
 }
 
 test "a refusal blames the alias that makes too long a path, or the first 100 that dangle" {
   with_server(() => {
-    Studio { lea, ann, .. } = main.set_up_studio()
+    Studio { lea, ann, .. } = set_up_studio()
     name = "x".repeat(254)
     add_pack(ann, "long", ["t/f = x", "{name} -> t"])
     too_long = refusal_of(lea, ["base", "long"])
@@ -191,7 +191,7 @@ test "a refusal blames the alias that makes too long a path, or the first 100 th
 
     add_pack(ann, "many")
     for n in 0..=100 {
-      expect main.put_entry(ann, "many", "n{n.zero_pad(3)} -> nowhere").status() == 201
+      expect put_entry(ann, "many", "n{n.zero_pad(3)} -> nowhere").status() == 201
     }
 
     dangling = refusal_of(lea, ["base", "many"])
@@ -203,9 +203,9 @@ test "a refusal blames the alias that makes too long a path, or the first 100 th
 
 test "names that differ only in Unicode form don't clash, and ..;x is refused" {
   with_server(() => {
-    Studio { lea, ann, .. } = main.set_up_studio()
+    Studio { lea, ann, .. } = set_up_studio()
     add_pack(ann, "forms", ["caf%C3%A9 = composed", "cafe%CC%81 = combining"])
     expect set_stack(lea, "north", ["forms"]).int_at("files") == 2
-    expect main.is_error(main.put_entry(ann, "forms", "..;x = odd"), 400, "odd_path")
+    expect is_error(put_entry(ann, "forms", "..;x = odd"), 400, "odd_path")
   })
 }

@@ -1,53 +1,23 @@
 import tasks
 import server/scenarios { TestClient }
-import ./keys
-import ./main { Studio, add_pack, first_lead, member, put_entry, set_stack, with_server }
-import ./preview
-import ./waiting
+import ./helpers {
+  North, Studio, add_pack, add_realm, add_releases, ask, makes_release, member, put_entry, restore,
+  set_stack, set_up_north, set_up_studio, summary, versions, waiting_in, with_server,
+  with_small_quota,
+}
 
 with scenarios
 
-// North's releases are `v0`, which is empty, `v1` of base, and `v2` of base and fair.
-pub data North { lea: TestClient, ann: TestClient, shard: TestClient, v0: Text, v1: Text, v2: Text }
-
-// What ann uploads in `set_up`.
+// What ann uploads in `set_up_north`.
 const uploaded_bytes = 15
-
-pub fn set_up() -> North {
-  (lea, ann) = (first_lead(), member("ann"))
-  add_pack(ann, "base", ["town/inn = oak", "town/well = dry", "sky = blue"])
-  add_pack(ann, "fair", ["town/inn = flags", "remove town/well", "camp -> town"])
-  v0 = lea.post("/realms", `{"name":"north"}`).text_at("version")
-  shard = keys.game_server(lea, "north")
-  v1 = set_stack(lea, "north", ["base"]).text_at("version")
-  v2 = set_stack(lea, "north", ["base", "fair"]).text_at("version")
-  North { lea, ann, shard, v0, v1, v2 }
-}
 
 fn listed(by: TestClient) -> List<ReleaseView> {
   json.decode<ReleaseList>(by.get("/realms/north/releases").body).releases
 }
 
-pub fn versions(by: TestClient) -> List<Text> { listed(by).map(release => release.version) }
-
-// Each activation differs from the one before, since it would make no release otherwise.
-pub fn add_releases(lead: TestClient, count: Int) {
-  for n in 0..count {
-    packs: List<Text> = if n % 2 == 0 { ["base"] } else { ["base", "fair"] }
-    expect makes_release(lead, packs)
-  }
-}
-
-fn makes_release(lead: TestClient, packs: List<Text>) -> Bool {
-  kept = versions(lead)
-  version = set_stack(lead, "north", packs).text_at("version")
-  expect versions(lead) == if version == kept[0] { kept } else { [version] + kept.first_items(9) }
-  version != kept[0]
-}
-
 test "members list a realm's releases, newest first" {
   with_server(() => {
-    North { lea, ann, shard, v0, v1, v2 } = set_up()
+    North { lea, ann, shard, v0, v1, v2 } = set_up_north()
     expect versions(ann) == [v2, v1, v0] and listed(ann).map(release => release.files) == [3, 3, 0]
     expect listed(ann).map(release => release.packs.join(" ")) == ["base fair", "base", ""]
     expect listed(ann).all(release => release.made_by == "lea")
@@ -67,7 +37,7 @@ test "members list a realm's releases, newest first" {
 
 test "a game server reads any release that its realm keeps, and no other" {
   with_server(() => {
-    North { lea, shard, v1, .. } = set_up()
+    North { lea, shard, v1, .. } = set_up_north()
     expect shard.get("/realms/north/files/town/well").status() == 404
     sent = shard.get("/realms/north/files/town/well?version={v1}")
     expect sent.body == "dry" and sent.header("x-realm-version") == v1
@@ -77,7 +47,7 @@ test "a game server reads any release that its realm keeps, and no other" {
       expect town.text_at("files.{i}.path") == path and town.text_at("files.{i}.pack") == "base"
     }
 
-    main.add_realm(lea, "south", ["base"])
+    add_realm(lea, "south", ["base"])
     foreign = lea.get("/realms/south").text_at("version")
     for route in ["files/sky", "tree", "origin/sky"] {
       refusal = shard.get("/realms/north/{route}?version={foreign}")
@@ -90,8 +60,8 @@ test "a game server reads any release that its realm keeps, and no other" {
 }
 
 test "dropping a release frees the files that only it served" {
-  main.with_small_quota(uploaded_bytes, () => {
-    North { lea, ann, shard, v0, v1, v2 } = set_up()
+  with_small_quota(uploaded_bytes, () => {
+    North { lea, ann, shard, v0, v1, v2 } = set_up_north()
     refusal = lea.delete("/realms/north/releases/{v2}")
     expect refusal.status() == 409 and refusal.text_at("error") == "release_active"
     expect ann.delete("/packs/base/entries/town/well").status() == 204
@@ -106,8 +76,8 @@ test "dropping a release frees the files that only it served" {
 }
 
 test "an eleventh release takes the oldest one's place, and a refusal doesn't" {
-  main.with_small_quota(uploaded_bytes, () => {
-    North { lea, ann, v1, v2, .. } = set_up()
+  with_small_quota(uploaded_bytes, () => {
+    North { lea, ann, v1, v2, .. } = set_up_north()
     expect ann.delete("/packs/base/entries/town/well").status() == 204
     add_releases(lea, 8)
     kept = versions(lea)
@@ -123,7 +93,7 @@ test "an eleventh release takes the oldest one's place, and a refusal doesn't" {
 
 test "activations that change nothing don't push out the last good release" {
   with_server(() => {
-    Studio { lea, ann, shard, v0, v1 } = main.set_up_studio()
+    Studio { lea, ann, shard, v0, v1 } = set_up_studio()
     expect ann.delete("/packs/base/entries/a").status() == 204
     v2 = set_stack(lea, "north", ["base"]).text_at("version")
     realm = lea.get("/realms/north").body
@@ -136,23 +106,23 @@ test "activations that change nothing don't push out the last good release" {
     expect set_stack(lea, "north", ["base"]).body == realm and versions(lea) == [v2, v1, v0]
     stale = lea.put("/realms/north/stack", `{"packs":["base"],"preview":"zz"}`)
     expect stale.status() == 409 and stale.text_at("error") == "stale_preview"
-    expect main.restore(lea, "north", v1).status() == 200
+    expect restore(lea, "north", v1).status() == 200
     expect shard.get("/realms/north/files/a").body == "one"
   })
 }
 
 test "a restore makes a release, and so does a change of just an origin or the stack" {
   with_server(() => {
-    Studio { lea, ann, .. } = main.set_up_studio()
+    Studio { lea, ann, .. } = set_up_studio()
     expect put_entry(ann, "base", "a = one").status() == 200 and makes_release(lea, ["base"])
     kept = versions(lea)
-    restored = main.restore(lea, "north", kept[0]).text_at("version")
+    restored = restore(lea, "north", kept[0]).text_at("version")
     expect versions(lea) == [restored] + kept and not makes_release(lea, ["base"])
     add_pack(ann, "veil", ["remove moon"])
     expect makes_release(lea, ["veil", "base"]) and makes_release(lea, ["base", "veil"])
 
     expect put_entry(ann, "base", "moon = full").status() == 201
-    expect preview.summary(preview.ask(lea, ["base", "veil"])) == ""
+    expect summary(ask(lea, ["base", "veil"])) == ""
     expect makes_release(lea, ["base", "veil"])
     hidden = lea.get("/realms/north/origin/moon")
     expect hidden.text_at("hidden.0.pack") == "base" and hidden.text_at("hidden.0.kind") == "file"
@@ -160,14 +130,14 @@ test "a restore makes a release, and so does a change of just an origin or the s
     expect put_entry(ann, "base", "moon = new").status() == 200
     expect not makes_release(lea, ["base", "veil"])
     for path in ["a", "b", "c", "moon"] {
-      expect waiting.waiting_in(ann.get("/realms/north/files/{path}")) is none
+      expect waiting_in(ann.get("/realms/north/files/{path}")) is none
     }
   })
 }
 
 test "of two leads who activate one edit at once, just one makes a release" {
   with_server(() => {
-    Studio { lea, ann, v0, v1, .. } = main.set_up_studio()
+    Studio { lea, ann, v0, v1, .. } = set_up_studio()
     leads = [lea, member("lou", "lead")]
     expect put_entry(ann, "base", "a = new").status() == 200
     told = simulate(
@@ -180,7 +150,7 @@ test "of two leads who activate one edit at once, just one makes a release" {
 
 test "a deletion succeeds even if its sweep outlasts the request, and the job finishes that" {
   with_server(() => {
-    North { lea, ann, .. } = set_up()
+    North { lea, ann, .. } = set_up_north()
     expect ann.delete("/packs/base/entries/town/well").status() == 204
     add_releases(lea, 7)
     scenarios.set_disk_fault(:slow(8s))
@@ -197,14 +167,10 @@ test "a deletion succeeds even if its sweep outlasts the request, and the job fi
 test "whatever fails, a release is kept whole, or is dropped and has its files freed" {
   set_time_limit(5m)
   with_server(() => {
-    North { lea, ann, shard, v0, v1, .. } = set_up()
+    North { lea, ann, shard, v0, v1, .. } = set_up_north()
     expect ann.delete("/packs/base/entries/town/well").status() == 204
     replies = simulate(() => tasks.map_index(2, i => {
-      if i == 0 {
-        lea.delete("/realms/north/releases/{v1}")
-      } else {
-        main.restore(lea, "north", v0)
-      }
+      if i == 0 { lea.delete("/realms/north/releases/{v1}") } else { restore(lea, "north", v0) }
     }))
 
     scenarios.wait(2m)  // A sweep that failed is tried again within a minute.

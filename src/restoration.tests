@@ -1,9 +1,10 @@
 import json
 import tasks
 import server/scenarios { Reply, TestClient, power_loss, start }
-import ./main { add_pack, put_entry, set_stack, with_server }
-import ./preview
-import ./releases { North, set_up, versions }
+import ./helpers {
+  North, add_pack, add_realm, add_releases, member, put_entry, set_stack, set_up_north, summary,
+  versions, with_server,
+}
 
 with scenarios
 
@@ -18,19 +19,19 @@ fn accept(by: TestClient, version: Str, seen: Reply) -> Reply {
 
 test "only a lead restores a release, and only one that the realm keeps" {
   with_server(() => {
-    North { lea, ann, v0, v1, v2, .. } = set_up()
-    expect ask(ann, v1).status() == 403 and main.restore(ann, "north", v1).status() == 403
+    North { lea, ann, v0, v1, v2, .. } = set_up_north()
+    expect ask(ann, v1).status() == 403 and helpers.restore(ann, "north", v1).status() == 403
     both = json.object().put("packs", List<Text>()).put("release", v1).finish()
     for body in [both[..], `{}`, `{"packs":null}`] {
       expect lea.post("/realms/north/preview", body).status() == 400
       expect lea.put("/realms/north/stack", body).status() == 400
     }
 
-    expect main.restore(lea, "south", v1).status() == 404
-    main.add_realm(lea, "south", ["base"])
+    expect helpers.restore(lea, "south", v1).status() == 404
+    add_realm(lea, "south", ["base"])
     expect lea.delete("/realms/north/releases/{v1}").status() == 204
     for version in [v1, lea.get("/realms/south").text_at("version"), "made-up", ""] {
-      refusal = main.restore(lea, "north", version)
+      refusal = helpers.restore(lea, "north", version)
       expect refusal.status() == 422 and refusal.text_at("error") == "unknown_release"
       expect ask(lea, version).body == refusal.body
     }
@@ -41,14 +42,14 @@ test "only a lead restores a release, and only one that the realm keeps" {
 
 test "a restore serves what the release did, however its packs have been edited" {
   with_server(() => {
-    North { lea, ann, shard, v0, v1, v2 } = set_up()
+    North { lea, ann, shard, v0, v1, v2 } = set_up_north()
     expect put_entry(ann, "base", "town/inn = pine").status() == 200
     expect ann.delete("/packs/base/entries/town/well").status() == 204
     seen = ask(lea, v1)
-    expect preview.summary(seen) == "camp/inn removed, town/inn contents_changed, town/well added"
+    expect summary(seen) == "camp/inn removed, town/inn contents_changed, town/well added"
 
     expect put_entry(ann, "base", "sky = grey").status() == 200
-    v3 = accept(main.member("lou", "lead"), v1, seen).text_at("version")
+    v3 = accept(member("lou", "lead"), v1, seen).text_at("version")
     expect versions(lea) == [v3, v2, v1, v0]
     listed = lea.get("/realms/north/releases")
     expect listed.text_at("releases.0.restored_from") == v1
@@ -70,11 +71,11 @@ test "a restore serves what the release did, however its packs have been edited"
 
 test "a restore's preview outlasts a drop, and isn't accepted for anything else" {
   with_server(() => {
-    North { lea, v0, v1, v2, .. } = set_up()
+    North { lea, v0, v1, v2, .. } = set_up_north()
     seen = ask(lea, v2)
-    expect preview.summary(seen) == ""
+    expect summary(seen) == ""
     expect accept(lea, v1, seen).text_at("error") == "stale_preview"
-    expect accept(lea, v1, preview.ask(lea, ["base"])).text_at("error") == "stale_preview"
+    expect accept(lea, v1, helpers.ask(lea, ["base"])).text_at("error") == "stale_preview"
     expect lea.delete("/realms/north/releases/{v0}").status() == 204
     v3 = accept(lea, v2, seen).text_at("version")
     expect versions(lea) == [v3, v2, v1]
@@ -83,12 +84,12 @@ test "a restore's preview outlasts a drop, and isn't accepted for anything else"
 
 test "a release can be restored after its pack is deleted" {
   with_server(() => {
-    North { lea, ann, shard, v1, v2, .. } = set_up()
-    expect main.restore(lea, "north", v1).status() == 200
+    North { lea, ann, shard, v1, v2, .. } = set_up_north()
+    expect helpers.restore(lea, "north", v1).status() == 200
     expect ann.delete("/packs/fair").status() == 204
     expect ann.post("/packs", `{"name":"fair"}`).text_at("error") == "taken"
 
-    expect main.restore(lea, "north", v2).status() == 200
+    expect helpers.restore(lea, "north", v2).status() == 200
     sent = shard.get("/realms/north/files/camp/inn")
     expect sent.body == "flags" and sent.header("x-pack") == "fair"
     told = shard.get("/realms/north/origin/town/well")
@@ -105,10 +106,10 @@ test "a release can be restored after its pack is deleted" {
 
 test "the oldest release can be restored, though that drops it" {
   with_server(() => {
-    North { lea, ann, shard, v1, v2, .. } = set_up()
+    North { lea, ann, shard, v1, v2, .. } = set_up_north()
     expect ann.delete("/packs/base/entries/town/well").status() == 204
-    releases.add_releases(lea, 8)
-    expect versions(lea)[9] == v1 and main.restore(lea, "north", v1).status() == 200
+    add_releases(lea, 8)
+    expect versions(lea)[9] == v1 and helpers.restore(lea, "north", v1).status() == 200
     expect versions(lea)[9..] == [v2]
     expect shard.get("/realms/north/files/town/well").body == "dry"
 
@@ -121,11 +122,11 @@ test "the oldest release can be restored, though that drops it" {
 
 test "a restore that races with a drop gets the whole release, or is refused" {
   with_server(() => {
-    North { lea, ann, shard, v1, .. } = set_up()
-    lou = main.member("lou", "lead")
+    North { lea, ann, shard, v1, .. } = set_up_north()
+    lou = member("lou", "lead")
     expect ann.delete("/packs/base/entries/town/well").status() == 204
     replies = simulate(only: [], () => tasks.map_index(3, i => match i {
-      0 => main.restore(lea, "north", v1)
+      0 => helpers.restore(lea, "north", v1)
       1 => lou.delete("/realms/north/releases/{v1}")
       else => shard.get("/realms/north/files/town/well?version={v1}")
     }))

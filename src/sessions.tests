@@ -6,13 +6,13 @@ import random
 import sha256
 import server/scenarios { Reply, TestClient }
 import ./entry { Entry, Kind }
-import ./keys
 import ./model
 import ./overlay { Layer }
-import ./releases
 import ./tree { Hidden, Hop }
-import ./waiting
-import ./main { add_pack, add_realm, first_lead, put_entry, set_stack, with_server }
+import ./helpers {
+  add_pack, add_realm, first_lead, game_server, put_entry, restore, set_stack, versions, waiting_in,
+  with_server,
+}
 
 const pack_names: List<Text> = ["base", "snow", "fair"]
 const some_paths: List<Text> = ["a", "b", "a/a", "a/b", "b/a", "b/b", "a/b/a"]
@@ -225,7 +225,7 @@ fn apply(preview: Preview, edit files: Map<Text, Side>) {
 // The body of a request for some of the packs, or for a kept release.
 fn random_choice(lead: TestClient, edit rng: random.Rng) -> json.Writer {
   if rng.below(3) == 0 {
-    kept = releases.versions(lead)
+    kept = versions(lead)
     return json.object().put("release", kept[rng.below(kept.size)])
   }
 
@@ -241,7 +241,7 @@ fn interfere(lead: TestClient, edit rng: random.Rng, edit packs: Packs, upload_i
     0 | 1 => edit_a_pack(lead, edit rng, edit packs, upload_id)
     2 => _ = lead.put("/realms/north/stack", random_choice(lead, edit rng).finish())
     3 => {
-      kept = releases.versions(lead)
+      kept = versions(lead)
       _ = lead.delete("/realms/north/releases/{kept[rng.below(kept.size)]}")
     }
     else => {}
@@ -405,7 +405,7 @@ test "through edits, restores and drops, releases answer as they did, and change
     }
 
     expect lea.post("/realms", `{"name":"north"}`).status() == 201
-    shard = keys.game_server(lea, "north")
+    shard = game_server(lea, "north")
 
     var rng = random.new(1), kept: List<Snapshot> = [snapshot(shard)], tally = Tally()
     var packs: Packs = Map.of(pack_names, pack => (pack, Map()))
@@ -429,7 +429,7 @@ test "through edits, restores and drops, releases answer as they did, and change
 
       if kept.size > 10 { tally.increment("outlived") }
       kept.truncate(10)
-      expect releases.versions(lea) == kept.map(release => release.version)
+      expect versions(lea) == kept.map(release => release.version)
       for release in kept {
         expect answers_of(shard, release.version, "version={release.version}") == release.answers
         first = kept[rng.below(kept.size)]
@@ -477,7 +477,7 @@ test "through edits, activations and restores, a member is told of just the wait
     lea = first_lead()
     for pack in pack_names { add_pack(lea, pack) }
     add_realm(lea, "north", [])
-    shard = keys.game_server(lea, "north")
+    shard = game_server(lea, "north")
 
     var rng = random.new(1), tally = Tally()
     var packs: Packs = Map.of(pack_names, pack => (pack, Map()))
@@ -496,8 +496,8 @@ test "through edits, activations and restores, a member is told of just the wait
       var is_fresh = false
       action = rng.below(6)
       if action == 0 {
-        kept = releases.versions(lea)
-        expect main.restore(lea, "north", kept[rng.below(kept.size)]).status() == 200
+        kept = versions(lea)
+        expect restore(lea, "north", kept[rng.below(kept.size)]).status() == 200
       } else if action <= 2 {
         var stack = copy pack_names
         rng.shuffle(edit stack)
@@ -510,10 +510,10 @@ test "through edits, activations and restores, a member is told of just the wait
       for path in some_paths {
         address = "/realms/north/files/{path}"
         sent = lea.get(address)
-        expect waiting.waiting_in(sent) == expected_waiting(lea, active, path, edit tally)
-        if is_fresh { expect waiting.waiting_in(sent) is none }
+        expect waiting_in(sent) == expected_waiting(lea, active, path, edit tally)
+        if is_fresh { expect waiting_in(sent) is none }
         for plain in [shard.get(address), lea.get("{address}?version={realm.text_at("version")}")] {
-          expect waiting.waiting_in(plain) is none and plain.body == sent.body
+          expect waiting_in(plain) is none and plain.body == sent.body
         }
       }
     }
