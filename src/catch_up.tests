@@ -1,5 +1,7 @@
 import server/scenarios
-import ./helpers { North, add_realm, put_entry, set_stack, set_up_north, summary, with_server }
+import ./helpers {
+  North, add_realm, is_error, put_entry, set_stack, set_up_north, summary, with_server,
+}
 
 with scenarios
 
@@ -54,7 +56,7 @@ test "changes need two kept releases of the caller's own realm" {
     for gone in [v1, foreign] {
       for query in ["since={gone}", "since={v2}&version={gone}", "since={gone}&version={gone}"] {
         refusal = shard.get("/realms/north/changes?{query}")
-        expect refusal.status() == 409 and refusal.text_at("error") == "stale_version"
+        expect is_error(refusal, 409, "stale_version")
       }
     }
   })

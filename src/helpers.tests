@@ -71,12 +71,53 @@ pub fn put_entry(by: TestClient, pack: Str, line: Str) -> Reply {
   by.put("/packs/{pack}/markers/{path}", marker)
 }
 
+// Unlike the server's own type, this can hold too long a stack.
+pub type Choice = stack(List<Text>) | release(Text)
+
+fn body_of(choice: Choice) -> json.Writer {
+  match choice {
+    :stack(packs) => json.object().put("packs", packs)
+    :release(version) => json.object().put("release", version)
+  }
+}
+
+// Asks for a page of a preview.
+pub fn ask(
+  by: TestClient,
+  choice: Choice,
+  from: Str? = none,
+  limit: Int? = none,
+  realm: Str = "north",
+) -> Reply {
+  var body = body_of(choice)
+  if from is some(cursor) { body = body.put("from", cursor) }
+  if limit is some(size) { body = body.put("limit", size) }
+  by.post("/realms/{realm}/preview", body.finish())
+}
+
+// Makes a choice active.
+pub fn choose(
+  by: TestClient,
+  choice: Choice,
+  fingerprint: Str? = none,
+  realm: Str = "north",
+) -> Reply {
+  var body = body_of(choice)
+  if fingerprint is some(seen) { body = body.put("preview", seen) }
+  by.put("/realms/{realm}/stack", body.finish())
+}
+
+// The same, with the fingerprint of a preview that was `seen`.
+pub fn accept(by: TestClient, choice: Choice, seen: Reply, realm: Str = "north") -> Reply {
+  choose(by, choice, seen.text_at("preview"), realm)
+}
+
 pub fn set_stack(by: TestClient, realm: Str, packs: List<Text>) -> Reply {
-  by.put("/realms/{realm}/stack", json.object().put("packs", packs).finish())
+  choose(by, :stack(packs), realm: realm)
 }
 
 pub fn restore(by: TestClient, realm: Str, version: Str) -> Reply {
-  by.put("/realms/{realm}/stack", json.object().put("release", version).finish())
+  choose(by, :release(version), realm: realm)
 }
 
 pub fn add_realm(lead: TestClient, realm: Str, packs: List<Text>) {
@@ -84,11 +125,7 @@ pub fn add_realm(lead: TestClient, realm: Str, packs: List<Text>) {
   expect set_stack(lead, realm, packs).status() == 200
 }
 
-pub fn ask(by: TestClient, packs: List<Text>, from: Str = "", limit: Int = 100) -> Reply {
-  body = json.object().put("packs", packs).put("from", from).put("limit", limit)
-  by.post("/realms/north/preview", body.finish())
-}
-
+// The paths and kinds in a preview or a page of changes, as in "a added, b removed".
 pub fn summary(seen: Reply) -> Text {
   List
     .filled_by(seen.int_at("changes.size"), i => {

@@ -3,8 +3,8 @@ import sha256
 import tasks
 import server/scenarios { Reply, TestClient, anonymous, power_loss, start }
 import ./helpers {
-  Studio, add_pack, add_realm, ask, first_lead, member, put_entry, set_stack, set_up_studio,
-  set_up_town, with_server, with_small_quota,
+  Studio, accept, add_pack, add_realm, ask, first_lead, is_error, member, put_entry, set_stack,
+  set_up_studio, set_up_town, with_server, with_small_quota,
 }
 
 with scenarios
@@ -150,7 +150,7 @@ test "a file or an alias is refused at a path that Windows can't save, and is to
     ] {
       for line in ["{path} = x", "{path} -> sky"] {
         refusal = put_entry(lea, "base", line)
-        expect refusal.status() == 400 and refusal.text_at("error") == "bad_path"
+        expect is_error(refusal, 400, "bad_path")
         expect refusal.text_at("message").contains(why)
       }
     }
@@ -161,22 +161,19 @@ test "a file or an alias is refused at a path that Windows can't save, and is to
   })
 }
 
-fn is_failed_condition(reply: Reply) -> Bool {
-  reply.status() == 412 and reply.text_at("error") == "precondition_failed"
-}
+fn is_failed_condition(reply: Reply) -> Bool { is_error(reply, 412, "precondition_failed") }
 
 test "an edit with If-None-Match: * overwrites nothing" {
   with_server(() => {
     Studio { lea, ann, .. } = set_up_studio()
-    seen = ask(lea, ["base"]).text_at("preview")
+    seen = ask(lea, :stack(["base"]))
     careful = ann.with_header("if-none-match", "*")
     for line in ["b = four", "remove b"] {
       expect is_failed_condition(put_entry(careful, "base", line))
     }
 
     expect ann.get("/packs/base/files/b").body == "two"
-    accepted = json.object().put("packs", ["base"]).put("preview", seen).finish()
-    expect lea.put("/realms/north/stack", accepted).status() == 200
+    expect accept(lea, :stack(["base"]), seen).status() == 200
   })
 }
 

@@ -26,7 +26,7 @@ test "every list takes a limit from 1 to 10,000" {
       }
 
       expect lea.get("/realms/north/changes?since={v0}&limit={limit}").status() == status
-      expect ask(lea, ["base"], limit: limit).status() == status
+      expect ask(lea, :stack(["base"]), limit: limit).status() == status
     }
   })
 }

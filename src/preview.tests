@@ -2,21 +2,11 @@ import sim
 import tasks
 import server/scenarios { Reply, TestClient }
 import ./helpers {
-  Studio, add_pack, add_realm, ask, first_lead, member, put_entry, set_stack, set_up_studio,
-  set_up_town, summary, with_server,
+  Studio, accept, add_pack, add_realm, ask, first_lead, is_error, member, put_entry, set_stack,
+  set_up_studio, set_up_town, summary, with_server,
 }
 
 with scenarios
-
-fn ask_release(by: TestClient, version: Str, from: Str = "", limit: Int = 100) -> Reply {
-  body = json.object().put("release", version).put("from", from).put("limit", limit)
-  by.post("/realms/north/preview", body.finish())
-}
-
-fn accept(by: TestClient, packs: List<Text>, seen: Reply) -> Reply {
-  body = json.object().put("packs", packs).put("preview", seen.text_at("preview"))
-  by.put("/realms/north/stack", body.finish())
-}
 
 // The JSON of an origin's `file`, with its `uploaded_at` and `aliases` added.
 fn side_from_origin(by: TestClient, path: Str) -> Text {
@@ -38,24 +28,24 @@ test "a preview shows what adding, reordering or removing a pack would change" {
   with_server(() => {
     lea = set_up()
     overrides = "roof contents_changed, sea origin_changed, sky contents_changed"
-    adding = ask(lea, ["base", "fair"])
+    adding = ask(lea, :stack(["base", "fair"]))
     expect summary(adding) == "flag added, {overrides}, well removed"
     expect adding.json_at("changes.1.before") == side_from_origin(lea, "roof")
 
-    expect accept(lea, ["base", "fair"], adding).status() == 200
+    expect accept(lea, :stack(["base", "fair"]), adding).status() == 200
     expect adding.json_at("changes.1.after") == side_from_origin(lea, "roof")
-    expect summary(ask(lea, ["base", "fair"])) == ""
-    expect summary(ask(lea, ["fair", "base"])) == "{overrides}, well added"
-    expect summary(ask(lea, ["base"])) == "flag removed, {overrides}, well added"
+    expect summary(ask(lea, :stack(["base", "fair"]))) == ""
+    expect summary(ask(lea, :stack(["fair", "base"]))) == "{overrides}, well added"
+    expect summary(ask(lea, :stack(["base"]))) == "flag removed, {overrides}, well added"
   })
 }
 
 test "a preview comes in pages, and each has the totals" {
   with_server(() => {
     lea = set_up()
-    first = ask(lea, ["base", "fair"], limit: 3)
+    first = ask(lea, :stack(["base", "fair"]), limit: 3)
     expect summary(first) == "flag added, roof contents_changed, sea origin_changed"
-    second = ask(lea, ["base", "fair"], from: first.text_at("next"), limit: 2)
+    second = ask(lea, :stack(["base", "fair"]), from: first.text_at("next"), limit: 2)
     expect summary(second) == "sky contents_changed, well removed" and not second.contains("next")
     expect second.json_at("totals")
       == `{"added":1,"removed":1,"contents_changed":2,"origin_changed":1}`
@@ -65,28 +55,27 @@ test "a preview comes in pages, and each has the totals" {
 // Uploads new bytes at b and c, and returns a first page that lists just b.
 fn first_of_two_pages(studio: Studio) -> Reply {
   for line in ["b = new", "c = new"] { expect put_entry(studio.ann, "base", line).status() == 200 }
-  first = ask(studio.lea, ["base"], limit: 1)
+  first = ask(studio.lea, :stack(["base"]), limit: 1)
   expect summary(first) == "b contents_changed"
   first
 }
 
-fn is_stale(reply: Reply) -> Bool {
-  reply.status() == 409 and reply.text_at("error") == "stale_preview"
-}
+fn is_stale(reply: Reply) -> Bool { is_error(reply, 409, "stale_preview") }
 
 test "a page's next is refused for another choice or realm, or once its preview is out of date" {
   with_server(() => {
     studio = set_up_studio()
     Studio { lea, ann, v0, .. } = studio
     next = first_of_two_pages(studio).text_at("next")
-    expect is_stale(ask(lea, [], from: next)) and is_stale(ask_release(lea, v0, from: next))
+    expect is_stale(ask(lea, :stack([]), from: next))
+      and is_stale(ask(lea, :release(v0), from: next))
     add_realm(lea, "south", ["base"])
-    body = json.object().put("packs", ["base"]).put("from", next).finish()
-    expect is_stale(lea.post("/realms/south/preview", body))
+    expect is_stale(ask(lea, :stack(["base"]), from: next, realm: "south"))
 
     expect ann.delete("/packs/base/entries/a").status() == 204
-    expect is_stale(ask(lea, ["base"], from: next))
-    expect summary(ask(lea, ["base"])) == "a removed, b contents_changed, c contents_changed"
+    expect is_stale(ask(lea, :stack(["base"]), from: next))
+    expect summary(ask(lea, :stack(["base"])))
+      == "a removed, b contents_changed, c contents_changed"
   })
 }
 
@@ -96,7 +85,7 @@ test "a from that hasn't the form of a next is refused" {
     first = first_of_two_pages(studio)
     next = first.text_at("next")
     for from in ["c", "63", first.text_at("preview"), "{next}x", "x{next}", "{next} ", next[1..]] {
-      expect ask(studio.lea, ["base"], from).status() == 400
+      expect ask(studio.lea, :stack(["base"]), from).status() == 400
     }
   })
 }
@@ -109,26 +98,26 @@ test "a page's next outlasts a restart, and whatever leaves its preview exact" {
     add_pack(ann, "draft", ["a = other"])
     scenarios.kill()
     scenarios.start([])
-    second = ask(lea, ["base"], from: first.text_at("next"), limit: 5)
+    second = ask(lea, :stack(["base"]), from: first.text_at("next"), limit: 5)
     expect summary(second) == "c contents_changed" and not second.contains("next")
     for field in ["preview", "totals"] { expect second.json_at(field) == first.json_at(field) }
-    expect accept(lea, ["base"], second).status() == 200
+    expect accept(lea, :stack(["base"]), second).status() == 200
 
-    back = ask_release(lea, v1, limit: 1)
+    back = ask(lea, :release(v1), limit: 1)
     expect summary(back) == "b contents_changed"
     expect ann.delete("/packs/base/entries/a").status() == 204
-    expect summary(ask_release(lea, v1, from: back.text_at("next"))) == "c contents_changed"
+    expect summary(ask(lea, :release(v1), from: back.text_at("next"))) == "c contents_changed"
     expect set_stack(lea, "north", ["base"]).status() == 200
-    expect is_stale(ask_release(lea, v1, from: back.text_at("next")))
+    expect is_stale(ask(lea, :release(v1), from: back.text_at("next")))
   })
 }
 
 test "a preview is only for leads, and refuses what an activation would" {
   with_server(() => {
     lea = set_up()
-    expect ask(member("ann"), ["base"]).status() == 403
+    expect ask(member("ann"), :stack(["base"])).status() == 403
     add_pack(lea, "cut", ["remove sky"])
-    refusal = ask(lea, ["base", "cut"])
+    refusal = ask(lea, :stack(["base", "cut"]))
     expect refusal.status() == 422 and refusal.body == set_stack(lea, "north", ["base", "cut"]).body
   })
 }
@@ -136,8 +125,8 @@ test "a preview is only for leads, and refuses what an activation would" {
 test "a preview can't be accepted once it's out of date, or for another stack" {
   with_server(() => {
     lea = set_up()
-    seen = ask(lea, ["base", "fair"])
-    expect accept(lea, ["fair", "base"], seen).text_at("error") == "stale_preview"
+    seen = ask(lea, :stack(["base", "fair"]))
+    expect accept(lea, :stack(["fair", "base"]), seen).text_at("error") == "stale_preview"
     meanwhile = match each(0..4) {
       0 => put_entry(lea, "fair", "sky = black")
       1 => put_entry(lea, "fair", "remove inn")
@@ -146,7 +135,7 @@ test "a preview can't be accepted once it's out of date, or for another stack" {
     }
 
     expect meanwhile.status() < 300
-    expect accept(lea, ["base", "fair"], seen).text_at("error") == "stale_preview"
+    expect accept(lea, :stack(["base", "fair"]), seen).text_at("error") == "stale_preview"
   })
 }
 
@@ -154,10 +143,10 @@ test "when two leads accept their previews at once, only one succeeds" {
   with_server(() => {
     leads = [set_up(), member("lou", "lead")]
     stacks: List<List<Text>> = [["base", "fair"], ["fair"]]
-    seen = [ask(leads[0], stacks[0]), ask(leads[1], stacks[1])]
+    seen = [ask(leads[0], :stack(stacks[0])), ask(leads[1], :stack(stacks[1]))]
     statuses = simulate(
       only: [],
-      () => tasks.map_index(2, i => accept(leads[i], stacks[i], seen[i]).status()),
+      () => tasks.map_index(2, i => accept(leads[i], :stack(stacks[i]), seen[i]).status()),
     )
     expect statuses.sorted() == [200, 409]
   })
@@ -167,13 +156,13 @@ test "a preview isn't accepted for another realm, or for a new pack of the same 
   with_server(() => {
     lea = set_up()
     add_realm(lea, "south", ["base"])
-    other = lea.post("/realms/south/preview", `{"packs":["fair"]}`)
-    expect accept(lea, ["fair"], other).text_at("error") == "stale_preview"
+    other = ask(lea, :stack(["fair"]), realm: "south")
+    expect accept(lea, :stack(["fair"]), other).text_at("error") == "stale_preview"
 
-    seen = ask(lea, ["fair"])
+    seen = ask(lea, :stack(["fair"]))
     expect lea.delete("/packs/fair").status() == 204
     add_pack(lea, "fair")
-    expect accept(lea, ["fair"], seen).text_at("error") == "stale_preview"
+    expect accept(lea, :stack(["fair"]), seen).text_at("error") == "stale_preview"
   })
 }
 
@@ -182,11 +171,11 @@ test "an upload that races with a preview's acceptance never goes live unseen" {
     (lea, ann) = (first_lead(), member("ann"))
     add_pack(ann, "base", ["sky = blue"])
     add_realm(lea, "north", [])
-    seen = ask(lea, ["base"])
+    seen = ask(lea, :stack(["base"]))
     statuses = simulate(only: [], () => tasks.map_index(2, i => {
       if i == 0 { return put_entry(ann, "base", "sky = red").status() }
       scenarios.wait(Duration.from_ms(Sim.below(40)))
-      accept(lea, ["base"], seen).status()
+      accept(lea, :stack(["base"]), seen).status()
     }))
 
     expect statuses[0] == 200
@@ -205,7 +194,8 @@ test "a preview shows a file whose origin changes beyond its first alias" {
     add_pack(lea, "base", ["sky = blue", "dome -> sky", "roof -> sky", "attic -> roof"])
     add_pack(lea, "fair", ["roof -> dome"])
     add_realm(lea, "north", ["base"])
-    expect summary(ask(lea, ["base", "fair"])) == "attic origin_changed, roof origin_changed"
+    expect summary(ask(lea, :stack(["base", "fair"])))
+      == "attic origin_changed, roof origin_changed"
   })
 }
 
@@ -213,7 +203,7 @@ test "a preview shows the aliases that a file comes through, before and after" {
   with_server(() => {
     lea = set_up_town()
     add_pack(lea, "re", ["roof -> tiles", "tiles -> sky"])
-    seen = ask(lea, ["base", "re"])
+    seen = ask(lea, :stack(["base", "re"]))
     expect summary(seen) == "attic origin_changed, roof origin_changed, tiles added"
     expect not seen.json_at("changes.2").contains("before")
 
@@ -234,7 +224,7 @@ test "a preview shows when the same bytes were uploaded again" {
     lea = set_up_town()
     scenarios.wait(1s)
     expect put_entry(lea, "base", "town/inn = oak").status() == 200
-    seen = ask(lea, ["base"])
+    seen = ask(lea, :stack(["base"]))
     expect summary(seen) == "town/inn origin_changed"
     for side in ["before", "after"] { expect seen.json_at("changes.0.{side}.aliases") == "[]" }
     expect json.decode<Moment>(seen.json_at("changes.0.before.uploaded_at"))
@@ -252,7 +242,7 @@ test "a stack that hides over a thousand files is accepted, as its preview is" {
     }
 
     add_pack(lea, "fire", ["remove trees"])
-    expect summary(ask(lea, ["base", "forest", "fire"])) == ""
+    expect summary(ask(lea, :stack(["base", "forest", "fire"]))) == ""
     expect set_stack(lea, "north", ["base", "forest", "fire"]).status() == 200
   })
 }

@@ -5,7 +5,7 @@ import url
 import server/http
 
 // The fields of each route's `http.Query`, written out by hand since the router doesn't tell them.
-// A route that isn't here takes none, so add any new route or field. main.tests tries them all.
+// A route that isn't here takes none, so add any new route or field. queries.tests tries them all.
 fn parameters_of(method: Str, pattern: Str) -> List<Str> {
   if method is not ("GET" | "HEAD") { return [] }
   match pattern {

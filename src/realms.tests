@@ -1,7 +1,7 @@
 import server/scenarios { TestClient }
 import ./helpers {
-  Studio, add_pack, add_realm, ask, first_lead, game_server, is_error, member, put_entry, set_stack,
-  set_up_studio, set_up_town, upload, versions, with_server,
+  Choice, Studio, add_pack, add_realm, ask, choose, first_lead, game_server, is_error, member,
+  put_entry, set_stack, set_up_studio, set_up_town, upload, versions, with_server,
 }
 
 with scenarios
@@ -33,10 +33,10 @@ test "a bad stack is refused with its reason, and the realm stays as it was" {
     before = lea.get("/realms/north").body
 
     dangling = set_stack(lea, "north", ["base", "cut"])
-    expect dangling.status() == 422 and dangling.text_at("error") == "dangling_alias"
+    expect is_error(dangling, 422, "dangling_alias")
     expect dangling.json_at("aliases") == `[{"pack":"base","path":"roof","target":"sky"}]`
     looping = set_stack(lea, "north", ["base", "knot"])
-    expect looping.status() == 422 and looping.text_at("error") == "looping_alias"
+    expect is_error(looping, 422, "looping_alias")
     expect looping.int_at("aliases.size") == 2
     expect set_stack(lea, "north", ["base", "base"]).text_at("error") == "repeated_pack"
     expect set_stack(lea, "north", ["base", "typo"]).text_at("error") == "unknown_pack"
@@ -74,9 +74,8 @@ test "a stack may have 256 packs with the longest names, and no more" {
     expect lea.get("/realms/north/files/moon").header("x-waiting-in") == packs[0]
 
     for (count, status) in [(256, 200), (257, 400)] {
-      body = json.object().put("packs", packs[..count]).finish()
-      expect lea.post("/realms/north/preview", body).status() == status
-      expect lea.put("/realms/north/stack", body).status() == status
+      expect ask(lea, :stack(packs[..count])).status() == status
+      expect set_stack(lea, "north", packs[..count]).status() == status
       expect lea.get("/realms/north").int_at("packs.size") == 256
     }
   })
@@ -112,7 +111,7 @@ test "a repeated activation gets its first reply, even if its stack has been bro
 // The 422 that both a preview and an activation of `packs` get. It leaves "north" as it was.
 fn refusal_of(lead: TestClient, packs: List<Text>) -> scenarios.Reply {
   before = lead.get("/realms/north").body
-  (seen, refusal) = (ask(lead, packs), set_stack(lead, "north", packs))
+  (seen, refusal) = (ask(lead, :stack(packs)), set_stack(lead, "north", packs))
   expect seen.status() == 422 and refusal.status() == 422 and seen.body == refusal.body
   expect lead.get("/realms/north").body == before
   refusal
@@ -163,17 +162,18 @@ test "a missing realm is refused first, then a stale preview, and then the choic
     Studio { lea, ann, v0, v1, .. } = set_up_studio()
     expect lea.delete("/realms/north/releases/{v0}").status() == 204
     add_pack(ann, "bad", ["x -> nowhere"])
-    for (choice, status, code) in [
-      (json.object().put("release", v0), 422, "unknown_release"),
-      (json.object().put("packs", ["typo"]), 422, "unknown_pack"),
-      (json.object().put("packs", ["base", "base"]), 400, "repeated_pack"),
-      (json.object().put("packs", ["base", "bad"]), 422, "dangling_alias"),
-    ] {
-      expect is_error(lea.post("/realms/north/preview", choice.finish()), status, code)
-      expect is_error(lea.put("/realms/north/stack", choice.finish()), status, code)
-      stale = choice.put("preview", "zz").finish()
-      expect is_error(lea.put("/realms/north/stack", stale), 409, "stale_preview")
-      expect lea.put("/realms/nowhere/stack", stale).status() == 404
+    refused: List<(Choice, Int, Text)> = [
+      (:release(v0), 422, "unknown_release"),
+      (:stack(["typo"]), 422, "unknown_pack"),
+      (:stack(["base", "base"]), 400, "repeated_pack"),
+      (:stack(["base", "bad"]), 422, "dangling_alias"),
+    ]
+
+    for (choice, status, code) in refused {
+      expect is_error(ask(lea, choice), status, code)
+      expect is_error(choose(lea, choice), status, code)
+      expect is_error(choose(lea, choice, "zz"), 409, "stale_preview")
+      expect choose(lea, choice, "zz", "nowhere").status() == 404
     }
 
     expect versions(lea) == [v1]

@@ -1,9 +1,9 @@
 import tasks
 import server/scenarios { TestClient }
 import ./helpers {
-  North, Studio, add_pack, add_realm, add_releases, ask, makes_release, member, put_entry, restore,
-  set_stack, set_up_north, set_up_studio, summary, versions, waiting_in, with_server,
-  with_small_quota,
+  North, Studio, add_pack, add_realm, add_releases, ask, choose, is_error, makes_release, member,
+  put_entry, restore, set_stack, set_up_north, set_up_studio, summary, versions, waiting_in,
+  with_server, with_small_quota,
 }
 
 with scenarios
@@ -51,7 +51,7 @@ test "a game server reads any release that its realm keeps, and no other" {
     foreign = lea.get("/realms/south").text_at("version")
     for route in ["files/sky", "tree", "origin/sky"] {
       refusal = shard.get("/realms/north/{route}?version={foreign}")
-      expect refusal.status() == 409 and refusal.text_at("error") == "stale_version"
+      expect is_error(refusal, 409, "stale_version")
       expect refusal.body == shard.get("/realms/north/{route}?version=made-up").body
     }
 
@@ -63,7 +63,7 @@ test "dropping a release frees the files that only it served" {
   with_small_quota(uploaded_bytes, () => {
     North { lea, ann, shard, v0, v1, v2 } = set_up_north()
     refusal = lea.delete("/realms/north/releases/{v2}")
-    expect refusal.status() == 409 and refusal.text_at("error") == "release_active"
+    expect is_error(refusal, 409, "release_active")
     expect ann.delete("/packs/base/entries/town/well").status() == 204
     expect put_entry(ann, "base", "sea = 1").text_at("error") == "over_quota"
 
@@ -104,8 +104,8 @@ test "activations that change nothing don't push out the last good release" {
 
     expect put_entry(ann, "base", "remove moon").status() == 201
     expect set_stack(lea, "north", ["base"]).body == realm and versions(lea) == [v2, v1, v0]
-    stale = lea.put("/realms/north/stack", `{"packs":["base"],"preview":"zz"}`)
-    expect stale.status() == 409 and stale.text_at("error") == "stale_preview"
+    stale = choose(lea, :stack(["base"]), "zz")
+    expect is_error(stale, 409, "stale_preview")
     expect restore(lea, "north", v1).status() == 200
     expect shard.get("/realms/north/files/a").body == "one"
   })
@@ -122,7 +122,7 @@ test "a restore makes a release, and so does a change of just an origin or the s
     expect makes_release(lea, ["veil", "base"]) and makes_release(lea, ["base", "veil"])
 
     expect put_entry(ann, "base", "moon = full").status() == 201
-    expect summary(ask(lea, ["base", "veil"])) == ""
+    expect summary(ask(lea, :stack(["base", "veil"]))) == ""
     expect makes_release(lea, ["base", "veil"])
     hidden = lea.get("/realms/north/origin/moon")
     expect hidden.text_at("hidden.0.pack") == "base" and hidden.text_at("hidden.0.kind") == "file"

@@ -2,25 +2,17 @@ import json
 import tasks
 import server/scenarios { Reply, TestClient, power_loss, start }
 import ./helpers {
-  North, add_pack, add_realm, add_releases, member, put_entry, set_stack, set_up_north, summary,
-  versions, with_server,
+  North, accept, add_pack, add_realm, add_releases, ask, is_error, member, put_entry, set_stack,
+  set_up_north, summary, versions, with_server,
 }
 
 with scenarios
 
-fn ask(by: TestClient, version: Str) -> Reply {
-  by.post("/realms/north/preview", json.object().put("release", version).finish())
-}
-
-fn accept(by: TestClient, version: Str, seen: Reply) -> Reply {
-  body = json.object().put("release", version).put("preview", seen.text_at("preview"))
-  by.put("/realms/north/stack", body.finish())
-}
-
 test "only a lead restores a release, and only one that the realm keeps" {
   with_server(() => {
     North { lea, ann, v0, v1, v2, .. } = set_up_north()
-    expect ask(ann, v1).status() == 403 and helpers.restore(ann, "north", v1).status() == 403
+    expect ask(ann, :release(v1)).status() == 403
+      and helpers.restore(ann, "north", v1).status() == 403
     both = json.object().put("packs", List<Text>()).put("release", v1).finish()
     for body in [both[..], `{}`, `{"packs":null}`] {
       expect lea.post("/realms/north/preview", body).status() == 400
@@ -32,8 +24,8 @@ test "only a lead restores a release, and only one that the realm keeps" {
     expect lea.delete("/realms/north/releases/{v1}").status() == 204
     for version in [v1, lea.get("/realms/south").text_at("version"), "made-up", ""] {
       refusal = helpers.restore(lea, "north", version)
-      expect refusal.status() == 422 and refusal.text_at("error") == "unknown_release"
-      expect ask(lea, version).body == refusal.body
+      expect is_error(refusal, 422, "unknown_release")
+      expect ask(lea, :release(version)).body == refusal.body
     }
 
     expect versions(lea) == [v2, v0]
@@ -45,11 +37,11 @@ test "a restore serves what the release did, however its packs have been edited"
     North { lea, ann, shard, v0, v1, v2 } = set_up_north()
     expect put_entry(ann, "base", "town/inn = pine").status() == 200
     expect ann.delete("/packs/base/entries/town/well").status() == 204
-    seen = ask(lea, v1)
+    seen = ask(lea, :release(v1))
     expect summary(seen) == "camp/inn removed, town/inn contents_changed, town/well added"
 
     expect put_entry(ann, "base", "sky = grey").status() == 200
-    v3 = accept(member("lou", "lead"), v1, seen).text_at("version")
+    v3 = accept(member("lou", "lead"), :release(v1), seen).text_at("version")
     expect versions(lea) == [v3, v2, v1, v0]
     listed = lea.get("/realms/north/releases")
     expect listed.text_at("releases.0.restored_from") == v1
@@ -65,19 +57,19 @@ test "a restore serves what the release did, however its packs have been edited"
     }
 
     expect ann.get("/packs/base/files/town/inn").body == "pine"
-    expect accept(lea, v1, seen).text_at("error") == "stale_preview"
+    expect accept(lea, :release(v1), seen).text_at("error") == "stale_preview"
   })
 }
 
 test "a restore's preview outlasts a drop, and isn't accepted for anything else" {
   with_server(() => {
     North { lea, v0, v1, v2, .. } = set_up_north()
-    seen = ask(lea, v2)
+    seen = ask(lea, :release(v2))
     expect summary(seen) == ""
-    expect accept(lea, v1, seen).text_at("error") == "stale_preview"
-    expect accept(lea, v1, helpers.ask(lea, ["base"])).text_at("error") == "stale_preview"
+    expect accept(lea, :release(v1), seen).text_at("error") == "stale_preview"
+    expect accept(lea, :release(v1), ask(lea, :stack(["base"]))).text_at("error") == "stale_preview"
     expect lea.delete("/realms/north/releases/{v0}").status() == 204
-    v3 = accept(lea, v2, seen).text_at("version")
+    v3 = accept(lea, :release(v2), seen).text_at("version")
     expect versions(lea) == [v3, v2, v1]
   })
 }

@@ -10,8 +10,8 @@ import ./model
 import ./overlay { Layer }
 import ./tree { Hidden, Hop }
 import ./helpers {
-  add_pack, add_realm, first_lead, game_server, put_entry, restore, set_stack, versions, waiting_in,
-  with_server,
+  Choice, add_pack, add_realm, ask, choose, first_lead, game_server, put_entry, restore, set_stack,
+  versions, waiting_in, with_server,
 }
 
 const pack_names: List<Text> = ["base", "snow", "fair"]
@@ -84,8 +84,7 @@ fn edit_a_pack(client: TestClient, edit rng: random.Rng, edit packs: Packs, uplo
 fn check_pages(lead: TestClient, stack: List<Text>, whole: Preview, limit: Int) {
   var changes = List<Change>(), from: Text? = ""
   while from is some(cursor) {
-    body = json.object().put("packs", stack).put("from", cursor).put("limit", limit)
-    page = json.decode<Preview>(lead.post("/realms/north/preview", body.finish()).body)
+    page = json.decode<Preview>(ask(lead, :stack(stack), cursor, limit).body)
     expect page.totals == whole.totals and page.preview == whole.preview
     expect page.changes.size == min(limit, whole.changes.size - changes.size)
     changes += page.changes
@@ -178,7 +177,7 @@ test "each activation changes just what its preview said, and nothing else chang
       rng.shuffle(edit stack)
       stack.truncate(rng.below(5))
 
-      seen = lea.post("/realms/north/preview", json.object().put("packs", stack).finish())
+      seen = ask(lea, :stack(stack))
       if seen.status() == 422 {
         refusals += 1
       } else {
@@ -222,24 +221,24 @@ fn apply(preview: Preview, edit files: Map<Text, Side>) {
   }
 }
 
-// The body of a request for some of the packs, or for a kept release.
-fn random_choice(lead: TestClient, edit rng: random.Rng) -> json.Writer {
+// Some of the packs, or a kept release.
+fn random_choice(lead: TestClient, edit rng: random.Rng) -> Choice {
   if rng.below(3) == 0 {
     kept = versions(lead)
-    return json.object().put("release", kept[rng.below(kept.size)])
+    return :release(kept[rng.below(kept.size)])
   }
 
   var stack = copy pack_names
   rng.shuffle(edit stack)
   stack.truncate(1 + rng.below(3))
-  json.object().put("packs", stack)
+  :stack(stack)
 }
 
 // Does one of the things that others may do while a lead reads a preview, or nothing.
 fn interfere(lead: TestClient, edit rng: random.Rng, edit packs: Packs, upload_id: Str) {
   match rng.below(8) {
     0 | 1 => edit_a_pack(lead, edit rng, edit packs, upload_id)
-    2 => _ = lead.put("/realms/north/stack", random_choice(lead, edit rng).finish())
+    2 => _ = choose(lead, random_choice(lead, edit rng))
     3 => {
       kept = versions(lead)
       _ = lead.delete("/realms/north/releases/{kept[rng.below(kept.size)]}")
@@ -263,11 +262,10 @@ test "whatever happens between a preview's pages, accepting any makes just their
       choice = random_choice(lea, edit rng)
       var pages = List<Preview>(), from: Text? = ""
       while from is some(cursor) {
-        body = choice.put("from", cursor).put("limit", 1 + rng.below(2))
-        reply = lea.post("/realms/north/preview", body.finish())
+        reply = ask(lea, choice, cursor, limit: 1 + rng.below(2))
         if reply.status() != 200 {
           first = pages.first() else break
-          refusal = lea.put("/realms/north/stack", choice.put("preview", first.preview).finish())
+          refusal = choose(lea, choice, first.preview)
           expect refusal.status() == reply.status() and refusal.body == reply.body
           tally.increment("a later page got {reply.status()}")
           break
@@ -281,7 +279,7 @@ test "whatever happens between a preview's pages, accepting any makes just their
       if from is not none { continue }
       var expected = served_sides(lea)
       seen = pages[rng.below(pages.size)].preview
-      status = lea.put("/realms/north/stack", choice.put("preview", seen).finish()).status()
+      status = choose(lea, choice, seen).status()
       if status == 200 {
         for page in pages { apply(page, edit expected) }
       }
@@ -313,7 +311,7 @@ test "a preview lists just the files that will come from elsewhere, or by other 
       rng.shuffle(edit stack)
       stack.truncate(2 + rng.below(4))
 
-      seen = lea.post("/realms/north/preview", json.object().put("packs", stack).finish())
+      seen = ask(lea, :stack(stack))
       expect set_stack(lea, "north", stack).status() == seen.status()
       if seen.status() == 422 { continue }
 
@@ -380,13 +378,12 @@ fn caught_up(shard: TestClient, first: Snapshot, version: Str, limit: Int) -> Ma
 }
 
 fn check_restore(lead: TestClient, wanted: Snapshot, edit tally: Tally) {
-  body = json.object().put("release", wanted.version)
-  preview = json.decode<Preview>(lead.post("/realms/north/preview", body.finish()).body)
+  preview = json.decode<Preview>(ask(lead, :release(wanted.version)).body)
   check_kinds(preview, edit tally)
   var expected = served_sides(lead)
   apply(preview, edit expected)
 
-  restored = lead.put("/realms/north/stack", body.put("preview", preview.preview).finish())
+  restored = choose(lead, :release(wanted.version), preview.preview)
   expect served_sides(lead) == expected and restored.int_at("files") == expected.size
   expect answers_of(lead, restored.text_at("version"), "") == wanted.answers
 }
