@@ -2,7 +2,7 @@ import random
 import tasks
 import server/scenarios { TestClient, anonymous }
 import ./helpers {
-  Studio, add_pack, first_lead, is_error, member, set_stack, set_up_studio, set_up_town, try_login,
+  Studio, add_pack, first_lead, is_error, member, set_stack, set_up_studio, town_entries, try_login,
   with_server,
 }
 
@@ -131,7 +131,7 @@ test "a member replaces the password that the lead gave them" {
 
 test "no route shows a member's id without their name" {
   with_server(() => {
-    lea = set_up_town()
+    lea = set_up_studio(town_entries).lea
     maxine = member("maxine", "lead")
     add_pack(maxine, "fair", ["sky = gold"])
     expect set_stack(maxine, "north", ["base", "fair"]).status() == 200

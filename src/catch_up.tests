@@ -1,6 +1,6 @@
 import server/scenarios
 import ./helpers {
-  North, add_realm, is_error, put_entry, set_stack, set_up_north, summary, with_server,
+  Studio, add_realm, is_error, put_entry, set_stack, set_up_fair, summary, with_server,
 }
 
 with scenarios
@@ -9,7 +9,7 @@ const to_the_fair = "camp/inn added, town/inn contents_changed, town/well remove
 
 test "a game server is told what has changed since its release, with each file as it's listed" {
   with_server(() => {
-    North { ann, shard, v0, v1, v2, .. } = set_up_north()
+    (Studio { ann, shard, v0, v1, .. }, v2) = set_up_fair()
     told = shard.get("/realms/north/changes?since={v1}")
     expect summary(told) == to_the_fair and told.text_at("version") == v2
     expect told.json_at("changes.0.file") == shard.get("/realms/north/tree/camp").json_at("files.0")
@@ -25,7 +25,7 @@ test "a game server is told what has changed since its release, with each file a
 
 test "any two releases are compared by their bytes alone, in either order and in pages" {
   with_server(() => {
-    North { lea, ann, shard, v1, v2, .. } = set_up_north()
+    (Studio { lea, ann, shard, v1, .. }, v2) = set_up_fair()
     expect put_entry(ann, "base", "sky = blue").status() == 200
     expect set_stack(lea, "north", ["base"]).status() == 200
     expect summary(shard.get("/realms/north/changes?since={v1}")) == ""
@@ -44,7 +44,7 @@ test "any two releases are compared by their bytes alone, in either order and in
 
 test "changes need two kept releases of the caller's own realm" {
   with_server(() => {
-    North { lea, shard, v1, v2, .. } = set_up_north()
+    (Studio { lea, shard, v1, .. }, v2) = set_up_fair()
     for query in ["version={v2}", "since=", "since={v1}&from=zz", "since={v1}&limit=10001"] {
       expect shard.get("/realms/north/changes?{query}").status() == 400
     }

@@ -140,7 +140,8 @@ pub fn versions(by: TestClient) -> List<Text> {
   List.filled_by(listed.int_at("releases.size"), i => listed.text_at("releases.{i}.version"))
 }
 
-// Each activation differs from the one before, since it would make no release otherwise.
+// This needs the packs of `set_up_fair`. Each activation differs from the one before, since it
+// would make no release otherwise.
 pub fn add_releases(lead: TestClient, count: Int) {
   for n in 0..count {
     packs: List<Text> = if n % 2 == 0 { ["base"] } else { ["base", "fair"] }
@@ -148,6 +149,7 @@ pub fn add_releases(lead: TestClient, count: Int) {
   }
 }
 
+// Activates `packs`, and checks the history whether or not that makes a release.
 pub fn makes_release(lead: TestClient, packs: List<Text>) -> Bool {
   kept = versions(lead)
   version = set_stack(lead, "north", packs).text_at("version")
@@ -159,39 +161,30 @@ pub fn waiting_in(reply: Reply) -> Text? {
   if reply.header_text.contains("x-waiting-in") { reply.header("x-waiting-in") } else { none }
 }
 
-// Returns the lead who owns the pack "base", which is all that the realm "north" serves.
-pub fn set_up_town() -> TestClient {
-  lea = first_lead()
-  add_pack(lea, "base", [
-    "town/inn = oak", "town/well = dry", "sky = blue", "roof -> sky", "attic -> roof",
-  ])
-  add_realm(lea, "north", ["base"])
-  lea
-}
-
-// Ann's pack "base" has the files a, b and c. North's releases are `v0`, which is empty, and `v1`
-// of base.
+// Lea is the first lead, ann an artist, and `shard` a game server of north. That realm's releases
+// are `v0`, which is empty, and `v1`, of ann's pack "base".
 pub data Studio { lea: TestClient, ann: TestClient, shard: TestClient, v0: Text, v1: Text }
 
-pub fn set_up_studio() -> Studio {
+const letters: [Str] = ["a = one", "b = two", "c = three"]
+
+pub const town_entries: [Str] = [
+  "town/inn = oak", "town/well = dry", "sky = blue", "roof -> sky", "attic -> roof",
+]
+
+// `base` is what that pack holds.
+pub fn set_up_studio(base: [Str] = letters) -> Studio {
   (lea, ann) = (first_lead(), member("ann"))
-  add_pack(ann, "base", ["a = one", "b = two", "c = three"])
+  add_pack(ann, "base", base)
   v0 = lea.post("/realms", `{"name":"north"}`).text_at("version")
   shard = game_server(lea, "north")
   v1 = set_stack(lea, "north", ["base"]).text_at("version")
   Studio { lea, ann, shard, v0, v1 }
 }
 
-// North's releases are `v0`, which is empty, `v1` of base, and `v2` of base and fair.
-pub data North { lea: TestClient, ann: TestClient, shard: TestClient, v0: Text, v1: Text, v2: Text }
-
-pub fn set_up_north() -> North {
-  (lea, ann) = (first_lead(), member("ann"))
-  add_pack(ann, "base", ["town/inn = oak", "town/well = dry", "sky = blue"])
-  add_pack(ann, "fair", ["town/inn = flags", "remove town/well", "camp -> town"])
-  v0 = lea.post("/realms", `{"name":"north"}`).text_at("version")
-  shard = game_server(lea, "north")
-  v1 = set_stack(lea, "north", ["base"]).text_at("version")
-  v2 = set_stack(lea, "north", ["base", "fair"]).text_at("version")
-  North { lea, ann, shard, v0, v1, v2 }
+// A studio, and the version of a third release, in which ann's pack "fair" is on top of base.
+pub fn set_up_fair() -> (Studio, Text) {
+  studio = set_up_studio(["town/inn = oak", "town/well = dry", "sky = blue"])
+  add_pack(studio.ann, "fair", ["town/inn = flags", "remove town/well", "camp -> town"])
+  v2 = set_stack(studio.lea, "north", ["base", "fair"]).text_at("version")
+  (studio, v2)
 }

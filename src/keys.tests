@@ -1,7 +1,7 @@
 import server/scenarios { TestClient, as_user }
 import ./helpers {
-  add_pack, add_realm, first_lead, game_server, is_error, member, set_stack, set_up_studio,
-  set_up_town, with_server,
+  Studio, add_pack, add_realm, first_lead, game_server, is_error, member, set_stack, set_up_studio,
+  town_entries, with_server,
 }
 
 with scenarios
@@ -61,8 +61,8 @@ test "a dismissed lead's keys go on working, until another lead revokes them" {
 
 test "the list of keys says who made each, and whether they've been dismissed" {
   with_server(() => {
-    lea = set_up_town()
-    shards = [game_server(lea, "north"), game_server(member("max", "lead"), "north")]
+    Studio { lea, shard, .. } = set_up_studio(town_entries)
+    shards = [shard, game_server(member("max", "lead"), "north")]
     expect lea.delete("/members/max").status() == 204
     if each(false, true) {
       scenarios.kill()

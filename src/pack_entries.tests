@@ -4,7 +4,7 @@ import tasks
 import server/scenarios { Reply, TestClient, anonymous, power_loss, start }
 import ./helpers {
   Studio, accept, add_pack, add_realm, ask, first_lead, is_error, member, put_entry, set_stack,
-  set_up_studio, set_up_town, with_server, with_small_quota,
+  set_up_studio, town_entries, with_server, with_small_quota,
 }
 
 with scenarios
@@ -138,7 +138,7 @@ test "a file counts against its uploader's quota until no pack has it and no kep
 
 test "a file or an alias is refused at a path that Windows can't save, and is told why" {
   with_server(() => {
-    lea = set_up_town()
+    ann = set_up_studio(town_entries).ann
     for (path, why) in [
       ("nul.png", "device"),
       ("props/Com1/a", "device"),
@@ -149,15 +149,15 @@ test "a file or an alias is refused at a path that Windows can't save, and is to
       ("a*b", "? *"),
     ] {
       for line in ["{path} = x", "{path} -> sky"] {
-        refusal = put_entry(lea, "base", line)
+        refusal = put_entry(ann, "base", line)
         expect is_error(refusal, 400, "bad_path")
         expect refusal.text_at("message").contains(why)
       }
     }
 
-    expect lea.get("/packs/base").int_at("entries") == 5
-    add_pack(lea, "near", ["console.png = x", "com10 = x", "a.nul = x", ".hidden = x"])
-    add_pack(lea, "markers", ["remove CON", "replace x.", "old -> nul.png"])
+    expect ann.get("/packs/base").int_at("entries") == 5
+    add_pack(ann, "near", ["console.png = x", "com10 = x", "a.nul = x", ".hidden = x"])
+    add_pack(ann, "markers", ["remove CON", "replace x.", "old -> nul.png"])
   })
 }
 

@@ -3,7 +3,7 @@ import tasks
 import server/scenarios { Reply, TestClient }
 import ./helpers {
   Studio, accept, add_pack, add_realm, ask, first_lead, is_error, member, put_entry, set_stack,
-  set_up_studio, set_up_town, summary, with_server,
+  set_up_studio, summary, town_entries, with_server,
 }
 
 with scenarios
@@ -15,18 +15,16 @@ fn side_from_origin(by: TestClient, path: Str) -> Text {
   told.json_at("file").replace("}", ",{added.join(",")}}")
 }
 
-// Returns the lead of the realm "north", which has only its base pack.
-fn set_up() -> TestClient {
-  lea = first_lead()
-  add_pack(lea, "base", ["inn = oak", "sea = green", "sky = blue", "well = dry", "roof -> sky"])
-  add_pack(lea, "fair", ["flag = red", "sea = green", "sky = gold", "remove well"])
-  add_realm(lea, "north", ["base"])
-  lea
+// A studio in which ann's pack "fair" is ready, and isn't yet in north's stack.
+fn studio_before_fair() -> Studio {
+  studio = set_up_studio(["inn = oak", "sea = green", "sky = blue", "well = dry", "roof -> sky"])
+  add_pack(studio.ann, "fair", ["flag = red", "sea = green", "sky = gold", "remove well"])
+  studio
 }
 
 test "a preview shows what adding, reordering or removing a pack would change" {
   with_server(() => {
-    lea = set_up()
+    lea = studio_before_fair().lea
     overrides = "roof contents_changed, sea origin_changed, sky contents_changed"
     adding = ask(lea, :stack(["base", "fair"]))
     expect summary(adding) == "flag added, {overrides}, well removed"
@@ -42,7 +40,7 @@ test "a preview shows what adding, reordering or removing a pack would change" {
 
 test "a preview comes in pages, and each has the totals" {
   with_server(() => {
-    lea = set_up()
+    lea = studio_before_fair().lea
     first = ask(lea, :stack(["base", "fair"]), limit: 3)
     expect summary(first) == "flag added, roof contents_changed, sea origin_changed"
     second = ask(lea, :stack(["base", "fair"]), from: first.text_at("next"), limit: 2)
@@ -114,8 +112,8 @@ test "a page's next outlasts a restart, and whatever leaves its preview exact" {
 
 test "a preview is only for leads, and refuses what an activation would" {
   with_server(() => {
-    lea = set_up()
-    expect ask(member("ann"), :stack(["base"])).status() == 403
+    Studio { lea, ann, .. } = studio_before_fair()
+    expect ask(ann, :stack(["base"])).status() == 403
     add_pack(lea, "cut", ["remove sky"])
     refusal = ask(lea, :stack(["base", "cut"]))
     expect refusal.status() == 422 and refusal.body == set_stack(lea, "north", ["base", "cut"]).body
@@ -124,13 +122,13 @@ test "a preview is only for leads, and refuses what an activation would" {
 
 test "a preview can't be accepted once it's out of date, or for another stack" {
   with_server(() => {
-    lea = set_up()
+    Studio { lea, ann, .. } = studio_before_fair()
     seen = ask(lea, :stack(["base", "fair"]))
     expect accept(lea, :stack(["fair", "base"]), seen).text_at("error") == "stale_preview"
     meanwhile = match each(0..4) {
-      0 => put_entry(lea, "fair", "sky = black")
-      1 => put_entry(lea, "fair", "remove inn")
-      2 => lea.delete("/packs/base/entries/inn")
+      0 => put_entry(ann, "fair", "sky = black")
+      1 => put_entry(ann, "fair", "remove inn")
+      2 => ann.delete("/packs/base/entries/inn")
       else => set_stack(lea, "north", [])
     }
 
@@ -141,7 +139,7 @@ test "a preview can't be accepted once it's out of date, or for another stack" {
 
 test "when two leads accept their previews at once, only one succeeds" {
   with_server(() => {
-    leads = [set_up(), member("lou", "lead")]
+    leads = [studio_before_fair().lea, member("lou", "lead")]
     stacks: List<List<Text>> = [["base", "fair"], ["fair"]]
     seen = [ask(leads[0], :stack(stacks[0])), ask(leads[1], :stack(stacks[1]))]
     statuses = simulate(
@@ -154,14 +152,14 @@ test "when two leads accept their previews at once, only one succeeds" {
 
 test "a preview isn't accepted for another realm, or for a new pack of the same name" {
   with_server(() => {
-    lea = set_up()
+    Studio { lea, ann, .. } = studio_before_fair()
     add_realm(lea, "south", ["base"])
     other = ask(lea, :stack(["fair"]), realm: "south")
     expect accept(lea, :stack(["fair"]), other).text_at("error") == "stale_preview"
 
     seen = ask(lea, :stack(["fair"]))
-    expect lea.delete("/packs/fair").status() == 204
-    add_pack(lea, "fair")
+    expect ann.delete("/packs/fair").status() == 204
+    add_pack(ann, "fair")
     expect accept(lea, :stack(["fair"]), seen).text_at("error") == "stale_preview"
   })
 }
@@ -201,7 +199,7 @@ test "a preview shows a file whose origin changes beyond its first alias" {
 
 test "a preview shows the aliases that a file comes through, before and after" {
   with_server(() => {
-    lea = set_up_town()
+    lea = set_up_studio(town_entries).lea
     add_pack(lea, "re", ["roof -> tiles", "tiles -> sky"])
     seen = ask(lea, :stack(["base", "re"]))
     expect summary(seen) == "attic origin_changed, roof origin_changed, tiles added"
@@ -221,9 +219,9 @@ test "a preview shows the aliases that a file comes through, before and after" {
 
 test "a preview shows when the same bytes were uploaded again" {
   with_server(() => {
-    lea = set_up_town()
+    Studio { lea, ann, .. } = set_up_studio(town_entries)
     scenarios.wait(1s)
-    expect put_entry(lea, "base", "town/inn = oak").status() == 200
+    expect put_entry(ann, "base", "town/inn = oak").status() == 200
     seen = ask(lea, :stack(["base"]))
     expect summary(seen) == "town/inn origin_changed"
     for side in ["before", "after"] { expect seen.json_at("changes.0.{side}.aliases") == "[]" }
@@ -235,7 +233,7 @@ test "a preview shows when the same bytes were uploaded again" {
 test "a stack that hides over a thousand files is accepted, as its preview is" {
   set_time_limit(120s)
   with_server(() => {
-    lea = set_up_town()
+    lea = set_up_studio(town_entries).lea
     add_pack(lea, "forest")
     for n in 0..1_001 {
       expect put_entry(lea, "forest", "trees/{n} = oak").status() == 201

@@ -1,6 +1,6 @@
 import server/scenarios { Reply, anonymous }
 import ./helpers {
-  Studio, is_error, put_entry, set_stack, set_up_studio, set_up_town, upload, with_server,
+  Studio, is_error, put_entry, set_stack, set_up_studio, town_entries, upload, with_server,
 }
 
 with scenarios
@@ -61,7 +61,7 @@ test "each route takes all of its own parameters" {
 test "no route ignores a query parameter, or tells a stranger about one" {
   set_time_limit(120s)
   with_server(() => {
-    lea = set_up_town()
+    lea = set_up_studio(town_entries).lea
     before = scenarios.stored_rows()
     names: List<Text> = ["from", "limit", "version", "since", "recursive", "preview", "x"]
     repeated = names.map(name => "{name}=1&{name}=1")

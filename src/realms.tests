@@ -1,7 +1,7 @@
 import server/scenarios { TestClient }
 import ./helpers {
   Choice, Studio, add_pack, add_realm, ask, choose, first_lead, game_server, is_error, member,
-  put_entry, set_stack, set_up_studio, set_up_town, upload, versions, with_server,
+  put_entry, set_stack, set_up_studio, town_entries, upload, versions, with_server,
 }
 
 with scenarios
@@ -119,7 +119,7 @@ fn refusal_of(lead: TestClient, packs: List<Text>) -> scenarios.Reply {
 
 test "a stack is refused if two names in a folder differ only in case, unless one is hidden" {
   with_server(() => {
-    lea = set_up_town()
+    lea = set_up_studio(town_entries).lea
     add_pack(lea, "fair", ["Town/inn = flags"])
     refusal = refusal_of(lea, ["base", "fair"])
     expect refusal.text_at("error") == "case_clash"
@@ -135,7 +135,7 @@ test "a stack is refused if two names in a folder differ only in case, unless on
 
 test "names that an alias shows can clash, and letters other than A to Z can't" {
   with_server(() => {
-    lea = set_up_town()
+    lea = set_up_studio(town_entries).lea
     add_pack(lea, "link", ["camp -> town"])
     add_pack(lea, "tent", ["camp/Inn = canvas"])
     refusal = refusal_of(lea, ["base", "link", "tent"])
@@ -149,7 +149,7 @@ test "names that an alias shows can clash, and letters other than A to Z can't" 
 
 test "a refusal has the first 100 clashing paths, in byte order" {
   with_server(() => {
-    lea = set_up_town()
+    lea = set_up_studio(town_entries).lea
     paths = List.filled_by(60, n => n).flat_map(n => List.filled_by(2, i => "{n}/{["a", "A"][i]}"))
     add_pack(lea, "twins")
     for path in paths { expect upload(lea, "twins", path, "x").status() == 201 }

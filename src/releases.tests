@@ -1,14 +1,14 @@
 import tasks
 import server/scenarios { TestClient }
 import ./helpers {
-  North, Studio, add_pack, add_realm, add_releases, ask, choose, is_error, makes_release, member,
-  put_entry, restore, set_stack, set_up_north, set_up_studio, summary, versions, waiting_in,
+  Studio, add_pack, add_realm, add_releases, ask, choose, is_error, makes_release, member,
+  put_entry, restore, set_stack, set_up_fair, set_up_studio, summary, versions, waiting_in,
   with_server, with_small_quota,
 }
 
 with scenarios
 
-// What ann uploads in `set_up_north`.
+// What ann uploads in `set_up_fair`.
 const uploaded_bytes = 15
 
 fn listed(by: TestClient) -> List<ReleaseView> {
@@ -17,7 +17,7 @@ fn listed(by: TestClient) -> List<ReleaseView> {
 
 test "members list a realm's releases, newest first" {
   with_server(() => {
-    North { lea, ann, shard, v0, v1, v2 } = set_up_north()
+    (Studio { lea, ann, shard, v0, v1 }, v2) = set_up_fair()
     expect versions(ann) == [v2, v1, v0] and listed(ann).map(release => release.files) == [3, 3, 0]
     expect listed(ann).map(release => release.packs.join(" ")) == ["base fair", "base", ""]
     expect listed(ann).all(release => release.made_by == "lea")
@@ -37,7 +37,7 @@ test "members list a realm's releases, newest first" {
 
 test "a game server reads any release that its realm keeps, and no other" {
   with_server(() => {
-    North { lea, shard, v1, .. } = set_up_north()
+    (Studio { lea, shard, v1, .. }, _) = set_up_fair()
     expect shard.get("/realms/north/files/town/well").status() == 404
     sent = shard.get("/realms/north/files/town/well?version={v1}")
     expect sent.body == "dry" and sent.header("x-realm-version") == v1
@@ -61,7 +61,7 @@ test "a game server reads any release that its realm keeps, and no other" {
 
 test "dropping a release frees the files that only it served" {
   with_small_quota(uploaded_bytes, () => {
-    North { lea, ann, shard, v0, v1, v2 } = set_up_north()
+    (Studio { lea, ann, shard, v0, v1 }, v2) = set_up_fair()
     refusal = lea.delete("/realms/north/releases/{v2}")
     expect is_error(refusal, 409, "release_active")
     expect ann.delete("/packs/base/entries/town/well").status() == 204
@@ -77,7 +77,7 @@ test "dropping a release frees the files that only it served" {
 
 test "an eleventh release takes the oldest one's place, and a refusal doesn't" {
   with_small_quota(uploaded_bytes, () => {
-    North { lea, ann, v1, v2, .. } = set_up_north()
+    (Studio { lea, ann, v1, .. }, v2) = set_up_fair()
     expect ann.delete("/packs/base/entries/town/well").status() == 204
     add_releases(lea, 8)
     kept = versions(lea)
@@ -150,7 +150,7 @@ test "of two leads who activate one edit at once, just one makes a release" {
 
 test "a deletion succeeds even if its sweep outlasts the request, and the job finishes that" {
   with_server(() => {
-    North { lea, ann, .. } = set_up_north()
+    (Studio { lea, ann, .. }, _) = set_up_fair()
     expect ann.delete("/packs/base/entries/town/well").status() == 204
     add_releases(lea, 7)
     scenarios.set_disk_fault(:slow(8s))
@@ -167,7 +167,7 @@ test "a deletion succeeds even if its sweep outlasts the request, and the job fi
 test "whatever fails, a release is kept whole, or is dropped and has its files freed" {
   set_time_limit(5m)
   with_server(() => {
-    North { lea, ann, shard, v0, v1, .. } = set_up_north()
+    (Studio { lea, ann, shard, v0, v1 }, _) = set_up_fair()
     expect ann.delete("/packs/base/entries/town/well").status() == 204
     replies = simulate(() => tasks.map_index(2, i => {
       if i == 0 { lea.delete("/realms/north/releases/{v1}") } else { restore(lea, "north", v0) }

@@ -2,15 +2,15 @@ import json
 import tasks
 import server/scenarios { Reply, TestClient, power_loss, start }
 import ./helpers {
-  North, accept, add_pack, add_realm, add_releases, ask, is_error, member, put_entry, set_stack,
-  set_up_north, summary, versions, with_server,
+  Studio, accept, add_pack, add_realm, add_releases, ask, is_error, member, put_entry, set_stack,
+  set_up_fair, summary, versions, with_server,
 }
 
 with scenarios
 
 test "only a lead restores a release, and only one that the realm keeps" {
   with_server(() => {
-    North { lea, ann, v0, v1, v2, .. } = set_up_north()
+    (Studio { lea, ann, v0, v1, .. }, v2) = set_up_fair()
     expect ask(ann, :release(v1)).status() == 403
       and helpers.restore(ann, "north", v1).status() == 403
     both = json.object().put("packs", List<Text>()).put("release", v1).finish()
@@ -34,7 +34,7 @@ test "only a lead restores a release, and only one that the realm keeps" {
 
 test "a restore serves what the release did, however its packs have been edited" {
   with_server(() => {
-    North { lea, ann, shard, v0, v1, v2 } = set_up_north()
+    (Studio { lea, ann, shard, v0, v1 }, v2) = set_up_fair()
     expect put_entry(ann, "base", "town/inn = pine").status() == 200
     expect ann.delete("/packs/base/entries/town/well").status() == 204
     seen = ask(lea, :release(v1))
@@ -63,7 +63,7 @@ test "a restore serves what the release did, however its packs have been edited"
 
 test "a restore's preview outlasts a drop, and isn't accepted for anything else" {
   with_server(() => {
-    North { lea, v0, v1, v2, .. } = set_up_north()
+    (Studio { lea, v0, v1, .. }, v2) = set_up_fair()
     seen = ask(lea, :release(v2))
     expect summary(seen) == ""
     expect accept(lea, :release(v1), seen).text_at("error") == "stale_preview"
@@ -76,7 +76,7 @@ test "a restore's preview outlasts a drop, and isn't accepted for anything else"
 
 test "a release can be restored after its pack is deleted" {
   with_server(() => {
-    North { lea, ann, shard, v1, v2, .. } = set_up_north()
+    (Studio { lea, ann, shard, v1, .. }, v2) = set_up_fair()
     expect helpers.restore(lea, "north", v1).status() == 200
     expect ann.delete("/packs/fair").status() == 204
     expect ann.post("/packs", `{"name":"fair"}`).text_at("error") == "taken"
@@ -98,7 +98,7 @@ test "a release can be restored after its pack is deleted" {
 
 test "the oldest release can be restored, though that drops it" {
   with_server(() => {
-    North { lea, ann, shard, v1, v2, .. } = set_up_north()
+    (Studio { lea, ann, shard, v1, .. }, v2) = set_up_fair()
     expect ann.delete("/packs/base/entries/town/well").status() == 204
     add_releases(lea, 8)
     expect versions(lea)[9] == v1 and helpers.restore(lea, "north", v1).status() == 200
@@ -114,7 +114,7 @@ test "the oldest release can be restored, though that drops it" {
 
 test "a restore that races with a drop gets the whole release, or is refused" {
   with_server(() => {
-    North { lea, ann, shard, v1, .. } = set_up_north()
+    (Studio { lea, ann, shard, v1, .. }, _) = set_up_fair()
     lou = member("lou", "lead")
     expect ann.delete("/packs/base/entries/town/well").status() == 204
     replies = simulate(only: [], () => tasks.map_index(3, i => match i {

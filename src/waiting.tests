@@ -1,7 +1,7 @@
 import tasks
 import server/scenarios { Reply, TestClient, kill, start }
 import ./helpers {
-  North, add_pack, put_entry, restore, set_stack, set_up_north, waiting_in, with_server,
+  Studio, add_pack, put_entry, restore, set_stack, set_up_fair, waiting_in, with_server,
 }
 
 with scenarios
@@ -19,7 +19,7 @@ fn put(owner: TestClient, pack: Str, line: Str) {
 
 test "nothing is waiting just after an activation" {
   with_server(() => {
-    ann = set_up_north().ann
+    (Studio { ann, .. }, _) = set_up_fair()
     expect fetch(ann, "sky") == "blue"
     expect fetch(ann, "town/inn") == "flags" and fetch(ann, "camp/inn") == "flags"
     expect fetch(ann, "town/well") == "404" and fetch(ann, "moon") == "404"
@@ -28,7 +28,7 @@ test "nothing is waiting just after an activation" {
 
 test "an upload is waiting while its bytes differ from those that are served" {
   with_server(() => {
-    ann = set_up_north().ann
+    (Studio { ann, .. }, _) = set_up_fair()
     put(ann, "base", "sky = grey")
     expect fetch(ann, "sky") == "blue, waiting in base"
     expect ann.get("/realms/north/files/sky").header("x-pack") == "base"
@@ -45,7 +45,7 @@ test "an upload is waiting while its bytes differ from those that are served" {
 
 test "a 404 names the highest pack that's waiting" {
   with_server(() => {
-    North { lea, ann, .. } = set_up_north()
+    (Studio { lea, ann, .. }, _) = set_up_fair()
     put(ann, "base", "moon = full")
     expect fetch(ann, "moon") == "404, waiting in base"
     expect ann.get("/realms/north/files/moon").text_at("error") == "not_found"
@@ -61,7 +61,7 @@ test "a 404 names the highest pack that's waiting" {
 
 test "a pack isn't waiting where it's hidden, or behind an alias" {
   with_server(() => {
-    ann = set_up_north().ann
+    (Studio { ann, .. }, _) = set_up_fair()
     for line in ["town/inn = pine", "town/well = wet"] { put(ann, "base", line) }
     expect fetch(ann, "town/inn") == "flags" and fetch(ann, "town/well") == "404"
     put(ann, "fair", "town/inn = bunting")
@@ -75,7 +75,7 @@ test "a pack isn't waiting where it's hidden, or behind an alias" {
 
 test "a pack outside the stack, a marker and another pack's bytes aren't waiting" {
   with_server(() => {
-    ann = set_up_north().ann
+    (Studio { ann, .. }, _) = set_up_fair()
     add_pack(ann, "draft", ["moon = full"])
     put(ann, "fair", each("remove sky", "replace sky", "sky -> town/inn"))
     expect fetch(ann, "moon") == "404" and fetch(ann, "sky") == "blue"
@@ -90,7 +90,7 @@ test "a pack outside the stack, a marker and another pack's bytes aren't waiting
 
 test "a restore leaves an upload waiting again, and a download by version never says so" {
   with_server(() => {
-    North { lea, ann, v2, .. } = set_up_north()
+    (Studio { lea, ann, .. }, v2) = set_up_fair()
     put(ann, "base", "sky = grey")
     expect set_stack(lea, "north", ["base", "fair"]).status() == 200
     v4 = restore(lea, "north", v2).text_at("version")
@@ -102,7 +102,7 @@ test "a restore leaves an upload waiting again, and a download by version never 
 
 test "a deleted pack in a restored stack isn't waiting" {
   with_server(() => {
-    North { lea, ann, v1, v2, .. } = set_up_north()
+    (Studio { lea, ann, v1, .. }, v2) = set_up_fair()
     expect restore(lea, "north", v1).status() == 200
     expect ann.delete("/packs/fair").status() == 204
     expect restore(lea, "north", v2).status() == 200
@@ -112,7 +112,7 @@ test "a deleted pack in a restored stack isn't waiting" {
 
 test "a download that races with an activation gets its file and its header from one moment" {
   with_server(() => {
-    North { lea, ann, .. } = set_up_north()
+    (Studio { lea, ann, .. }, _) = set_up_fair()
     put(ann, "base", "sky = grey")
     _ = simulate(only: [], () => tasks.map_index(3, i => {
       if i == 0 {
@@ -128,7 +128,7 @@ test "a download that races with an activation gets its file and its header from
 
 test "a part of a file has the header too, and other routes don't" {
   with_server(() => {
-    ann = set_up_north().ann
+    (Studio { ann, .. }, _) = set_up_fair()
     put(ann, "base", "sky = grey")
     etag = ann.get("/realms/north/files/sky").header("etag")
     ranged = ann.with_header("range", "bytes=2-").with_header("if-range", etag)
@@ -142,7 +142,7 @@ test "a part of a file has the header too, and other routes don't" {
 
 test "every member is told, in that one header, and a game server isn't" {
   with_server(() => {
-    North { lea, ann, shard, .. } = set_up_north()
+    (Studio { lea, ann, shard, .. }, _) = set_up_fair()
     path = each("sky", "moon")
     address = "/realms/north/files/{path}"
     before = shard.get(address)

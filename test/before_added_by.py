@@ -1,7 +1,7 @@
 #!/usr/bin/env python3
 """Opens data that the server saved at commit 46518a2, before it noted who added a member.
 
-It has the members, the pack and the realm of `set_up_studio` in src/main.tests."""
+It has the members, the pack and the realm of `set_up_studio` in src/helpers.tests."""
 import tarfile
 from pathlib import Path
 

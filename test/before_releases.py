@@ -1,7 +1,7 @@
 #!/usr/bin/env python3
 """Opens data that the server saved at commit 5aff428, before realms kept releases.
 
-It has the packs and the realm of `set_up` in src/releases.tests. Beside it, replies.json has what
+It has the packs and the realm of `set_up_fair` in src/helpers.tests. Beside it, replies.json has what
 that server said of north."""
 import json
 import tarfile
