@@ -180,6 +180,6 @@ All but the first are also checked on every change as the server runs.
 - A preview's kinds of change and totals, the order of hidden entries, and that an out-of-date preview or a dropped version is refused. src/random_previews.tests checks previews, listings, downloads and origins against each other and that model. It also reads previews in pages while others edit, and checks that accepting any page makes just the changes that were listed, or none.
 - That `?version=` and `?since=` lead to the right releases, the kinds in a page of changes, and what the list of releases says. src/random_releases.tests edits, restores and drops at random, and checks that each kept release answers as it did, and that a game server can catch up to it.
 - That a game server learns nothing of other realms from a listing, an origin or a page of changes, and nothing unreleased or withdrawn from any other route. src/privacy.tests compares all that it's sent with a secret and without. Neither that nor the proof covers how long the server takes, which also shows in a version and in `uploaded_at`.
-- That older data opens and is served as it was, even with names that would now be refused (test/old_data.py, test/before_releases.py, test/before_added_by.py).
+- That older data opens and is served as it was, even with names that would now be refused (test/before_name_checks.py, test/before_releases.py, test/before_added_by.py).
 - That an unknown query parameter or a failed condition is refused, and changes nothing. One check covers every route's query, so list a new parameter in src/queries.stet. src/queries.tests tries each route, and src/pack_entries.tests tries each edit under each pair of conditions.
 - Who may read what, who may manage members and keys, who made each key, that the list of members is complete and says who added each, quotas, the limit of 256 packs, races, and recovery from crashes. test/largest.py, test/largest_history.py and slow/full_packs.sh try the size limits on the built server, slow/busy.py tries them while others use it, and slow/full_history.py with ten releases that share nothing.
