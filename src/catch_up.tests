@@ -16,6 +16,7 @@ test "a game server is told what has changed since its release, with each file a
     expect told.json_at("changes.1.file") == shard.get("/realms/north/tree/town").json_at("files.0")
     expect told.json_at("changes.2") == `{"path":"town/well","change":"removed"}`
     expect ann.get("/realms/north/changes?since={v1}").body == told.body
+    expect shard.get("/realms/north/changes?since={v1}&version=").body == told.body
 
     expect summary(shard.get("/realms/north/changes?since={v0}"))
       == "camp/inn added, sky added, town/inn added"
