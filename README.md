@@ -1,13 +1,19 @@
 # Layered World Asset Packs
 
-An HTTP service that stacks game asset packs into one folder tree for each realm, and explains where each file came from. Artists fill their own packs, a world lead previews and activates a stack, and game servers browse and download the result. A realm keeps its last ten releases, so a lead can go back and a game server can catch up.
+This HTTP service stacks packs of game assets into one folder tree, serves that tree to game servers, and explains where each file came from.
+
+- A **member** is someone with an account, either an **artist** or a world **lead**.
+- A **pack** is a set of **entries** that one member owns. An entry is an uploaded file, or a **marker** that removes, replaces or redirects what other packs have at its path.
+- A **realm** is one game world. It has a **stack**, which is a list of packs from the bottom up, so later packs win.
+- A lead **previews** a stack to see what it would change, and **activates** it to make the realm serve it.
 
 ## Run it
+Build the server and start it. The two settings add the first lead.
 
     stet build
     LEAD_NAME=lea LEAD_PASSWORD='a long password' tmp/main
 
-Those two settings add the first lead. `HOST` and `PORT` default to 127.0.0.1 and 8080, and `DATA` to the folder data/. In a deployment, put it behind TLS and list its host names in `HOSTS`.
+In another terminal, this lays a fair over a town, and downloads the result:
 
 ```sh
 token=$(curl -s 127.0.0.1:8080/login -d 'name=lea&password=a+long+password' | sed 's/.*"token":"\([^"]*\)".*/\1/')
@@ -26,13 +32,31 @@ api PUT /realms/north/stack --json '{"packs": ["base"]}'
 api POST /realms/north/preview --json '{"packs": ["base", "fair"]}'
 api PUT /realms/north/stack --json '{"packs": ["base", "fair"]}'
 
-api GET /realms/north/tree/town
-api GET /realms/north/files/camp/inn.txt    # hung with flags
-api GET /realms/north/origin/camp/inn.txt
+api GET /realms/north/tree/town              # Lists inn.txt, but no well.txt.
+api GET /realms/north/files/camp/inn.txt     # hung with flags
+api GET /realms/north/origin/camp/inn.txt    # It's fair's town/inn.txt, which hides base's.
 ```
 
-## Going back, and catching up
-Making a realm, activating a stack or restoring a release makes a *release*, named by its version. A realm keeps its newest ten. But activating the active stack again makes none unless a file or an origin would change, and answers with the realm at the same version. Carrying on from above, this takes the fair down again, whatever has been done to the packs since:
+That last reply is the path's **origin**. It names the pack that supplies the file, any aliases on the way, and the entries that are hidden there.
+
+`HOST` and `PORT` default to 127.0.0.1 and 8080, and `DATA` to the folder data/. In a deployment, put the server behind TLS and list its host names in `HOSTS`. Data from any earlier build opens as it is, but back it up first, since that build can't open it afterward.
+
+## How packs stack
+Folders are merged, and exist while a file is served in them. Each entry hides what lower packs have at its path or inside it.
+
+| Entry | What takes their place |
+|-|-|
+| A file | That file |
+| A `remove` marker | Nothing |
+| A `replace` marker | A folder with only this pack's entries, and those of higher packs |
+| An `alias` marker | The file or folder that the combined tree has at `target`. Higher packs can still override or remove files inside it |
+
+A stack is refused if an alias loops or points at nothing. It's also refused if two names in a folder **clash**, by differing only in the case of A to Z.
+
+A realm serves its packs as they were when the stack was activated. To ship later edits, a lead activates the same stack again. Until then, a newer upload is **waiting**, and a member who downloads its path gets the name of the highest such pack in the header `x-waiting-in`. Only a preview says whether the next activation will serve it.
+
+## Releases
+A **release** is a realm's tree as it was made active, and is named by its **version**. A realm keeps its newest ten, including the active one. A lead can **restore** any of them as a new release, whatever has happened to the packs since. Carrying on from above, this takes the fair down:
 
 ```sh
 release() { api GET /realms/north/releases | grep -o '"version":"[^"]*' | cut -d '"' -f 4 | sed -n "$1p"; }
@@ -40,86 +64,85 @@ fair=$(release 1) plain=$(release 2)
 
 api POST /realms/north/preview --json "{\"release\": \"$plain\"}"
 api PUT /realms/north/stack --json "{\"release\": \"$plain\"}"
+api GET "/realms/north/changes?since=$fair"    # Lists camp/inn.txt, town/inn.txt and town/well.txt.
 ```
 
-A game server that has a copy of `$fair` then syncs like this, with its own key:
+A game server reads its realm with a **key** that a lead makes for it. It uses that last route to catch up:
 
-```sh
-api GET "/realms/north/changes?since=$fair"
-# camp/inn.txt is removed, town/inn.txt has its contents_changed, and town/well.txt is added.
-now=$(release 1)    # A game server takes this from that reply's `version`.
-api GET "/realms/north/files/town/inn.txt?version=$now"     # plain oak
-api GET "/realms/north/files/town/well.txt?version=$now"    # dry
-```
+1. It reads all the pages of changes. It passes the first page's `version` with each later request, so that an activation meanwhile doesn't matter.
+2. It deletes the `removed` paths, and any folders left empty. That comes first, since a new file may have an old folder's name.
+3. It downloads the other paths, and keeps `version` for the next `since`.
 
-1. Read all the pages of changes. Pass the first one's `version` with each later page and each download, so that an activation meanwhile doesn't matter.
-2. Delete the `removed` paths, and the folders that they leave empty. That comes first, since a new file may have an old folder's name.
-3. Download the other paths, and keep `version` for the next `since`.
+If it gets 409 `stale_version`, one of the two releases is gone. It then lists the whole tree with `?recursive=true`, and compares hashes.
 
-If any step gets 409 `stale_version`, one of the two releases has been dropped. List the whole tree with `?recursive=true`, and compare its hashes with the copy's.
-
-Game servers can read every kept release of their realm. So if one leaked a surprise, withdraw it once it's no longer active, along with any other that has the same files:
+Game servers can read every kept release. If one leaked a surprise, **drop** it once it's no longer active, along with any other that has the same files:
 
 ```sh
 api DELETE "/realms/north/releases/$fair"
 ```
 
-## How packs stack
-A stack is listed from the bottom up, so later packs win. Folders are merged, and exist while a file is served in them. Each entry hides what lower packs have at its path or inside it.
-
-| Entry | What takes their place |
-|-|-|
-| a file | That file |
-| `remove` | Nothing |
-| `replace` | A folder with only this pack's entries, and those of higher packs |
-| `alias` | The file or folder that the combined tree has at `target`. Higher packs can still override or remove files inside it |
-
-A realm serves its packs **as they were when its stack was made active**. To ship later edits, a lead previews and activates the same stack again.
-
-Until then, a member who downloads a path with a newer upload gets the header `x-waiting-in`, along with the old file, a part of it or the 404. It names the highest pack in the active stack that now holds a file at exactly that path, leaving out any whose bytes are already served there, or whose entry the origin shows as hidden there. It doesn't promise that the next activation will serve that file, which is what a preview is for. A download with `?version=` never has it. Nor does a game server's, since it tells of unreleased work.
-
 ## Routes
-Send a member's token or a game server's key as `Authorization: Bearer …`. Bodies are JSON, apart from files. An error has a code in `error`, and a `message`. A query parameter that its route doesn't take gets 400 `bad_request`, except at `/login` and `/healthz`, so write a path's `?` as `%3F`.
+Send a member's token or a game server's key as `Authorization: Bearer …`. Bodies are JSON, apart from files. An error has a code in `error`, and a `message`. NOTES.md has the finer rules.
 
-| Route | Who | What |
+| Route | Who | What it does |
 |-|-|-|
-| `POST /login` | anyone | `{name, password}` returns a `token` |
-| `POST /logout`, `PUT /me/password` | member | The second takes `{password, new_password}` |
+| `POST /login` | anyone | Returns a `token` for `{name, password}` |
+| `POST /logout`, `PUT /me/password` | member | Logs out, or takes `{password, new_password}` |
 | `POST /members`, `DELETE /members/NAME` | lead | Adds `{name, password, role}` as an `artist` or a `lead`, or dismisses one |
-| `GET /members` | lead | In byte order of name, with each one's `name`, `role`, `dismissed` and `added_by`. A lead from the settings has no `added_by`, nor has a member from older data |
-| `POST /packs` | member | `{name}` makes a pack that they own |
-| `GET /packs`, `/packs/P`, `/packs/P/entries`, `/packs/P/files/PATH` | member | Reads packs as they are now |
-| `PUT /packs/P/files/PATH` | owner | Uploads the body. Neither a file nor an alias can be put at a path that Windows can't save, such as `nul.png` |
-| `PUT /packs/P/markers/PATH` | owner | `{kind}`, and a `target` for an alias |
-| `DELETE /packs/P/entries/PATH`, `DELETE /packs/P` | owner | Deletes a file or a marker, or the pack |
-| `PUT /packs/P/owner` | lead | `{owner}` hands the pack over |
-| `POST /realms`, `DELETE /realms/R` | lead | Makes `{name}`, or deletes a realm, its releases and its keys |
+| `GET /members` | lead | Lists each `name`, `role`, `dismissed` and `added_by` |
+| `POST /packs` | member | Makes the pack `{name}`, which they then own |
+| `GET /packs`, `/packs/P`, `/packs/P/entries`, `/packs/P/files/PATH` | member | Reads any pack as it is now |
+| `PUT /packs/P/files/PATH` | owner | Uploads the body |
+| `PUT /packs/P/markers/PATH` | owner | Puts `{kind}`, with a `target` for an alias |
+| `DELETE /packs/P/entries/PATH`, `DELETE /packs/P` | owner | Deletes an entry, or a pack that's in no active stack |
+| `PUT /packs/P/owner` | lead | Hands the pack to `{owner}`, who may be any member |
+| `POST /realms`, `DELETE /realms/R` | lead | Makes the realm `{name}`, or deletes one with its releases and keys |
 | `GET /realms`, `/realms/R` | member | Shows active stacks |
-| `POST /realms/R/preview` | lead | `{packs}` or `{release}` returns each path that would be `added` or `removed`, or have its `contents_changed` or just its `origin_changed`. Its `before` and `after` have the file, with its origin's `uploaded_at` and `aliases` |
-| `PUT /realms/R/stack` | lead | Activates `{packs}`, or restores `{release}`. Add the preview's `preview` field to get 409 if the realm has a new version since, or one of those `packs` has changed |
-| `GET /realms/R/releases` | member | Newest first, with each one's `version`, `packs`, `files`, `made_at`, `made_by` and any `restored_from` |
-| `DELETE /realms/R/releases/VERSION` | lead | Drops a release, unless it's the active one |
-| `POST`, `GET /realms/R/keys`, `DELETE /realms/R/keys/ID` | lead | `{label, password}` returns a game server's `key`, once. The list has each one's `creator_name` and `creator_dismissed` |
-| `GET /realms/R/changes?since=VERSION` | member, R's key | Each path that's been `added` or `removed`, or had its `contents_changed`, with its `file` unless it's removed |
+| `POST /realms/R/preview` | lead | Lists each path that `{packs}` or `{release}` would change, with its file `before` and `after` |
+| `PUT /realms/R/stack` | lead | Activates `{packs}`, or restores `{release}` |
+| `GET /realms/R/releases` | member | Lists each `version`, `packs`, `files`, `made_at`, `made_by` and any `restored_from`, newest first |
+| `DELETE /realms/R/releases/VERSION` | lead | Drops a release |
+| `POST`, `GET /realms/R/keys`, `DELETE /realms/R/keys/ID` | lead | Returns a new `key` once for `{label, password}`, lists keys with their `creator_name` and `creator_dismissed`, or revokes one |
+| `GET /realms/R/changes?since=VERSION` | member, R's key | Lists each path that's `added` or `removed`, or has its `contents_changed` |
 | `GET /realms/R/tree`, `/realms/R/tree/FOLDER` | member, R's key | Lists folders, and files with their pack, size and hash. `?recursive=true` lists every file inside |
-| `GET /realms/R/files/PATH` | member, R's key | Downloads, with the headers `x-pack`, `x-sha256` and `x-realm-version`. A member may also get `x-waiting-in` |
-| `GET /realms/R/origin/PATH` | member, R's key | The supplying pack, the aliases on the way, and what's hidden there and by what |
+| `GET /realms/R/files/PATH` | member, R's key | Downloads, with the headers `x-pack`, `x-sha256` and `x-realm-version` |
+| `GET /realms/R/origin/PATH` | member, R's key | Gives the path's origin |
 
-The last four read the active release, or the one in `?version=`, and answer 409 if that isn't kept. Lists, changes and previews come in pages: pass `next` back as `from`, with a `limit` of up to 10,000. A preview takes those in its body. Its `next` belongs to it, and gets 409 `stale_preview` whenever activating with the first page's `preview` would, so start again from the first page. A stack that can't be made active gets 422, with up to 100 of the `aliases` to blame. If one of its folders has names that differ only in the case of A to Z, the code is `case_clash`, and `paths` has the first 100 of those files and folders, in byte order.
+The last four read the active release, or the one in `?version=`, and answer 409 if that isn't kept.
 
-A download's `Range` is honored only with an `If-Range` or an `If-Match` that has the file's `ETag`. Otherwise the whole file is sent.
+**Pages.** Long lists come in pages. Pass a reply's `next` back as `from`, with a `limit` of up to 10,000. A preview takes those two in its body.
 
-An upload, a marker and the deletion of an entry obey `If-None-Match: *` and `If-Match: *`, and get 412 `precondition_failed` if one fails. The first asks that the pack has no entry at exactly that path, not even a marker, and the second that it has one. Any other value gets 400, even the file's own `ETag`, since the server library makes that tag and an edit has no way to know it. So two uploads to an existing path can overwrite each other.
+**Fingerprints.** A preview's reply has a fingerprint in its field `preview`. If you send that field with the activation or the restore, you get 409 `stale_preview` once the preview is out of date. A later page of the preview gets the same refusal, so start again from the first.
 
-A file may have 1 GiB, a pack 100,000 entries, and a member 200 GiB in 500,000 files. A stack may have 256 packs and 200,000 entries, and come to 200,000 paths, served or hidden. At those limits, with the longest paths, an activation that changes every path takes about 6 s and up to 3 GB of memory, and other writes wait for 3 to 5 s of that. With full packs, a full history and every core busy, it took up to 29 s. If it has no `preview` and one of its packs is edited meanwhile, they also wait while it combines the packs again. One that keeps them waiting for 10 s is refused and changes nothing, so send it again once the edits stop. The largest page of a preview, with 10,000 of the longest paths behind 40 aliases each, is 700 MB, so ask for a lower `limit` if chains are long.
+**Queries.** A query parameter that its route doesn't take gets 400, except at `/login` and `/healthz`. So write a `?` in a path as `%3F`.
 
-## What a full history costs
-Trees are kept in memory. A release shares the rows of the last tree that was stored whole, until a tenth of its paths differ from that, and a restore copies no rows (src/sheets.stet). These figures are for one realm of 200,000 of the longest paths, on four cores.
+**Conditions.** A write to an entry may have `If-None-Match: *`, which asks that the pack has no entry at that path, or `If-Match: *`, which asks that it has one. Other writes ignore both headers. A failed condition gets 412, and any other value gets 400, even the file's `ETag`. So two uploads to an existing path can overwrite each other.
+
+**Ranges.** A download honors `Range` only with an `If-Range` or an `If-Match` that has the file's `ETag`.
+
+## Limits
+- A file may have 1 GiB, and a pack 100,000 entries. A member's quota is 200 GiB in 500,000 files.
+- A stack may have 256 packs and 200,000 entries, and come to 200,000 paths, served or hidden.
+- A realm may have 100 keys.
+- A member's 21st session ends their least recently used one.
+- A password can't be reset, a dismissed name can't be used again, and nobody can dismiss the first lead.
+- A game server can confirm a hidden file's name from its origin.
+- A file or an alias can't be put at a path that Windows can't save, such as `nul.png`.
+- Names that differ only in Unicode form, or in case beyond A to Z, aren't refused. The name `..;x` is, with `odd_path`.
+- Each page of a preview costs about as much as the whole, so use a high `limit`. The exception is a tree with long chains of aliases, where a full page can reach 700 MB.
+- A large deletion holds up that artist's uploads, which may get 503.
+
+### Time and memory
+These figures are for one realm of 200,000 of the longest paths, on four cores. Trees are kept in memory.
+
+An activation that changes every path takes about 6 s and up to 3 GB, and other writes wait for 3 to 5 s of that. Activating two full packs of aliases takes 8 to 14 s, and has taken 29 s on a busy server with ten releases.
+
+If a pack is edited during an activation that has no fingerprint, other writes also wait while the stack is combined again. After 10 s of that, the activation is refused and changes nothing, so send it again once the edits stop.
 
 | Ten releases that | differ in a few files | share nothing |
 |-|-|-|
 | The server's memory | 1.1 GB | 4 GB |
-| Its journal | 0.3 GB | 3 to 5 GB, and 8 GB while it's rewritten |
+| Its data on disk, without uploads | 0.3 GB | 3 to 5 GB, and at times 8 GB |
 | A restart | 4 s | 20 to 30 s |
 | Another activation | 2 to 3 s | 11 to 18 s, with others writing |
 | A restore, and its preview | 0.3 s and 2 s | 0.3 s and 4 s |
@@ -127,59 +150,68 @@ Trees are kept in memory. A release shares the rows of the last tree that was st
 | Dropping one | under 1 s | 4 s |
 | Deleting the realm | 4 s | 20 s, and 10 s more in the background |
 
-Dropped rows are removed in small batches, so other writers don't wait for that (src/sweep.stet). Each upload is stored once, and counts against its uploader's quota until no pack holds it and no kept release serves it. So ten releases that each replace every file need ten times the storage and the quota.
+## Where the code is
+The modules are in src/, and each begins by saying what it's for. Start at main.stet.
 
-Data from any earlier build opens as it is. Take a backup first, since that build can't open it afterward.
+| Subject | Modules |
+|-|-|
+| Routes | accounts, keys, packs, pack_entries, realms, releases, preview, browse |
+| What routes share | requests, paging, queries, refusals, names, paths |
+| Stored data and its rules | state, entry, pack_rules, realm_rules, member_rules |
+| Combining a stack into a tree | overlay, aliases, clashes, tree, tree_rules |
+| Activating and restoring | choices, fingerprints, plans, activation, restoration |
+| Keeping releases | history, sheets, sweep |
+| Reading a release | listing, origin, tree_changes, catch_up, waiting |
+| Proofs that nothing calls | agreement, privacy |
 
-## What's proved, and what's tested
-The proofs trust the library's store and its sign-in. They're about calls that return, so they don't rule out a request that panics or runs out of time. They stop short of HTTP: that a route passes on what it was sent, and sends what it was given, is only tested.
+A module's tests are beside it, and share src/helpers.tests. The scripts in test/ and slow/ run the built server, and share test/support/. `stet prove --thorough` checks the proofs, and `stet test --thorough --scripts` runs everything but slow/.
 
-**Proved of every stack that combines** (src/tree_rules.stet has the terms). An alias is *in effect* unless a higher pack has an entry at its path or around it.
-- A marker or a file hides only what's in lower packs. Every uploaded file that nothing hides is served, from its own pack.
-- An alias that's in effect shows every file that's served at or inside its target, except where a higher pack hides it. Nothing else is served, and each aliased file has the bytes and the pack of an upload that's served at its own path.
-- No alias that's in effect dangles or loops, even through the inside of a folder's alias (src/aliases.stet). These checks run on every activation, and the proof is that they miss no such alias.
-- No folder, nor the top, holds two files or folders whose names differ only in the case of A to Z. This check also runs on every activation, and the proof is that it finds all such names and no others (src/clashes.stet).
-- The tree notes every hidden file, every alias that's out of effect and every path where an alias loses, and nothing else. Each note blames a higher entry that does hide it.
+## What's proved, and what's only tested
+The proofs trust the library's store and sign-in, and don't rule out a request that panics or runs out of time. They stop short of HTTP, so it's only tested that a route passes on what it was sent, and replies with all that was found. The names in brackets are modules.
 
-**Proved of every route,** including any that's added later (src/pack_rules.stet, src/realm_rules.stet):
-- A new release serves just the combined tree of its stack's packs, as they were stored then and in the stack's order. Or else it's a restore, with the stack and the tree of a kept release in which no names clash. Unless it's a restore, it differs from the release that was active, in its stack or in what it serves or hides.
-- Nothing changes the files that a kept release serves, or the entries that it notes as hidden.
-- Only a lead makes or deletes a realm, or changes its releases. No edit of a pack changes a realm, even if a lead makes it.
-- Only its owner edits or deletes a pack, and only a lead hands one over. A pack in an active stack isn't deleted, a deleted pack leaves no entries behind, and no new pack has a name that a kept release lists.
-- A dropped release's tree stays queued for cleanup until it's gone, unless a kept release shares it. That the cleanup runs, and frees every file that's no longer needed, is only tested.
-- Every new file or alias passes the check for names that Windows can't save. That the check refuses just the names in NOTES.md is only tested.
+### Proved
+**Of every stack that's accepted** (tree_rules, aliases, clashes):
+- An entry hides only what's in lower packs, and every uploaded file that nothing hides is served from its own pack.
+- An alias shows every file that's served at or inside its target, except where a higher pack hides it. Nothing else is served.
+- No alias loops or points at nothing, unless a higher pack hides it, and no names clash. Each activation checks these, and the proof is that the checks miss nothing.
+- The tree records just what's hidden, and blames a higher entry that does hide it.
 
-All but the first are also checked on every change as the server runs.
+**Of every route, including any that's added later** (pack_rules, realm_rules):
+- A new release is either its stack's combined tree, or a restore of a kept release in which no names clash.
+- Nothing changes what a kept release serves or hides.
+- Only a lead changes a realm, and no edit of a pack does.
+- Only its owner edits or deletes a pack, and only a lead hands it over.
+- A pack in an active stack isn't deleted, a deleted pack leaves no entries, and no new pack has a name that a kept release lists.
+- A dropped release's tree stays queued for cleanup until it's gone, unless a kept release shares it.
+- Every new file or alias passes the check for names that Windows can't save.
 
-**Proved of the searches behind previews, listings and changes.** That a reply then includes all that its search found is only tested.
-- A preview's search finds just the paths whose upload or alias would change, and those that an alias leads to such a path. Paging skips and repeats none (src/activation.stet, src/preview.stet).
-- A listing's search finds every served file in the folder once, either with its pack or as the subfolder that holds it, and finds nothing else (src/listing.stet). That a download then sends the listed file is only tested.
-- The search for a page of changes finds, in order, just the paths in its range whose hashes differ between the two releases. So applying those to the first gives the second's paths and hashes in that range (src/catch_up.stet).
+**Of previews, activations and restores** (preview, agreement, activation, history):
+- A preview's search finds just the paths whose upload or aliases would change, and paging skips and repeats none.
+- Each `before` and `after` agrees with that path's origin, before and after the change.
+- If neither the packs nor the realm has changed, an activation gives the same refusal as its preview, or installs the tree that was previewed. So does a restore, even if packs have changed.
+- A later page is refused just when an activation or a restore with the first page's fingerprint would be.
+- An activation makes a release just when it changes the stack, or what's served or hidden. It drops only the oldest of ten.
+- A lead's drop removes just the release that it names, and never the active one.
+- Other writers don't wait while a stack is combined, unless one of its packs changes meanwhile.
 
-**Proved of activations and restores:**
-- If neither the stored packs nor the realm has changed, an activation accepts just the stacks that its preview does, and gives the same refusal for the others. It installs the tree that was previewed (src/agreement.stet).
-- A later page has the `preview` that its `from` holds, and so does its `next` (src/preview.stet). It's refused just when activating or restoring with that `preview` would be, and in the same way (src/agreement.stet). That a `next` reads back as it was sent is only tested.
-- A restore agrees with its preview in the same way as an activation, if nothing but packs has changed in between (src/agreement.stet). A kept release is fit to restore unless its names clash (src/restoration.stet).
-- For each path that a preview lists, `before` has the file, the upload time and the aliases that the path's origin gives now, and `after` has those that it gives once the realm serves the previewed tree (src/preview.stet).
-- An activation with the active stack's packs, whose tree serves and hides just what the active release does, changes no realm, pack or tree. Any other makes a release, and drops none but the oldest of ten (src/activation.stet). That a restore drops no other is only tested. A withdrawal drops just the release that it names, and never the active one (src/history.stet).
-- Other writers never wait while a stack is combined, unless one of its packs changes during the activation (src/realms.stet, src/agreement.stet).
+**Of what a realm's readers are told** (listing, catch_up, origin, waiting, privacy):
+- A listing's search finds each served file once, with its pack or as the subfolder that holds it, and finds nothing else.
+- The search for changes finds just the paths whose hashes differ between two releases.
+- An origin gives just the aliases and hidden entries that its release records.
+- Only a member's download with no version names a waiting pack, and it names the highest. Nothing is waiting after an activation, until an edit or a restore.
+- Apart from that header, a member's download is the same as a game server's, and unreleased edits make no difference to listings, downloads, origins or changes. No download depends on another realm.
 
-**Proved of what a realm's readers are told:**
-- An origin gives the aliases that its release records from the path to the upload, and just the hidden entries that it records on the way (src/origin.stet).
-- A member's download with no version names the highest waiting pack, if there is one, and no other download names any (src/browse.stet, src/waiting.stet). That a key isn't taken for a member is only tested.
-- After an activation, nothing is waiting until one of its packs is edited or a release is restored (src/waiting.stet).
-- Apart from `x-waiting-in`, a member's download is the same as a game server's (src/privacy.stet).
-- That header aside, unreleased edits make no difference to a realm's listings, downloads, origins or changes, or to whether a path or a version is found. No download depends on another realm (src/privacy.stet).
+**Of the settings** (main): each request may use at least 5 s of CPU time.
 
-**Proved of the settings:** the server starts with a CPU limit of at least 5 s a request (src/main.stet). That this lets a small write succeed during the largest activation is only tested, by slow/busy.py.
+### Checked on every change, but not proved
+An edited pack and a new release each get a later version. The record of who added a member names that lead, and never changes.
 
-**Checked on every change, but not proved:** a pack whose entries change, and a realm whose active release changes, get a later version. A note of who added a member names the lead who made it, and never changes (src/member_rules.stet).
-
-**Only tested:**
-- That a sound stack is accepted, that no path is both a file and a folder, which aliases a refusal blames, which refusal comes first, the order and the limit of a clash's `paths`, the limit of 40 on a chain, and which entry an origin blames if several hide a path. src/model.tests compares random stacks with a slow model.
-- A preview's kinds of change and totals, the order of hidden entries, and that an out-of-date preview or a dropped version is refused. src/random_previews.tests checks previews, listings, downloads and origins against each other and that model. It also reads previews in pages while others edit, and checks that accepting any page makes just the changes that were listed, or none.
-- That `?version=` and `?since=` lead to the right releases, the kinds in a page of changes, and what the list of releases says. src/random_releases.tests edits, restores and drops at random, and checks that each kept release answers as it did, and that a game server can catch up to it.
-- That a game server learns nothing of other realms from a listing, an origin or a page of changes, and nothing unreleased or withdrawn from any other route. src/privacy.tests compares all that it's sent with a secret and without. Neither that nor the proof covers how long the server takes, which also shows in a version and in `uploaded_at`.
-- That older data opens and is served as it was, even with names that would now be refused (test/before_name_checks.py, test/before_releases.py, test/before_added_by.py).
-- That an unknown query parameter or a failed condition is refused, and changes nothing. One check covers every route's query, so list a new parameter in src/queries.stet. src/queries.tests tries each route, and src/pack_entries.tests tries each edit under each pair of conditions.
-- Who may read what, who may manage members and keys, who made each key, that the list of members is complete and says who added each, quotas, the limit of 256 packs, races, and recovery from crashes. test/largest.py, test/largest_history.py and slow/full_packs.sh try the size limits on the built server, slow/busy.py tries them while others use it, and slow/full_history.py with ten releases that share nothing.
+### Only tested
+- A sound stack is accepted, no path is both a file and a folder, and the right entries are blamed. src/model.tests compares random stacks with a slow model.
+- A download sends the file that was listed, and a preview has the right kinds of change and totals. A stale fingerprint is refused, and a `next` reads back as it was sent (src/random_previews.tests).
+- `?version=` and `?since=` lead to the right releases, and a restore drops only the oldest (src/random_releases.tests).
+- Cleanup runs, and frees every file that's no longer needed (src/sweep.tests, src/releases.tests).
+- A game server isn't taken for a member, and no other route tells it of other realms or unreleased work (src/privacy.tests). Nothing covers what the server's timing gives away, which also shows in versions and upload times.
+- Older data opens, and is served as it was (test/before_*.py).
+- The server copes with the size limits, even while others use it (test/largest*.py, slow/).
+- Everything else is only tested too. That includes who may read what, members and keys, quotas, queries, conditions, the order of refusals, which names Windows can't save, races and recovery from crashes.
