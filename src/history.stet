@@ -127,6 +127,7 @@ pub fn add(edit state: State, realm: Str, release: Release) {
   keep_just(edit state, realm, releases.first_items(max_kept))
 }
 
+// Drops a release because a lead asks to, where `add` drops one because it's the oldest.
 pub fn withdraw(edit state: State, realm: Str, version: Str) {
   claim state.realms.row(realm)?.active() == (old state).realms.row(realm)?.active()
   claim if succeeds {
